@@ -1,0 +1,106 @@
+// Plays random heaps against a second version of the rules, which keeps a grid of squares and
+// shares no code with the first.
+import random
+import ./heap { Poke, Side, heap_of }
+import ./section { Section }
+
+// A square with no fuel is air.
+data Square { log: Int = 0, fuel: Int = 0 }
+data Grid { squares: List<Square> = List.filled(9 * 5, Square {}) }
+
+fn grid_of(sections: [Section]) -> Grid {
+  var grid = Grid {}
+  for section in sections {
+    fuel = match section.stage {
+      :wood => 3
+      :blazing => 2
+      :fading => 1
+      :ash => continue
+    }
+
+    grid.squares[section.row * 9 + section.column] = Square { log: section.log, fuel }
+  }
+
+  grid
+}
+
+fn Grid.at(self, x: Int, y: Int) -> Square {
+  if 0 <= x < 9 and 0 <= y < 5 { @squares[y * 9 + x] } else { Square {} }
+}
+
+fn Grid.shift(edit self, x: Int, y: Int, dx: Int, dy: Int) -> Bool {
+  log = @at(x, y).log
+  if log == 0 { return false }
+  var left = x, right = x, lifted = self
+  while @at(left - 1, y).log == log { left -= 1 }
+  while @at(right + 1, y).log == log { right += 1 }
+  for from in left..=right { lifted.squares[y * 9 + from] = Square {} }
+  for from in left..=right {
+    if not (0 <= from + dx < 9) or y + dy < 0 or lifted.at(from + dx, y + dy).fuel > 0 {
+      return false
+    }
+
+    lifted.squares[(y + dy) * 9 + from + dx] = @at(from, y)
+  }
+
+  self = lifted
+  true
+}
+
+fn Grid.fall(edit self) {
+  for _ in 0..5 {
+    for index in 0..45 { _ = @shift(index % 9, index / 9, 0, -1) }
+  }
+}
+
+fn Grid.burn(edit self) {
+  before = copy self
+  for index in 0..45 {
+    (x, y) = (index % 9, index / 9)
+    around = [(x - 1, y), (x + 1, y), (x, y - 1), (x, y + 1)]
+      .filter(place => place.1 >= 0)
+      .map(place => before.at(place.0, place.1).fuel)
+    if around.has(0) and (around.has(1) or around.has(2)) { @squares[index].fuel -= 1 }
+    if @squares[index].fuel <= 0 { @squares[index] = Square {} }
+  }
+}
+
+// Each piece gets its own number, so that two halves of a log don't join up when they meet again.
+fn Grid.renumber(edit self) {
+  before = copy self
+  var log = 0
+  for index, square in before.squares {
+    if square.fuel == 0 { continue }
+    if before.at(index % 9 - 1, index / 9).log != square.log { log += 1 }
+    @squares[index].log = log
+  }
+}
+
+fn random_sketch(edit rng: random.Rng) -> Text {
+  var sketch = ""
+  for _ in 0..rng.between(2, 5) {
+    for _ in 0..9 { sketch.push("....========*+"[rng.below(14)]) }
+    sketch.add(" ")
+  }
+
+  sketch
+}
+
+test "pokes do what they do on a plain grid" (seed: u32) {
+  var rng = random.new(seed)
+  var heap = heap_of(random_sketch(edit rng))
+  var grid = grid_of(heap.sections)
+  for _ in 0..40 {
+    poke = Poke { column: rng.below(9), row: rng.below(4), toward: Side.all[rng.below(2)] }
+    turn = heap.poked(poke)
+    has_slid = grid.shift(poke.column, poke.row, if poke.toward == :left { -1 } else { 1 }, 0)
+    expect has_slid == (turn is not none)
+    heap = turn?.after else continue
+    grid.fall()
+    grid.burn()
+    grid.renumber()
+    grid.fall()
+    expect grid_of(heap.sections).squares.map(square => square.fuel)
+      == grid.squares.map(square => square.fuel)
+  }
+}
