@@ -1,0 +1,200 @@
+// The fires of one night, from dusk until dawn.
+import ./kettle { Kettle }
+import ./level { Level }
+
+pub const levels: List<Level> = [
+  Level(
+    "First Poke",
+    "Drag a log one notch sideways. The kettle wants level wood under both feet, and an ember in the dip between.",
+    """
+      ..==..==.
+      .===.===.
+      ..=***=..
+      """,
+    "g3<",
+  ),
+  Level(
+    "Ashes to Ashes",
+    "Each poke lets the fire take a step. Bright embers fade, faded ones crumble, and whatever they held up drops.",
+    """
+      .....===.
+      .==...++.
+      .===*===.
+      """,
+    "b2>",
+  ),
+  Level(
+    "Carry the Flame",
+    "Wood catches where it touches both an ember and the air. A burning log can bring the fire to it.",
+    """
+      ..==.==..
+      .=====*=.
+      .==..=**.
+      """,
+    "b2> f1<",
+  ),
+  Level(
+    "Feed the Prop",
+    "One side is too high. Push what holds it up into the fire.",
+    """
+      ....===..
+      .==.==...
+      ====***..
+      """,
+    "e2> f2>",
+    kettle: Kettle { left: 2, right: 4 },
+  ),
+  Level(
+    "Overhang",
+    "One section is enough to hold up a whole log. It falls only when nothing is under any of it.",
+    """
+      ..====...
+      .==..===.
+      ..**=====
+      """,
+    "c3< b3<",
+  ),
+  Level(
+    "The Big Kettle",
+    "A log that burns through splits in two. A lone ember never burns down, so it can wait for its moment.",
+    """
+      .==..===.
+      ..======.
+      ..=*.=...
+      """,
+    "c1> b3> f3>",
+    kettle: Kettle { left: 3, right: 6 },
+  ),
+  Level(
+    "Stepping Down",
+    "A log may be burning at one end, so long as it's sound under the kettle's foot.",
+    """
+      ..====...
+      .==.==...
+      .=*=====.
+      """,
+    "e2> c3< b3<",
+  ),
+  Level(
+    "A Breath of Air",
+    "Wood that's shut in on every side can't catch. Uncover it, and it will.",
+    """
+      ...====..
+      ..===.===
+      .=====*=.
+      """,
+    "c2< d3> e3>",
+  ),
+  Level(
+    "All Fall Down",
+    "Line up the top of the heap while the bottom burns away.",
+    """
+      ..===.==.
+      =======..
+      ..=*===..
+      .=**=....
+      """,
+    "b1< c4< g4<",
+  ),
+  Level(
+    "Slow Fuse",
+    "An ember with no air keeps its heat. Under cover, it can travel a long way.",
+    """
+      ..==..==.
+      =======..
+      ==**..===
+      """,
+    "c3> a1> b1> c1>",
+    kettle: Kettle { left: 4, right: 6 },
+  ),
+  Level(
+    "The Chimney",
+    "Open a shaft down the middle, and the fire will climb it.",
+    """
+      ..===....
+      ..===.==.
+      .=======.
+      ..*=.===.
+      """,
+    "c3< c1> g3< c4<",
+  ),
+  Level(
+    "Tea for Six",
+    "Covering wood is as useful as baring it.",
+    """
+      .====.==.
+      .===..==.
+      .==*===..
+      """,
+    "g2< b2< g3> a2>",
+    kettle: Kettle { left: 2, right: 5 },
+  ),
+  Level(
+    "Log Cabin",
+    "Think about which wood will still be sound when the rest has gone.",
+    """
+      ....==...
+      .==.====.
+      ..=====*.
+      ..==..=*=
+      """,
+    "c2< g1< b3> e4>",
+  ),
+  Level(
+    "The Long Way Round",
+    "The smallest log has the furthest to go.",
+    """
+      ..==.....
+      ..===.==.
+      ..======.
+      ..=.==*..
+      """,
+    "c4> d4> e1< e4> c3<",
+  ),
+  Level(
+    "Ridgepole",
+    "A single section of sound wood can be a support.",
+    """
+      ....==...
+      .=======.
+      ..===..==
+      ==.==*==.
+      """,
+    "d1< c2< b3< e4> b2>",
+  ),
+  Level(
+    "Landslide",
+    "Choose where the long logs break.",
+    """
+      ..=====..
+      ..====...
+      ====..==.
+      ..***====
+      """,
+    "a2> c3< b3> b2> c4<",
+    kettle: Kettle { left: 4, right: 6 },
+  ),
+  Level(
+    "The Leaning Tower",
+    "The fire has five floors to climb, and not all of them should burn.",
+    """
+      ...==....
+      .======..
+      ...====..
+      ======...
+      .**====..
+      """,
+    "d5< a2> d3> d2> b4>",
+  ),
+  Level(
+    "First Light",
+    "One last pot before the sun is up. You know all that there is to know.",
+    """
+      ....===..
+      ...=====.
+      ======...
+      .====.=*=
+      """,
+    "b1< g1< e4> a1> b1< d3<",
+  ),
+]

@@ -1,0 +1,15 @@
+import ./heap { heap_of }
+
+test "a search goes on from where it stopped, and finds the shortest route" {
+  var search = Search(heap_of("=.....= =.*.==="), Kettle { left: 0, right: 4 })
+  expect search.advance(1) == :unfinished
+  expect search.advance(100) == :route([
+    Poke { column: 6, row: 1, toward: :left },
+    Poke { column: 5, row: 1, toward: :left },
+  ])
+}
+
+test "a search that runs out of heaps says that there's no route" {
+  var search = Search(heap_of("== ==......*"), Kettle { left: 0, right: 2 })
+  expect search.advance(5000) == :no_route
+}
