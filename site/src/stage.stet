@@ -1,18 +1,26 @@
 // The canvas, and the loop that paints it.
 import browser
-import ./scene/backdrop
+import ./levels { levels }
+import ./scene/picture { Picture }
+import ./scene/pose { poses_of }
 import ./scene/camera { Camera }
 import ./scene/paint { Pen }
 
 pub view Stage() {
-  <canvas role="img" aria-label="A lake shore at dusk" on.mount={await animate(element)}></canvas>
+  <canvas role="img" aria-label="A campfire" on.mount={await animate(element)}></canvas>
 }
 
 fn animate(canvas: HTMLCanvasElement) {
   pen = canvas.get_context("2d") else return
   loop {
     now = await Window.next_frame()
-    backdrop.draw(pen, aim_camera(canvas, pen), 0.0, now / 1000.0)
+    picture = Picture {
+      night: 0.0,
+      seconds: now / 1000.0,
+      poses: poses_of(levels[0].start.sections),
+    }
+
+    picture.draw(pen, aim_camera(canvas, pen))
   }
 }
 

@@ -1,0 +1,37 @@
+// What the page tests use to see the canvas as a player does.
+import test_tabs { BrowserTab, css, open_blank_tab, wait }
+import ./scene/camera { Camera, row_height }
+
+// Every frame has to be painted, so the tests make do with a few, in a small window.
+pub fn open_camp() -> BrowserTab {
+  tab = open_blank_tab()
+  tab.resize(960, 640)
+  tab.set_frame_rate(5)
+  tab.visit("/")
+  wait(400ms)
+  tab
+}
+
+// The canvas's pixel at the middle of a square.
+pub fn pixel_of(tab: BrowserTab, column: F64, row: F64) -> (F64, F64) {
+  box = tab.bounding_box(css("canvas"))
+  camera = Camera(box.width, box.height)
+  (camera.x + (column + 0.5) * camera.scale, camera.y - (row + 0.5) * row_height * camera.scale)
+}
+
+// Reads a square off the canvas, as its mark in a sketch. It's only reliable away from flames, and
+// tells air from wood by the blue of the lake and the sky.
+pub fn mark_at(tab: BrowserTab, column: Int, row: Int) -> Str {
+  (x, y) = pixel_of(tab, F64(column), F64(row))
+  var red = 0, green = 0, blue = 0
+  for step in -2..=2 {
+    color = tab.color_at(css("canvas"), x + F64(step) * 7.0 - 3.0, y + F64(step))
+    red += color.r / 5
+    green += color.g / 5
+    blue += color.b / 5
+  }
+
+  if blue > green { return "." }
+  if red - green < 70 { return "=" }
+  if red > 220 { "*" } else { "+" }
+}
