@@ -1,0 +1,39 @@
+// One try at a level.
+import ./heap { Heap, Poke, Turn }
+import ./kettle { Kettle, Ruin, has_rest, ruin_of }
+import ./level { Level }
+
+pub type Outcome = undecided | won | lost(Ruin)
+
+pub type Attempt {
+  pub readonly kettle: Kettle,
+  pub readonly heap: Heap,
+  pub readonly pokes: List<Poke>,
+}
+
+pub fn Attempt.new(level: Level) -> Attempt {
+  Attempt { kettle: level.kettle, heap: level.start, pokes: [] }
+}
+
+pub fn Attempt.outcome(self) -> Outcome {
+  claim (result == :won) == has_rest(@heap.sections, @kettle)
+
+  if @kettle.fit(@heap).is_rest() { return :won }
+  if ruin_of(@heap) is some(ruin) { :lost(ruin) } else { :undecided }
+}
+
+// A poke that's refused costs nothing, and the fire waits.
+pub fn Attempt.poke(edit self, poke: Poke) -> Turn? {
+  claim result == if old @outcome() == :undecided { old @heap.poked(poke) } else { none }
+  claim if result is some(turn) {
+    @heap == turn.after and @pokes == old @pokes + [poke]
+  } else {
+    identical(self, old self)
+  }
+
+  if @outcome() != :undecided { return none }
+  turn = try @heap.poked(poke)
+  @heap = turn.after
+  @pokes.push(poke)
+  turn
+}

@@ -1,0 +1,20 @@
+import ./level { parse_route }
+import ./levels { levels }
+
+pub fn attempt_after(level: Level, route: Str) -> Attempt {
+  var attempt = Attempt(level)
+  for poke in parse_route(route) { _ = attempt.poke(poke) }
+  attempt
+}
+
+test "a poke at nothing isn't counted, and nor is one after the kettle has landed" {
+  attempt = attempt_after(levels[0], "a1> g3< c3<")
+  expect attempt.outcome() == :won
+  expect attempt.pokes == parse_route("g3<")
+}
+
+test "a fire goes out if its last two embers crumble together" {
+  level = Level("Damp", "", "== ===...++", "")
+  expect attempt_after(level, "").outcome() == :undecided
+  expect attempt_after(level, "a2>").outcome() == :lost(:gone_out)
+}
