@@ -7,6 +7,7 @@
   --soot: #15100e;
   --rule: #372b25;
   --cream: #f6e9d6;
+  --gold: #ffc861;
 }
 
 body { background: var(--soot); color: var(--cream) }
@@ -16,6 +17,8 @@ body { background: var(--soot); color: var(--cream) }
   grid-template: "stage header" auto "stage panel" minmax(0, 1fr) / minmax(0, 1fr) 22.5rem;
   height: 100dvh;
   outline: none;
+  background: var(--soot);
+  color: var(--cream);
 }
 
 .camp > header {
@@ -28,7 +31,10 @@ body { background: var(--soot); color: var(--cream) }
 
 h1 { margin: 0 auto 0 0; font-size: 1.25rem; font-style: italic; font-weight: 500 }
 
-canvas { grid-area: stage; width: 100%; height: 100%; min-height: 0 }
+canvas { grid-area: stage; width: 100%; height: 100%; min-height: 0; touch-action: pan-y; user-select: none }
+.cursor-over_log { cursor: grab }
+.cursor-over_arrow { cursor: pointer }
+.cursor-holding { cursor: grabbing }
 
 @media (max-aspect-ratio: 1/1), (max-width: 36rem) {
   .camp {

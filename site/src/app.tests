@@ -1,5 +1,5 @@
-import test_tabs { css }
-import ./player { mark_at, open_camp }
+import test_tabs { css, wait }
+import ./player { mark_at, message, open_camp, pixel_of, play, point, score }
 
 with test_tabs
 
@@ -9,4 +9,64 @@ test "the canvas shows the first heap under an evening sky" {
   expect sky.a == 255 and sky.b > sky.r
   expect [1, 2, 3, 5, 6, 7, 8].map(column => mark_at(tab, column, 2)).join("") == ".==.==."
   expect [3, 4, 5].map(column => mark_at(tab, column, 0)).join("") == "***"
+}
+
+test "dragging the right log wins the first fire, and the panel keeps count" {
+  tab = open_camp()
+  expect score(tab) == "0 of 1"
+  expect tab.texts(css(".ledger li")) == ["12 wood", "3 embers", "0 ash"]
+  expect tab.count(css(".met")) == 2 and not tab.has_text(css(".met"), "same height")
+  play(tab, "h3<")
+  wait(2s)
+  expect score(tab) == "1 of 1" and tab.is_visible("The kettle's on!")
+  expect tab.texts(css(".ledger li")) == ["8 wood", "7 embers", "0 ash"]
+  expect tab.count(css(".met")) == 3 and tab.has_text(css(".met"), "same height")
+  expect [2, 3, 4, 5].map(column => mark_at(tab, column, 0)).join("") == "**+*"
+  play(tab, "c3<")
+  expect score(tab) == "1 of 1"
+}
+
+test "a click on a log's arrow pokes it, and Undo and Start over take pokes back" {
+  tab = open_camp()
+  start = tab.name_of(css("canvas"))
+  expect tab.is_disabled("Undo") and tab.is_disabled("Start over")
+  point(tab, 7, 2)
+  point(tab, 8, 2)
+  tab.pointer_down()
+  tab.pointer_up()
+  after_one = tab.name_of(css("canvas"))
+  expect after_one.ends_with("Row 3, from column 8: wood, wood.")
+  play(tab, "c3<")
+  tab.click("Undo")
+  expect score(tab) == "1 of 1" and tab.name_of(css("canvas")) == after_one
+  play(tab, "c3<")
+  tab.click("Start over")
+  expect score(tab) == "0 of 1" and tab.name_of(css("canvas")) == start
+  expect tab.is_disabled("Undo")
+}
+
+test "a blocked poke is explained, and costs nothing" {
+  tab = open_camp()
+  play(tab, "b2>")
+  before = tab.name_of(css("canvas"))
+  play(tab, "f2<")
+  expect message(tab) == "That log has no room to slide that way."
+  expect score(tab) == "1 of 1" and tab.name_of(css("canvas")) == before
+}
+
+test "an interrupted touch pokes nothing, and a second finger is ignored" {
+  tab = open_camp()
+  (from, to, other) = (pixel_of(tab, 7.0, 2.0), pixel_of(tab, 6.0, 2.0), pixel_of(tab, 2.0, 1.0))
+  tab.finger_down(css("canvas"), from.0, from.1)
+  tab.finger_move(css("canvas"), to.0, to.1)
+  tab.cancel_touch()
+  expect score(tab) == "0 of 1"
+  tab.finger_down(css("canvas"), from.0, from.1)
+  tab.finger_move(css("canvas"), to.0, to.1)
+  tab.finger_down(css("canvas"), other.0, other.1, finger: 2)
+  tab.finger_up(finger: 2)
+  expect score(tab) == "0 of 1"
+  tab.finger_up()
+  wait(2s)
+  expect tab.is_visible("The kettle's on!")
 }

@@ -1,5 +1,6 @@
-// What the page tests use to see the canvas as a player does.
+// What the page tests use to see and touch the canvas as a player does.
 import test_tabs { BrowserTab, css, open_blank_tab, wait }
+import ./level { parse_route }
 import ./scene/camera { Camera, row_height }
 
 // Every frame has to be painted, so the tests make do with a few, in a small window.
@@ -35,3 +36,21 @@ pub fn mark_at(tab: BrowserTab, column: Int, row: Int) -> Str {
   if red - green < 70 { return "=" }
   if red > 220 { "*" } else { "+" }
 }
+
+pub fn point(tab: BrowserTab, column: Int, row: Int) {
+  (x, y) = pixel_of(tab, F64(column), F64(row))
+  tab.point_at(css("canvas"), x, y)
+}
+
+// Drags a log for each poke of a route.
+pub fn play(tab: BrowserTab, route: Str) {
+  for poke in parse_route(route) {
+    point(tab, poke.column, poke.row)
+    tab.pointer_down()
+    point(tab, poke.column + poke.toward.direction.across, poke.row)
+    tab.pointer_up()
+  }
+}
+
+pub fn score(tab: BrowserTab) -> Text { tab.texts(css(".score dd")).join(" of ") }
+pub fn message(tab: BrowserTab) -> Text { tab.texts(css(".message [role=status]")).join("") }

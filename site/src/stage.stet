@@ -1,26 +1,84 @@
-// The canvas, and the loop that paints it.
+// The canvas, the pointer on it, and the loop that paints it.
 import browser
+import ./game
+import ./hand { Cursor, Spot }
+import ./heap { Side }
 import ./levels { levels }
+import ./scene/camera { Camera }
+import ./scene/marks { Choice }
+import ./scene/paint { Pen }
 import ./scene/picture { Picture }
 import ./scene/pose { poses_of }
-import ./scene/camera { Camera }
-import ./scene/paint { Pen }
+import ./wording { describe_scene }
+
+// The pointer that's down. Other fingers are ignored until it lifts.
+var pressing: Int? = none
 
 pub view Stage() {
-  <canvas role="img" aria-label="A campfire" on.mount={await animate(element)}></canvas>
+  live cursor = if game.is_open { game.hand.cursor(game.heap) } else { Cursor.plain }
+
+  <canvas
+    role="img"
+    aria-label={describe_scene(game.heap, game.attempt.kettle)}
+    class="cursor-{@cursor.name}"
+    on.pointerdown={press(event)}
+    on.pointermove={if is_followed(event) { game.move_to(spot_of(event)) }}
+    on.pointerup={release(event)}
+    on.pointercancel={cancel(event)}
+    on.pointerleave={cancel(event)}
+    on.mount={await animate(element)}
+  ></canvas>
+}
+
+fn is_followed(event: PointerEvent) -> Bool { @pressing is none or @pressing == event.id }
+
+fn spot_of(event: PointerEvent) -> Spot {
+  Camera(event.width, event.height).spot_at(event.x, event.y)
+}
+
+fn press(event: PointerEvent) {
+  if event.button != 0 or not is_followed(event) { return }
+  @pressing = event.id
+  game.press(spot_of(event))
+}
+
+fn release(event: PointerEvent) {
+  if @pressing != event.id { return }
+  @pressing = none
+  game.release()
+}
+
+fn cancel(event: PointerEvent) {
+  if not is_followed(event) { return }
+  @pressing = none
+  game.let_go()
 }
 
 fn animate(canvas: HTMLCanvasElement) {
   pen = canvas.get_context("2d") else return
   loop {
     now = await Window.next_frame()
-    picture = Picture {
-      night: 0.0,
-      seconds: now / 1000.0,
-      poses: poses_of(levels[0].start.sections),
-    }
+    picture_at(now / 1000.0).draw(pen, aim_camera(canvas, pen))
+  }
+}
 
-    picture.draw(pen, aim_camera(canvas, pen))
+fn picture_at(seconds: F64) -> Picture {
+  var poses = poses_of(game.heap.sections)
+  choice = current_choice()
+  if choice is some(held) {
+    for index in held.piece.first..=held.piece.last { poses[index].x += game.hand.pull(game.heap) }
+  }
+
+  Picture { night: F64(game.level_index) / F64(levels.size - 1), seconds, poses, choice }
+}
+
+fn current_choice() -> Choice? {
+  if not game.is_open { return none }
+  piece = try game.hand.piece(game.heap)
+  Choice {
+    piece,
+    sides: Side.all.filter(side => game.heap.can_slide(piece, side)),
+    aim: game.hand.aim(game.heap),
   }
 }
 

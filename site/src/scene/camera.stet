@@ -1,5 +1,6 @@
 // The scene is measured in sections. x runs right from the hearth's left edge, and y runs down
 // from the ground, so all that's in the air has a negative y.
+import ../hand { Spot }
 import ../section { columns }
 
 pub const row_height = 0.85
@@ -30,6 +31,10 @@ pub fn Camera.left(self) -> F64 { -@x / @scale }
 pub fn Camera.right(self) -> F64 { (@width - @x) / @scale }
 pub fn Camera.top(self) -> F64 { -@y / @scale }
 pub fn Camera.bottom(self) -> F64 { (@height - @y) / @scale }
+
+pub fn Camera.spot_at(self, x: F64, y: F64) -> Spot {
+  Spot { column: (x - @x) / @scale, row: (@y - y) / @scale / row_height }
+}
 
 // The y of the top of a section in this row.
 pub fn top_of_row(row: F64) -> F64 { -(row + 1.0) * row_height }
