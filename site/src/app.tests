@@ -1,4 +1,4 @@
-import test_tabs { css, wait }
+import test_tabs { TestColor, css, wait }
 import ./player { mark_at, message, open_camp, pixel_of, play, point, score }
 
 with test_tabs
@@ -70,3 +70,17 @@ test "an interrupted touch pokes nothing, and a second finger is ignored" {
   wait(2s)
   expect tab.is_visible("The kettle's on!")
 }
+
+test "the kettle comes down onto a rest, and goes back up after Undo" {
+  tab = open_camp()
+  (x, y) = pixel_of(tab, 4.0, 3.7)
+  expect not is_enamel(tab.color_at(css("canvas"), x, y))
+  play(tab, "g3<")
+  wait(3s)
+  expect is_enamel(tab.color_at(css("canvas"), x, y))
+  tab.click("Undo")
+  wait(1s)
+  expect not is_enamel(tab.color_at(css("canvas"), x, y))
+}
+
+fn is_enamel(color: TestColor) -> Bool { color.g > color.r + 30 }

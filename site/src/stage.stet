@@ -1,14 +1,10 @@
 // The canvas, the pointer on it, and the loop that paints it.
 import browser
+import ./director
 import ./game
 import ./hand { Cursor, Spot }
-import ./heap { Side }
-import ./levels { levels }
 import ./scene/camera { Camera }
-import ./scene/marks { Choice }
 import ./scene/paint { Pen }
-import ./scene/picture { Picture }
-import ./scene/pose { poses_of }
 import ./wording { describe_scene }
 
 // The pointer that's down. Other fingers are ignored until it lifts.
@@ -56,29 +52,15 @@ fn cancel(event: PointerEvent) {
 
 fn animate(canvas: HTMLCanvasElement) {
   pen = canvas.get_context("2d") else return
+  var picture = director.first_picture()
+  var last_frame = await Window.next_frame()
   loop {
     now = await Window.next_frame()
-    picture_at(now / 1000.0).draw(pen, aim_camera(canvas, pen))
-  }
-}
 
-fn picture_at(seconds: F64) -> Picture {
-  var poses = poses_of(game.heap.sections)
-  choice = current_choice()
-  if choice is some(held) {
-    for index in held.piece.first..=held.piece.last { poses[index].x += game.hand.pull(game.heap) }
-  }
-
-  Picture { night: F64(game.level_index) / F64(levels.size - 1), seconds, poses, choice }
-}
-
-fn current_choice() -> Choice? {
-  if not game.is_open { return none }
-  piece = try game.hand.piece(game.heap)
-  Choice {
-    piece,
-    sides: Side.all.filter(side => game.heap.can_slide(piece, side)),
-    aim: game.hand.aim(game.heap),
+    // A hidden tab gets no frames, so a long gap counts as a short one.
+    director.advance(edit picture, min(now - last_frame, 250.0) / 1000.0)
+    last_frame = now
+    picture.draw(pen, aim_camera(canvas, pen))
   }
 }
 

@@ -7,15 +7,26 @@ import ./logs
 import ./marks
 import ./paint { Pen }
 import ./pose { Pose }
+import ./rig
 
-pub data Picture { night: F64, seconds: F64, poses: List<Pose>, choice: marks.Choice? }
+pub data Picture {
+  night: F64,
+  seconds: F64 = 0.0,
+  poses: List<Pose> = [],
+  hanging: rig.Hanging,
+  plumb_lines: List<marks.PlumbLine> = [],
+  choice: marks.Choice? = none,
+}
 
 pub fn Picture.draw(self, pen: Pen, camera: Camera) {
   backdrop.draw(pen, camera, @night, @seconds)
   hearth.draw_behind(pen)
+  rig.draw_frame(pen)
   flames.draw_behind(pen, @poses, @seconds)
   logs.draw(pen, @poses, @seconds)
+  @hanging.draw(pen, @seconds)
   flames.draw_in_front(pen, @poses, @seconds)
   hearth.draw_in_front(pen, @poses)
+  for line in @plumb_lines { line.draw(pen, @hanging.feet) }
   if @choice is some(choice) { marks.draw_choice(pen, choice, @poses) }
 }

@@ -1,0 +1,57 @@
+// Works out what each frame shows, from the state of play and the time.
+import ./game
+import ./heap { Side }
+import ./levels { levels }
+import ./scene/marks { Choice, plumb_lines }
+import ./scene/picture { Picture }
+import ./scene/pose { Pose, poses_of }
+import ./scene/rig { Hanging }
+
+pub fn first_picture() -> Picture {
+  Picture { night: night(), hanging: Hanging { kettle: game.level.kettle, feet: waiting_height() } }
+}
+
+pub fn advance(edit picture: Picture, seconds: F64) {
+  picture.seconds += seconds
+  picture.night += (night() - picture.night) * min(seconds * 2.0, 1.0)
+  picture.choice = current_choice()
+  picture.poses = current_poses(picture.choice)
+
+  lines = plumb_lines(game.heap, game.level.kettle)
+  is_won = game.outcome == :won
+  picture.hanging.kettle = game.level.kettle
+  picture.hanging.approach(
+    if is_won { lines[0].landing } else { waiting_height() },
+    is_won,
+    seconds,
+  )
+  picture.plumb_lines = if game.is_open { lines } else { [] }
+}
+
+fn night() -> F64 { F64(game.level_index) / F64(levels.size - 1) }
+
+// The kettle waits higher over a taller heap.
+fn waiting_height() -> F64 {
+  top_row = game.level.start.sections.map(section => section.row).max() else 0
+  -2.9 - 0.5 * F64(top_row)
+}
+
+fn current_poses(choice: Choice?) -> List<Pose> {
+  var poses = poses_of(game.heap.sections)
+  if choice is some(held) {
+    pull = game.hand.pull(game.heap)
+    for index in held.piece.first..=held.piece.last { poses[index].x += pull }
+  }
+
+  poses
+}
+
+fn current_choice() -> Choice? {
+  if not game.is_open { return none }
+  piece = try game.hand.piece(game.heap)
+  Choice {
+    piece,
+    sides: Side.all.filter(side => game.heap.can_slide(piece, side)),
+    aim: game.hand.aim(game.heap),
+  }
+}
