@@ -3,6 +3,7 @@ import ./game
 import ./heap { Side }
 import ./levels { levels }
 import ./scene/marks { Choice, plumb_lines }
+import ./scene/motes { Motes }
 import ./scene/picture { Picture }
 import ./scene/pose { Pose, poses_of }
 import ./scene/rig { Hanging }
@@ -12,7 +13,7 @@ pub fn first_picture() -> Picture {
 }
 
 pub fn advance(edit picture: Picture, seconds: F64) {
-  picture.seconds += seconds
+  game.play_on(seconds)
   picture.night += (night() - picture.night) * min(seconds * 2.0, 1.0)
   picture.choice = current_choice()
   picture.poses = current_poses(picture.choice)
@@ -25,7 +26,20 @@ pub fn advance(edit picture: Picture, seconds: F64) {
     is_won,
     seconds,
   )
-  picture.plumb_lines = if game.is_open { lines } else { [] }
+  picture.plumb_lines = if game.is_open and game.is_still { lines } else { [] }
+  if Window.matches_media("(prefers-reduced-motion: reduce)") {
+    picture.motes = Motes()
+  } else {
+    stir(edit picture, seconds)
+  }
+}
+
+// Moves all that's only there for the look of it.
+fn stir(edit picture: Picture, seconds: F64) {
+  picture.seconds += seconds
+  picture.motes.rise_from(picture.poses, game.playback.motion() == :landing, seconds)
+  picture.motes.steam_from(picture.hanging.spout(), picture.hanging.boil, seconds)
+  picture.motes.advance(seconds)
 }
 
 fn night() -> F64 { F64(game.level_index) / F64(levels.size - 1) }
@@ -37,6 +51,7 @@ fn waiting_height() -> F64 {
 }
 
 fn current_poses(choice: Choice?) -> List<Pose> {
+  if game.playback.poses() is some(moving) { return moving }
   var poses = poses_of(game.heap.sections)
   if choice is some(held) {
     pull = game.hand.pull(game.heap)
@@ -47,7 +62,7 @@ fn current_poses(choice: Choice?) -> List<Pose> {
 }
 
 fn current_choice() -> Choice? {
-  if not game.is_open { return none }
+  if not (game.is_open and game.is_still) { return none }
   piece = try game.hand.piece(game.heap)
   Choice {
     piece,

@@ -1,9 +1,10 @@
 // The state of play, and all that a player can do to it.
 import extra/undo
-import ./attempt { Attempt }
+import ./attempt { Attempt, Outcome }
 import ./hand { Hand, Spot }
 import ./heap { Side }
 import ./levels { levels }
+import ./playback { Playback }
 
 pub type Notice = blocked | nothing_chosen
 
@@ -12,8 +13,14 @@ pub live level = levels[@level_index]
 
 pub var attempt = Attempt(levels[0])
 pub live heap = @attempt.heap
-pub live outcome = @attempt.outcome()
-pub live is_open = @outcome == :undecided
+pub live is_open = @attempt.outcome() == :undecided
+
+// A poke takes effect at once, and the picture catches up, so a quick player never has to wait.
+pub var playback = Playback.idle()
+pub live is_still = @playback.motion() is none
+
+// The outcome isn't announced until the fire has been seen to settle.
+pub live outcome = if @is_still { @attempt.outcome() } else { Outcome.undecided }
 
 pub var hand = Hand()
 pub var notice: Notice? = none
@@ -21,7 +28,8 @@ pub var notice: Notice? = none
 var history = undo.History<Attempt>.new()
 pub live can_undo = @history.can_undo()
 
-pub fn poke_chosen(side: Side) {
+// `pull` is how far the piece has already been dragged.
+pub fn poke_chosen(side: Side, pull: F64 = 0.0) {
   if not @is_open { return }
   piece = @hand.piece(@heap) else {
     @notice = :nothing_chosen
@@ -34,6 +42,7 @@ pub fn poke_chosen(side: Side) {
     return
   }
 
+  @playback = Playback(turn, pull)
   @history.record(before)
   @hand.follow(turn.after, piece)
   @notice = none
@@ -51,14 +60,26 @@ pub fn start_over() {
 
 // Forgets whatever was about the heap that has just been replaced.
 fn drop_everything() {
+  @playback = Playback.idle()
   @hand = Hand()
   @notice = none
 }
 
-pub fn press(spot: Spot) { @hand.press(@heap, spot) }
+pub fn play_on(seconds: F64) {
+  if not @is_still { @playback.advance(seconds) }
+}
+
+// Taking hold of a log skips the rest of the last turn, so that it's held where it really is.
+pub fn press(spot: Spot) {
+  if not @is_open { return }
+  @playback = Playback.idle()
+  @hand.press(@heap, spot)
+}
+
 pub fn move_to(spot: Spot) { @hand.move_to(@heap, spot) }
 pub fn let_go() { @hand.let_go() }
 
 pub fn release() {
-  if @hand.release(@heap) is some(side) { poke_chosen(side) }
+  pull = @hand.pull(@heap)
+  if @hand.release(@heap) is some(side) { poke_chosen(side, pull: pull) }
 }

@@ -14,21 +14,16 @@ pub fn draw_behind(pen: Pen, poses: [Pose], seconds: F64) {
   for pose in poses {
     strength = pose.heat() * pose.air
     if strength <= 0.0 { continue }
+    base = pose.y + row_height * 0.55
     for tongue in 0..3 {
       seed = pose.index * 3 + tongue
       x = pose.x + 0.22 + 0.28 * F64(tongue)
       height = strength * (1.7 + 0.7 * scatter(seed, 1) + 0.45 * flicker(seconds, seed))
       lean = 0.34 * flicker(seconds * 0.7, seed + 50)
-      draw_tongue(pen, x, pose.y + row_height * 0.55, 0.4, height, lean, Color(0xe03a08))
-      draw_tongue(
-        pen,
-        x,
-        pose.y + row_height * 0.55,
-        0.24,
-        height * 0.68,
-        lean * 0.6,
-        Color(0xb8801e),
-      )
+      pen.global_composite_operation = :source_over
+      draw_tongue(pen, x, base, 0.4, height, lean, Color(0xff6412))
+      pen.global_composite_operation = :lighter
+      draw_tongue(pen, x, base, 0.24, height * 0.68, lean * 0.6, Color(0x80681e))
     }
   }
 

@@ -14,6 +14,7 @@ table Bark | light: Color    | dark: Color     | marks: Color {
   alder    | Color(0x8f856d) | Color(0x3a3428) | Color(0x252118)
 }
 
+const char = Color(0x4a1206)
 const ash_gray = Color(0x9a948e)
 
 pub fn draw(pen: Pen, poses: [Pose], seconds: F64) {
@@ -156,7 +157,7 @@ fn draw_ember(pen: Pen, pose: Pose, seconds: F64) {
   rim = Color(0xff8a1e).toward(Color(0x8f1c0c), pose.faded())
   pen.global_alpha = pose.caught() * (1.0 - pose.crumbled()).powi(4)
   trace_body(pen, pose)
-  pen.fill_style = shading(pen, 0.0, row_height, [rim, core, core, rim])
+  pen.fill_style = shading(pen, 0.0, row_height, [char, rim, core, core, core, core, rim, char])
   pen.fill()
 
   pen.global_alpha = pose.caught() * (1.0 - pose.crumbled().powi(3))

@@ -5,6 +5,7 @@ import ./flames
 import ./hearth
 import ./logs
 import ./marks
+import ./motes { Motes }
 import ./paint { Pen }
 import ./pose { Pose }
 import ./rig
@@ -14,6 +15,7 @@ pub data Picture {
   seconds: F64 = 0.0,
   poses: List<Pose> = [],
   hanging: rig.Hanging,
+  motes: Motes = Motes(),
   plumb_lines: List<marks.PlumbLine> = [],
   choice: marks.Choice? = none,
 }
@@ -27,6 +29,7 @@ pub fn Picture.draw(self, pen: Pen, camera: Camera) {
   @hanging.draw(pen, @seconds)
   flames.draw_in_front(pen, @poses, @seconds)
   hearth.draw_in_front(pen, @poses)
+  @motes.draw(pen)
   for line in @plumb_lines { line.draw(pen, @hanging.feet) }
   if @choice is some(choice) { marks.draw_choice(pen, choice, @poses) }
 }

@@ -7,7 +7,7 @@ import ./paint { Color, Pen, fill_oval, fill_shape, oval, set_stroke, shading, s
 
 const crossbar = -8.1
 const handle_height = 2.7
-const iron = "#1d1b20"
+const iron = "#6b6672"
 const enamel = [Color(0x3f8f96), Color(0x2a6f7a), Color(0x1f5560), Color(0x35524f), Color(0xc4763a)]
 
 // `feet` is the y of the kettle's feet, and `boil` runs from 0 when cold to 1 at a rolling boil.
@@ -15,6 +15,8 @@ pub data Hanging { kettle: Kettle, feet: F64, boil: F64 = 0.0 }
 
 fn Hanging.middle(self) -> F64 { F64(@kettle.left + @kettle.right + 1) / 2.0 }
 fn Hanging.radius(self) -> F64 { F64(@kettle.right - @kettle.left) / 2.0 + 0.28 }
+
+pub fn Hanging.spout(self) -> (F64, F64) { (@middle() + @radius() + 0.58, @feet - 1.55) }
 
 // Lets the chain out or takes it in, and heats the water while the kettle is resting.
 pub fn Hanging.approach(edit self, feet: F64, is_resting: Bool, seconds: F64) {
