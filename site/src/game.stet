@@ -1,17 +1,30 @@
 // The state of play, and all that a player can do to it.
+import storage
 import extra/undo
 import ./attempt { Attempt, Outcome }
 import ./hand { Hand, Spot }
 import ./heap { Side }
 import ./levels { levels }
 import ./playback { Playback }
+import ./scores { Scores }
 
 pub type Notice = blocked | nothing_chosen
 
-pub var level_index = 0
+live saved_scores = storage.slot("scores", Scores {})
+pub live scores = @saved_scores.value
+pub live total_stars = levels.sum(each_level => @scores.stars(each_level))
+
+pub var level_index = @scores.first_unwon(levels) else 0
 pub live level = levels[@level_index]
 
-pub var attempt = Attempt(levels[0])
+// After the last level comes any that was skipped.
+pub live next_level = if @level_index + 1 < levels.size {
+  some(@level_index + 1)
+} else {
+  @scores.first_unwon(levels)
+}
+
+pub var attempt = Attempt(@level)
 pub live heap = @attempt.heap
 pub live is_open = @attempt.outcome() == :undecided
 
@@ -46,6 +59,14 @@ pub fn poke_chosen(side: Side, pull: F64 = 0.0) {
   @history.record(before)
   @hand.follow(turn.after, piece)
   @notice = none
+  if @attempt.outcome() == :won { save_score(@level.name, @attempt.pokes.size) }
+}
+
+fn save_score(name: Str, pokes: Int) { @saved_scores.change(it => it.record(name, pokes)) }
+
+pub fn open_level(index: Int) {
+  @level_index = index
+  start_over()
 }
 
 pub fn take_back() {

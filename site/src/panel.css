@@ -25,7 +25,8 @@ section { display: grid; gap: 0.6rem }
 .score { display: flex; flex: none; gap: 1rem; text-align: center }
 
 .message { display: grid; flex: none; align-content: start; gap: 0.8rem; min-height: 9.5rem; font-size: 1rem }
-.message h3 { margin-bottom: 0.25rem; font: italic 500 1.4rem/1.3 var(--font-heading) }
+.message button { min-height: 2.75rem; font-size: 1rem }
+.message h3 { display: flex; align-items: center; justify-content: space-between; margin-bottom: 0.25rem; font: italic 500 1.4rem/1.3 var(--font-heading) }
 .won h3, .notice { color: var(--gold) }
 .lost h3 { color: #ff9d84 }
 

@@ -4,7 +4,9 @@ import ./game
 import ./game { Notice }
 import ./kettle { Ruin }
 import ./levels { levels }
+import ./scores { most_stars, stars_for }
 import ./section { tally }
+import ./stars { Stars }
 
 pub view Panel() {
   <div class="panel">
@@ -33,7 +35,7 @@ view Message() {
   <div class="message" class.won={game.outcome == :won} class.lost={game.outcome is :lost(_)}>
     <div role="status">
       match game.outcome {
-        :won => <h3>"The kettle's on!"</h3>
+        :won => <Praise/>
         :lost(ruin) => {
           <h3>"No tea from this one"</h3>
           <p>"{ruin_text(ruin)} Undo a poke or two, or start over."</p>
@@ -45,7 +47,31 @@ view Message() {
         }
       }
     </div>
+    if game.outcome == :won and game.next_level is some(next) {
+      <button class="primary" autofocus on.click={game.open_level(next)}>
+        "Next fire"<Icon name={icons.arrow_right}/>
+      </button>
+    }
   </div>
+}
+
+view Praise() {
+  (pokes, par) = (game.attempt.pokes.size, game.level.par())
+  taken = pokes.with_noun("poke", "pokes")
+
+  <h3>"The kettle's on!"<Stars count={stars_for(pokes, par)}/></h3>
+  <p>
+    if pokes == par {
+      "You took {taken}, and it can't be done in fewer."
+    } else {
+      "You took {taken}. It can be done in {par}."
+    }
+  </p>
+  if game.scores.first_unwon(levels) is none {
+    <p>
+      "Every fire has had its kettle, and you have {game.total_stars} of {levels.size * most_stars} stars."
+    </p>
+  }
 }
 
 table ruin_text(ruin: Ruin) -> Str {

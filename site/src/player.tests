@@ -1,5 +1,6 @@
 // What the page tests use to see and touch the canvas as a player does.
 import test_tabs { BrowserTab, css, open_blank_tab, wait }
+import ./heap { Poke }
 import ./level { parse_route }
 import ./scene/camera { Camera, row_height }
 
@@ -42,14 +43,20 @@ pub fn point(tab: BrowserTab, column: Int, row: Int) {
   tab.point_at(css("canvas"), x, y)
 }
 
-// Drags a log for each poke of a route.
+pub fn drag(tab: BrowserTab, poke: Poke) {
+  point(tab, poke.column, poke.row)
+  tab.pointer_down()
+  point(tab, poke.column + poke.toward.direction.across, poke.row)
+  tab.pointer_up()
+}
+
 pub fn play(tab: BrowserTab, route: Str) {
-  for poke in parse_route(route) {
-    point(tab, poke.column, poke.row)
-    tab.pointer_down()
-    point(tab, poke.column + poke.toward.direction.across, poke.row)
-    tab.pointer_up()
-  }
+  for poke in parse_route(route) { drag(tab, poke) }
+}
+
+pub fn choose_fire(tab: BrowserTab, number: Int) {
+  tab.click("Choose a fire")
+  tab.click(css(".fires li:nth-child({number}) button"))
 }
 
 pub fn score(tab: BrowserTab) -> Text { tab.texts(css(".score dd")).join(" of ") }

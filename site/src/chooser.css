@@ -1,0 +1,29 @@
+.fires {
+  display: grid;
+  grid-template-columns: repeat(auto-fill, minmax(min(7.5rem, 28%), 1fr));
+  gap: 0.5rem;
+  padding: 0;
+  list-style: none;
+}
+
+li { margin: 0 }
+
+button {
+  display: grid;
+  grid-template-rows: auto 1fr auto;
+  place-items: center;
+  justify-content: stretch;
+  gap: 0.35rem;
+  width: 100%;
+  height: 100%;
+  padding: 0.7rem 0.4rem;
+  border: 1px solid var(--rule);
+  border-radius: 0.6rem;
+  text-align: center;
+  white-space: normal;
+}
+
+button:hover { background: var(--rule) }
+button[aria-current="true"] { border-color: var(--gold) }
+svg { width: 80% }
+.name { font-size: 0.8rem; line-height: 1.25 }

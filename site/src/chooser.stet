@@ -1,0 +1,61 @@
+// A picture of every level, with the stars that it has earned.
+import ./game
+import ./heap { Heap }
+import ./levels { levels }
+import ./piece { pieces }
+import ./scores { most_stars }
+import ./section { columns, rows }
+import ./sheet { Sheet }
+import ./stars { Stars }
+
+pub view Chooser(on.close) {
+  <Sheet title="From dusk until dawn" on.close={on.close()}>
+    <p class="muted">
+      "You have {game.total_stars} of {levels.size * most_stars} stars. Light the fires in any order."
+    </p>
+    <ol class="fires">
+      for index, level in levels key index {
+        <li>
+          <button
+            class="plain"
+            aria-current={if index == game.level_index { "true" } else { "false" }}
+            on.click={
+              game.open_level(index)
+              on.close()
+            }
+          >
+            <Thumbnail heap={level.start}/>
+            <span class="name">"{index + 1}. {level.name}"</span>
+            <Stars count={game.scores.stars(level)}/>
+          </button>
+        </li>
+      }
+    </ol>
+  </Sheet>
+}
+
+view Thumbnail(heap: Heap) {
+  <svg viewBox="0 0 {columns} {rows}" aria-hidden="true">
+    for piece in pieces(heap.sections) key piece.first {
+      first = heap.sections[piece.first]
+      <rect
+        x={first.column}
+        y={rows - 1 - first.row}
+        width={piece.length()}
+        height="0.85"
+        rx="0.3"
+        fill="#87633f"
+      />
+    }
+    for index, ember in heap.sections.filter(section => section.is_ember()) key index {
+      <rect
+        x={ember.column}
+        y={rows - 1 - ember.row}
+        width="1"
+        height="0.85"
+        rx="0.15"
+        fill="#ff7a24"
+      />
+    }
+  </svg>
+}

@@ -1,0 +1,68 @@
+import test_tabs { css, wait }
+import ./levels { levels }
+import ./player { choose_fire, drag, message, open_camp, play, score }
+
+with test_tabs
+
+test "the whole night can be played at par" {
+  set_time_limit(180s)
+  tab = open_camp()
+  for index, level in levels {
+    expect tab.texts(css(".heading h2")) == [level.name]
+    for poke in level.route { drag(tab, poke) }
+    wait(2s)
+    expect tab.name_of(css(".message .stars")) == "3 of 3 stars"
+    if index < 17 { tab.click("Next fire") }
+  }
+
+  expect message(tab).ends_with("Every fire has had its kettle, and you have 54 of 54 stars.")
+  expect not tab.is_visible("Next fire")
+}
+
+test "a win is saved at once, and a worse one doesn't replace it" {
+  tab = open_camp()
+  play(tab, "g3<")
+  tab.reload()
+  expect tab.texts(css(".heading h2")) == ["Ashes to Ashes"]
+  choose_fire(tab, 10)
+  play(tab, "c3> a1> b1> c1>")
+  choose_fire(tab, 3)
+  play(tab, "b2> f1<")
+  tab.click("Start over")
+  play(tab, "f3< f1< e3>")
+  wait(2s)
+  expect message(tab) == "The kettle's on! You took 3 pokes. It can be done in 2."
+  expect tab.name_of(css(".message .stars")) == "2 of 3 stars"
+  tab.click("Choose a fire")
+  expect tab.has_text(css("dialog"), "You have 9 of 54 stars.")
+  expect tab.name_of(css(".fires li:nth-child(2) .stars")) == "0 of 3 stars"
+  expect tab.name_of(css(".fires li:nth-child(3) .stars")) == "3 of 3 stars"
+}
+
+test "another fire starts afresh, even in the middle of a turn" {
+  tab = open_camp()
+  play(tab, "c3<")
+  choose_fire(tab, 6)
+  wait(1s)
+  expect score(tab) == "0 of 3" and tab.is_disabled("Undo")
+  expect tab.texts(css(".ledger li")) == ["13 wood", "1 ember", "0 ash"]
+}
+
+test "two tabs add to the same scores, and each stays on its own fire" {
+  (one, two) = (open_camp(), open_camp())
+  choose_fire(two, 2)
+  play(one, "g3<")
+  play(two, "b2>")
+  expect one.texts(css(".heading h2")) == ["First Poke"]
+  one.click("Choose a fire")
+  expect one.has_text(css("dialog"), "You have 6 of 54 stars.")
+}
+
+test "scores that can't be read leave the game playable" {
+  tab = open_camp()
+  tab.store(:local, "scores", "soot")
+  tab.reload()
+  play(tab, "g3<")
+  wait(2s)
+  expect message(tab) == "The kettle's on! You took 1 poke, and it can't be done in fewer."
+}

@@ -1,0 +1,15 @@
+import icons { Icon }
+import widgets/dialog { Dialog }
+
+// A dialog with a title and a button that closes it.
+pub view Sheet(title: Str, children: view(), on.close) {
+  <Dialog class="camp-sheet" aria-label={title} on.close={on.close()}>
+    <header>
+      <h2>{title}</h2>
+      <button class="ghost icon" aria-label="Close" on.click={on.close()}>
+        <Icon name={icons.x}/>
+      </button>
+    </header>
+    children()
+  </Dialog>
+}
