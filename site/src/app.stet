@@ -1,13 +1,14 @@
 import icons { Icon }
 import widgets/tooltips { Tooltips }
 import ./chooser { Chooser }
+import ./commands { handle_key }
 import ./panel { Panel }
 import ./stage { Stage }
 
 var is_choosing = false
 
 view Page() {
-  <main class="camp dark">
+  <main class="camp dark" on.keydown={handle_key(event)}>
     <header>
       <h1>"Let the Fire Settle"</h1>
       <Tool label="Choose a fire" icon={icons.layout_grid} on.press={@is_choosing = true}/>

@@ -98,6 +98,7 @@ pub fn press(spot: Spot) {
 }
 
 pub fn move_to(spot: Spot) { @hand.move_to(@heap, spot) }
+pub fn choose_next(step: Int) { @hand.choose_next(@heap, step) }
 pub fn let_go() { @hand.let_go() }
 
 pub fn release() {

@@ -5,7 +5,7 @@ import ./game
 import ./hand { Cursor, Spot }
 import ./scene/camera { Camera }
 import ./scene/paint { Pen }
-import ./wording { describe_scene }
+import ./wording { describe_piece, describe_scene }
 
 // The pointer that's down. Other fingers are ignored until it lifts.
 var pressing: Int? = none
@@ -24,6 +24,9 @@ pub view Stage() {
     on.pointerleave={cancel(event)}
     on.mount={await animate(element)}
   ></canvas>
+  <p class="chosen sr-only" aria-live="polite">
+    if game.hand.piece(game.heap) is some(piece) { {describe_piece(game.heap, piece)} }
+  </p>
 }
 
 fn is_followed(event: PointerEvent) -> Bool { @pressing is none or @pressing == event.id }

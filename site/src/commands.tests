@@ -1,0 +1,51 @@
+import test_tabs { css, wait }
+import ./player { message, open_camp, point, score }
+
+with test_tabs
+
+test "a fire can be won with the keyboard alone" {
+  tab = open_camp()
+  tab.press("left")
+  expect message(tab) == "Choose a log first, with the up and down keys."
+  for key in ["down", "down", "down", "up"] { tab.press(key) }
+  expect tab.texts(css(".chosen")) == ["Row 3, from column 7: wood, wood."]
+  tab.press("left")
+  wait(2s)
+  tab.press("enter")
+  expect tab.texts(css(".heading h2")) == ["Ashes to Ashes"]
+  for key in ["down", "left", "right", "z"] { tab.press(key) }
+  expect score(tab) == "1 of 1"
+  tab.press("r")
+  expect score(tab) == "0 of 1"
+}
+
+test "a key that's held pokes once" {
+  tab = open_camp()
+  tab.press("down")
+  tab.key_down("left")
+  tab.key_repeat("left")
+  tab.key_up("left")
+  expect score(tab) == "1 of 1"
+}
+
+test "a key ends a drag, so letting go doesn't poke again" {
+  tab = open_camp()
+  point(tab, 3, 2)
+  tab.pointer_down()
+  point(tab, 2, 2)
+  tab.press("left")
+  point(tab, 1, 2)
+  tab.pointer_up()
+  expect score(tab) == "1 of 1"
+}
+
+test "keys don't reach the fire through a dialog" {
+  tab = open_camp()
+  tab.press("down")
+  tab.click("Choose a fire")
+  tab.press("left")
+  tab.press("escape")
+  expect score(tab) == "0 of 1"
+  tab.press("left")
+  expect score(tab) == "1 of 1"
+}
