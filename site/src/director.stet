@@ -1,7 +1,9 @@
 // Works out what each frame shows, from the state of play and the time.
+import ./forecast { Forecast, forecast_of }
 import ./game
 import ./heap { Side }
 import ./levels { levels }
+import ./piece { Piece }
 import ./scene/marks { Choice, plumb_lines }
 import ./scene/motes { Motes }
 import ./scene/picture { Picture }
@@ -17,21 +19,39 @@ pub fn advance(edit picture: Picture, seconds: F64) {
   picture.night += (night() - picture.night) * min(seconds * 2.0, 1.0)
   picture.choice = current_choice()
   picture.poses = current_poses(picture.choice)
-
-  lines = plumb_lines(game.heap, game.level.kettle)
-  is_won = game.outcome == :won
-  picture.hanging.kettle = game.level.kettle
-  picture.hanging.approach(
-    if is_won { lines[0].landing } else { waiting_height() },
-    is_won,
-    seconds,
-  )
-  picture.plumb_lines = if game.is_open and game.is_still { lines } else { [] }
+  show_aim(edit picture, seconds)
+  move_kettle(edit picture, seconds)
   if Window.matches_media("(prefers-reduced-motion: reduce)") {
     picture.motes = Motes()
   } else {
     stir(edit picture, seconds)
   }
+}
+
+fn show_aim(edit picture: Picture, seconds: F64) {
+  aim = aim_of(picture.choice)
+  picture.forecast = forecast_for(aim) else Forecast {}
+  if (if game.is_still { aim } else { game.playback.sliding() }) is some((piece, side)) {
+    picture.poker.push(piece, side, picture.poses, seconds)
+  } else {
+    picture.poker.withdraw(seconds)
+  }
+}
+
+fn aim_of(choice: Choice?) -> (Piece, Side)? { (try choice?.piece, try choice?.aim) }
+
+fn forecast_for(aim: (Piece, Side)?) -> Forecast? {
+  (piece, side) = try aim
+  forecast_of(try game.heap.poked(game.heap.poke_for(piece, side)))
+}
+
+fn move_kettle(edit picture: Picture, seconds: F64) {
+  lines = plumb_lines(game.heap, game.level.kettle)
+  is_won = game.outcome == :won
+  height = if is_won { lines[0].landing } else { waiting_height() }
+  picture.hanging.kettle = game.level.kettle
+  picture.hanging.approach(height, is_won, seconds)
+  picture.plumb_lines = if game.is_open and game.is_still { lines } else { [] }
 }
 
 // Moves all that's only there for the look of it.

@@ -1,5 +1,6 @@
 // Plays a turn out slowly enough to follow. The rules have already decided all of it.
-import ./heap { Turn }
+import ./heap { Side, Turn }
+import ./piece { Piece }
 import ./scene/camera { row_height }
 import ./scene/paint { mix }
 import ./scene/pose { Pose, poses_of }
@@ -16,7 +17,7 @@ pub type Motion = slide | fall | landing | burn
 
 data Shot { motion: Motion, seconds: F64, from: List<Pose>, to: List<Pose> }
 
-pub type Playback { shots: List<Shot> = [], elapsed: F64 = 0.0 }
+pub type Playback { pushed: (Piece, Side)? = none, shots: List<Shot> = [], elapsed: F64 = 0.0 }
 
 pub fn Playback.idle() -> Playback { Playback {} }
 
@@ -37,7 +38,10 @@ pub fn Playback.new(turn: Turn, pull: F64) -> Playback {
     })
   }
 
-  Playback { shots: shots + falling(turn.burnt, turn.after.sections) }
+  Playback {
+    pushed: (turn.piece, turn.toward),
+    shots: shots + falling(turn.burnt, turn.after.sections),
+  }
 }
 
 fn falling(before: [Section], after: [Section]) -> List<Shot> {
@@ -52,6 +56,10 @@ fn falling(before: [Section], after: [Section]) -> List<Shot> {
 
 // This is none once the turn is over.
 pub fn Playback.motion(self) -> Motion? { @shots.first()?.motion }
+
+pub fn Playback.sliding(self) -> (Piece, Side)? {
+  if @motion() == :slide { @pushed } else { none }
+}
 
 pub fn Playback.advance(edit self, seconds: F64) {
   @elapsed += seconds

@@ -1,5 +1,6 @@
 // What's drawn over the fire to help the player.
 import browser
+import ../forecast { Forecast }
 import ../heap { Heap, Side }
 import ../kettle { Kettle, top_of }
 import ../piece { Piece }
@@ -42,6 +43,7 @@ pub fn draw_choice(pen: Pen, choice: Choice, poses: [Pose]) {
   pen.round_rect(first.x, first.y - 0.01, length, row_height + 0.02, 0.22)
   pen.stroke()
   for side in choice.sides {
+    if choice.aim is some(aim) and aim != side { continue }
     x = if side == :left { first.x - 0.45 } else { first.x + length + 0.45 }
     draw_arrow(pen, x, first.middle().1, side, choice.aim == side)
   }
@@ -55,4 +57,48 @@ fn draw_arrow(pen: Pen, x: F64, y: F64, side: Side, is_aimed: Bool) {
   pen.stroke()
   set_stroke(pen, if is_aimed { soot } else { cream }, 0.06)
   stroke_line(pen, [(x - way * 0.04, y - 0.12), (x + way * 0.08, y), (x - way * 0.04, y + 0.12)])
+}
+
+pub fn draw_forecast(pen: Pen, forecast: Forecast, poses: [Pose]) {
+  pen.set_line_dash([0.12, 0.12])
+  for landing in forecast.landings {
+    pen.begin_path()
+    pen.round_rect(
+      F64(landing.column) + 0.06,
+      top_of_row(F64(landing.row)) + 0.06,
+      F64(landing.length) - 0.12,
+      row_height - 0.12,
+      0.18,
+    )
+    set_stroke(pen, soot, 0.09)
+    pen.stroke()
+    set_stroke(pen, "#a8dcff", 0.045)
+    pen.stroke()
+  }
+
+  pen.set_line_dash(List<F64>())
+  for index in forecast.catching { draw_flame_badge(pen, poses[index]) }
+  for index in forecast.crumbling { draw_cross_badge(pen, poses[index]) }
+}
+
+fn draw_flame_badge(pen: Pen, pose: Pose) {
+  (x, y) = pose.middle()
+  pen.fill_style = soot
+  fill_oval(pen, x, y, 0.24, 0.24)
+  pen.fill_style = "#ffb02e"
+  pen.begin_path()
+  pen.move_to(x, y - 0.18)
+  pen.bezier_curve_to(x + 0.18, y - 0.02, x + 0.15, y + 0.15, x, y + 0.15)
+  pen.bezier_curve_to(x - 0.13, y + 0.15, x - 0.16, y + 0.02, x - 0.1, y - 0.07)
+  pen.quadratic_curve_to(x - 0.02, y + 0.02, x, y - 0.18)
+  pen.fill()
+}
+
+fn draw_cross_badge(pen: Pen, pose: Pose) {
+  (x, y) = pose.middle()
+  pen.fill_style = soot
+  fill_oval(pen, x, y, 0.24, 0.24)
+  set_stroke(pen, "#e2deda", 0.06)
+  stroke_line(pen, [(x - 0.09, y - 0.09), (x + 0.09, y + 0.09)])
+  stroke_line(pen, [(x - 0.09, y + 0.09), (x + 0.09, y - 0.09)])
 }

@@ -1,4 +1,5 @@
 // The whole scene, from the back to the front.
+import ../forecast { Forecast }
 import ./backdrop
 import ./camera { Camera }
 import ./flames
@@ -7,6 +8,7 @@ import ./logs
 import ./marks
 import ./motes { Motes }
 import ./paint { Pen }
+import ./poker { Poker }
 import ./pose { Pose }
 import ./rig
 
@@ -16,6 +18,8 @@ pub data Picture {
   poses: List<Pose> = [],
   hanging: rig.Hanging,
   motes: Motes = Motes(),
+  poker: Poker = Poker(),
+  forecast: Forecast = Forecast {},
   plumb_lines: List<marks.PlumbLine> = [],
   choice: marks.Choice? = none,
 }
@@ -31,5 +35,7 @@ pub fn Picture.draw(self, pen: Pen, camera: Camera) {
   hearth.draw_in_front(pen, @poses)
   @motes.draw(pen)
   for line in @plumb_lines { line.draw(pen, @hanging.feet) }
+  @poker.draw(pen)
+  marks.draw_forecast(pen, @forecast, @poses)
   if @choice is some(choice) { marks.draw_choice(pen, choice, @poses) }
 }

@@ -1,0 +1,37 @@
+import test_tabs { BrowserTab, css, wait }
+import ./heap { Poke, heap_of }
+import ./player { choose_fire, open_camp, pixel_of, point, score }
+
+test "a forecast has what catches, what crumbles and where logs land" {
+  turn =
+    heap_of("==== .++..*").poked(Poke { column: 0, row: 1, toward: :right }) else panic("refused")
+  expect forecast_of(turn) == Forecast {
+    catching: [3, 4],
+    crumbling: [0, 1],
+    landings: [Landing { column: 1, row: 0, length: 4 }],
+  }
+}
+
+fn badge_at(tab: BrowserTab, column: F64, row: F64) -> Str {
+  (x, y) = pixel_of(tab, column, row)
+  color = tab.color_at(css("canvas"), x, y)
+  match (color.r, color.g, color.b) {
+    (255, 176, 46) => "flame"
+    (226, 222, 218) => "cross"
+    else => "none"
+  }
+}
+
+test "aiming a poke marks the canvas, and looking away clears it" with test_tabs {
+  tab = open_camp()
+  choose_fire(tab, 2)
+  point(tab, 2, 1)
+  point(tab, 3, 1)
+  wait(400ms)
+  expect [5.0, 6.0, 7.0].map(column => badge_at(tab, column, 2.0)) == ["none", "flame", "flame"]
+  expect badge_at(tab, 6.0, 1.0) == "cross"
+  expect [6.0, 7.0].map(column => badge_at(tab, column, 0.0)) == ["none", "flame"]
+  point(tab, 3, 3)
+  wait(400ms)
+  expect badge_at(tab, 6.0, 2.0) == "none" and score(tab) == "0 of 1"
+}
