@@ -2,7 +2,14 @@
 import widgets/shortcuts { Command }
 import ./game
 
-pub type Action = choose_previous | choose_next | poke_left | poke_right | take_back | start_over
+pub type Action =
+  | choose_previous
+  | choose_next
+  | poke_left
+  | poke_right
+  | take_back
+  | start_over
+  | hint
 
 pub const commands: List<Command<Action>> = [
   Command { id: :choose_next, label: "Choose the next log", keys: "down" },
@@ -11,6 +18,7 @@ pub const commands: List<Command<Action>> = [
   Command { id: :poke_right, label: "Poke it right", keys: "right" },
   Command { id: :take_back, label: "Undo", keys: "z" },
   Command { id: :start_over, label: "Start over", keys: "r" },
+  Command { id: :hint, label: "Hint", keys: "h" },
 ]
 
 var listener = shortcuts.Listener()
@@ -25,5 +33,6 @@ pub fn handle_key(event: KeyEvent) {
     :poke_right => if not event.repeat { game.poke_chosen(:right) }
     :take_back => game.take_back()
     :start_over => game.start_over()
+    :hint => game.ask_for_hint()
   }
 }

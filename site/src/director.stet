@@ -19,6 +19,7 @@ pub fn advance(edit picture: Picture, seconds: F64) {
   picture.night += (night() - picture.night) * min(seconds * 2.0, 1.0)
   picture.choice = current_choice()
   picture.poses = current_poses(picture.choice)
+  picture.hint = current_hint()
   show_aim(edit picture, seconds)
   move_kettle(edit picture, seconds)
   if Window.matches_media("(prefers-reduced-motion: reduce)") {
@@ -89,4 +90,9 @@ fn current_choice() -> Choice? {
     sides: Side.all.filter(side => game.heap.can_slide(piece, side)),
     aim: game.hand.aim(game.heap),
   }
+}
+
+fn current_hint() -> (Piece, Side)? {
+  some(:hint(:next(poke, _))) = game.notice else return none
+  (try game.heap.piece_at(poke.column, poke.row), poke.toward)
 }

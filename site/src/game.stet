@@ -4,11 +4,17 @@ import extra/undo
 import ./attempt { Attempt, Outcome }
 import ./hand { Hand, Spot }
 import ./heap { Side }
+import ./hint { Hint, hint_from, hint_on_route }
 import ./levels { levels }
 import ./playback { Playback }
 import ./scores { Scores }
+import ./search { Finding, Search }
 
-pub type Notice = blocked | nothing_chosen
+// A hint's search pauses between slices to let the page draw, and gives up after the last.
+const search_slices = 100
+const heaps_in_slice = 10
+
+pub type Notice = blocked | nothing_chosen | thinking | hint(Hint)
 
 live saved_scores = storage.slot("scores", Scores {})
 pub live scores = @saved_scores.value
@@ -58,7 +64,7 @@ pub fn poke_chosen(side: Side, pull: F64 = 0.0) {
   @playback = Playback(turn, pull)
   @history.record(before)
   @hand.follow(turn.after, piece)
-  @notice = none
+  clear_notice()
   if @attempt.outcome() == :won { save_score(@level.name, @attempt.pokes.size) }
 }
 
@@ -83,7 +89,35 @@ pub fn start_over() {
 fn drop_everything() {
   @playback = Playback.idle()
   @hand = Hand()
+  clear_notice()
+}
+
+fn clear_notice() {
+  ask_for_hint.stop()
   @notice = none
+}
+
+pub action ask_for_hint() {
+  skip if running
+
+  if not @is_open { return }
+  hint = hint_on_route(@level, @attempt) else await search_for_hint()
+  @notice = :hint(hint)
+  if hint is :next(poke, _) and @heap.piece_at(poke.column, poke.row) is some(piece) {
+    @hand.choose(piece)
+  }
+}
+
+fn search_for_hint() -> Hint {
+  @notice = :thinking
+  var search = Search(@heap, @attempt.kettle), finding = Finding.unfinished
+  for _ in 0..search_slices {
+    await sleep(5ms)
+    finding = search.advance(heaps_in_slice)
+    if finding != :unfinished { break }
+  }
+
+  hint_from(finding, @level, @attempt)
 }
 
 pub fn play_on(seconds: F64) {

@@ -24,12 +24,6 @@ section { display: grid; gap: 0.6rem }
 .heading hgroup, .score div { display: grid; gap: 0.15rem }
 .score { display: flex; flex: none; gap: 1rem; text-align: center }
 
-.message { display: grid; flex: none; align-content: start; gap: 0.8rem; min-height: 9.5rem; font-size: 1rem }
-.message button { min-height: 2.75rem; font-size: 1rem }
-.message h3 { display: flex; align-items: center; justify-content: space-between; margin-bottom: 0.25rem; font: italic 500 1.4rem/1.3 var(--font-heading) }
-.won h3, .notice { color: var(--gold) }
-.lost h3 { color: #ff9d84 }
-
 .needs ul { display: grid; gap: 0.45rem }
 .needs li { position: relative; display: flex; align-items: center; gap: 0.6rem; color: var(--muted-foreground); transition: color 0.3s }
 .needs .met { color: #a9e39a }
@@ -49,5 +43,4 @@ section { display: grid; gap: 0.6rem }
 @media (max-aspect-ratio: 1/1), (max-width: 36rem), (max-height: 38rem) {
   .panel { gap: 0.9rem; padding: 0.75rem 1rem 1.25rem }
   .controls { order: -1; margin-top: 0 }
-  .message { min-height: 4.5rem; font-size: 0.95rem }
 }

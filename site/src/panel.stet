@@ -4,6 +4,7 @@ import ./game
 import ./game { Notice }
 import ./kettle { Ruin }
 import ./levels { levels }
+import ./message { Message }
 import ./scores { most_stars, stars_for }
 import ./section { tally }
 import ./stars { Stars }
@@ -29,61 +30,6 @@ view Heading() {
       <div><dt class="eyebrow">"Par"</dt><dd class="muted">{game.level.par()}</dd></div>
     </dl>
   </div>
-}
-
-view Message() {
-  <div class="message" class.won={game.outcome == :won} class.lost={game.outcome is :lost(_)}>
-    <div role="status">
-      match game.outcome {
-        :won => <Praise/>
-        :lost(ruin) => {
-          <h3>"No tea from this one"</h3>
-          <p>"{ruin_text(ruin)} Undo a poke or two, or start over."</p>
-        }
-        :undecided => {
-          <p class.notice={game.notice is not none}>
-            if game.notice is some(notice) { {notice_text(notice)} } else { {game.level.advice} }
-          </p>
-        }
-      }
-    </div>
-    if game.outcome == :won and game.next_level is some(next) {
-      <button class="primary" autofocus on.click={game.open_level(next)}>
-        "Next fire"<Icon name={icons.arrow_right}/>
-      </button>
-    }
-  </div>
-}
-
-view Praise() {
-  (pokes, par) = (game.attempt.pokes.size, game.level.par())
-  taken = pokes.with_noun("poke", "pokes")
-
-  <h3>"The kettle's on!"<Stars count={stars_for(pokes, par)}/></h3>
-  <p>
-    if pokes == par {
-      "You took {taken}, and it can't be done in fewer."
-    } else {
-      "You took {taken}. It can be done in {par}."
-    }
-  </p>
-  if game.scores.first_unwon(levels) is none {
-    <p>
-      "Every fire has had its kettle, and you have {game.total_stars} of {levels.size * most_stars} stars."
-    </p>
-  }
-}
-
-table ruin_text(ruin: Ruin) -> Str {
-  :gone_out   => "The last ember has gone out."
-  :burnt_flat => "There isn't enough wood left off the ground to hold the kettle."
-}
-
-fn notice_text(notice: Notice) -> Text {
-  match notice {
-    :blocked => "That log has no room to slide that way."
-    :nothing_chosen => "Choose a log first, with the up and down keys."
-  }
 }
 
 view Needs() {
@@ -135,6 +81,9 @@ view Controls() {
     </button>
     <button disabled={not game.can_undo} on.click={game.start_over()}>
       <Icon name={icons.rotate_ccw}/>"Start over"
+    </button>
+    <button disabled={not game.is_open} on.click={game.ask_for_hint()}>
+      <Icon name={icons.lightbulb}/>"Hint"
     </button>
   </div>
 }

@@ -102,3 +102,20 @@ fn draw_cross_badge(pen: Pen, pose: Pose) {
   stroke_line(pen, [(x - 0.09, y - 0.09), (x + 0.09, y + 0.09)])
   stroke_line(pen, [(x - 0.09, y + 0.09), (x + 0.09, y - 0.09)])
 }
+
+// Chevrons ripple along a log in the way that it should be poked.
+pub fn draw_hint(pen: Pen, piece: Piece, side: Side, poses: [Pose], seconds: F64) {
+  way = F64(side.direction.across)
+  for index in piece.first..=piece.last {
+    (middle, y) = poses[index].middle()
+    x = middle + 0.07 * (seconds * 5.0 - way * middle).sin()
+    for (color, width) in [(soot, 0.19), ("#a9e39a", 0.1)] {
+      set_stroke(pen, color, width)
+      stroke_line(pen, [
+        (x - way * 0.09, y - 0.19),
+        (x + way * 0.09, y),
+        (x - way * 0.09, y + 0.19),
+      ])
+    }
+  }
+}

@@ -1,5 +1,7 @@
 // The whole scene, from the back to the front.
 import ../forecast { Forecast }
+import ../heap { Side }
+import ../piece { Piece }
 import ./backdrop
 import ./camera { Camera }
 import ./flames
@@ -20,6 +22,7 @@ pub data Picture {
   motes: Motes = Motes(),
   poker: Poker = Poker(),
   forecast: Forecast = Forecast {},
+  hint: (Piece, Side)? = none,
   plumb_lines: List<marks.PlumbLine> = [],
   choice: marks.Choice? = none,
 }
@@ -36,6 +39,7 @@ pub fn Picture.draw(self, pen: Pen, camera: Camera) {
   @motes.draw(pen)
   for line in @plumb_lines { line.draw(pen, @hanging.feet) }
   @poker.draw(pen)
+  if @hint is some((piece, side)) { marks.draw_hint(pen, piece, side, @poses, @seconds) }
   marks.draw_forecast(pen, @forecast, @poses)
   if @choice is some(choice) { marks.draw_choice(pen, choice, @poses) }
 }

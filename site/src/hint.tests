@@ -1,0 +1,60 @@
+import test_tabs { css, wait }
+import ./levels { levels }
+import ./player { choose_fire, message, open_camp, play }
+
+test "a player who follows the hints from the start is always on the route" {
+  level = levels[each(0..levels.size)]
+  var attempt = Attempt(level)
+  while hint_on_route(level, attempt) is some(:next(poke, to_go)) {
+    expect attempt.pokes.size + to_go == level.par()
+    piece = attempt.heap.piece_at(poke.column, poke.row) else panic("the hint points at air")
+    _ = attempt.poke(attempt.heap.poke_for(piece, poke.toward))
+  }
+
+  expect attempt.outcome() == :won
+}
+
+test "hints lead to a win from off the route, and choose the log to poke" with test_tabs {
+  tab = open_camp()
+  choose_fire(tab, 3)
+  tab.click("Hint")
+  expect message(tab) == "Poke the marked log to the right. That leaves 1 more poke to find."
+  play(tab, "f3<")
+  tab.click("Hint")
+  wait(2s)
+  expect message(tab) == "Poke the marked log to the left. That leaves 1 more poke to find."
+  expect tab.has_text(css(".chosen"), "Row 1, from column 6:")
+  tab.press("left")
+  tab.press("h")
+  wait(2s)
+  expect message(tab) == "Poke the marked log to the right. That's all it needs."
+  tab.press("right")
+  wait(2s)
+  expect tab.is_visible("The kettle's on!") and tab.is_disabled("Hint")
+}
+
+test "a hint says how far to go back" with test_tabs {
+  tab = open_camp()
+  choose_fire(tab, 4)
+  play(tab, "e2> b2<")
+  tab.click("Hint")
+  wait(2s)
+  expect message(tab) == "This fire can't be won from here. Undo 1 poke to get back on track."
+  choose_fire(tab, 3)
+  play(tab, "b1<")
+  tab.click("Hint")
+  wait(2s)
+  expect message(tab) == "There's no quick way from here. Undo 1 poke to get back on track."
+}
+
+test "a hint that's still being worked out is dropped when the heap changes" with test_tabs {
+  (key, advice) = each(("z", "Wood catches where"), ("right", "Par has slipped by"))
+  tab = open_camp()
+  choose_fire(tab, 3)
+  play(tab, "b1<")
+  tab.click("Hint")
+  expect message(tab) == "Staring into the flames…"
+  tab.press(key)
+  wait(2s)
+  expect message(tab).starts_with(advice)
+}

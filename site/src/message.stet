@@ -1,0 +1,94 @@
+// What the page has to say just now: advice, a hint or a verdict.
+import icons { Icon }
+import ./game { Notice }
+import ./hint { Hint }
+import ./kettle { Ruin }
+import ./levels { levels }
+import ./scores { most_stars, stars_for }
+import ./stars { Stars }
+
+pub view Message() {
+  <div class="message" class.won={game.outcome == :won} class.lost={game.outcome is :lost(_)}>
+    <div role="status">
+      match game.outcome {
+        :won => <Praise/>
+        :lost(ruin) => {
+          <h3>"No tea from this one"</h3>
+          <p>"{ruin_text(ruin)} Undo a poke or two, or start over."</p>
+        }
+        :undecided => <Advice/>
+      }
+    </div>
+    if game.outcome == :won and game.next_level is some(next) {
+      <button class="primary" autofocus on.click={game.open_level(next)}>
+        "Next fire"<Icon name={icons.arrow_right}/>
+      </button>
+    }
+  </div>
+}
+
+view Advice() {
+  if game.notice is some(notice) {
+    <p class="notice">{notice_text(notice)}</p>
+  } else if game.is_open and game.attempt.pokes.size >= game.level.par() {
+    <p>"Par has slipped by. Play on, undo, or ask for a hint to see if there's still a way."</p>
+  } else {
+    <p>{game.level.advice}</p>
+  }
+}
+
+view Praise() {
+  (pokes, par) = (game.attempt.pokes.size, game.level.par())
+  taken = pokes.with_noun("poke", "pokes")
+
+  <h3>"The kettle's on!"<Stars count={stars_for(pokes, par)}/></h3>
+  <p>
+    if pokes == par {
+      "You took {taken}, and it can't be done in fewer."
+    } else {
+      "You took {taken}. It can be done in {par}."
+    }
+  </p>
+  if game.scores.first_unwon(levels) is none {
+    <p>
+      "Every fire has had its kettle, and you have {game.total_stars} of {levels.size * most_stars} stars."
+    </p>
+  }
+}
+
+table ruin_text(ruin: Ruin) -> Str {
+  :gone_out   => "The last ember has gone out."
+  :burnt_flat => "There isn't enough wood left off the ground to hold the kettle."
+}
+
+fn notice_text(notice: Notice) -> Text {
+  match notice {
+    :blocked => "That log has no room to slide that way."
+    :nothing_chosen => "Choose a log first, with the up and down keys."
+    :thinking => "Staring into the flames…"
+    :hint(hint) => hint_text(hint)
+  }
+}
+
+fn hint_text(hint: Hint) -> Text {
+  match hint {
+    :next(poke, to_go) => {
+      rest = if to_go == 1 {
+        "That's all it needs."
+      } else {
+        "That leaves {(to_go - 1).with_noun("more poke", "more pokes")} to find."
+      }
+
+      "Poke the marked log to the {poke.toward.name}. {rest}"
+    }
+    :go_back(pokes, is_hopeless) => {
+      why = if is_hopeless {
+        "This fire can't be won from here."
+      } else {
+        "There's no quick way from here."
+      }
+
+      "{why} Undo {pokes.with_noun("poke", "pokes")} to get back on track."
+    }
+  }
+}
