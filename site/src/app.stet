@@ -2,20 +2,25 @@ import icons { Icon }
 import widgets/tooltips { Tooltips }
 import ./chooser { Chooser }
 import ./commands { handle_key }
+import ./help { Help }
 import ./panel { Panel }
 import ./stage { Stage }
 
-var is_choosing = false
+type Overlay = chooser | help
+
+var overlay: Overlay? = none
 
 view Page() {
   <main class="camp dark" on.keydown={handle_key(event)}>
     <header>
       <h1>"Let the Fire Settle"</h1>
-      <Tool label="Choose a fire" icon={icons.layout_grid} on.press={@is_choosing = true}/>
+      <Tool label="Choose a fire" icon={icons.layout_grid} on.press={@overlay = :chooser}/>
+      <Tool label="How to play" icon={icons.circle_question_mark} on.press={@overlay = :help}/>
     </header>
     <Stage/>
     <Panel/>
-    if @is_choosing { <Chooser on.close={@is_choosing = false}/> }
+    if @overlay == :chooser { <Chooser on.close={@overlay = none}/> }
+    if @overlay == :help { <Help on.close={@overlay = none}/> }
     <Tooltips/>
   </main>
 }

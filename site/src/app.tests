@@ -84,3 +84,16 @@ test "the kettle comes down onto a rest, and goes back up after Undo" {
 }
 
 fn is_enamel(color: TestColor) -> Bool { color.g > color.r + 30 }
+
+test "the page and its dialogs fit a phone" {
+  tab = open_camp()
+  tab.resize(340, 640)
+  expect not tab.overflows_horizontally(css("html"))
+  for (button, words) in [
+    ("How to play", "never burns again"), ("Choose a fire", "18. First Light"),
+  ] {
+    tab.click(button)
+    expect tab.has_text(css("dialog"), words) and not tab.overflows_horizontally(css("dialog"))
+    tab.click("Close")
+  }
+}

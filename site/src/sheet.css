@@ -1,3 +1,3 @@
 .camp-sheet { width: 54rem; max-width: calc(100vw - 1.5rem); background: var(--soot); color: var(--cream) }
 header { display: flex; align-items: center; justify-content: space-between }
-h2 { margin: 0; font-size: 1.5rem; font-weight: 500 }
+h2 { margin: 0; font: 500 1.6rem/1.2 var(--font-heading) }

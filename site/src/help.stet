@@ -1,0 +1,61 @@
+import icons { Icon }
+import widgets/shortcuts
+import ./commands { commands }
+import ./scores { near_par }
+import ./sheet { Sheet }
+
+pub view Help(on.close) {
+  <Sheet title="How to tend the fire" on.close={on.close()}>
+    <div class="help">
+      <section>
+        <h3>"The aim"</h3>
+        <p>
+          "Make a rest for the kettle. Each foot needs unburnt wood, at the same height. Everything between the feet has to lie lower, and include an ember with nothing on top of it."
+        </p>
+        <p>
+          "Par is the fewest pokes that can do it, and earns three stars. Up to {near_par} more earns two."
+        </p>
+      </section>
+      <section>
+        <h3>"A poke"</h3>
+        <p>
+          "Drag a log sideways, or tap it and then one of its arrows. It slides one notch, and the fire takes one step."
+        </p>
+        <p>
+          "Before and after that step, any piece with nothing under it falls whole until it lands."
+        </p>
+      </section>
+      <Burning/>
+      <section>
+        <h3>"Looking ahead"</h3>
+        <p>
+          "Hold a drag, or point at an arrow, to see what that poke would do. Drag back to think again."
+        </p>
+        <ul class="legend">
+          <li class="catches"><Icon name={icons.flame}/>"This section will catch."</li>
+          <li><Icon name={icons.x}/>"This one will crumble."</li>
+          <li class="lands"><Icon name={icons.square_dashed}/>"A piece will land here."</li>
+        </ul>
+      </section>
+      <section class="keys">
+        <h3>"Keys"</h3>
+        <shortcuts.Sheet commands={commands}/>
+      </section>
+    </div>
+  </Sheet>
+}
+
+view Burning() {
+  <section>
+    <h3>"The fire"</h3>
+    <ol class="stages">
+      <li class="wood">"Wood"</li>
+      <li class="blazing">"Blazing"</li>
+      <li class="fading">"Fading"</li>
+      <li class="ash">"Ash"</li>
+    </ol>
+    <p>
+      "A section moves on one stage if it touches both an ember and open air. Corners don't count. Otherwise it stays as it is, so a lone or smothered ember keeps glowing. Ash holds nothing up, and never burns again."
+    </p>
+  </section>
+}
