@@ -15,7 +15,7 @@ pub const levels: List<Level> = [
   ),
   Level(
     "Ashes to Ashes",
-    "Each poke lets the fire take a step. Bright embers fade, faded ones crumble, and whatever they held up drops.",
+    "Each poke lets the fire take a step. Embers that touch burn each other to ash, and whatever they held up drops. Those two dark ones are about to go.",
     """
       .....===.
       .==...++.
@@ -109,7 +109,7 @@ pub const levels: List<Level> = [
   ),
   Level(
     "The Chimney",
-    "Open a shaft down the middle, and the fire will climb it.",
+    "Burn a shaft through the middle of the long log, and spare the wood on either side.",
     """
       ..===....
       ..===.==.
@@ -142,7 +142,7 @@ pub const levels: List<Level> = [
   ),
   Level(
     "The Long Way Round",
-    "The smallest log has the furthest to go.",
+    "The log on top has the furthest to go.",
     """
       ..==.....
       ..===.==.

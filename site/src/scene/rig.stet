@@ -7,7 +7,7 @@ import ./paint { Color, Pen, fill_oval, fill_shape, oval, set_stroke, shading, s
 
 const crossbar = -8.1
 const handle_height = 2.7
-const iron = "#6b6672"
+const brass = "#dcb065"
 const enamel = [Color(0x3f8f96), Color(0x2a6f7a), Color(0x1f5560), Color(0x35524f), Color(0xc4763a)]
 
 // `feet` is the y of the kettle's feet, and `boil` runs from 0 when cold to 1 at a rolling boil.
@@ -56,7 +56,7 @@ pub fn Hanging.draw(self, pen: Pen, seconds: F64) {
   pen.save()
   pen.translate(@middle(), @feet)
   draw_chain(pen, crossbar - @feet)
-  draw_ironwork(pen, @radius())
+  draw_handle_and_feet(pen, @radius())
   draw_lid(pen, @boil * max((seconds * 17.0).sin() * (seconds * 2.3).sin(), 0.0))
   draw_body(pen, @radius())
   pen.restore()
@@ -73,12 +73,12 @@ fn draw_chain(pen: Pen, top: F64) {
   }
 }
 
-fn draw_ironwork(pen: Pen, radius: F64) {
-  set_stroke(pen, iron, 0.08)
+fn draw_handle_and_feet(pen: Pen, radius: F64) {
+  set_stroke(pen, brass, 0.08)
   pen.begin_path()
   pen.ellipse(0, -1.3, radius * 0.68, handle_height - 1.3, 0, pi, 0)
   pen.stroke()
-  pen.fill_style = iron
+  pen.fill_style = brass
   for x in [0.28 - radius, radius - 0.28] {
     fill_shape(pen, [
       (x - 0.17, 0.0),
@@ -93,7 +93,7 @@ fn draw_ironwork(pen: Pen, radius: F64) {
 
 fn draw_lid(pen: Pen, rattle: F64) {
   y = -1.58 - 0.07 * rattle
-  pen.fill_style = iron
+  pen.fill_style = brass
   fill_oval(pen, 0.0, y - 0.27, 0.12, 0.1)
   pen.fill_style = "#57a7ab"
   fill_oval(pen, 0.0, y, 0.52, 0.2)
