@@ -4,6 +4,7 @@ import ./chooser { Chooser }
 import ./commands { handle_key }
 import ./help { Help }
 import ./panel { Panel }
+import ./soundtrack
 import ./stage { Stage }
 
 type Overlay = chooser | help
@@ -15,6 +16,11 @@ view Page() {
     <header>
       <h1>"Let the Fire Settle"</h1>
       <Tool label="Choose a fire" icon={icons.layout_grid} on.press={@overlay = :chooser}/>
+      <Tool
+        label={if soundtrack.is_muted { "Turn sound on" } else { "Turn sound off" }}
+        icon={if soundtrack.is_muted { icons.volume_x } else { icons.volume_2 }}
+        on.press={soundtrack.toggle_mute()}
+      />
       <Tool label="How to play" icon={icons.circle_question_mark} on.press={@overlay = :help}/>
     </header>
     <Stage/>

@@ -97,3 +97,11 @@ test "the page and its dialogs fit a phone" {
     tab.click("Close")
   }
 }
+
+test "the sound stays off after a reload" {
+  tab = open_camp()
+  tab.click("Turn sound off")
+  tab.reload()
+  tab.click("Turn sound on")
+  expect tab.is_visible("Turn sound off")
+}
