@@ -1,5 +1,5 @@
 import test_tabs { TestColor, css, wait }
-import ./player { mark_at, message, open_camp, pixel_of, play, point, score }
+import ./player { choose_fire, mark_at, message, open_camp, pixel_of, play, point, score }
 
 with test_tabs
 
@@ -104,4 +104,24 @@ test "the sound stays off after a reload" {
   tab.reload()
   tab.click("Turn sound on")
   expect tab.is_visible("Turn sound off")
+}
+
+test "a fire that has burnt flat says so, and takes no more pokes until Undo" {
+  tab = open_camp()
+  choose_fire(tab, 2)
+  play(tab, "b1< b2>")
+  wait(2s)
+  expect message(tab).starts_with("No tea from this one There isn't enough wood left")
+  play(tab, "c2<")
+  expect score(tab) == "2 of 1" and tab.is_disabled("Hint")
+  tab.click("Undo")
+  play(tab, "b2<")
+  expect tab.name_of(css("canvas")).contains("Row 2, from column 1:")
+}
+
+test "no run of clicks and keys breaks the page" {
+  set_time_limit(120s)
+  tab = open_camp()
+  tab.run_random_steps(40)
+  expect tab.count(css("canvas")) == 1
 }

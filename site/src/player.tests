@@ -34,8 +34,8 @@ pub fn mark_at(tab: BrowserTab, column: Int, row: Int) -> Str {
   }
 
   if blue > green { return "." }
-  if red - green < 70 { return "=" }
-  if red > 220 { "*" } else { "+" }
+  if red > 220 and red - green >= 70 { return "*" }
+  if red > 2 * green { "+" } else { "=" }
 }
 
 pub fn point(tab: BrowserTab, column: Int, row: Int) {
