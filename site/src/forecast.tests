@@ -18,8 +18,14 @@ fn badge_at(tab: BrowserTab, column: F64, row: F64) -> Str {
   match (color.r, color.g, color.b) {
     (255, 176, 46) => "flame"
     (226, 222, 218) => "cross"
+    (168, 220, 255) => "dash"
     else => "none"
   }
+}
+
+// Looks for a dash along the top of a square.
+fn has_outline(tab: BrowserTab, column: F64, row: F64) -> Bool {
+  [0.0, 0.06, 0.12, 0.18].any(along => badge_at(tab, column + along, row + 0.43) == "dash")
 }
 
 test "aiming a poke marks the canvas, and looking away clears it" with test_tabs {
@@ -31,6 +37,7 @@ test "aiming a poke marks the canvas, and looking away clears it" with test_tabs
   expect [5.0, 6.0, 7.0].map(column => badge_at(tab, column, 2.0)) == ["none", "flame", "flame"]
   expect badge_at(tab, 6.0, 1.0) == "cross"
   expect [6.0, 7.0].map(column => badge_at(tab, column, 0.0)) == ["none", "flame"]
+  expect has_outline(tab, 5.0, 1.0) and not has_outline(tab, 5.0, 2.0)
   point(tab, 3, 3)
   wait(400ms)
   expect badge_at(tab, 6.0, 2.0) == "none" and score(tab) == "0 of 1"

@@ -1,5 +1,5 @@
 import test_tabs { BrowserTab, TestColor, css, wait }
-import ./player { choose_fire, mark_at, open_camp, pixel_of, play }
+import ./player { choose_fire, mark_at, open_camp, pixel_of, play, point }
 
 with test_tabs
 
@@ -25,6 +25,19 @@ test "fading embers crumble to ash, and the log that they held is drawn where it
   expect tab.texts(css(".ledger li")) == ["7 wood", "5 embers", "2 ash"]
   expect [".ticks i", ".ticks .ember", ".ticks .ash"].map(ticks => tab.count(css(ticks)))
     == [14, 5, 2]
+}
+
+test "a log is drawn where it's held, and goes back at once if its poke is undone" {
+  tab = open_camp()
+  point(tab, 7, 2)
+  tab.pointer_down()
+  point(tab, 8, 2)
+  wait(400ms)
+  expect mark_at(tab, 8, 2) == "="
+  tab.pointer_up()
+  tab.press("z")
+  wait(250ms)
+  expect mark_at(tab, 8, 2) == "." and mark_at(tab, 6, 2) == "="
 }
 
 // The mark at the end of a plumb line lies just above the top of a section.
