@@ -1,6 +1,6 @@
 // One try at a level.
 import ./heap { Heap, Poke, Turn }
-import ./kettle { Kettle, Ruin, has_rest, ruin_of }
+import ./kettle { Kettle, Ruin, has_rest, is_ruined, ruin_of }
 import ./level { Level }
 
 pub type Outcome = undecided | won | lost(Ruin)
@@ -17,6 +17,7 @@ pub fn Attempt.new(level: Level) -> Attempt {
 
 pub fn Attempt.outcome(self) -> Outcome {
   claim (result == :won) == has_rest(@heap.sections, @kettle)
+  claim if result is :lost(_) { is_ruined(@heap.sections) }
 
   if @kettle.fit(@heap).is_rest() { return :won }
   if ruin_of(@heap) is some(ruin) { :lost(ruin) } else { :undecided }

@@ -96,7 +96,7 @@ pub fn ruin_of(heap: Heap) -> Ruin? {
 // Wood that's on the ground is too low to have an ember under it.
 fn is_raised_wood(section: Section) -> Bool { section.is_wood() and section.row > 0 }
 
-spec fn is_ruined(sections: [Section]) -> Bool {
+pub spec fn is_ruined(sections: [Section]) -> Bool {
   (every section in sections { not section.is_ember() }) or every i, a in sections {
     every j, b in sections { i == j or not is_raised_wood(a) or not is_raised_wood(b) }
   }
