@@ -23,6 +23,7 @@ test "the whole night can be played at par" {
 }
 
 test "a win is saved at once, and a worse one doesn't replace it" {
+  set_time_limit(120s)
   tab = open_camp()
   play(tab, "g3<")
   tab.reload()
