@@ -39,3 +39,13 @@ test "the pokes that are listed are those that have room" {
     Poke { column: 1, row: 1, toward: :right },
   ]
 }
+
+test "two halves of a log stay apart when they're pushed together again" {
+  var heap = heap_of("==++==")
+  for column in [0, 1, 2] {
+    heap = heap.poked(Poke { column, row: 0, toward: :right })?.after else panic("refused")
+  }
+
+  expect drawn(heap.sections) == "...++++"
+  expect pieces(heap.sections).map(piece => piece.length()) == [2, 2]
+}

@@ -2,25 +2,45 @@
 // shares no code with the first.
 import random
 import ./heap { Poke, Side, heap_of }
+import ./piece { pieces }
 import ./section { Section }
 
 // A square with no fuel is air.
 data Square { log: Int = 0, fuel: Int = 0 }
 data Grid { squares: List<Square> = List.filled(9 * 5, Square {}) }
 
-fn grid_of(sections: [Section]) -> Grid {
+fn Grid.read(sketch: Str) -> Grid {
   var grid = Grid {}
-  for section in sections {
-    fuel = match section.stage {
-      :wood => 3
-      :blazing => 2
-      :fading => 1
-      :ash => continue
+  lines = sketch.words().list()
+  for down, line in lines {
+    for x, mark in line.bytes {
+      fuel = ".+*=".find(mark) else panic("not a mark")
+      grid.squares[(lines.size - 1 - down) * 9 + x] = Square { log: min(fuel, 1), fuel }
     }
-
-    grid.squares[section.row * 9 + section.column] = Square { log: section.log, fuel }
   }
 
+  grid.renumber()
+  grid.fall()
+  grid
+}
+
+// What the real rules have in each square, and which of their pieces it belongs to.
+fn grid_of(sections: [Section]) -> Grid {
+  var grid = Grid {}
+  for number, piece in pieces(sections) {
+    for section in sections[piece.first..=piece.last] {
+      fuel = match section.stage {
+        :wood => 3
+        :blazing => 2
+        :fading => 1
+        :ash => panic("a piece has ash in it")
+      }
+
+      grid.squares[section.row * 9 + section.column] = Square { log: number + 1, fuel }
+    }
+  }
+
+  grid.renumber()
   grid
 }
 
@@ -51,6 +71,8 @@ fn Grid.fall(edit self) {
   for _ in 0..5 {
     for index in 0..45 { _ = @shift(index % 9, index / 9, 0, -1) }
   }
+
+  @renumber()
 }
 
 fn Grid.burn(edit self) {
@@ -63,9 +85,12 @@ fn Grid.burn(edit self) {
     if around.has(0) and (around.has(1) or around.has(2)) { @squares[index].fuel -= 1 }
     if @squares[index].fuel <= 0 { @squares[index] = Square {} }
   }
+
+  @renumber()
 }
 
 // Each piece gets its own number, so that two halves of a log don't join up when they meet again.
+// They're numbered in order, so grids that have the same pieces are equal.
 fn Grid.renumber(edit self) {
   before = copy self
   var log = 0
@@ -88,19 +113,22 @@ fn random_sketch(edit rng: random.Rng) -> Text {
 
 test "pokes do what they do on a plain grid" (seed: u32) {
   var rng = random.new(seed)
-  var heap = heap_of(random_sketch(edit rng))
-  var grid = grid_of(heap.sections)
+  sketch = random_sketch(edit rng)
+  var heap = heap_of(sketch), grid = Grid.read(sketch)
+  expect grid_of(heap.sections) == grid
   for _ in 0..40 {
-    poke = Poke { column: rng.below(9), row: rng.below(4), toward: Side.all[rng.below(2)] }
-    turn = heap.poked(poke)
+    poke = Poke { column: rng.below(9), row: rng.below(5), toward: Side.all[rng.below(2)] }
     has_slid = grid.shift(poke.column, poke.row, if poke.toward == :left { -1 } else { 1 }, 0)
-    expect has_slid == (turn is not none)
-    heap = turn?.after else continue
-    grid.fall()
-    grid.burn()
+    expect has_slid == (heap.poked(poke) is not none)
+    turn = heap.poked(poke) else continue
     grid.renumber()
+    expect grid_of(turn.slid) == grid
     grid.fall()
-    expect grid_of(heap.sections).squares.map(square => square.fuel)
-      == grid.squares.map(square => square.fuel)
+    expect grid_of(turn.landed) == grid
+    grid.burn()
+    expect grid_of(turn.burnt) == grid
+    grid.fall()
+    expect grid_of(turn.after.sections) == grid
+    heap = turn.after
   }
 }

@@ -7,8 +7,18 @@ pub data Piece { first: Size, last: Size } where first <= last
 pub fn Piece.has(self, index: Int) -> Bool { @first <= index <= @last }
 pub fn Piece.length(self) -> Int { @last - @first + 1 }
 
+// These two sections are of one log, which hasn't burnt through at either of them or in between.
+// This says where a log splits, so it mustn't call the code that decides that.
+pub spec fn is_unbroken(sections: [Section], a: Int, b: Int) -> Bool {
+  0 <= a < sections.size and 0 <= b < sections.size and every i in min(a, b)..=max(a, b) {
+    sections[i].log == sections[a].log and sections[i].stage != :ash
+  }
+}
+
 // Whether the section at `index` is still fixed to the next one.
 pub fn is_joined(sections: [Section], index: Int) -> Bool {
+  claim result == is_unbroken(sections, index, index + 1)
+
   0 <= index < sections.size - 1
     and sections[index].log == sections[index + 1].log
     and not sections[index].is_ash()
@@ -36,6 +46,13 @@ pub spec fn is_piece(sections: [Section], piece: Piece) -> Bool {
 pub fn piece_of(sections: [Section], index: Int) -> Piece? {
   claim (result is not none) == (0 <= index < sections.size and sections[index].stage != :ash)
   claim if result is some(piece) { is_piece(sections, piece) and piece.has(index) }
+
+  // A piece reaches as far as its log is unbroken, and no further.
+  claim if result is some(piece) {
+    every other in 0..sections.size {
+      (piece.first <= other <= piece.last) == is_unbroken(sections, index, other)
+    }
+  }
 
   if (try sections.get(index)).is_ash() { return none }
   var first = index, last = index
