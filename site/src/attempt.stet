@@ -1,6 +1,6 @@
 // One try at a level.
 import ./heap { Heap, Poke, Turn }
-import ./kettle { Kettle, Ruin, has_rest, is_ruined, ruin_of }
+import ./kettle { Kettle, Ruin, has_burnt_flat, has_gone_out, has_rest, ruin_of }
 import ./level { Level }
 
 pub type Outcome = undecided | won | lost(Ruin)
@@ -17,7 +17,11 @@ pub fn Attempt.new(level: Level) -> Attempt {
 
 pub fn Attempt.outcome(self) -> Outcome {
   claim (result == :won) == has_rest(@heap.sections, @kettle)
-  claim if result is :lost(_) { is_ruined(@heap.sections) }
+
+  // A fire that has both gone out and burnt flat is said to have gone out.
+  claim (result == :lost(:gone_out)) == has_gone_out(@heap.sections)
+  claim (result == :lost(:burnt_flat))
+    == (has_burnt_flat(@heap.sections) and not has_gone_out(@heap.sections))
 
   if @kettle.fit(@heap).is_rest() { return :won }
   if ruin_of(@heap) is some(ruin) { :lost(ruin) } else { :undecided }
@@ -27,7 +31,7 @@ pub fn Attempt.outcome(self) -> Outcome {
 pub fn Attempt.poke(edit self, poke: Poke) -> Turn? {
   claim result == if old @outcome() == :undecided { old @heap.poked(poke) } else { none }
   claim if result is some(turn) {
-    @heap == turn.after and @pokes == old @pokes + [poke]
+    @heap == turn.after and @pokes == old @pokes + [poke] and @kettle == old @kettle
   } else {
     identical(self, old self)
   }

@@ -18,3 +18,11 @@ test "a fire goes out if its last two embers crumble together" {
   expect attempt_after(level, "").outcome() == :undecided
   expect attempt_after(level, "a2>").outcome() == :lost(:gone_out)
 }
+
+test "a fire burns flat when its last raised wood falls, unless it has gone out too" {
+  (sketch, ruin) = each(("..== ===....*", Ruin.burnt_flat), ("..== ===....++", Ruin.gone_out))
+  level = Level("Low", "", sketch, "")
+  expect attempt_after(level, "").outcome() == :undecided
+  expect attempt_after(level, "c2>").outcome() == :lost(ruin)
+  expect attempt_after(level, "c2> d1>") == attempt_after(level, "c2>")
+}

@@ -32,6 +32,17 @@ pub fn Fit.is_rest(self) -> Bool { @has_wood and @is_level and @has_embers }
 pub fn Kettle.fit(self, heap: Heap) -> Fit {
   claim result.is_rest() == has_rest(heap.sections, self)
 
+  // Each line of the checklist is right by itself. None is met while a foot is over bare ground.
+  claim result.has_wood
+    == ((any a in heap.sections { is_support(heap.sections, a, @left) })
+      and (any b in heap.sections { is_support(heap.sections, b, @right) }))
+  claim if top_of(heap.sections, @left) is some(a) and top_of(heap.sections, @right) is some(b) {
+    result.is_level == (a.row == b.row)
+      and result.has_embers == has_dip(heap.sections, self, min(a.row, b.row))
+  } else {
+    not result.is_level and not result.has_embers
+  }
+
   left = top_of(heap.sections, @left)
   right = top_of(heap.sections, @right)
   (some(a), some(b)) = (left, right)
@@ -60,21 +71,25 @@ spec fn is_uncovered(sections: [Section], section: Section) -> Bool {
   }
 }
 
-// Each foot meets unburnt wood, in the same row. All that's between the feet lies lower than that,
-// and includes an ember with nothing on top of it.
+// Each foot meets unburnt wood, in the same row, and there's a dip between them.
 pub spec fn has_rest(sections: [Section], kettle: Kettle) -> Bool {
   any a in sections {
     is_support(sections, a, kettle.left)
       and (any b in sections { is_support(sections, b, kettle.right) and b.row == a.row })
-      and (every other in sections {
-        other.stage == :ash or not (kettle.left < other.column < kettle.right) or other.row < a.row
-      })
-      and any ember in sections {
-        (ember.stage == :blazing or ember.stage == :fading)
-          and kettle.left < ember.column < kettle.right
-          and is_uncovered(sections, ember)
-      }
+      and has_dip(sections, kettle, a.row)
   }
+}
+
+// All that's between the feet lies lower than the rim, and includes an ember with nothing on top.
+spec fn has_dip(sections: [Section], kettle: Kettle, rim: Int) -> Bool {
+  (every other in sections {
+    other.stage == :ash or not (kettle.left < other.column < kettle.right) or other.row < rim
+  })
+    and any ember in sections {
+      (ember.stage == :blazing or ember.stage == :fading)
+        and kettle.left < ember.column < kettle.right
+        and is_uncovered(sections, ember)
+    }
 }
 
 spec fn is_support(sections: [Section], section: Section, column: Int) -> Bool {
@@ -86,6 +101,7 @@ pub type Ruin = gone_out | burnt_flat
 
 pub fn ruin_of(heap: Heap) -> Ruin? {
   claim (result is not none) == is_ruined(heap.sections)
+  claim (result == :gone_out) == has_gone_out(heap.sections)
 
   sections = heap.sections
   if not sections.any(section => section.is_ember()) { return :gone_out }
@@ -97,8 +113,19 @@ pub fn ruin_of(heap: Heap) -> Ruin? {
 fn is_raised_wood(section: Section) -> Bool { section.is_wood() and section.row > 0 }
 
 pub spec fn is_ruined(sections: [Section]) -> Bool {
-  (every section in sections { not section.is_ember() }) or every i, a in sections {
-    every j, b in sections { i == j or not is_raised_wood(a) or not is_raised_wood(b) }
+  has_gone_out(sections) or has_burnt_flat(sections)
+}
+
+pub spec fn has_gone_out(sections: [Section]) -> Bool {
+  every section in sections { section.stage == :wood or section.stage == :ash }
+}
+
+// There are no two sections of wood that are both off the ground.
+pub spec fn has_burnt_flat(sections: [Section]) -> Bool {
+  every i, a in sections {
+    every j, b in sections {
+      i == j or a.stage != :wood or b.stage != :wood or a.row == 0 or b.row == 0
+    }
   }
 }
 
@@ -108,4 +135,11 @@ pub proof fn ruin_is_final(heap: Heap, kettle: Kettle, poke: Poke) {
   require is_ruined(heap.sections)
   claim not has_rest(heap.sections, kettle)
   claim if heap.poked(poke) is some(turn) { is_ruined(turn.after.sections) }
+
+  if heap.poked(poke) is some(turn) { wear_mends_nothing(heap.sections, turn.after.sections) }
+}
+
+proof fn wear_mends_nothing(before: [Section], after: [Section]) {
+  require has_worn_down(before, after)
+  claim if has_burnt_flat(before) { has_burnt_flat(after) }
 }
