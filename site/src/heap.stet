@@ -55,7 +55,17 @@ pub fn Heap.piece_at(self, column: Int, row: Int) -> Piece? {
 }
 
 pub fn Heap.poke_for(self, piece: Piece, toward: Side) -> Poke {
+  claim result.toward == toward
+  claim if is_piece(@sections, piece) { is_aimed_at(@sections, result, piece) }
+
   Poke { column: @sections[piece.first].column, row: @sections[piece.first].row, toward }
+}
+
+// The poke is on the piece's leftmost square.
+pub spec fn is_aimed_at(sections: [Section], poke: Poke, piece: Piece) -> Bool {
+  is_piece(sections, piece)
+    and sections[piece.first].column == poke.column
+    and sections[piece.first].row == poke.row
 }
 
 pub fn Heap.can_slide(self, piece: Piece, toward: Side) -> Bool {
@@ -64,14 +74,41 @@ pub fn Heap.can_slide(self, piece: Piece, toward: Side) -> Bool {
 
 // One poke for each way that each piece can slide.
 pub fn Heap.pokes(self) -> List<Poke> {
+  claim every poke in result {
+    @piece_at(poke.column, poke.row) is some(piece)
+      and has_room(@sections, piece, poke.toward.direction)
+  }
+
+  claim every piece: Piece {
+    every side: Side { is_covered(@sections, result, piece, side) }
+  }
+
   var found = List<Poke>()
-  for piece in pieces(@sections) {
-    for side in Side.all {
+  all_pieces = pieces(@sections)
+  for done, piece in all_pieces {
+    invariant every i in 0..done {
+      every way: Side { is_covered(@sections, found, all_pieces[i], way) }
+    }
+
+    for tried, side in Side.all {
+      invariant every i in 0..done {
+        every way: Side { is_covered(@sections, found, all_pieces[i], way) }
+      }
+
+      invariant every i in 0..tried { is_covered(@sections, found, piece, Side.all[i]) }
+
       if @can_slide(piece, side) { found.push(@poke_for(piece, side)) }
     }
   }
 
   found
+}
+
+// If this piece can slide that way, one of the pokes does it.
+pub spec fn is_covered(sections: [Section], pokes: [Poke], piece: Piece, side: Side) -> Bool {
+  if is_piece(sections, piece) and has_room(sections, piece, side.direction) {
+    any poke in pokes { is_aimed_at(sections, poke, piece) and poke.toward == side }
+  }
 }
 
 // All that follows from one poke, a phase at a time. A section has the same index in every list.
@@ -93,7 +130,9 @@ pub fn Heap.poked(self, poke: Poke) -> Turn? {
 
   // One piece slides one square, the heap drops, the fire takes one step, and the heap drops again.
   claim if result is some(turn) {
-    @piece_at(poke.column, poke.row) == turn.piece
+    turn.before == @sections
+      and turn.toward == poke.toward
+      and @piece_at(poke.column, poke.row) == turn.piece
       and has_moved(@sections, turn.slid, turn.piece, poke.toward.direction)
       and are_apart(turn.slid)
       and are_whole(turn.slid)

@@ -67,6 +67,21 @@ fn Grid.shift(edit self, x: Int, y: Int, dx: Int, dy: Int) -> Bool {
   true
 }
 
+// Every grid that a push on any square can make, before anything falls.
+fn Grid.slides(self) -> Set<Grid> {
+  var found = Set<Grid>()
+  for index in 0..45 {
+    for dx in [-1, 1] {
+      var grid = self
+      if not grid.shift(index % 9, index / 9, dx, 0) { continue }
+      grid.renumber()
+      found.add(grid)
+    }
+  }
+
+  found
+}
+
 fn Grid.fall(edit self) {
   for _ in 0..5 {
     for index in 0..45 { _ = @shift(index % 9, index / 9, 0, -1) }
@@ -130,5 +145,17 @@ test "pokes do what they do on a plain grid" (seed: u32) {
     grid.fall()
     expect grid_of(turn.after.sections) == grid
     heap = turn.after
+  }
+}
+
+test "the pokes that are listed reach all that any push on the grid does, once each" (seed: u32) {
+  var rng = random.new(seed)
+  var heap = heap_of(random_sketch(edit rng))
+  for _ in 0..6 {
+    turns = heap.pokes().map(poke => heap.poked(poke) else panic("a listed poke was refused"))
+    expect turns.size == grid_of(heap.sections).slides().size
+    expect Set.of(turns.map(turn => grid_of(turn.slid))) == grid_of(heap.sections).slides()
+    if turns.is_empty() { return }
+    heap = turns[rng.below(turns.size)].after
   }
 }
