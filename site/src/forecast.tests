@@ -42,3 +42,16 @@ test "aiming a poke marks the canvas, and looking away clears it" with test_tabs
   wait(400ms)
   expect badge_at(tab, 6.0, 2.0) == "none" and score(tab) == "0 of 1"
 }
+
+test "the forecast is for the way that the log is aimed" with test_tabs {
+  tab = open_camp()
+  choose_fire(tab, 2)
+  point(tab, 6, 2)
+  tab.pointer_down()
+  point(tab, 5, 2)
+  wait(400ms)
+  expect has_outline(tab, 4.0, 1.0) and not has_outline(tab, 8.0, 1.0)
+  point(tab, 7, 2)
+  wait(400ms)
+  expect has_outline(tab, 8.0, 1.0) and not has_outline(tab, 4.0, 1.0)
+}

@@ -1,7 +1,7 @@
 // Plays random heaps against a second version of the rules, which keeps a grid of squares and
 // shares no code with the first.
 import random
-import ./heap { Poke, Side, heap_of }
+import ./heap { Poke, Side, Turn, heap_of }
 import ./piece { pieces }
 import ./section { Section }
 
@@ -124,6 +124,21 @@ fn random_sketch(edit rng: random.Rng) -> Text {
   }
 
   sketch
+}
+
+// A few turns of aimless play on a random heap.
+pub fn random_turns(seed: u32) -> List<Turn> {
+  var rng = random.new(seed)
+  var heap = heap_of(random_sketch(edit rng)), turns = List<Turn>()
+  for _ in 0..5 {
+    pokes = heap.pokes()
+    if pokes.is_empty() { break }
+    turn = heap.poked(pokes[rng.below(pokes.size)]) else panic("a listed poke was refused")
+    heap = turn.after
+    turns.push(turn)
+  }
+
+  turns
 }
 
 test "pokes do what they do on a plain grid" (seed: u32) {
