@@ -2,10 +2,14 @@ import icons { Icon }
 import widgets/tooltips { Tooltips }
 import ./chooser { Chooser }
 import ./commands { handle_key }
+import ./game
 import ./help { Help }
 import ./panel { Panel }
 import ./soundtrack
 import ./stage { Stage }
+
+// No handler, even one that's added later, has another way to save a score.
+claim never uses Storage.set except [game.save_score, soundtrack.toggle_mute]
 
 type Overlay = chooser | help
 

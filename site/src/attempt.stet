@@ -1,29 +1,35 @@
 // One try at a level.
-import ./heap { Heap, Poke, Turn }
-import ./kettle { Kettle, Ruin, has_burnt_flat, has_gone_out, has_rest, ruin_of }
+import ./heap { Heap, Poke, Turn, played }
+import ./kettle { Ruin, has_burnt_flat, has_gone_out, has_rest, ruin_of }
 import ./level { Level }
 
 pub type Outcome = undecided | won | lost(Ruin)
 
 pub type Attempt {
-  pub readonly kettle: Kettle,
+  pub readonly level: Level,
   pub readonly heap: Heap,
   pub readonly pokes: List<Poke>,
 }
+  // The heap is always just what the counted pokes make of the level, even after an Undo.
+  claim played(@level.start, @pokes) == @heap
+  // Nothing moves the kettle, or changes the level in any other way.
+  claim every method { @level == old @level }
 
 pub fn Attempt.new(level: Level) -> Attempt {
-  Attempt { kettle: level.kettle, heap: level.start, pokes: [] }
+  claim result.level == level and result.heap == level.start and result.pokes.is_empty()
+
+  Attempt { level, heap: level.start, pokes: [] }
 }
 
 pub fn Attempt.outcome(self) -> Outcome {
-  claim (result == :won) == has_rest(@heap.sections, @kettle)
+  claim (result == :won) == has_rest(@heap.sections, @level.kettle)
 
   // A fire that has both gone out and burnt flat is said to have gone out.
   claim (result == :lost(:gone_out)) == has_gone_out(@heap.sections)
   claim (result == :lost(:burnt_flat))
     == (has_burnt_flat(@heap.sections) and not has_gone_out(@heap.sections))
 
-  if @kettle.fit(@heap).is_rest() { return :won }
+  if @level.kettle.fit(@heap).is_rest() { return :won }
   if ruin_of(@heap) is some(ruin) { :lost(ruin) } else { :undecided }
 }
 
@@ -31,7 +37,7 @@ pub fn Attempt.outcome(self) -> Outcome {
 pub fn Attempt.poke(edit self, poke: Poke) -> Turn? {
   claim result == if old @outcome() == :undecided { old @heap.poked(poke) } else { none }
   claim if result is some(turn) {
-    @heap == turn.after and @pokes == old @pokes + [poke] and @kettle == old @kettle
+    @heap == turn.after and @pokes == old @pokes + [poke]
   } else {
     identical(self, old self)
   }

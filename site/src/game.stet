@@ -16,7 +16,7 @@ const heaps_in_slice = 10
 
 pub type Notice = blocked | nothing_chosen | thinking | hint(Hint)
 
-live saved_scores = storage.slot("scores", Scores {})
+live saved_scores = storage.slot("scores", Scores())
 pub live scores = @saved_scores.value
 pub live total_stars = levels.sum(each_level => @scores.stars(each_level))
 
@@ -65,10 +65,10 @@ pub fn poke_chosen(side: Side, pull: F64 = 0.0) {
   @history.record(before)
   @hand.follow(turn.after, piece)
   clear_notice()
-  if @attempt.outcome() == :won { save_score(@level.name, @attempt.pokes.size) }
+  if @attempt.outcome() == :won { save_score(@attempt) }
 }
 
-fn save_score(name: Str, pokes: Int) { @saved_scores.change(it => it.record(name, pokes)) }
+fn save_score(won: Attempt) { @saved_scores.change(it => it.record(won)) }
 
 pub fn open_level(index: Int) {
   @level_index = index
@@ -101,7 +101,7 @@ pub action ask_for_hint() {
   skip if running
 
   if not @is_open { return }
-  hint = hint_on_route(@level, @attempt) else await search_for_hint()
+  hint = hint_on_route(@attempt) else await search_for_hint()
   @notice = :hint(hint)
   if hint is :next(poke, _) and @heap.piece_at(poke.column, poke.row) is some(piece) {
     @hand.choose(piece)
@@ -110,14 +110,14 @@ pub action ask_for_hint() {
 
 fn search_for_hint() -> Hint {
   @notice = :thinking
-  var search = Search(@heap, @attempt.kettle), finding = Finding.unfinished
+  var search = Search(@heap, @level.kettle), finding = Finding.unfinished
   for _ in 0..search_slices {
     await sleep(5ms)
     finding = search.advance(heaps_in_slice)
     if finding != :unfinished { break }
   }
 
-  hint_from(finding, @level, @attempt)
+  hint_from(finding, @attempt)
 }
 
 pub fn play_on(seconds: F64) {

@@ -156,6 +156,12 @@ pub fn Heap.poked(self, poke: Poke) -> Turn? {
   Turn { piece, toward: poke.toward, before: @sections, slid, landed, burnt, after }
 }
 
+// The heap after these pokes, or none if one of them is refused.
+pub spec fn played(start: Heap, route: [Poke]) -> Heap? {
+  last = route.last() else return start
+  (try played(start, route[..route.size - 1])).poked(last)?.after
+}
+
 // No section is lost or made, none rises or gets fuel back, and ash is still ash.
 pub spec fn has_worn_down(before: [Section], after: [Section]) -> Bool {
   after.size == before.size and every i, section in before {

@@ -5,7 +5,7 @@ import ./player { choose_fire, message, open_camp, play }
 test "a player who follows the hints from the start is always on the route" {
   level = levels[each(0..levels.size)]
   var attempt = Attempt(level)
-  while hint_on_route(level, attempt) is some(:next(poke, to_go)) {
+  while hint_on_route(attempt) is some(:next(poke, to_go)) {
     expect attempt.pokes.size + to_go == level.par()
     piece = attempt.heap.piece_at(poke.column, poke.row) else panic("the hint points at air")
     _ = attempt.poke(attempt.heap.poke_for(piece, poke.toward))

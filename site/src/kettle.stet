@@ -136,7 +136,15 @@ pub proof fn ruin_is_final(heap: Heap, kettle: Kettle, poke: Poke) {
   claim not has_rest(heap.sections, kettle)
   claim if heap.poked(poke) is some(turn) { is_ruined(turn.after.sections) }
 
-  if heap.poked(poke) is some(turn) { wear_mends_nothing(heap.sections, turn.after.sections) }
+  if heap.poked(poke) is some(turn) {
+    if has_gone_out(heap.sections) {
+      prove has_gone_out(turn.landed)
+      prove has_gone_out(turn.after.sections)
+    } else {
+      wear_mends_nothing(heap.sections, turn.after.sections)
+      prove has_burnt_flat(turn.after.sections)
+    }
+  }
 }
 
 proof fn wear_mends_nothing(before: [Section], after: [Section]) {

@@ -33,7 +33,7 @@ view Heading() {
 }
 
 view Needs() {
-  live fit = game.attempt.kettle.fit(game.heap)
+  live fit = game.level.kettle.fit(game.heap)
 
   <section class="needs">
     <h3 class="eyebrow">"The kettle needs"</h3>

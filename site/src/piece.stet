@@ -64,7 +64,10 @@ pub fn piece_of(sections: [Section], index: Int) -> Piece? {
 pub fn pieces(sections: [Section]) -> List<Piece> {
   // Every piece is listed, once and in order, and nothing else is.
   claim every piece in result { is_piece(sections, piece) }
-  claim every piece: Piece { if is_piece(sections, piece) { result.has(piece) } }
+  claim every piece: Piece {
+    if is_piece(sections, piece) { result.has(piece) }
+  }
+
   claim every later in 0..result.size {
     every earlier in 0..later { result[earlier].first < result[later].first }
   }

@@ -1,11 +1,22 @@
+import ./attempt { attempt_after }
 import ./levels { levels }
 
 expect [4, 5, 6, 7, 50].map(pokes => stars_for(pokes, 4)) == [3, 2, 2, 1, 1]
 
 test "the best win counts, and play goes on at the first gap" {
-  var scores = Scores {}
-  for pokes in [9, 2, 5] { scores.record("First Poke", pokes) }
-  scores.record("Carry the Flame", 2)
-  expect levels[..4].map(level => scores.stars(level)) == [2, 0, 3, 0]
+  var scores = Scores()
+  for (route, stars) in [("f3< f1< e3>", 2), ("b2> f1<", 3), ("f3< f1< e3>", 3)] {
+    scores.record(attempt_after(levels[2], route))
+    expect scores.stars(levels[2]) == stars
+  }
+
+  scores.record(attempt_after(levels[0], "g3<"))
+  expect levels[..4].map(level => scores.stars(level)) == [3, 0, 3, 0]
   expect scores.first_unwon(levels) == 1
+}
+
+test "a fire that's untouched, half played or lost gets no score" {
+  var scores = Scores()
+  scores.record(attempt_after(levels[1], each("", "b1<", "b1< b2>")))
+  expect scores.best.is_empty()
 }

@@ -15,7 +15,7 @@ pub view Stage() {
 
   <canvas
     role="img"
-    aria-label={describe_scene(game.heap, game.attempt.kettle)}
+    aria-label={describe_scene(game.heap, game.level.kettle)}
     class="cursor-{@cursor.name}"
     on.pointerdown={press(event)}
     on.pointermove={if is_followed(event) { game.move_to(spot_of(event)) }}
