@@ -47,6 +47,10 @@ pub var notice: Notice? = none
 var history = undo.History<Attempt>.new()
 pub live can_undo = @history.can_undo()
 
+// These are checked after every event of every page test.
+tested claim @attempt.level == @level
+tested claim @can_undo == not @attempt.pokes.is_empty()
+
 // `pull` is how far the piece has already been dragged.
 pub fn poke_chosen(side: Side, pull: F64 = 0.0) {
   if not @is_open { return }
