@@ -44,7 +44,10 @@ pub live outcome = if @is_still { @attempt.outcome() } else { Outcome.undecided 
 pub var hand = Hand()
 pub var notice: Notice? = none
 
-var history = undo.History<Attempt>.new()
+// No poke is forgotten, since a hint may say to undo them all.
+fn new_history() -> undo.History<Attempt> { undo.History<Attempt>.new(max_steps: 1 << 48) }
+
+var history = new_history()
 pub live can_undo = @history.can_undo()
 
 // These are checked after every event of every page test.

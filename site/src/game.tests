@@ -3,6 +3,7 @@ import random
 import test_tabs { BrowserTab, css }
 import ./heap { Heap, Poke }
 import ./kettle { ruin_of }
+import ./level { parse_route }
 import ./player { choose_fire, drag, open_camp, point, score }
 import ./wording { describe_scene }
 
@@ -92,4 +93,16 @@ test "Undo takes a long win back a poke at a time, and leaves its score" with te
   }
 
   expect tab.stored(:local, "scores") == `{"best":{"First Light":6}}`
+}
+
+// This many key presses would take minutes in a browser.
+test "Undo goes all the way back, even after more than a thousand pokes" {
+  var played = Attempt(levels[13]), steps = new_history()
+  for poke in parse_route("c4> d4< ".repeat(501)) {
+    steps.record(played)
+    expect played.poke(poke) is not none
+  }
+
+  while steps.can_undo() { steps.undo(edit played) }
+  expect played.pokes.size == 0
 }
