@@ -64,7 +64,7 @@ spec fn touches(section: Section, column: Int, row: Int) -> Bool {
     or (column == section.column and (row == section.row - 1 or row == section.row + 1))
 }
 
-spec fn touches_fire(sections: [Section], section: Section) -> Bool {
+pub spec fn touches_fire(sections: [Section], section: Section) -> Bool {
   any other in sections {
     0 < fuel(other.stage) < 3 and touches(section, other.column, other.row)
   }
@@ -76,7 +76,7 @@ spec fn is_open(sections: [Section], column: Int, row: Int) -> Bool {
   }
 }
 
-spec fn touches_air(sections: [Section], section: Section) -> Bool {
+pub spec fn touches_air(sections: [Section], section: Section) -> Bool {
   is_open(sections, section.column - 1, section.row)
     or is_open(sections, section.column + 1, section.row)
     or is_open(sections, section.column, section.row - 1)

@@ -1,5 +1,7 @@
 // Unsupported pieces fall whole until they land.
-import ./piece { Piece, are_whole, can_move, has_room, is_joined, is_piece, move, piece_of }
+import ./piece {
+  Piece, are_whole, can_move, has_room, is_joined, is_piece, is_unbroken, move, piece_of,
+}
 import ./section { Section, are_apart }
 
 // No piece has room to fall, since some section of it lies on the ground or on another piece.
@@ -22,7 +24,7 @@ pub spec fn has_dropped(before: [Section], after: [Section]) -> Bool {
 }
 
 // No section has passed through one that was under it.
-spec fn keeps_order(before: [Section], after: [Section]) -> Bool {
+pub spec fn keeps_order(before: [Section], after: [Section]) -> Bool {
   every i, upper in before {
     every j, lower in before {
       if upper.stage != :ash
@@ -66,4 +68,19 @@ pub fn settle(sections: [Section]) -> List<Section> {
   }
 
   falling
+}
+
+// Nothing hangs in the air. It can't lie on ash, or cling to another log or across a burnt gap.
+pub proof fn nothing_floats(sections: [Section], index: Size) {
+  require are_settled(sections) and are_whole(sections) and index < sections.size
+  require sections[index].stage != :ash and sections[index].row > 0
+  claim any held, upper in sections {
+    is_unbroken(sections, index, held) and any lower in sections { lies_on(upper, lower) }
+  }
+
+  if piece_of(sections, index) is some(piece) { prove not has_room(sections, piece, :down) }
+}
+
+pub spec fn lies_on(upper: Section, lower: Section) -> Bool {
+  lower.stage != :ash and lower.column == upper.column and lower.row == upper.row - 1
 }

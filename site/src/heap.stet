@@ -2,8 +2,8 @@
 import ./fire { burn, fuel }
 import ./gravity { are_settled, settle }
 import ./piece {
-  Direction, Piece, are_whole, can_move, has_moved, has_room, is_joined, is_piece, is_unbroken,
-  move, piece_of, pieces,
+  Direction, Piece, are_whole, can_move, has_moved, has_room, is_joined, is_piece, move, piece_of,
+  pieces,
 }
 import ./section { Section, are_apart }
 
@@ -170,28 +170,4 @@ pub spec fn has_worn_down(before: [Section], after: [Section]) -> Bool {
       and fuel(after[i].stage) <= fuel(section.stage)
       and (section.stage != :ash or after[i].stage == :ash)
   }
-}
-
-// Only the fire breaks a log: what's unbroken is always in one straight line.
-pub proof fn nothing_tears(heap: Heap, a: Int, b: Int) {
-  require is_unbroken(heap.sections, a, b)
-  claim heap.sections[b].row == heap.sections[a].row
-  claim heap.sections[b].column - heap.sections[a].column == b - a
-}
-
-// Nothing hangs in the air. It can't lie on ash, or cling to another log or across a burnt gap.
-pub proof fn nothing_floats(heap: Heap, index: Size) {
-  require index < heap.sections.size
-  require heap.sections[index].stage != :ash and heap.sections[index].row > 0
-  claim any held, upper in heap.sections {
-    is_unbroken(heap.sections, index, held) and any lower in heap.sections { lies_on(upper, lower) }
-  }
-
-  if piece_of(heap.sections, index) is some(piece) {
-    prove not has_room(heap.sections, piece, :down)
-  }
-}
-
-pub spec fn lies_on(upper: Section, lower: Section) -> Bool {
-  lower.stage != :ash and lower.column == upper.column and lower.row == upper.row - 1
 }

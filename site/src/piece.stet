@@ -152,3 +152,10 @@ pub fn move(edit sections: List<Section>, piece: Piece, direction: Direction) {
     sections[index].row += direction.up
   }
 }
+
+// Only the fire breaks a log: what's unbroken is always in one straight line.
+pub proof fn nothing_tears(sections: [Section], a: Int, b: Int) {
+  require are_whole(sections) and is_unbroken(sections, a, b)
+  claim sections[b].row == sections[a].row
+  claim sections[b].column - sections[a].column == b - a
+}
