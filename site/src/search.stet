@@ -2,8 +2,6 @@
 // that the page can keep drawing.
 import ./heap { Heap, Poke }
 import ./kettle { Kettle, ruin_of }
-import ./piece { is_joined }
-import ./section { columns, rows }
 
 pub type Finding = route(List<Poke>) | no_route | unfinished
 
@@ -31,16 +29,4 @@ pub fn Search.advance(edit self, heaps: Int) -> Finding {
   }
 
   :unfinished
-}
-
-// Two heaps play alike if they have the same shape, wherever their ash fell.
-fn shape_of(heap: Heap) -> Text {
-  var squares = List.filled(columns * rows, u8('.'))
-  for index, section in heap.sections {
-    if section.is_ash() { continue }
-    marks = if is_joined(heap.sections, index) { "wbf" } else { "WBF" }
-    squares[section.row * columns + section.column] = marks[Int(section.stage)]
-  }
-
-  squares.utf8_lossy()
 }
