@@ -3,7 +3,7 @@
 import ./fire { burn, touches_air, touches_fire }
 import ./gravity { are_settled, has_dropped, keeps_order, lies_on, nothing_floats, settle }
 import ./heap { Heap, Poke, Side, Turn, is_aimed_at, is_covered }
-import ./kettle { Kettle, has_rest }
+import ./kettle { Kettle, has_rest, is_ruined }
 import ./piece {
   Direction, Piece, are_whole, has_moved, has_room, is_joined, is_piece, is_unbroken, nothing_tears,
   piece_of,
@@ -42,6 +42,17 @@ spec fn share_square(a: [Section], b: [Section], i: Int, j: Int) -> Bool {
 pub proof fn alike_both_ways(a: [Section], b: [Section]) {
   require are_alike(a, b)
   claim are_alike(b, a)
+}
+
+pub proof fn alike_carries_over(a: [Section], b: [Section], c: [Section]) {
+  require are_alike(a, b), are_alike(b, c)
+  claim are_alike(a, c)
+
+  prove every i in 0..a.size {
+    if a[i].stage != :ash { has_twin(a, c, i) }
+  } by {
+    prove are_twins(a, c, i, twin_of(b, c, twin_of(a, b, i)))
+  }
 }
 
 spec fn twin_of(a: [Section], b: [Section], i: Int) -> Int {
@@ -226,11 +237,6 @@ proof fn slide_keeps_twins(
   }
 }
 
-pub proof fn alike_heaps_rest_alike(a: [Section], b: [Section], kettle: Kettle) {
-  require are_alike(a, b), has_rest(a, kettle)
-  claim has_rest(b, kettle)
-}
-
 proof fn twin_pieces(a: [Section], b: [Section], p: Piece, q: Piece, i: Int, j: Int) {
   require are_alike(a, b), is_piece(a, p), is_piece(b, q)
   require are_twins(a, b, i, j), p.has(i), q.has(j)
@@ -314,4 +320,14 @@ pub proof fn alike_heaps_play_alike(a: Heap, poke: Poke, turn: Turn, b: Heap, li
       }
     }
   }
+}
+
+pub proof fn alike_heaps_rest_alike(a: [Section], b: [Section], kettle: Kettle) {
+  require are_alike(a, b), has_rest(a, kettle)
+  claim has_rest(b, kettle)
+}
+
+pub proof fn alike_heaps_are_ruined_alike(a: [Section], b: [Section]) {
+  require are_alike(a, b), is_ruined(b)
+  claim is_ruined(a)
 }

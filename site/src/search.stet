@@ -1,32 +1,134 @@
 // A breadth-first search for the fewest pokes that make a rest. It runs a little at a time, so
 // that the page can keep drawing.
-import ./heap { Heap, Poke }
-import ./kettle { Kettle, ruin_of }
+import ./alike {
+  alike_carries_over, alike_heaps_are_ruined_alike, alike_heaps_play_alike, alike_heaps_rest_alike,
+  are_alike, leads_to,
+}
+import ./heap { Heap, Poke, Side, is_covered, played }
+import ./kettle { Kettle, has_rest, is_ruined, ruin_is_final, ruin_of }
+import ./piece { Piece }
+import ./shape { is_shape_of, same_shape_is_alike, shape_of }
+
+part proofs/search
 
 pub type Finding = route(List<Poke>) | no_route | unfinished
 
+// A route wins, and none is shorter. `no_route` means that no run of pokes wins, however long.
+pub spec fn is_true(finding: Finding, start: Heap, kettle: Kettle) -> Bool {
+  match finding {
+    :route(found) => wins(start, kettle, found)
+      and every route: List<Poke> { route.size >= found.size or not wins(start, kettle, route) }
+    :no_route => every route: List<Poke> { not wins(start, kettle, route) }
+    :unfinished => true
+  }
+}
+
+// There's at least one poke, each is accepted, and the last leaves a rest.
+pub spec fn wins(start: Heap, kettle: Kettle, route: [Poke]) -> Bool {
+  route.size > 0 and played(start, route) is some(heap) and has_rest(heap.sections, kettle)
+}
+
 data Lead { heap: Heap, route: List<Poke> }
 
-pub type Search { kettle: Kettle, leads: Deque<Lead>, seen: Set<Text> }
+// `met` is every lead that there has been. Those that are still to be tried are at its end.
+pub type Search {
+  pub readonly start: ProofOnly<Heap>,
+  pub readonly kettle: Kettle,
+  leads: Deque<Lead>,
+  seen: Set<Text>,
+  met: ProofOnly<List<Lead>>,
+}
+  claim @leads.size <= @met.size and @leads.items() == @met[@met.size - @leads.size..]
+  claim all_come_from(@met, @start)
+  claim are_nearest_first(@met, @met.size - @leads.size)
+  claim every i in 0..@met.size - @leads.size { is_tried(@met, @kettle, @met[i]) }
+  claim every shape in @seen { has_shape(@met, shape) }
+  claim every method { @start == old @start and @kettle == old @kettle }
 
 pub fn Search.new(heap: Heap, kettle: Kettle) -> Search {
+  claim result.start == heap and result.kettle == kettle
+
   var leads = Deque<Lead>()
   leads.push_back(Lead { heap, route: [] })
-  Search { kettle, leads, seen: Set.of([shape_of(heap)]) }
+  spec first = leads.items()
+  shape = shape_of(heap)
+  proof same_shape_is_alike(shape, heap, first[0].heap)
+  Search { start: proof_only(heap), kettle, leads, seen: Set.of([shape]), met: proof_only(first) }
 }
 
 // Tries every poke on up to `heaps` more heaps.
 pub fn Search.advance(edit self, heaps: Int) -> Finding {
+  claim is_true(result, @start, @kettle)
+
   for _ in 0..heaps {
-    lead = @leads.pop_front() else return :no_route
-    for poke in lead.heap.pokes() {
-      heap = lead.heap.poked(poke)?.after else panic("a listed poke was refused")
-      if @kettle.fit(heap).is_rest() { return :route(lead.route + [poke]) }
-      if ruin_of(heap) is none and @seen.add(shape_of(heap)) {
-        @leads.push_back(Lead { heap, route: lead.route + [poke] })
-      }
-    }
+    finding = @try_next_lead()
+    if finding != :unfinished { return finding }
   }
 
   :unfinished
+}
+
+// A lead that wins stays where it is, so a search that has ended goes on giving the same answer.
+fn Search.try_next_lead(edit self) -> Finding {
+  claim is_true(result, @start, @kettle)
+
+  spec tried = @met.size - @leads.size
+  lead = copy @leads.first() else {
+    proof no_route_wins(@met, @start, @kettle)
+    return :no_route
+  }
+
+  pokes = lead.heap.pokes()
+  for done, poke in pokes {
+    invariant @start == old @start and @kettle == old @kettle
+    invariant @met.size - @leads.size == tried and @leads.size > 0 and @met[tried] == lead
+    invariant every i in 0..done { is_followed(@met, @kettle, lead, pokes[i]) }
+    invariant every i in 0..done { lead.heap.poked(pokes[i]) is not none }
+
+    heap = lead.heap.poked(poke)?.after else panic("a listed poke was refused")
+    prove played(@start, lead.route + [poke]) == heap
+    if @kettle.fit(heap).is_rest() {
+      proof no_shorter_route_wins(@met, @start, @kettle, tried)
+      return :route(lead.route + [poke])
+    }
+
+    spec before = @met
+    if ruin_of(heap) is none { @meet(heap, lead, poke) }
+    prove every i in 0..done { is_followed(@met, @kettle, lead, pokes[i]) } by {
+      stays_followed(before, @met, @kettle, lead, pokes[i])
+    }
+
+    prove is_followed(@met, @kettle, lead, poke)
+  }
+
+  proof listed_pokes_are_enough(@met, @kettle, lead, pokes)
+  @leads.pop_front()
+  :unfinished
+}
+
+// Adds a lead, unless there has been one like it.
+fn Search.meet(edit self, heap: Heap, from: Lead, poke: Poke) {
+  proved require @leads.size > 0 and @met[@met.size - @leads.size] == from
+  proved require played(@start, from.route + [poke]) == heap
+  claim has_met(@met, heap, from.route.size + 1)
+  claim grows(old @met, @met) and @met.size - @leads.size == old (@met.size - @leads.size)
+
+  shape = shape_of(heap)
+  if not @seen.add(shape) {
+    proof shape_was_met(@met, shape, heap, from.route.size + 1)
+    return
+  }
+
+  lead = Lead { heap, route: from.route + [poke] }
+  spec before = @met
+  spec tried = @met.size - @leads.size
+  @met = proof_only(@met + [lead])
+  @leads.push_back(lead)
+  proof {
+    prove @met[before.size].heap == heap
+    shape_was_met(@met, shape, heap, from.route.size + 1)
+    prove every i in 0..tried { is_tried(@met, @kettle, @met[i]) } by {
+      stays_tried(before, @met, @kettle, before[i])
+    }
+  }
 }

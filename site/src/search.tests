@@ -13,3 +13,9 @@ test "a search that runs out of heaps says that there's no route" {
   var search = Search(heap_of("== ==......*"), Kettle { left: 0, right: 2 })
   expect search.advance(5000) == :no_route
 }
+
+test "a search that has found a route gives the same one if it's asked again" {
+  var search = Search(heap_of("=.....= =.*.==="), Kettle { left: 0, right: 4 })
+  found = search.advance(100)
+  expect found is :route(_) and search.advance(100) == found
+}
