@@ -8,12 +8,27 @@ pub type Hint = next(poke: Poke, to_go: Int) | go_back(pokes: Int, is_hopeless: 
 
 // Someone who has kept to the level's own route needs no search.
 pub fn hint_on_route(attempt: Attempt) -> Hint? {
+  spec route = attempt.level.route
+  claim if attempt.pokes.is_prefix_of(route) and attempt.pokes.size < route.size {
+    result is some(:next(poke, to_go))
+      and poke == route[attempt.pokes.size]
+      and attempt.pokes.size + to_go == route.size
+  } else {
+    result is none
+  }
+
   made = attempt.pokes.size
   if pokes_on_route(attempt) < made { return none }
   :next(try attempt.level.route.get(made), attempt.level.par() - made)
 }
 
 pub fn hint_from(finding: Finding, attempt: Attempt) -> Hint {
+  claim match result {
+    :next(poke, to_go) => finding is :route(found) and found.first() == poke and found.size == to_go
+    :go_back(undone, is_hopeless) => finding == (if is_hopeless { :no_route } else { :unfinished })
+      and leaves_route_after(attempt, attempt.pokes.size - undone)
+  }
+
   if finding is :route(pokes) { return :next(pokes[0], pokes.size) }
   :go_back(attempt.pokes.size - pokes_on_route(attempt), finding == :no_route)
 }
@@ -24,4 +39,11 @@ fn pokes_on_route(attempt: Attempt) -> Int {
   }
 
   attempt.pokes.size
+}
+
+// This many pokes followed the level's route, and any next one didn't.
+spec fn leaves_route_after(attempt: Attempt, kept: Int) -> Bool {
+  0 <= kept <= attempt.pokes.size
+    and attempt.pokes[..kept].is_prefix_of(attempt.level.route)
+    and (kept == attempt.pokes.size or attempt.level.route.get(kept) != attempt.pokes[kept])
 }

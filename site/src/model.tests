@@ -2,6 +2,8 @@
 // shares no code with the first.
 import random
 import ./heap { Poke, Side, Turn, heap_of }
+import ./kettle { Kettle }
+import ./levels { levels }
 import ./piece { pieces }
 import ./section { Section }
 
@@ -116,6 +118,23 @@ fn Grid.renumber(edit self) {
   }
 }
 
+// The highest filled row of a column, or -1.
+fn Grid.top(self, x: Int) -> Int { [0, 1, 2, 3, 4].last_where(y => @at(x, y).fuel > 0) else -1 }
+
+fn Grid.holds(self, kettle: Kettle) -> Bool {
+  rim = @top(kettle.left)
+  var has_ember = false
+  for x in kettle.left..=kettle.right {
+    fuel = @at(x, @top(x)).fuel
+    is_foot = x == kettle.left or x == kettle.right
+    if is_foot and (@top(x) != rim or fuel != 3) { return false }
+    if not is_foot and @top(x) >= rim { return false }
+    if fuel is 1 | 2 { has_ember = true }
+  }
+
+  has_ember
+}
+
 fn random_sketch(edit rng: random.Rng) -> Text {
   var sketch = ""
   for _ in 0..rng.between(2, 5) {
@@ -173,4 +192,32 @@ test "the pokes that are listed reach all that any push on the grid does, once e
     if turns.is_empty() { return }
     heap = turns[rng.below(turns.size)].after
   }
+}
+
+test "on a plain grid, trying every push first wins each level at its par" {
+  set_time_limit(300s)
+  level = levels[each(0..levels.size)]
+  expect fewest_pokes(grid_of(level.start.sections), level.kettle, level.par()) == level.par()
+}
+
+// Unlike the real search, this gives up on no grid, however burnt.
+fn fewest_pokes(start: Grid, kettle: Kettle, most: Int) -> Int? {
+  var grids = Set.of([start])
+  for pokes in 1..=most {
+    var next = Set<Grid>()
+    for from in grids {
+      for slid in from.slides() {
+        var grid = copy slid
+        grid.fall()
+        grid.burn()
+        grid.fall()
+        if grid.holds(kettle) { return pokes }
+        next.add(grid)
+      }
+    }
+
+    grids = next
+  }
+
+  none
 }
