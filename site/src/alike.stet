@@ -47,12 +47,6 @@ pub proof fn alike_both_ways(a: [Section], b: [Section]) {
 pub proof fn alike_carries_over(a: [Section], b: [Section], c: [Section]) {
   require are_alike(a, b), are_alike(b, c)
   claim are_alike(a, c)
-
-  prove every i in 0..a.size {
-    if a[i].stage != :ash { has_twin(a, c, i) }
-  } by {
-    prove are_twins(a, c, i, twin_of(b, c, twin_of(a, b, i)))
-  }
 }
 
 spec fn twin_of(a: [Section], b: [Section], i: Int) -> Int {
@@ -66,31 +60,16 @@ spec fn twin_of(a: [Section], b: [Section], i: Int) -> Int {
   b.find_where(section => section.fills(a[i].column, a[i].row)) else 0
 }
 
-proof fn square_makes_twins(a: [Section], b: [Section], i: Int, j: Int) {
-  require are_alike(a, b), share_square(a, b, i, j)
-  claim are_twins(a, b, i, j)
-
-  prove twin_of(a, b, i) == j
-}
-
 // Twins lie in pieces that match section for section.
 proof fn twins_along(a: [Section], b: [Section], i: Int, j: Int, k: Int) {
   require are_alike(a, b), are_twins(a, b, i, j), is_unbroken(a, i, k)
   decreases max(i - k, k - i)
   claim are_twins(a, b, k, j + k - i), is_unbroken(b, j, j + k - i)
 
-  prove is_valid(a) and is_valid(b)
-
   if k > i {
     twins_along(a, b, i, j, k - 1)
-    prove is_joined(a, k - 1)
-    square_makes_twins(a, b, k, j + k - i)
   } else {
-    if k < i {
-      twins_along(a, b, i, j, k + 1)
-      prove is_joined(a, k)
-      prove twin_of(a, b, k) == j + k - i
-    }
+    if k < i { twins_along(a, b, i, j, k + 1) }
   }
 }
 
@@ -125,14 +104,12 @@ proof fn twin_falls_no_further(
       }
     } by {
       if x.find_where(lower => lies_on(x[held], lower)) is some(prop) {
-        prove is_unbroken(a, i, held)
         twins_along(a, b, i, j, held)
         nothing_tears(low_a, i, held)
         nothing_tears(low_b, j, j + held - i)
         prove are_apart(a)
         prove a[prop].row < a[held].row
         twin_falls_no_further(a, b, low_a, low_b, prop, twin_of(a, b, prop))
-        prove y[twin_of(a, b, prop)].row < y[j + held - i].row
       }
     }
   }
@@ -142,14 +119,12 @@ proof fn fall_keeps_twins(a: [Section], b: [Section], low_a: [Section], low_b: [
   require are_alike(a, b), has_fallen(a, low_a), has_fallen(b, low_b)
   claim has_twins(low_a, low_b)
 
-  alike_both_ways(a, b)
   prove every i in 0..a.size {
     if a[i].stage != :ash { has_twin(low_a, low_b, i) }
   } by {
     j = twin_of(a, b, i)
     twin_falls_no_further(a, b, low_a, low_b, i, j)
     twin_falls_no_further(b, a, low_b, low_a, j, i)
-    prove are_twins(low_a, low_b, i, j)
   }
 }
 
@@ -172,10 +147,10 @@ proof fn burn_keeps_twins(a: [Section], b: [Section]) {
     twins_burn_together(a, b, i, j)
     if is_joined(a, i) {
       twins_along(a, b, i, j, i + 1)
+
+      // The next sections burn together too, so both logs split here or neither does.
       twins_burn_together(a, b, i + 1, j + 1)
     }
-
-    prove are_twins(burn(a), burn(b), i, j)
   }
 }
 
@@ -203,18 +178,12 @@ proof fn twins_share_pieces(
   require share_square(a, b, k, m), p.has(k)
   claim q.has(m)
 
-  prove is_unbroken(a, i, k)
-
   twins_along(a, b, i, j, k)
-  prove are_apart(b)
-  prove m == j + k - i
 }
 
 proof fn twin_has_room(a: [Section], b: [Section], p: Piece, q: Piece, way: Direction) {
   require are_alike(a, b), are_twin_pieces(a, b, p, q), is_piece(b, q), has_room(a, p, way)
   claim has_room(b, q, way)
-
-  prove has_twins(b, a)
 }
 
 proof fn slide_keeps_twins(
@@ -242,7 +211,6 @@ proof fn twin_pieces(a: [Section], b: [Section], p: Piece, q: Piece, i: Int, j: 
   require are_twins(a, b, i, j), p.has(i), q.has(j)
   claim are_twin_pieces(a, b, p, q), are_twin_pieces(b, a, q, p)
 
-  alike_both_ways(a, b)
   prove every k in 0..a.size {
     every m in 0..b.size {
       if share_square(a, b, k, m) { p.has(k) == q.has(m) }
@@ -264,7 +232,7 @@ proof fn settle_keeps_alike(
 
   alike_both_ways(a, b)
   fall_keeps_twins(a, b, low_a, low_b)
-  fall_keeps_twins(b, a, low_b, low_a)
+  fall_keeps_twins(b, a, low_b, low_a)  // Being alike takes twins both ways.
 }
 
 proof fn twin_turns_end_alike(a: Heap, b: Heap, on_a: Poke, on_b: Poke, x: Turn, y: Turn) {
@@ -275,7 +243,6 @@ proof fn twin_turns_end_alike(a: Heap, b: Heap, on_a: Poke, on_b: Poke, x: Turn,
 
   way = on_a.toward.direction
   prove are_alike(x.slid, y.slid) by {
-    alike_both_ways(a.sections, b.sections)
     slide_keeps_twins(a.sections, b.sections, x.slid, y.slid, x.piece, y.piece, way)
     slide_keeps_twins(b.sections, a.sections, y.slid, x.slid, y.piece, x.piece, way)
   }
@@ -284,7 +251,7 @@ proof fn twin_turns_end_alike(a: Heap, b: Heap, on_a: Poke, on_b: Poke, x: Turn,
   prove are_alike(x.burnt, y.burnt) by {
     alike_both_ways(x.landed, y.landed)
     burn_keeps_twins(x.landed, y.landed)
-    burn_keeps_twins(y.landed, x.landed)
+    burn_keeps_twins(y.landed, x.landed)  // Being alike takes twins both ways.
   }
 
   settle_keeps_alike(x.burnt, y.burnt, x.after.sections, y.after.sections)
@@ -308,16 +275,12 @@ pub proof fn alike_heaps_play_alike(a: Heap, poke: Poke, turn: Turn, b: Heap, li
   if piece_of(b.sections, twin) is some(piece) {
     twin_pieces(a.sections, b.sections, turn.piece, piece, turn.piece.first, twin)
     twin_has_room(a.sections, b.sections, turn.piece, piece, poke.toward.direction)
-    prove is_covered(b.sections, listed, piece, poke.toward)
     prove every other in listed {
       if is_aimed_at(b.sections, other, piece) and other.toward == poke.toward {
         leads_to(b, other, turn.after)
       }
     } by {
-      if b.poked(other) is some(same) {
-        prove same.piece == piece
-        twin_turns_end_alike(a, b, poke, other, turn, same)
-      }
+      if b.poked(other) is some(same) { twin_turns_end_alike(a, b, poke, other, turn, same) }
     }
   }
 }

@@ -91,10 +91,6 @@ pub fn Heap.pokes(self) -> List<Poke> {
     }
 
     for tried, side in Side.all {
-      invariant every i in 0..done {
-        every way: Side { is_covered(@sections, found, all_pieces[i], way) }
-      }
-
       invariant every i in 0..tried { is_covered(@sections, found, piece, Side.all[i]) }
 
       if @can_slide(piece, side) { found.push(@poke_for(piece, side)) }

@@ -142,7 +142,6 @@ pub proof fn ruin_is_final(heap: Heap, kettle: Kettle, poke: Poke) {
       prove has_gone_out(turn.after.sections)
     } else {
       wear_mends_nothing(heap.sections, turn.after.sections)
-      prove has_burnt_flat(turn.after.sections)
     }
   }
 }

@@ -52,7 +52,6 @@ pub fn Search.new(heap: Heap, kettle: Kettle) -> Search {
   leads.push_back(Lead { heap, route: [] })
   spec first = leads.items()
   shape = shape_of(heap)
-  proof same_shape_is_alike(shape, heap, first[0].heap)
   Search { start: proof_only(heap), kettle, leads, seen: Set.of([shape]), met: proof_only(first) }
 }
 
@@ -80,10 +79,8 @@ fn Search.try_next_lead(edit self) -> Finding {
 
   pokes = lead.heap.pokes()
   for done, poke in pokes {
-    invariant @start == old @start and @kettle == old @kettle
     invariant @met.size - @leads.size == tried and @leads.size > 0 and @met[tried] == lead
     invariant every i in 0..done { is_followed(@met, @kettle, lead, pokes[i]) }
-    invariant every i in 0..done { lead.heap.poked(pokes[i]) is not none }
 
     heap = lead.heap.poked(poke)?.after else panic("a listed poke was refused")
     prove played(@start, lead.route + [poke]) == heap
@@ -124,11 +121,7 @@ fn Search.meet(edit self, heap: Heap, from: Lead, poke: Poke) {
   spec tried = @met.size - @leads.size
   @met = proof_only(@met + [lead])
   @leads.push_back(lead)
-  proof {
-    prove @met[before.size].heap == heap
-    shape_was_met(@met, shape, heap, from.route.size + 1)
-    prove every i in 0..tried { is_tried(@met, @kettle, @met[i]) } by {
-      stays_tried(before, @met, @kettle, before[i])
-    }
+  prove every i in 0..tried { is_tried(@met, @kettle, @met[i]) } by {
+    stays_tried(before, @met, @kettle, before[i])
   }
 }

@@ -1,5 +1,5 @@
 // A heap as one mark for each square, by which a search knows the heaps that it has met.
-import ./alike { are_alike, are_twins, has_twin, has_twins }
+import ./alike { are_alike, has_twins }
 import ./heap { Heap }
 import ./piece { is_joined }
 import ./section { Section, columns, rows }
@@ -11,7 +11,6 @@ pub fn shape_of(heap: Heap) -> Text {
   var squares = List.filled(columns * rows, u8('.'))
   for index, section in heap.sections {
     invariant is_marked(squares, heap.sections, index)
-    invariant every mark in squares { mark < 128 }
 
     if section.is_ash() { continue }
     marks = if is_joined(heap.sections, index) { "wbf" } else { "WBF" }
@@ -58,19 +57,10 @@ pub proof fn same_shape_is_alike(shape: [u8], a: Heap, b: Heap) {
   claim are_alike(a.sections, b.sections)
 
   same_shape_has_twins(shape, a.sections, b.sections)
-  same_shape_has_twins(shape, b.sections, a.sections)
+  same_shape_has_twins(shape, b.sections, a.sections)  // Being alike takes twins both ways.
 }
 
 proof fn same_shape_has_twins(shape: [u8], a: [Section], b: [Section]) {
   require is_shape_of(shape, a), is_shape_of(shape, b)
   claim has_twins(a, b)
-
-  prove every i in 0..a.size {
-    if a[i].stage != :ash { has_twin(a, b, i) }
-  } by {
-    prove shape[square_of(a[i])] != '.'
-    prove every j in 0..b.size {
-      if b[j].stage != :ash and square_of(b[j]) == square_of(a[i]) { are_twins(a, b, i, j) }
-    }
-  }
 }

@@ -81,6 +81,7 @@ proof fn shape_was_met(met: [Lead], shape: [u8], heap: Heap, pokes: Int) {
   require every lead in met { lead.route.size <= pokes }
   claim has_met(met, heap, pokes)
 
+  // This is where the search relies on a shape leaving nothing out.
   prove every lead in met {
     if is_shape_of(shape, lead.heap.sections) { are_alike(heap.sections, lead.heap.sections) }
   } by {
@@ -96,6 +97,7 @@ proof fn alike_is_dealt_with(met: [Lead], kettle: Kettle, heap: Heap, like: Heap
     alike_heaps_rest_alike(heap.sections, like.sections, kettle)
   }
 
+  // Either both are ruined, or both are like one lead.
   if is_ruined(like.sections) { alike_heaps_are_ruined_alike(heap.sections, like.sections) }
   prove every lead in met {
     if are_alike(like.sections, lead.heap.sections) { are_alike(heap.sections, lead.heap.sections) }
@@ -148,15 +150,12 @@ proof fn route_is_dealt_with(met: [Lead], start: Heap, kettle: Kettle, route: [P
     if played(start, route[..route.size - 1]) is some(before) and before.poked(last) is some(turn) {
       if is_ruined(before.sections) {
         ruin_is_final(before, kettle, last)
-        ruin_is_final(turn.after, kettle, last)
       } else {
         prove has_met(met, before, route.size - 1)
         prove every lead in met {
           if lead.route.size < route.size and are_alike(before.sections, lead.heap.sections) {
             is_dealt_with(met, kettle, turn.after, route.size)
           }
-        } by {
-          prove is_dealt_with(met, kettle, turn.after, lead.route.size + 1)
         }
       }
     }
