@@ -26,6 +26,14 @@ test "dragging the right log wins the first fire, and the panel keeps count" {
   expect score(tab) == "1 of 1"
 }
 
+test "each line of the checklist shows its own need" {
+  (fire, unmet) =
+    each((3, "A dip between them, with a bare ember"), (1, "Both supports at the same height"))
+  tab = open_camp()
+  choose_fire(tab, fire)
+  expect tab.texts(css(".needs li:not(.met)")) == ["Not yet: {unmet}"]
+}
+
 test "a click on a log's arrow pokes it, and Undo and Start over take pokes back" {
   tab = open_camp()
   start = tab.name_of(css("canvas"))
