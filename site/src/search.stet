@@ -104,7 +104,7 @@ fn Search.try_next_lead(edit self) -> Finding {
 }
 
 // Adds a lead, unless there has been one like it.
-fn Search.meet(edit self, heap: Heap, from: Lead, poke: Poke) {
+fn Search.meet(edit self, take heap: Heap, from: Lead, poke: Poke) {
   proved require @leads.size > 0 and @met[@met.size - @leads.size] == from
   proved require played(@start, from.route + [poke]) == heap
   claim has_met(@met, heap, from.route.size + 1)
