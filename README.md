@@ -30,23 +30,34 @@ The brief leaves some things open, and these are the choices made here.
 - Any empty square above the ground is open air, even one with logs all round it, since the heap is seen from the side. Squares don't touch at their corners.
 - Logs never tip, so one section can hold up a whole piece. Logs on top of a poked one don't ride along.
 - There's no move that just waits.
+- A fire that's lost in both ways is said to have gone out.
+- No line of the kettle's checklist is met while a foot is over bare ground.
 
 ## What's proved, and what's tested
 
 **Proved,** for every heap:
 
-- Rules 1 to 5. The claims and the code share one definition of which sections make a piece, so the places where a log splits are only tested.
-- A fire that's called lost has no rest, and no poke can change that.
+- Rules 1 to 6, and each line of the kettle's checklist.
+- A piece reaches just as far as its log hasn't burnt through. It never bends or tears, and never hangs in the air.
+- A fire is called lost exactly when rule 6 says, and for the right reason. It has no rest then, and no poke can change that.
+- The heap is always just what the counted pokes make of the level's first heap, and the kettle never moves.
+- The forecast lists just the sections that will catch or crumble, and the place where each falling piece will land.
+- If the search finds a route, that wins, and none is shorter. If it finds that there's none, no run of pokes can win, however long. That includes listing every poke, and skipping only heaps that are lost or that play like one it has met.
+- A hint says "can't be won" only if the search found that there's no route. A poke that it suggests is the next on the level's route or the search's, and when it says to undo, it counts back to where you left the level's route.
+- Recording a score changes nothing unless the fire was won. Then it keeps the better score for that fire, and no other is added, changed or lost. Stars follow from the score as told above.
 - Working out a poke always comes to an end.
-- Recording a win keeps the better score, and loses no other.
+
+**Where the proofs stop.** They cover the answers that the rules give, and don't rule out a panic. They don't say that the search ever reaches an answer, or that the page hands the rules the right values and shows what comes back. They take a log to be a run of sections in the heap's list, which is how a sketch is read. The compiler checks that only `save_score` and the sound's switch write to the browser's storage. Scores that are read from there are taken on trust.
 
 **Only tested:**
 
-- Pokes agree with a second version of the rules, on random heaps.
-- Every level can be won at par, and a full search finds nothing shorter.
-- Hints, and the search behind them. It gives up after 1,000 heaps, and then says "no quick way" and not "can't be won".
-- The forecast, the stars, and the three lines of the kettle's checklist taken one by one.
-- All that the page does and shows: the mouse, touch and keys, Undo, saving, and the panel's figures. The tests read sample pixels of the logs, ash, kettle and marks back from the canvas.
+- A second version of the rules, on a plain grid, agrees on random heaps about reading a sketch, which pokes there are, and each square's fuel and piece in every phase of a poke.
+- Every level can be won at par, and in no fewer. The proved search finds that, and so does a separate one on the grid.
+- A hint's search answers on the examples tried. If it gives up, which it does after 1,000 heaps, the hint says "no quick way".
+- Undo goes back just one poke, Start over goes back to the first heap, and each win is saved. Random play on the page is compared with a plain stack of heaps after every step.
+- After every event of a page test, the heap is of the fire that's shown, and Undo is on just when there's a poke to take back. The released page doesn't check these.
+- A turn plays back from the old heap to the new, with no jump between its phases.
+- All else that the page does and shows: the mouse, touch and keys, the messages and the panel's figures. The tests read sample pixels of the logs, ash, kettle and marks back from the canvas.
 
 The scenery has only been looked at. The sounds run in the tests, but nobody has listened to them.
 
@@ -57,7 +68,8 @@ It's all in site/src, with each file's tests beside it.
 | Part | Files |
 |-|-|
 | The rules | section, fire, piece, gravity, heap, kettle, attempt, scores |
-| The puzzles | sketch, level, levels, search, hint, forecast |
+| The puzzles | sketch, level, levels, search, shape, hint, forecast |
+| Why the search misses nothing | alike, proofs/search |
 | Input and state | hand, commands, game |
 | The picture | stage runs the canvas, director and playback say what each frame shows, and scene/ draws it |
 | The rest of the page | app, panel, message, chooser, help, sheet, stars, soundtrack, synth |
