@@ -55,3 +55,17 @@ test "the forecast is for the way that the log is aimed" with test_tabs {
   wait(400ms)
   expect has_outline(tab, 8.0, 1.0) and not has_outline(tab, 4.0, 1.0)
 }
+
+test "Shift and an arrow key show the forecast, and spend no poke" with test_tabs {
+  tab = open_camp()
+  choose_fire(tab, 2)
+  for key in ["down", "shift+left"] { tab.press(key) }
+  wait(400ms)
+  expect has_outline(tab, 4.0, 1.0) and not has_outline(tab, 8.0, 1.0)
+  tab.press("shift+right")
+  wait(400ms)
+  expect has_outline(tab, 8.0, 1.0) and not has_outline(tab, 4.0, 1.0)
+  tab.press("down")
+  wait(400ms)
+  expect not has_outline(tab, 8.0, 1.0) and score(tab) == "0 of 1"
+}
