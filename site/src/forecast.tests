@@ -1,6 +1,8 @@
 import test_tabs { BrowserTab, css, wait }
 import ./heap { Poke, heap_of }
-import ./player { choose_fire, open_camp, pixel_of, point, score }
+import ./levels { levels }
+import ./player { Gesture, aim, choose_fire, finish, open_camp, pixel_of, point, score }
+import ./wording { describe_scene }
 
 test "a forecast has what catches, what crumbles and where logs land" {
   turn =
@@ -68,4 +70,33 @@ test "Shift and an arrow key show the forecast, and spend no poke" with test_tab
   tab.press("down")
   wait(400ms)
   expect not has_outline(tab, 8.0, 1.0) and score(tab) == "0 of 1"
+}
+
+test "each gesture shows any poke's forecast, and then makes that poke" with test_tabs {
+  set_time_limit(120s)
+  (gesture, level) = (each(Gesture.all), levels[1])
+  tab = open_camp()
+  choose_fire(tab, 2)
+  for poke in level.start.pokes() {
+    turn = level.start.poked(poke) else panic("a listed poke was refused")
+    forecast = forecast_of(turn)
+    aim(tab, gesture, level.start, poke)
+    wait(400ms)
+
+    // A log that's dragged takes its badges with it.
+    for index, section in if gesture == :drag { turn.slid } else { turn.before } {
+      badge = badge_at(tab, F64(section.column), F64(section.row))
+      expect (badge == "flame") == forecast.catching.has(index)
+      expect (badge == "cross") == forecast.crumbling.has(index)
+    }
+
+    for landing in forecast.landings {
+      expect has_outline(tab, F64(landing.column), F64(landing.row))
+    }
+
+    expect score(tab) == "0 of 1"
+    finish(tab, gesture, poke)
+    expect tab.name_of(css("canvas")) == describe_scene(turn.after, level.kettle)
+    tab.press("z")
+  }
 }

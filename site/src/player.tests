@@ -1,8 +1,9 @@
 // What the page tests use to see and touch the canvas as a player does.
 import test_tabs { BrowserTab, css, open_blank_tab, wait }
-import ./heap { Poke }
+import ./heap { Heap, Poke }
 import ./level { parse_route }
 import ./scene/camera { Camera, row_height }
+import ./wording { describe_piece }
 
 // Every frame has to be painted, so the tests make do with a few, in a small window.
 pub fn open_camp() -> BrowserTab {
@@ -52,6 +53,39 @@ pub fn drag(tab: BrowserTab, poke: Poke) {
 
 pub fn play(tab: BrowserTab, route: Str) {
   for poke in parse_route(route) { drag(tab, poke) }
+}
+
+// The ways to make a poke.
+pub type Gesture = drag | arrow | keys
+
+// Does all of a gesture but its last step, which `finish` takes.
+pub fn aim(tab: BrowserTab, gesture: Gesture, heap: Heap, poke: Poke) {
+  piece = heap.piece_at(poke.column, poke.row) else panic("there's no log to aim")
+  match gesture {
+    :drag => {
+      point(tab, poke.column, poke.row)
+      tab.pointer_down()
+      point(tab, poke.column + poke.toward.direction.across, poke.row)
+    }
+    :arrow => {
+      end = heap.sections[if poke.toward == :left { piece.first } else { piece.last }]
+      point(tab, end.column, end.row)
+      point(tab, end.column + poke.toward.direction.across, end.row)
+    }
+    :keys => {
+      for _ in heap.sections {
+        if tab.texts(css(".chosen")) == [describe_piece(heap, piece)] { break }
+        tab.press("down")
+      }
+
+      tab.press("shift+{poke.toward.name}")
+    }
+  }
+}
+
+pub fn finish(tab: BrowserTab, gesture: Gesture, poke: Poke) {
+  if gesture == :arrow { tab.pointer_down() }
+  if gesture == :keys { tab.press(poke.toward.name) } else { tab.pointer_up() }
 }
 
 pub fn choose_fire(tab: BrowserTab, number: Int) {
