@@ -75,6 +75,18 @@ pub fn poke_chosen(side: Side, pull: F64 = 0.0) {
   if @attempt.outcome() == :won { save_score(@attempt) }
 }
 
+// Shows what a poke would do, or why it would be refused.
+pub fn look_ahead(side: Side) {
+  if not @is_open { return }
+  piece = @hand.piece(@heap) else {
+    @notice = :nothing_chosen
+    return
+  }
+
+  @hand.point_at_arrow(@heap, side)
+  if not @heap.can_slide(piece, side) { @notice = :blocked }
+}
+
 fn save_score(won: Attempt) { @saved_scores.change(it => it.record(won)) }
 
 pub fn open_level(index: Int) {

@@ -90,6 +90,12 @@ pub fn Hand.choose_next(edit self, heap: Heap, step: Int) {
 
 pub fn Hand.choose(edit self, piece: Piece) { self = Hand { chosen: piece.first } }
 
+// Aims the chosen piece from the keyboard, just as pointing at that arrow would.
+pub fn Hand.point_at_arrow(edit self, heap: Heap, side: Side) {
+  (column, row) = arrow_square(heap, @piece(heap) else return, side)
+  self = Hand { chosen: @chosen, spot: Spot { column: F64(column), row: F64(row) } }
+}
+
 // After a poke, the hand stays with whatever is left of the piece.
 pub fn Hand.follow(edit self, heap: Heap, poked: Piece) {
   self = Hand { chosen: pieces(heap.sections).first_where(piece => poked.has(piece.first))?.first }
@@ -110,11 +116,12 @@ fn Hand.piece_under(self, heap: Heap) -> Piece? {
 
 fn Hand.arrow_under(self, heap: Heap) -> Side? {
   (piece, spot) = (try @piece(heap), try @spot)
-  for (side, index) in [(Side.left, piece.first), (Side.right, piece.last)] {
-    end = heap.sections[index]
-    is_there = spot.square() == (end.column + side.direction.across, end.row)
-    if is_there and heap.can_slide(piece, side) { return side }
-  }
+  Side.all.first_where(
+    side => spot.square() == arrow_square(heap, piece, side) and heap.can_slide(piece, side)
+  )
+}
 
-  none
+fn arrow_square(heap: Heap, piece: Piece, side: Side) -> (Int, Int) {
+  end = heap.sections[if side == :left { piece.first } else { piece.last }]
+  (end.column + side.direction.across, end.row)
 }

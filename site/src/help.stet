@@ -29,7 +29,7 @@ pub view Help(on.close) {
       <section>
         <h3>"Looking ahead"</h3>
         <p>
-          "Hold a drag, or point at an arrow, to see what that poke would do. Drag back to think again."
+          "Hold a drag, point at an arrow, or press Shift with ← or →, to see what that poke would do. Drag back to think again."
         </p>
         <ul class="legend">
           <li class="catches"><Icon name={icons.flame}/>"This section will catch."</li>
