@@ -58,3 +58,14 @@ test "a hint that's still being worked out is dropped when the heap changes" wit
   wait(2s)
   expect message(tab).starts_with(advice)
 }
+
+test "a hint that comes late doesn't swap the log that's been chosen since" with test_tabs {
+  tab = open_camp()
+  choose_fire(tab, 3)
+  play(tab, "f3<")
+  for key in ["h", "up"] { tab.press(key) }
+  expect message(tab) == "Staring into the flames…"
+  wait(2s)
+  expect message(tab).starts_with("Poke the marked log")
+  expect tab.texts(css(".chosen")) == ["Row 3, from column 3: wood, wood."]
+}
