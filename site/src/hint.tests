@@ -1,6 +1,8 @@
 import test_tabs { css, wait }
+import ./attempt { attempt_after }
 import ./levels { levels }
-import ./player { choose_fire, message, open_camp, play }
+import ./player { Gesture, aim, choose_fire, finish, message, open_camp, play }
+import ./wording { describe_scene }
 
 test "a player who follows the hints from the start is always on the route" {
   level = levels[each(0..levels.size)]
@@ -68,4 +70,24 @@ test "a hint that comes late doesn't swap the log that's been chosen since" with
   wait(2s)
   expect message(tab).starts_with("Poke the marked log")
   expect tab.texts(css(".chosen")) == ["Row 3, from column 3: wood, wood."]
+}
+
+test "any gesture makes the poke that it aimed, though a hint comes meanwhile" with test_tabs {
+  set_time_limit(120s)
+  (gesture, heap) = (each(Gesture.all), attempt_after(levels[2], "f3<").heap)
+  tab = open_camp()
+  choose_fire(tab, 3)
+  play(tab, "f3<")
+  wait(2s)
+  for poke in heap.pokes() {
+    tab.press("h")
+    aim(tab, gesture, heap, poke)
+    expect message(tab) == "Staring into the flames…"
+    wait(100ms)
+    expect message(tab).starts_with("Poke the marked log")
+    finish(tab, gesture, poke)
+    after = heap.poked(poke)?.after else panic("a listed poke was refused")
+    expect tab.name_of(css("canvas")) == describe_scene(after, levels[2].kettle)
+    tab.press("z")
+  }
 }
