@@ -120,8 +120,12 @@ pub action ask_for_hint() {
   skip if running
 
   if not @is_open { return }
+  hand_when_asked = copy @hand
   hint = hint_on_route(@attempt) else await search_for_hint()
   @notice = :hint(hint)
+
+  // A player who has reached for a log during the search keeps it.
+  if @hand != hand_when_asked { return }
   if hint is :next(poke, _) and @heap.piece_at(poke.column, poke.row) is some(piece) {
     @hand.choose(piece)
   }
