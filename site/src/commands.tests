@@ -1,5 +1,5 @@
 import test_tabs { css, wait }
-import ./player { message, open_camp, point, score }
+import ./player { choose_fire, message, open_camp, play, point, score }
 
 with test_tabs
 
@@ -48,4 +48,22 @@ test "keys don't reach the fire through a dialog" {
   expect score(tab) == "0 of 1"
   tab.press("left")
   expect score(tab) == "1 of 1"
+}
+
+test "a refusal goes once another log is chosen" {
+  tab = open_camp()
+  advice = message(tab)
+  for key in ["left", "down"] { tab.press(key) }
+  expect message(tab) == advice
+}
+
+test "a poke that's refused doesn't cost the hint" {
+  tab = open_camp()
+  choose_fire(tab, 5)
+  tab.press("h")
+  hint = message(tab)
+  play(tab, "c1>")
+  expect message(tab) == "That log has no room to slide that way."
+  tab.press("down")
+  expect message(tab) == hint
 }
