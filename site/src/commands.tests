@@ -1,5 +1,8 @@
 import test_tabs { css, wait }
-import ./player { choose_fire, message, open_camp, play, point, score }
+import ./heap { Side }
+import ./levels { levels }
+import ./piece { pieces }
+import ./player { Gesture, aim, choose_fire, finish, message, open_camp, play, point, score }
 
 with test_tabs
 
@@ -66,4 +69,25 @@ test "a poke that's refused doesn't cost the hint" {
   expect message(tab) == "That log has no room to slide that way."
   tab.press("down")
   expect message(tab) == hint
+}
+
+test "whatever is refused, the advice or the hint is back when the next log is chosen" {
+  set_time_limit(120s)
+  (has_hint, heap) = (each(false, true), levels[9].start)
+  tab = open_camp()
+  choose_fire(tab, 10)
+  if has_hint { tab.press("h") }
+  before = message(tab)
+  for piece in pieces(heap.sections) {
+    for side in Side.all.filter(way => not heap.can_slide(piece, way)) {
+      poke = heap.poke_for(piece, side)
+      for gesture in [Gesture.drag, Gesture.keys] {
+        aim(tab, gesture, heap, poke)
+        finish(tab, gesture, poke)
+        expect message(tab) == "That log has no room to slide that way."
+        if gesture == :keys { tab.press("up") } else { point(tab, 2, 2) }
+        expect message(tab) == before and score(tab) == "0 of 4"
+      }
+    }
+  }
 }

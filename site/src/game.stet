@@ -54,6 +54,12 @@ pub live can_undo = @history.can_undo()
 tested claim @attempt.level == @level
 tested claim @can_undo == not @attempt.pokes.is_empty()
 
+// A refusal is true for as long as it shows.
+tested claim if @notice == :nothing_chosen { @hand.piece(@heap) is none }
+tested claim if @notice == :blocked {
+  @hand.piece(@heap) is some(piece) and not (@heap.can_slide(piece, :left) and @heap.can_slide(piece, :right))
+}
+
 // `pull` is how far the piece has already been dragged.
 pub fn poke_chosen(side: Side, pull: F64 = 0.0) {
   if not @is_open { return }
