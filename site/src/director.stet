@@ -93,6 +93,6 @@ fn current_choice() -> Choice? {
 }
 
 fn current_hint() -> (Piece, Side)? {
-  some(:hint(:next(poke, _))) = game.notice else return none
+  some(:next(poke, _)) = game.hint else return none
   (try game.heap.piece_at(poke.column, poke.row), poke.toward)
 }

@@ -42,7 +42,19 @@ pub live is_still = @playback.motion() is none
 pub live outcome = if @is_still { @attempt.outcome() } else { Outcome.undecided }
 
 pub var hand = Hand()
-pub var notice: Notice? = none
+live chosen_piece = @hand.piece(@heap)
+
+// A hint lasts until the heap changes. A refusal covers its words until another log is chosen.
+pub var hint: Hint? = none
+var refusal: Notice? = none
+live advice: Notice? = if ask_for_hint.running { :thinking } else { @hint.map(given => Notice.hint(given)) }
+pub live notice = @refusal else @advice
+
+task forget_refusal {
+  restart on @chosen_piece
+
+  @refusal = none
+}
 
 // No poke is forgotten, since a hint may say to undo them all.
 fn new_history() -> undo.History<Attempt> { undo.History<Attempt>.new(max_steps: 1 << 48) }
@@ -55,22 +67,22 @@ tested claim @attempt.level == @level
 tested claim @can_undo == not @attempt.pokes.is_empty()
 
 // A refusal is true for as long as it shows.
-tested claim if @notice == :nothing_chosen { @hand.piece(@heap) is none }
+tested claim if @notice == :nothing_chosen { @chosen_piece is none }
 tested claim if @notice == :blocked {
-  @hand.piece(@heap) is some(piece) and not (@heap.can_slide(piece, :left) and @heap.can_slide(piece, :right))
+  @chosen_piece is some(piece) and not (@heap.can_slide(piece, :left) and @heap.can_slide(piece, :right))
 }
 
 // `pull` is how far the piece has already been dragged.
 pub fn poke_chosen(side: Side, pull: F64 = 0.0) {
   if not @is_open { return }
-  piece = @hand.piece(@heap) else {
-    @notice = :nothing_chosen
+  piece = @chosen_piece else {
+    @refusal = :nothing_chosen
     return
   }
 
   before = copy @attempt
   turn = @attempt.poke(before.heap.poke_for(piece, side)) else {
-    @notice = :blocked
+    @refusal = :blocked
     return
   }
 
@@ -84,13 +96,13 @@ pub fn poke_chosen(side: Side, pull: F64 = 0.0) {
 // Shows what a poke would do, or why it would be refused.
 pub fn look_ahead(side: Side) {
   if not @is_open { return }
-  piece = @hand.piece(@heap) else {
-    @notice = :nothing_chosen
+  piece = @chosen_piece else {
+    @refusal = :nothing_chosen
     return
   }
 
   @hand.point_at_arrow(@heap, side)
-  if not @heap.can_slide(piece, side) { @notice = :blocked }
+  @refusal = if @heap.can_slide(piece, side) { none } else { :blocked }
 }
 
 fn save_score(won: Attempt) { @saved_scores.change(it => it.record(won)) }
@@ -119,26 +131,27 @@ fn drop_everything() {
 
 fn clear_notice() {
   ask_for_hint.stop()
-  @notice = none
+  @hint = none
+  @refusal = none
 }
 
 pub action ask_for_hint() {
   skip if running
 
   if not @is_open { return }
+  @refusal = none
   hand_when_asked = copy @hand
-  hint = hint_on_route(@attempt) else await search_for_hint()
-  @notice = :hint(hint)
+  @hint = hint_on_route(@attempt) else await search_for_hint()
+  @refusal = none  // One that came during the search would hide the answer.
 
   // A player who has reached for a log during the search keeps it.
   if @hand != hand_when_asked { return }
-  if hint is :next(poke, _) and @heap.piece_at(poke.column, poke.row) is some(piece) {
+  if @hint is some(:next(poke, _)) and @heap.piece_at(poke.column, poke.row) is some(piece) {
     @hand.choose(piece)
   }
 }
 
 fn search_for_hint() -> Hint {
-  @notice = :thinking
   var search = Search(@heap, @level.kettle), finding = Finding.unfinished
   for _ in 0..search_slices {
     await sleep(5ms)
