@@ -1,5 +1,5 @@
 import test_tabs { BrowserTab, TestColor, css, wait }
-import ./player { choose_fire, mark_at, open_camp, pixel_of, play, point }
+import ./player { choose_fire, mark_at, open_camp, pixel_of, play, point, score }
 
 with test_tabs
 
@@ -80,4 +80,18 @@ test "the flames flicker, unless the player has asked for less motion" {
   before = color_at(tab, 4.0, 1.5)
   wait(600ms)
   expect (color_at(tab, 4.0, 1.5) == before) == is_reduced
+}
+
+test "a log that's still to fall can be dragged from where it's drawn" {
+  tab = open_camp()
+  choose_fire(tab, 2)
+  play(tab, "b2<")
+  wait(400ms)
+  expect mark_at(tab, 5, 2) == "="
+  point(tab, 5, 2)
+  tab.pointer_down()
+  point(tab, 4, 2)
+  tab.pointer_up()
+  expect score(tab) == "2 of 1"
+  expect tab.name_of(css("canvas")).contains("Row 2, from column 5:")
 }
