@@ -1,6 +1,6 @@
 // What the page tests use to see and touch the canvas as a player does.
 import test_tabs { BrowserTab, css, open_blank_tab, wait }
-import ./heap { Heap, Poke }
+import ./heap { Heap, Poke, Side }
 import ./level { parse_route }
 import ./scene/camera { Camera, row_height }
 import ./wording { describe_piece }
@@ -44,11 +44,20 @@ pub fn point(tab: BrowserTab, column: Int, row: Int) {
   tab.point_at(css("canvas"), x, y)
 }
 
-pub fn drag(tab: BrowserTab, poke: Poke) {
-  point(tab, poke.column, poke.row)
+pub fn drag_from(tab: BrowserTab, column: F64, row: F64, toward: Side) {
+  (from, to) = (pixel_of(tab, column, row), pixel_of(tab, column + F64(toward.direction.across), row))
+  tab.point_at(css("canvas"), from.0, from.1)
   tab.pointer_down()
-  point(tab, poke.column + poke.toward.direction.across, poke.row)
+  tab.point_at(css("canvas"), to.0, to.1)
   tab.pointer_up()
+}
+
+// A poke names a square of the settled heap, so a click on the sky first skips any turn in progress.
+pub fn drag(tab: BrowserTab, poke: Poke) {
+  point(tab, 0, 6)
+  tab.pointer_down()
+  tab.pointer_up()
+  drag_from(tab, F64(poke.column), F64(poke.row), poke.toward)
 }
 
 pub fn play(tab: BrowserTab, route: Str) {

@@ -1,5 +1,11 @@
 import test_tabs { BrowserTab, TestColor, css, wait }
-import ./player { choose_fire, mark_at, open_camp, pixel_of, play, point, score }
+import ./attempt { attempt_after }
+import ./heap { Poke, Side }
+import ./level { parse_route }
+import ./levels { levels }
+import ./playback { Playback }
+import ./player { choose_fire, drag_from, mark_at, open_camp, pixel_of, play, point, score }
+import ./scene/camera { row_height, top_of_row }
 
 with test_tabs
 
@@ -88,10 +94,35 @@ test "a log that's still to fall can be dragged from where it's drawn" {
   play(tab, "b2<")
   wait(400ms)
   expect mark_at(tab, 5, 2) == "="
-  point(tab, 5, 2)
-  tab.pointer_down()
-  point(tab, 4, 2)
-  tab.pointer_up()
+  drag_from(tab, 5.0, 2.0, :left)
   expect score(tab) == "2 of 1"
   expect tab.name_of(css("canvas")).contains("Row 2, from column 5:")
+}
+
+test "during a turn, a drag pokes whichever section is drawn there, unless that crumbles" {
+  set_time_limit(180s)
+  (fire, route, last) = each((2, "", "b2<"), (12, "g2< b2<", "g3>"), (17, "d5< a2>", "d3>"))
+  var attempt = attempt_after(levels[fire - 1], route)
+  turn = attempt.poke(parse_route(last)[0]) else panic("refused")
+  var playback = Playback(turn, F64(turn.toward.direction.across))
+  playback.advance(0.4)
+  tab = open_camp()
+  choose_fire(tab, fire)
+  play(tab, route)
+  for pose in playback.poses() else panic("the turn is over") {
+    (column, row) = (pose.x, -pose.y / row_height - 1.0)
+    settled = turn.after.sections[pose.index]
+    if not settled.is_ash() and pose.y == top_of_row(F64(settled.row)) { continue }
+    for toward in Side.all {
+      play(tab, last)
+      wait(400ms)
+      drag_from(tab, column, row, toward)
+      poke = Poke { column: settled.column, row: settled.row, toward }
+      next = if settled.is_ash() { none } else { turn.after.poked(poke)?.after }
+      expect tab.name_of(css("canvas"))
+        == describe_scene(next else turn.after, attempt.level.kettle)
+      if next is not none { tab.press("z") }
+      tab.press("z")
+    }
+  }
 }
