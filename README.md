@@ -11,7 +11,7 @@ It's written in Stet, whose pages are experimental. It has only been tried in Ch
 
 ## How to play
 
-Drag a log sideways, or tap it and then one of its arrows. While you hold a drag or point at an arrow, the fire shows what would catch, crumble and fall. On a keyboard, ↑ and ↓ choose a log, ← and → poke it, Shift with ← or → shows what that poke would do, Z undoes, R starts over and H gives a hint.
+Drag a log sideways, or tap it and then one of its arrows. While you hold a drag or point at an arrow, the fire shows what would catch, crumble and fall. You needn't wait for a turn to play out: a press takes the log that's drawn there, or in thin air the one that's about to land. On a keyboard, ↑ and ↓ choose a log, ← and → poke it, Shift with ← or → shows what that poke would do, Z undoes, R starts over and H gives a hint.
 
 Par is the fewest pokes that can win. It earns three stars, up to two pokes more earn two, and any other win earns one. Undo and hints are free, and the fires can be played in any order. The browser keeps your best scores, but not a fire that's half played. A new visit opens the first fire that you haven't won.
 

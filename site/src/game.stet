@@ -47,7 +47,13 @@ live chosen_piece = @hand.piece(@heap)
 // A hint lasts until the heap changes. A refusal covers its words until another log is chosen.
 pub var hint: Hint? = none
 var refusal: Notice? = none
-live advice: Notice? = if ask_for_hint.running { :thinking } else { @hint.map(given => Notice.hint(given)) }
+
+live advice: Notice? = if ask_for_hint.running {
+  :thinking
+} else {
+  @hint.map(given => Notice.hint(given))
+}
+
 pub live notice = @refusal else @advice
 
 task forget_refusal {
@@ -68,8 +74,10 @@ tested claim @can_undo == not @attempt.pokes.is_empty()
 
 // A refusal is true for as long as it shows.
 tested claim if @notice == :nothing_chosen { @chosen_piece is none }
+
 tested claim if @notice == :blocked {
-  @chosen_piece is some(piece) and not (@heap.can_slide(piece, :left) and @heap.can_slide(piece, :right))
+  @chosen_piece is some(piece)
+    and not (@heap.can_slide(piece, :left) and @heap.can_slide(piece, :right))
 }
 
 // `pull` is how far the piece has already been dragged.
@@ -166,11 +174,17 @@ pub fn play_on(seconds: F64) {
   if not @is_still { @playback.advance(seconds) }
 }
 
-// Taking hold of a log skips the rest of the last turn, so that it's held where it really is.
+// A press takes hold of the log that's drawn there, and skips the rest of the last turn, so that
+// it's held where it really is.
 pub fn press(spot: Spot) {
   if not @is_open { return }
+  if @playback.section_at(spot) is some(index) {
+    @hand.take_hold(@heap, spot, index)
+  } else {
+    @hand.press(@heap, spot)
+  }
+
   @playback = Playback.idle()
-  @hand.press(@heap, spot)
 }
 
 pub fn move_to(spot: Spot) { @hand.move_to(@heap, spot) }

@@ -40,6 +40,12 @@ pub fn Hand.press(edit self, heap: Heap, spot: Spot) {
   }
 }
 
+// A press on a section that's drawn away from its place. One that's crumbling can't be held.
+pub fn Hand.take_hold(edit self, heap: Heap, spot: Spot, index: Int) {
+  if heap.sections[index].is_ash() { return @let_go() }
+  self = Hand { chosen: index, spot, grip: :dragging(spot.column) }
+}
+
 // Returns the way to poke the chosen piece, if the gesture asked for that.
 pub fn Hand.release(edit self, heap: Heap) -> Side? {
   side = if @grip == :free { none } else { @aim(heap) }

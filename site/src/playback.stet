@@ -1,4 +1,5 @@
 // Plays a turn out slowly enough to follow. The rules have already decided all of it.
+import ./hand { Spot }
 import ./heap { Side, Turn }
 import ./piece { Piece }
 import ./scene/camera { row_height }
@@ -71,6 +72,11 @@ pub fn Playback.advance(edit self, seconds: F64) {
 pub fn Playback.poses(self) -> List<Pose>? {
   shot = try @shots.first()
   shot.from.map(from => shot.pose_at(from, shot.to[from.index], @elapsed))
+}
+
+// The index of the section that this turn is showing at a spot.
+pub fn Playback.section_at(self, spot: Spot) -> Int? {
+  (try @poses()).find_where(pose => pose.covers(spot.column, -spot.row * row_height))
 }
 
 fn Shot.pose_at(self, from: Pose, to: Pose, elapsed: F64) -> Pose {

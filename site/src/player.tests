@@ -45,14 +45,16 @@ pub fn point(tab: BrowserTab, column: Int, row: Int) {
 }
 
 pub fn drag_from(tab: BrowserTab, column: F64, row: F64, toward: Side) {
-  (from, to) = (pixel_of(tab, column, row), pixel_of(tab, column + F64(toward.direction.across), row))
+  (from, to) =
+    (pixel_of(tab, column, row), pixel_of(tab, column + F64(toward.direction.across), row))
   tab.point_at(css("canvas"), from.0, from.1)
   tab.pointer_down()
   tab.point_at(css("canvas"), to.0, to.1)
   tab.pointer_up()
 }
 
-// A poke names a square of the settled heap, so a click on the sky first skips any turn in progress.
+// A poke names a square of the settled heap, so a click on the sky first skips any turn in
+// progress.
 pub fn drag(tab: BrowserTab, poke: Poke) {
   point(tab, 0, 6)
   tab.pointer_down()

@@ -111,6 +111,7 @@ test "during a turn, a drag pokes whichever section is drawn there, unless that 
   play(tab, route)
   for pose in playback.poses() else panic("the turn is over") {
     (column, row) = (pose.x, -pose.y / row_height - 1.0)
+    if turn.before[pose.index].is_ash() { continue }  // Old ash isn't drawn in its square.
     settled = turn.after.sections[pose.index]
     if not settled.is_ash() and pose.y == top_of_row(F64(settled.row)) { continue }
     for toward in Side.all {
@@ -125,4 +126,13 @@ test "during a turn, a drag pokes whichever section is drawn there, unless that 
       tab.press("z")
     }
   }
+}
+
+test "a drag on thin air catches the log that's about to land there" {
+  tab = open_camp()
+  choose_fire(tab, 2)
+  play(tab, "b2<")
+  wait(400ms)
+  drag_from(tab, 5.0, 1.0, :left)
+  expect tab.name_of(css("canvas")).contains("Row 2, from column 5:")
 }

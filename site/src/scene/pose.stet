@@ -40,6 +40,10 @@ fn end_between(sections: [Section], index: Int, neighbor: Int) -> End {
 
 pub fn Pose.middle(self) -> (F64, F64) { (@x + 0.5, @y + row_height / 2.0) }
 
+pub fn Pose.covers(self, x: F64, y: F64) -> Bool {
+  @x <= x < @x + 1.0 and @y <= y < @y + row_height and @crumbled() < 1.0
+}
+
 // Each of these runs from 0 to 1.
 pub fn Pose.caught(self) -> F64 { @age.clamp(0.0, 1.0) }
 pub fn Pose.faded(self) -> F64 { (@age - 1.0).clamp(0.0, 1.0) }
