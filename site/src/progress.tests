@@ -70,3 +70,10 @@ test "scores that can't be read leave the game playable" {
   wait(2s)
   expect message(tab) == "The kettle's on! You took 1 poke, and it can't be done in fewer."
 }
+
+test "going back to the fire that's half played keeps its pokes" {
+  tab = open_camp()
+  play(tab, "c3<")
+  choose_fire(tab, 1)
+  expect score(tab) == "1 of 1"
+}
