@@ -15,6 +15,7 @@ data Expected { fire: Int = 0, heaps: List<Heap> = [levels[0].start], best: Map<
 fn Expected.heap(self) -> Heap { @heaps[@pokes()] }
 fn Expected.pokes(self) -> Int { @heaps.size - 1 }
 fn Expected.is_won(self) -> Bool { levels[@fire].kettle.fit(@heap()).is_rest() }
+fn Expected.is_over(self) -> Bool { @is_won() or ruin_of(@heap()) is not none }
 
 fn Expected.open(edit self, fire: Int) {
   @fire = fire
@@ -22,7 +23,7 @@ fn Expected.open(edit self, fire: Int) {
 }
 
 fn Expected.poke(edit self, poke: Poke) {
-  if @is_won() or ruin_of(@heap()) is not none { return }
+  if @is_over() { return }
   @heaps.push(@heap().poked(poke)?.after else return)
   name = levels[@fire].name
   if @is_won() and @pokes() < (@best.get(name) else 999) { @best[name] = @pokes() }
@@ -46,8 +47,9 @@ fn Expected.take_step(edit self, tab: BrowserTab, step: Step, edit rng: random.R
       @open(@fire)
     }
     :open_fire => {
-      @open(rng.below(4))
-      choose_fire(tab, @fire + 1)
+      fire = rng.below(4)
+      choose_fire(tab, fire + 1)
+      if fire != @fire or @is_over() { @open(fire) }
     }
     :hint => tab.press("h")
     :reload => {

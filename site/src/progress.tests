@@ -77,3 +77,19 @@ test "going back to the fire that's half played keeps its pokes" {
   choose_fire(tab, 1)
   expect score(tab) == "1 of 1"
 }
+
+test "a look round every tool keeps a fire that's in play, and only relights one that's over" {
+  (route, expected) = each(("b1<", "1 of 1"), ("b2>", "0 of 1"), ("b1< b2>", "0 of 1"))
+  tab = open_camp()
+  choose_fire(tab, 2)
+  play(tab, route)
+  before = tab.name_of(css("canvas"))
+  for tool in 1..=tab.count(css(".camp > header button")) {
+    tab.click(css(".camp > header button:nth-of-type({tool})"))
+    tab.press("escape")
+    expect tab.name_of(css("canvas")) == before
+  }
+
+  choose_fire(tab, 2)
+  expect score(tab) == expected
+}
