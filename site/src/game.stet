@@ -115,7 +115,9 @@ pub fn look_ahead(side: Side) {
 
 fn save_score(won: Attempt) { @saved_scores.change(it => it.record(won)) }
 
+// The fire that's in play keeps its pokes.
 pub fn open_level(index: Int) {
+  if index == @level_index and @is_open { return }
   @level_index = index
   start_over()
 }
