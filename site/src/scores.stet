@@ -21,7 +21,11 @@ pub fn stars_for(pokes: Int, par: Int) -> Int {
 pub type Scores { pub readonly best: Map<Text, Int> = Map() }
 pub Scores is Json
 
-pub fn Scores.new() -> Scores { Scores {} }
+pub fn Scores.new() -> Scores {
+  claim result.best.size == 0
+
+  Scores {}
+}
 
 // Only a win changes anything, and only the score of the fire that was won.
 pub fn Scores.record(edit self, attempt: Attempt) {

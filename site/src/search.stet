@@ -55,9 +55,14 @@ pub fn Search.new(heap: Heap, kettle: Kettle) -> Search {
   Search { start: proof_only(heap), kettle, leads, seen: Set.of([shape]), met: proof_only(first) }
 }
 
+pub spec fn Search.heaps_tried(self) -> Int { @met.size - @leads.size }
+
 // Tries every poke on up to `heaps` more heaps.
-pub fn Search.advance(edit self, heaps: Int) -> Finding {
+pub fn Search.advance(edit self, heaps: Size) -> Finding {
   claim is_true(result, @start, @kettle)
+
+  // It never gives up early.
+  claim if result == :unfinished { @heaps_tried() == old @heaps_tried() + heaps }
 
   for _ in 0..heaps {
     finding = @try_next_lead()
@@ -70,6 +75,7 @@ pub fn Search.advance(edit self, heaps: Int) -> Finding {
 // A lead that wins stays where it is, so a search that has ended goes on giving the same answer.
 fn Search.try_next_lead(edit self) -> Finding {
   claim is_true(result, @start, @kettle)
+  claim if result == :unfinished { @heaps_tried() == old @heaps_tried() + 1 }
 
   spec tried = @met.size - @leads.size
   lead = copy @leads.first() else {
