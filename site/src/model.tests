@@ -1,7 +1,7 @@
 // Plays random heaps against a second version of the rules, which keeps a grid of squares and
 // shares no code with the first.
 import random
-import ./heap { Poke, Side, Turn, heap_of }
+import ./heap { Heap, Poke, Side, Turn, heap_of }
 import ./kettle { Kettle }
 import ./levels { levels }
 import ./piece { pieces }
@@ -198,6 +198,10 @@ test "on a plain grid, trying every push first wins each level at its par" {
   set_time_limit(300s)
   level = levels[each(0..levels.size)]
   expect fewest_pokes(grid_of(level.start.sections), level.kettle, level.par()) == level.par()
+}
+
+pub fn can_win_within(heap: Heap, kettle: Kettle, most: Int) -> Bool {
+  fewest_pokes(grid_of(heap.sections), kettle, most) is not none
 }
 
 // Unlike the real search, this gives up on no grid, however burnt.

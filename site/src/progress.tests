@@ -93,3 +93,14 @@ test "a look round every tool keeps a fire that's in play, and only relights one
   choose_fire(tab, 2)
   expect score(tab) == expected
 }
+
+test "a win that couldn't be saved is reported, and is saved with the next" {
+  tab = open_camp()
+  tab.set_storage_full(true)
+  play(tab, "g3<")
+  expect tab.is_visible("Your changes couldn't be saved on this device.")
+  tab.set_storage_full(false)
+  choose_fire(tab, 2)
+  play(tab, "b2>")
+  expect tab.stored(:local, "scores") == `{"best":{"First Poke":1,"Ashes to Ashes":1}}`
+}
