@@ -9,11 +9,21 @@ A campfire puzzle on a canvas. Nudge the logs so that they burn through in the r
 
 It's written in Stet, whose pages are experimental. It has only been tried in Chromium.
 
+## Questions for the owner
+
+- Should a half-played fire be kept? A reload, Start over or another fire drops its pokes, with no warning and no Undo. Each fire's pokes could be saved instead, and Start over could be a step that Undo takes back.
+- Should a hint look further? It says "no quick way" after 1,000 heaps, though a win may be five pokes off, as it is in The Leaning Tower once the bottom log has gone left. A longer search would keep the player waiting. It also counts back to the level's own route, though fewer undos may leave a fire that can be won.
+- Should saved scores be checked? One that has been edited to beat par earns three stars for good. One entry that can't be read hides all the scores, without a word, and the next win sets the old text aside under "scores.unread". The good entries could be kept instead.
+- Is a gap with logs all round it "an open air space"? It's taken to be. If it isn't, every par has to be found again.
+- Should turning the sound off cut a sound short? It only stops new ones, and the kettle's whistle lasts three seconds.
+
 ## How to play
 
 Drag a log sideways, or tap it and then one of its arrows. While you hold a drag or point at an arrow, the fire shows what would catch, crumble and fall. You needn't wait for a turn to play out: a press takes the log that's drawn there, or in thin air the one that's about to land. On a keyboard, ↑ and ↓ choose a log, ← and → poke it, Shift with ← or → shows what that poke would do, Z undoes, R starts over and H gives a hint.
 
-Par is the fewest pokes that can win. It earns three stars, up to two pokes more earn two, and any other win earns one. Undo and hints are free, and the fires can be played in any order. The browser keeps your best scores, but not a fire that's half played. A new visit opens the first fire that you haven't won.
+Par is the fewest pokes that can win. It earns three stars, up to two pokes more earn two, and any other win earns one. Undo and hints are free, and the fires can be played in any order. The browser keeps your best scores, but not a fire that's half played. Picking the fire that you're on keeps its pokes, unless it's won or lost. A new visit opens the first fire that you haven't won.
+
+A hint chooses its log for you, unless you've pointed at the fire or chosen a log while it was being worked out. It lasts until the heap changes. The reason for a refused poke covers its words until you choose another log.
 
 ## The rules
 
@@ -41,21 +51,22 @@ The brief leaves some things open, and these are the choices made here.
 - A piece reaches just as far as its log hasn't burnt through. It never bends or tears, and never hangs in the air.
 - A fire is called lost exactly when rule 6 says, and for the right reason. It has no rest then, and no poke can change that.
 - The heap is always just what the counted pokes make of the level's first heap, and the kettle never moves.
-- The forecast lists just the sections that will catch or crumble, and the place where each falling piece will land.
-- If the search finds a route, that wins, and none is shorter. If it finds that there's none, no run of pokes can win, however long. That includes listing every poke, and skipping only heaps that are lost or that play like one it has met.
+- The forecast lists just the sections that will catch or crumble, and the place of each piece that will end the poke lower than it began.
+- If the search finds a route, that wins, and none is shorter. If it finds that there's none, no run of pokes can win, however long. That includes listing every poke, and skipping only heaps that are lost or that play like one it has met. Until it has an answer, it tries as many heaps as it's asked to.
 - A hint says "can't be won" only if the search found that there's no route. A poke that it suggests is the next on the level's route or the search's, and when it says to undo, it counts back to where you left the level's route.
-- Recording a score changes nothing unless the fire was won. Then it keeps the better score for that fire, and no other is added, changed or lost. Stars follow from the score as told above.
+- A new player has no scores. Recording a score changes nothing unless the fire was won. Then it keeps the better score for that fire, and no other is added, changed or lost. Stars follow from the score as told above.
 - Working out a poke always comes to an end.
 
-**Where the proofs stop.** They cover the answers that the rules give, and don't rule out a panic. They don't say that the search ever reaches an answer, or that the page hands the rules the right values and shows what comes back. They take a log to be a run of sections in the heap's list, which is how a sketch is read. The compiler checks that only `save_score` and the sound's switch write to the browser's storage. Scores that are read from there are taken on trust.
+**Where the proofs stop.** They cover the answers that the rules give, and don't rule out a panic. They don't say that the search ever reaches an answer, or that the page hands the rules the right values and shows what comes back. They share two one-line helpers with the code, `Piece.has` and `Section.fills`. They take a log to be a run of sections in the heap's list, which is how a sketch is read. The compiler checks that only `save_score` and the sound's switch write to the browser's storage. Scores that are read from there are taken on trust.
 
 **Only tested:**
 
 - A second version of the rules, on a plain grid, agrees on random heaps about reading a sketch, which pokes there are, and each square's fuel and piece in every phase of a poke.
 - Every level can be won at par, and in no fewer. The proved search finds that, and so does a separate one on the grid.
-- A hint's search answers on the examples tried. If it gives up, which it does after 1,000 heaps, the hint says "no quick way".
+- A hint's search answers on the examples tried. If it gives up, which it does after 1,000 heaps, the hint says "no quick way". After any first poke of any fire, the grid confirms that there's then no win within four pokes.
 - Undo goes back just one poke, Start over goes back to the first heap, and each win is saved. Random play on the page is compared with a plain stack of heaps after every step.
-- After every event of a page test, the heap is of the fire that's shown, and Undo is on just when there's a poke to take back. The released page doesn't check these.
+- After every event of a page test, the heap is of the fire that's shown, and Undo is on just when there's a poke to take back. "Choose a log first" shows only while none is chosen, and "no room" only for a log that's blocked on one side or both. The released page doesn't check these.
+- A drag, an arrow and the keys each show a poke's forecast and then make that poke, even if a hint comes in between. A drag during a turn pokes the log that's drawn under it.
 - A turn plays back from the old heap to the new, with no jump between its phases.
 - All else that the page does and shows: the mouse, touch and keys, the messages and the panel's figures. The tests read sample pixels of the logs, ash, kettle and marks back from the canvas.
 
