@@ -9,26 +9,35 @@ A campfire puzzle on a canvas. Nudge the logs so that they burn through in the r
 
 It's written in Stet, whose pages are experimental. It has only been tried in Chromium.
 
-## Questions for the owner
-
-- Should a half-played fire be kept? A reload, Start over or another fire drops its pokes, with no warning and no Undo. Each fire's pokes could be saved instead, and Start over could be a step that Undo takes back.
-- Should a hint look further? It says "no quick way" after 1,000 heaps, though a win may be five pokes off, as it is in The Leaning Tower once the bottom log has gone left. A longer search would keep the player waiting. It also counts back to the level's own route, though fewer undos may leave a fire that can be won.
-- Should saved scores be checked? One that has been edited to beat par earns three stars for good. One entry that can't be read hides all the scores, without a word, and the next win sets the old text aside under "scores.unread". The good entries could be kept instead.
-- Is a gap with logs all round it "an open air space"? It's taken to be. If it isn't, every par has to be found again.
-- Should turning the sound off cut a sound short? It only stops new ones, and the kettle's whistle lasts three seconds.
-
 ## How to play
 
 Drag a log sideways, or tap it and then one of its arrows. While you hold a drag or point at an arrow, the fire shows what would catch, crumble and fall. You needn't wait for a turn to play out: a press takes the log that's drawn there, or in thin air the one that's about to land. On a keyboard, ↑ and ↓ choose a log, ← and → poke it, Shift with ← or → shows what that poke would do, Z undoes, R starts over and H gives a hint.
 
-Par is the fewest pokes that can win. It earns three stars, up to two pokes more earn two, and any other win earns one. Undo and hints are free, and the fires can be played in any order. The browser keeps your best scores, but not a fire that's half played. Picking the fire that you're on keeps its pokes, unless it's won or lost. A new visit opens the first fire that you haven't won.
+Par is the fewest pokes that can win. It earns three stars, up to two pokes more earn two, and any other win earns one. Undo and hints are free, and the fires can be played in any order.
 
-A hint chooses its log for you, unless you've pointed at the fire or chosen a log while it was being worked out. It lasts until the heap changes. The reason for a refused poke covers its words until you choose another log.
+Turning the sound off silences it at once, and turning it on again doesn't bring back a sound that was cut short.
+
+### Hints
+
+- While playing on can still earn two stars or more, a hint offers the first poke of a shortest win. Otherwise it offers one only if it finds a win within 1,000 heaps.
+- When it has no poke to offer, it gives the fewest undos after which a hint would offer one.
+- The fire keeps moving while a hint is worked out, and any change of heap ends the wait.
+- A hint chooses its log for you, unless you've pointed at the fire or chosen a log while it was being worked out. It lasts until the heap changes. The reason for a refused poke covers its words until you choose another log.
+
+### What the browser keeps
+
+- Each fire that's neither won nor lost keeps its pokes through reloads and visits to other fires. Undo still goes back through them, one at a time. The list of fires shows how many pokes each half-played one has.
+- A won or lost fire starts afresh when it's next opened.
+- A new visit opens the fire that was last picked or played, if that's half played, and otherwise the first that isn't won.
+- Undo straight after Start over brings all the pokes back. That chance ends with the next poke, another fire or a reload. Start over with no pokes does nothing.
+- Tabs on different fires never erase each other's pokes. On the same fire, the last change is the one kept. One tab never changes the heap that another is showing.
+- If a fire's saved pokes can't be read, or the rules refuse one, that fire alone starts afresh.
+- Each fire's best score is kept. A saved one that isn't a whole number, or is below its fire's par, counts as no score, and the next win there replaces it. It never costs another fire its score.
 
 ## The rules
 
 1. A poke slides one piece one square, if it has room. Then the heap drops, the fire takes one step, and the heap drops again. A poke that's refused changes nothing.
-2. In a step, a section burns if it touches both an ember and open air, and otherwise stays as it is. Burning takes it one stage along: wood, blazing ember, fading ember, ash.
+2. In a step, a section burns if it touches both an ember and open air, and otherwise stays as it is. Burning takes it one stage along: wood, blazing ember, fading ember, ash. Any empty square above the ground is open air, even one with logs all round it.
 3. Ash holds nothing up, so a log splits where it burns through. A piece with nothing under it falls straight down, whole, until it lands. Nothing overlaps, or falls through anything else.
 4. Every section is accounted for as wood, ember or ash, and ash never burns again.
 5. You win when each of the kettle's feet meets unburnt wood at the same height, everything between them lies lower, and that includes an ember with nothing on top of it.
@@ -37,7 +46,7 @@ A hint chooses its log for you, unless you've pointed at the fire or chosen a lo
 The brief leaves some things open, and these are the choices made here.
 
 - "Burns only while it has both air and a glowing neighbor" applies to embers as well as wood. So a lone or smothered ember glows for ever.
-- Any empty square above the ground is open air, even one with logs all round it, since the heap is seen from the side. Squares don't touch at their corners.
+- Squares don't touch at their corners.
 - Logs never tip, so one section can hold up a whole piece. Logs on top of a poked one don't ride along.
 - There's no move that just waits.
 - A fire that's lost in both ways is said to have gone out.
