@@ -1,18 +1,14 @@
 // The state of play, and all that a player can do to it.
 import storage
+import worker
 import extra/undo
 import ./attempt { Attempt, Outcome }
 import ./hand { Hand, Spot }
 import ./heap { Side }
-import ./hint { Hint, hint_from, hint_on_route }
+import ./hint { Hint, hint_for, hint_on_route }
 import ./levels { levels }
 import ./playback { Playback }
 import ./scores { Scores }
-import ./search { Finding, Search }
-
-// A hint's search pauses between slices to let the page draw, and gives up after the last.
-const search_slices = 100
-const heaps_in_slice = 10
 
 pub type Notice = blocked | nothing_chosen | thinking | hint(Hint)
 
@@ -161,15 +157,10 @@ pub action ask_for_hint() {
   }
 }
 
+// A worker searches, so that the page can keep drawing. If none can be loaded, the page has to.
 fn search_for_hint() -> Hint {
-  var search = Search(@heap, @level.kettle), finding = Finding.unfinished
-  for _ in 0..search_slices {
-    await sleep(5ms)
-    finding = search.advance(heaps_in_slice)
-    if finding != :unfinished { break }
-  }
-
-  hint_from(finding, @attempt)
+  asked = copy @attempt
+  (await worker.run(() => hint_for(asked))) else hint_for(asked)
 }
 
 pub fn play_on(seconds: F64) {

@@ -4,7 +4,6 @@ import test_tabs { BrowserTab, css }
 import ./heap { Heap, Poke }
 import ./kettle { ruin_of }
 import ./level { parse_route }
-import ./model { can_win_within }
 import ./player { choose_fire, drag, open_camp, point, score }
 import ./wording { describe_scene }
 
@@ -108,15 +107,4 @@ test "Undo goes all the way back, even after more than a thousand pokes" {
 
   while steps.can_undo() { steps.undo(edit played) }
   expect played.pokes.size == 0
-}
-
-test "after any first poke, a hint that gives up has missed no win of four pokes or fewer" {
-  set_time_limit(300s)
-  fire = levels[each(0..levels.size)]
-  for poke in fire.start.pokes() {
-    after = fire.start.poked(poke)?.after else panic("a listed poke was refused")
-    var search = Search(after, fire.kettle)
-    has_given_up = search.advance(search_slices * heaps_in_slice) == :unfinished
-    expect not (has_given_up and can_win_within(after, fire.kettle, 4))
-  }
 }

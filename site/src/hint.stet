@@ -1,10 +1,22 @@
 // Advice on what to do next.
 import ./attempt { Attempt }
 import ./heap { Poke }
-import ./search { Finding }
+import ./search { Finding, Search }
+
+// A search gives up after this many heaps.
+const heaps_to_try = 1000
 
 // `to_go` counts the poke itself. A fire is only called hopeless once every poke has been tried.
 pub type Hint = next(poke: Poke, to_go: Int) | go_back(pokes: Int, is_hopeless: Bool)
+
+pub fn hint_for(attempt: Attempt) -> Hint {
+  hint_on_route(attempt) else hint_from(search_from(attempt), attempt)
+}
+
+fn search_from(attempt: Attempt) -> Finding {
+  var search = Search(attempt.heap, attempt.level.kettle)
+  search.advance(heaps_to_try)
+}
 
 // Someone who has kept to the level's own route needs no search.
 pub fn hint_on_route(attempt: Attempt) -> Hint? {
@@ -22,7 +34,7 @@ pub fn hint_on_route(attempt: Attempt) -> Hint? {
   :next(try attempt.level.route.get(made), attempt.level.par() - made)
 }
 
-pub fn hint_from(finding: Finding, attempt: Attempt) -> Hint {
+fn hint_from(finding: Finding, attempt: Attempt) -> Hint {
   claim match result {
     :next(poke, to_go) => finding is :route(found) and found.first() == poke and found.size == to_go
     :go_back(undone, is_hopeless) => finding == (if is_hopeless { :no_route } else { :unfinished })

@@ -1,6 +1,7 @@
 import test_tabs { css, wait }
 import ./attempt { attempt_after }
 import ./levels { levels }
+import ./model { can_win_within }
 import ./player { Gesture, aim, choose_fire, finish, message, open_camp, play }
 import ./wording { describe_scene }
 
@@ -89,5 +90,16 @@ test "any gesture makes the poke that it aimed, though a hint comes meanwhile" w
     after = heap.poked(poke)?.after else panic("a listed poke was refused")
     expect tab.name_of(css("canvas")) == describe_scene(after, levels[2].kettle)
     tab.press("z")
+  }
+}
+
+test "after any first poke, a hint that gives up has missed no win of four pokes or fewer" {
+  set_time_limit(300s)
+  fire = levels[each(0..levels.size)]
+  for poke in fire.start.pokes() {
+    after = fire.start.poked(poke)?.after else panic("a listed poke was refused")
+    var search = Search(after, fire.kettle)
+    has_given_up = search.advance(heaps_to_try) == :unfinished
+    expect not (has_given_up and can_win_within(after, fire.kettle, 4))
   }
 }
