@@ -74,7 +74,7 @@ The brief leaves some things open, and these are the choices made here.
 - Every level can be won at par, and in no fewer. The proved search finds that, and so does a separate one on the grid.
 - A hint's search answers on the examples tried. If it gives up, which it does after 1,000 heaps, the hint says "no quick way". After any first poke of any fire, the grid confirms that there's then no win within four pokes.
 - Undo goes back just one poke, Start over goes back to the first heap, and each win is saved. Random play on the page is compared with a plain stack of heaps after every step.
-- After every event of a page test, the heap is of the fire that's shown, and Undo is on just when there's a poke to take back. "Choose a log first" shows only while none is chosen, and "no room" only for a log that's blocked on one side or both. The released page doesn't check these.
+- After every event of a page test, the heap is of the fire that's shown. "Choose a log first" shows only while none is chosen, and "no room" only for a log that's blocked on one side or both. The released page doesn't check these.
 - A drag, an arrow and the keys each show a poke's forecast and then make that poke, even if a hint comes in between. A drag during a turn pokes the log that's drawn under it.
 - A turn plays back from the old heap to the new, with no jump between its phases.
 - All else that the page does and shows: the mouse, touch and keys, the messages and the panel's figures. The tests read sample pixels of the logs, ash, kettle and marks back from the canvas.
@@ -96,4 +96,4 @@ It's all in site/src, with each file's tests beside it.
 
 To add a fire, sketch it in levels.stet with a winning route, naming each log by its leftmost square. The tests fail if the route doesn't win, or if there's a shorter one.
 
-The page uses Stet's look, icons, dialog, tooltips, shortcuts and undo. It leaves out toasts, since a hint or a verdict has to stay beside the fire until the next poke.
+The page uses Stet's look, icons, dialog, tooltips and shortcuts. It leaves out toasts, since a hint or a verdict has to stay beside the fire until the next poke, and undo, since a fire's pokes are already its history.

@@ -48,3 +48,20 @@ pub fn Attempt.poke(edit self, poke: Poke) -> Turn? {
   @pokes.push(poke)
   turn
 }
+
+// The attempt as it was before its last `count` pokes.
+pub fn Attempt.undone(self, count: Int) -> Attempt {
+  require 0 <= count <= @pokes.size
+  claim result.level == @level and result.pokes == @pokes[..@pokes.size - count]
+
+  pokes = @pokes[..@pokes.size - count]
+  var heap = @level.start
+  for made, poke in pokes {
+    invariant played(@level.start, pokes[..made]) == heap
+
+    turn = heap.poked(poke) else panic("a counted poke was refused")
+    heap = turn.after
+  }
+
+  Attempt { level: @level, heap, pokes }
+}

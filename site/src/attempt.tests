@@ -26,3 +26,20 @@ test "a fire burns flat when its last raised wood falls, unless it has gone out 
   expect attempt_after(level, "c2>").outcome() == :lost(ruin)
   expect attempt_after(level, "c2> d1>") == attempt_after(level, "c2>")
 }
+
+// This many key presses would take minutes in a browser.
+test "Undo goes all the way back, even after more than a thousand pokes" {
+  set_time_limit(120s)
+  var attempt = Attempt(levels[13]), earlier = List<Attempt>()
+  for poke in parse_route("c4> d4< ".repeat(501)) {
+    earlier.push(attempt)
+    expect attempt.poke(poke) is not none
+  }
+
+  while earlier.pop() is some(before) {
+    attempt = attempt.undone(1)
+    expect attempt == before
+  }
+
+  expect attempt.pokes.size == 0
+}

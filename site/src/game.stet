@@ -1,7 +1,6 @@
 // The state of play, and all that a player can do to it.
 import storage
 import worker
-import extra/undo
 import ./attempt { Attempt, Outcome }
 import ./hand { Hand, Spot }
 import ./heap { Side }
@@ -58,15 +57,10 @@ task forget_refusal {
   @refusal = none
 }
 
-// No poke is forgotten, since a hint may say to undo them all.
-fn new_history() -> undo.History<Attempt> { undo.History<Attempt>.new(max_steps: 1 << 48) }
-
-var history = new_history()
-pub live can_undo = @history.can_undo()
+pub live can_undo = not @attempt.pokes.is_empty()
 
 // These are checked after every event of every page test.
 tested claim @attempt.level == @level
-tested claim @can_undo == not @attempt.pokes.is_empty()
 
 // A refusal is true for as long as it shows.
 tested claim if @notice == :nothing_chosen { @chosen_piece is none }
@@ -84,14 +78,13 @@ pub fn poke_chosen(side: Side, pull: F64 = 0.0) {
     return
   }
 
-  before = copy @attempt
-  turn = @attempt.poke(before.heap.poke_for(piece, side)) else {
+  poke = @heap.poke_for(piece, side)
+  turn = @attempt.poke(poke) else {
     @refusal = :blocked
     return
   }
 
   @playback = Playback(turn, pull)
-  @history.record(before)
   @hand.follow(turn.after, piece)
   clear_notice()
   if @attempt.outcome() == :won { save_score(@attempt) }
@@ -119,12 +112,13 @@ pub fn open_level(index: Int) {
 }
 
 pub fn take_back() {
-  if @history.undo(edit @attempt) { drop_everything() }
+  if not @can_undo { return }
+  @attempt = @attempt.undone(1)
+  drop_everything()
 }
 
 pub fn start_over() {
   @attempt = Attempt(@level)
-  @history.clear()
   drop_everything()
 }
 

@@ -96,15 +96,3 @@ test "Undo takes a long win back a poke at a time, and leaves its score" with te
 
   expect tab.stored(:local, "scores") == `{"best":{"First Light":6}}`
 }
-
-// This many key presses would take minutes in a browser.
-test "Undo goes all the way back, even after more than a thousand pokes" {
-  var played = Attempt(levels[13]), steps = new_history()
-  for poke in parse_route("c4> d4< ".repeat(501)) {
-    steps.record(played)
-    expect played.poke(poke) is not none
-  }
-
-  while steps.can_undo() { steps.undo(edit played) }
-  expect played.pokes.size == 0
-}
