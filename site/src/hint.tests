@@ -2,7 +2,7 @@ import test_tabs { css, wait }
 import ./attempt { attempt_after }
 import ./levels { levels }
 import ./model { can_win_within }
-import ./player { Gesture, aim, choose_fire, finish, message, open_camp, play }
+import ./player { Gesture, aim, ask, choose_fire, finish, message, open_camp, play }
 import ./wording { describe_scene }
 
 test "a player who follows the hints from the start is always on the route" {
@@ -48,6 +48,17 @@ test "a hint says how far to go back" with test_tabs {
   tab.click("Hint")
   wait(2s)
   expect message(tab) == "There's no quick way from here. Undo 1 poke to get back on track."
+}
+
+test "a hint doesn't throw away a fire that's one Undo from a win" with test_tabs {
+  set_time_limit(120s)
+  tab = open_camp()
+  choose_fire(tab, 17)
+  play(tab, "b1< d5< a2> d3> d2> e2>")
+  expect ask(tab) == "This fire can't be won from here. Undo 1 poke to get back on track."
+  tab.click("Undo")
+  expect ask(tab) == "Poke the marked log to the right. That's all it needs."
+  expect tab.has_text(css(".chosen"), "Row 4, from column 2:")
 }
 
 test "a hint that's still being worked out is dropped when the heap changes" with test_tabs {

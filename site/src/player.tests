@@ -104,5 +104,12 @@ pub fn choose_fire(tab: BrowserTab, number: Int) {
   tab.click(css(".fires li:nth-child({number}) button"))
 }
 
+// Asks for a hint, and returns its words.
+pub fn ask(tab: BrowserTab) -> Text {
+  tab.click("Hint")
+  wait(100ms)
+  message(tab)
+}
+
 pub fn score(tab: BrowserTab) -> Text { tab.texts(css(".score dd")).join(" of ") }
 pub fn message(tab: BrowserTab) -> Text { tab.texts(css(".message [role=status]")).join("") }
