@@ -3,7 +3,6 @@ import random
 import test_tabs { BrowserTab, css }
 import ./heap { Heap, Poke }
 import ./kettle { ruin_of }
-import ./level { parse_route }
 import ./player { choose_fire, drag, open_camp, point, score }
 import ./wording { describe_scene }
 

@@ -13,6 +13,17 @@ pub fn hint_for(attempt: Attempt) -> Hint {
   hint_on_route(attempt) else hint_from(search_from(attempt), attempt)
 }
 
+// After the undos that a hint asks for, the next hint offers a poke, and after fewer it doesn't.
+pub proof fn undos_are_just_enough(attempt: Attempt, undos: Int) {
+  require attempt.level.route.size > 0
+  claim if hint_for(attempt) returns :go_back(asked, _) and 0 <= undos <= asked {
+    asked <= attempt.pokes.size
+      and if hint_for(attempt.undone(undos)) returns next {
+        (next is :next(_, _)) == (undos == asked)
+      }
+  }
+}
+
 fn search_from(attempt: Attempt) -> Finding {
   var search = Search(attempt.heap, attempt.level.kettle)
   search.advance(heaps_to_try)

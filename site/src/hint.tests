@@ -1,3 +1,4 @@
+import random
 import test_tabs { css, wait }
 import ./attempt { attempt_after }
 import ./levels { levels }
@@ -112,5 +113,23 @@ test "after any first poke, a hint that gives up has missed no win of four pokes
     var search = Search(after, fire.kettle)
     has_given_up = search.advance(heaps_to_try) == :unfinished
     expect not (has_given_up and can_win_within(after, fire.kettle, 4))
+  }
+}
+
+test "in aimless play, a hint goes back just to where one last offered a poke" {
+  set_time_limit(300s)
+  fire = each(0..levels.size)
+  var rng = random.new(fire)
+  for _ in 0..3 {
+    var attempt = Attempt(levels[fire]), last_offered = 0
+    while attempt.outcome() == :undecided and attempt.pokes.size < 7 {
+      match hint_for(attempt) {
+        :next(_, _) => last_offered = attempt.pokes.size
+        :go_back(undos, _) => expect attempt.pokes.size - undos == last_offered
+      }
+
+      pokes = attempt.heap.pokes()
+      _ = attempt.poke(pokes[rng.below(pokes.size)])
+    }
   }
 }
