@@ -1,7 +1,7 @@
 // Advice on what to do next.
 import ./attempt { Attempt }
 import ./heap { Poke }
-import ./search { Finding, Search }
+import ./search { Finding, Search, is_true }
 
 // A search gives up after this many heaps.
 const heaps_to_try = 1000
@@ -25,6 +25,8 @@ pub proof fn undos_are_just_enough(attempt: Attempt, undos: Int) {
 }
 
 fn search_from(attempt: Attempt) -> Finding {
+  claim is_true(result, attempt.heap, attempt.level.kettle)
+
   var search = Search(attempt.heap, attempt.level.kettle)
   search.advance(heaps_to_try)
 }
@@ -49,11 +51,28 @@ fn hint_from(finding: Finding, attempt: Attempt) -> Hint {
   claim match result {
     :next(poke, to_go) => finding is :route(found) and found.first() == poke and found.size == to_go
     :go_back(undone, is_hopeless) => finding == (if is_hopeless { :no_route } else { :unfinished })
-      and leaves_route_after(attempt, attempt.pokes.size - undone)
+      and undone == fewest_undos(attempt)
   }
 
   if finding is :route(pokes) { return :next(pokes[0], pokes.size) }
-  :go_back(attempt.pokes.size - pokes_on_route(attempt), finding == :no_route)
+  :go_back(fewest_undos(attempt), finding == :no_route)
+}
+
+// With every poke undone, a fire is back on the level's route.
+fn fewest_undos(attempt: Attempt) -> Int {
+  claim result == attempt.pokes.size
+    or (0 < result < attempt.pokes.size and has_poke_to_offer(attempt.undone(result)))
+  claim every fewer in 1..result { not has_poke_to_offer(attempt.undone(fewer)) }
+
+  for undos in 1..attempt.pokes.size {
+    if has_poke_to_offer(attempt.undone(undos)) { return undos }
+  }
+
+  attempt.pokes.size
+}
+
+fn has_poke_to_offer(attempt: Attempt) -> Bool {
+  hint_on_route(attempt) is not none or search_from(attempt) is :route(_)
 }
 
 fn pokes_on_route(attempt: Attempt) -> Int {
@@ -62,11 +81,4 @@ fn pokes_on_route(attempt: Attempt) -> Int {
   }
 
   attempt.pokes.size
-}
-
-// This many pokes followed the level's route, and any next one didn't.
-spec fn leaves_route_after(attempt: Attempt, kept: Int) -> Bool {
-  0 <= kept <= attempt.pokes.size
-    and attempt.pokes[..kept].is_prefix_of(attempt.level.route)
-    and (kept == attempt.pokes.size or attempt.level.route.get(kept) != attempt.pokes[kept])
 }
