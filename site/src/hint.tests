@@ -3,7 +3,7 @@ import test_tabs { css, wait }
 import ./attempt { attempt_after }
 import ./levels { levels }
 import ./model { can_win_within }
-import ./player { Gesture, aim, ask, choose_fire, finish, message, open_camp, play }
+import ./player { Gesture, aim, ask, choose_fire, finish, message, open_camp, play, score }
 import ./wording { describe_scene }
 
 test "a player who follows the hints from the start is always on the route" {
@@ -60,6 +60,28 @@ test "a hint doesn't throw away a fire that's one Undo from a win" with test_tab
   tab.click("Undo")
   expect ask(tab) == "Poke the marked log to the right. That's all it needs."
   expect tab.has_text(css(".chosen"), "Row 4, from column 2:")
+}
+
+test "hints lead to a distant win, while that still earns two stars" with test_tabs {
+  set_time_limit(300s)
+  (fire, first, more, final_score) = each((17, "b1<", 4, "6 of 5"), (14, "e1>", 5, "7 of 5"))
+  tab = open_camp()
+  choose_fire(tab, fire)
+  play(tab, first)
+  for step in 0..=more {
+    words = ask(tab)
+    expect step > 0 or words.ends_with("That leaves {more} more pokes to find.")
+    tab.press(if words.starts_with("Poke the marked log to the left.") { "left" } else { "right" })
+  }
+
+  wait(2s)
+  expect score(tab) == final_score and tab.name_of(css(".message .stars")) == "2 of 3 stars"
+}
+
+test "past two stars, a hint offers a near win, and looks for no distant one" {
+  set_time_limit(300s)
+  expect hint_for(attempt_after(levels[2], "f3< f1< b1>")) is :next(_, 2)
+  expect hint_for(attempt_after(levels[13], "c2<")) == :go_back(1, false)
 }
 
 test "a hint that's still being worked out is dropped when the heap changes" with test_tabs {
