@@ -1,7 +1,7 @@
 // Advice on what to do next.
 import ./attempt { Attempt }
 import ./heap { Poke }
-import ./search { Finding, Search, is_true }
+import ./search { Finding, Search, is_true, wins }
 
 // A search gives up after this many heaps.
 const heaps_to_try = 1000
@@ -10,6 +10,13 @@ const heaps_to_try = 1000
 pub type Hint = next(poke: Poke, to_go: Int) | go_back(pokes: Int, is_hopeless: Bool)
 
 pub fn hint_for(attempt: Attempt) -> Hint {
+  // Nobody is told to undo while playing on can earn two stars.
+  claim every route: List<Poke> {
+    if result is :go_back(_, _) and wins(attempt.heap, attempt.level.kettle, route) {
+      attempt.pokes.size + route.size > attempt.level.route.size + 2
+    }
+  }
+
   hint_on_route(attempt) else hint_from(search_from(attempt), attempt)
 }
 
