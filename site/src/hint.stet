@@ -1,9 +1,11 @@
 // Advice on what to do next.
 import ./attempt { Attempt }
-import ./heap { Poke }
-import ./search { Finding, Search, is_true, wins }
+import ./heap { Heap, Poke }
+import ./kettle { Kettle }
+import ./scores { near_par }
+import ./search { Finding, Search, is_true, takes_more_than, wins }
 
-// A search gives up after this many heaps.
+// A search gives up after this many heaps, unless a win for two stars may still turn up.
 const heaps_to_try = 1000
 
 // `to_go` counts the poke itself. A fire is only called hopeless once every poke has been tried.
@@ -32,10 +34,21 @@ pub proof fn undos_are_just_enough(attempt: Attempt, undos: Int) {
 }
 
 fn search_from(attempt: Attempt) -> Finding {
-  claim is_true(result, attempt.heap, attempt.level.kettle)
+  look_for_win(attempt.heap, attempt.level.kettle, spare_pokes(attempt))
+}
 
-  var search = Search(attempt.heap, attempt.level.kettle)
-  search.advance(heaps_to_try)
+// How many more pokes would still earn two stars.
+fn spare_pokes(attempt: Attempt) -> Int {
+  max(attempt.level.par() + near_par - attempt.pokes.size, 0)
+}
+
+fn look_for_win(heap: Heap, kettle: Kettle, spare: Int) -> Finding {
+  claim is_true(result, heap, kettle)
+  claim if result == :unfinished { takes_more_than(spare, heap, kettle) }
+
+  var search = Search(heap, kettle)
+  finding = search.advance(heaps_to_try)
+  if finding == :unfinished { search.try_all_within(spare) } else { finding }
 }
 
 // Someone who has kept to the level's own route needs no search.

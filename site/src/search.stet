@@ -28,6 +28,10 @@ pub spec fn wins(start: Heap, kettle: Kettle, route: [Poke]) -> Bool {
   route.size > 0 and played(start, route) is some(heap) and has_rest(heap.sections, kettle)
 }
 
+pub spec fn takes_more_than(pokes: Int, start: Heap, kettle: Kettle) -> Bool {
+  every route: List<Poke> { route.size > pokes or not wins(start, kettle, route) }
+}
+
 data Lead { heap: Heap, route: List<Poke> }
 
 // `met` is every lead that there has been. Those that are still to be tried are at its end.
@@ -69,6 +73,20 @@ pub fn Search.advance(edit self, heaps: Size) -> Finding {
     if finding != :unfinished { return finding }
   }
 
+  :unfinished
+}
+
+// Goes on until it has tried every route of up to this many pokes.
+pub fn Search.try_all_within(edit self, pokes: Int) -> Finding {
+  claim is_true(result, @start, @kettle)
+  claim if result == :unfinished { takes_more_than(pokes, @start, @kettle) }
+
+  while not (@leads.first() is some(lead) and lead.route.size >= pokes) {
+    finding = @try_next_lead()
+    if finding != :unfinished { return finding }
+  }
+
+  proof no_shorter_route_wins(@met, @start, @kettle, @heaps_tried())
   :unfinished
 }
 
