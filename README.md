@@ -22,7 +22,7 @@ Turning the sound off silences it at once, and turning it on again doesn't bring
 
 - While playing on can still earn two stars or more, a hint offers the first poke of a shortest win. Otherwise it offers one only if it finds a win within 1,000 heaps.
 - When it has no poke to offer, it gives the fewest undos after which a hint would offer one.
-- The fire keeps moving while a hint is worked out, and any change of heap ends the wait. The longest wait after any first poke is 5.6 seconds, on fire 14 after `c2<`, and only five of the 163 take over a second. That search needs about 400 MB. These are from Chromium on a four-core Linux machine, and a phone will be slower.
+- The fire keeps moving while a hint is worked out, and any change of heap ends the wait. The longest wait after any first poke is 5.6 seconds, on fire 14 after `c2<`, and only five of the 163 take over a second. That search needs about 400 MB. Counting back takes a search for each different heap on the way, which came to under two seconds for thirty aimless pokes. These are from Chromium on a four-core Linux machine, and a phone will be slower.
 - A hint chooses its log for you, unless you've pointed at the fire or chosen a log while it was being worked out. It lasts until the heap changes. The reason for a refused poke covers its words until you choose another log.
 
 ### What the browser keeps

@@ -84,15 +84,26 @@ fn fewest_undos(attempt: Attempt) -> Int {
     or (0 < result < attempt.pokes.size and has_poke_to_offer(attempt.undone(result)))
   claim every fewer in 1..result { not has_poke_to_offer(attempt.undone(fewer)) }
 
+  // A log that's shuffled to and fro makes the same heaps again, and each needs only one search.
+  var dead_ends = Set<(Heap, Int)>()
   for undos in 1..attempt.pokes.size {
-    if has_poke_to_offer(attempt.undone(undos)) { return undos }
+    invariant every fewer in 1..undos { not has_poke_to_offer(attempt.undone(fewer)) }
+    invariant every end in dead_ends {
+      look_for_win(end.0, attempt.level.kettle, end.1) is not :route(_)
+    }
+
+    earlier = attempt.undone(undos)
+    is_new = dead_ends.add((copy earlier.heap, spare_pokes(earlier)))
+    if hint_on_route(earlier) is not none { return undos }
+    if is_new and search_from(earlier) is :route(_) { return undos }
   }
 
   attempt.pokes.size
 }
 
-fn has_poke_to_offer(attempt: Attempt) -> Bool {
-  hint_on_route(attempt) is not none or search_from(attempt) is :route(_)
+spec fn has_poke_to_offer(attempt: Attempt) -> Bool {
+  hint_on_route(attempt) is not none
+    or look_for_win(attempt.heap, attempt.level.kettle, spare_pokes(attempt)) is :route(_)
 }
 
 fn pokes_on_route(attempt: Attempt) -> Int {

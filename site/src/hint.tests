@@ -155,3 +155,9 @@ test "in aimless play, a hint goes back just to where one last offered a poke" {
     }
   }
 }
+
+test "a hint counts back through a long shuffle to and fro" {
+  set_time_limit(120s)
+  route = "b2< g3> b3> c3< g2> b1< a2> b2< b3< " + "i1< h1> ".repeat(100)
+  expect hint_for(attempt_after(levels[11], route)) == :go_back(208, false)
+}
