@@ -71,6 +71,21 @@ test "scores that can't be read leave the game playable" {
   expect message(tab) == "The kettle's on! You took 1 poke, and it can't be done in fewer."
 }
 
+test "a bad score counts as none, hides no other, and gives way to the next win" {
+  tab = open_camp()
+  saved = `{"best":{"First Poke":1,"Ashes to Ashes":"soot","Carry the Flame":3,"First Light":0}}`
+  tab.store(:local, "scores", saved)
+  tab.reload()
+  expect tab.is_visible("Fire 2 of 18")
+  tab.click("Choose a fire")
+  expect tab.has_text(css("dialog"), "You have 5 of 54 stars.")
+  tab.click("Close")
+  play(tab, "b2>")
+  tab.reload()
+  tab.click("Choose a fire")
+  expect tab.has_text(css("dialog"), "You have 8 of 54 stars.")
+}
+
 test "going back to the fire that's half played keeps its pokes" {
   tab = open_camp()
   play(tab, "c3<")
