@@ -86,6 +86,25 @@ test "a bad score counts as none, hides no other, and gives way to the next win"
   expect tab.has_text(css("dialog"), "You have 8 of 54 stars.")
 }
 
+test "whatever is saved as one fire's score, it earns what it should, and the rest keep theirs" {
+  set_time_limit(120s)
+  good = [("2", 3), ("4", 2), ("5", 1), ("3.0", 2), ("1e3", 1)]
+  too_low = ["1", "0", "-4"]
+  not_whole = ["2.5", "1e-999", `"2"`, `"9007199254740993"`, "null", "true", "[2]", `"\ud800"`]
+  nested = [`{"First Poke":9}`, `"First Light"`, `0,"Carry the Flame":0`]
+  not_json = ["soot", "NaN", "", `"soot`, "[", "}", "2 2", `{"First Poke":9`]
+  bad = too_low[..] + not_whole + nested + not_json
+  tab = open_camp()
+  tab.click("Choose a fire")
+  for (value, stars) in good[..] + bad.map(text => (text, 0)) {
+    tab.store(:local, "scores", none)
+    saved = `{"best":{"First Poke":1,"Carry the Flame":` + value + `,"First Light":7}}`
+    tab.store(:local, "scores", saved)
+    expect [1, 3, 18].map(fire => tab.name_of(css(".fires li:nth-child({fire}) .stars")))
+      == [3, stars, 2].map(count => "{count} of 3 stars")
+  }
+}
+
 test "going back to the fire that's half played keeps its pokes" {
   tab = open_camp()
   play(tab, "c3<")
