@@ -11,7 +11,9 @@ import ./scores { Scores }
 
 pub type Notice = blocked | nothing_chosen | thinking | hint(Hint)
 
-live saved_scores = storage.slot("scores", Scores())
+fn read_scores(text: Str) -> Scores? { Scores.read(text, levels) }
+
+live saved_scores = storage.slot("scores", Scores(), from_text: read_scores)
 pub live scores = @saved_scores.value
 pub live total_stars = levels.sum(each_level => @scores.stars(each_level))
 

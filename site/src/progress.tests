@@ -88,9 +88,11 @@ test "a bad score counts as none, hides no other, and gives way to the next win"
 
 test "whatever is saved as one fire's score, it earns what it should, and the rest keep theirs" {
   set_time_limit(120s)
-  good = [("2", 3), ("4", 2), ("5", 1), ("3.0", 2), ("1e3", 1)]
+
+  // Stet's JSON lets a number that's too large for JavaScript be in quotes.
+  good = [("2", 3), ("4", 2), ("5", 1), ("3.0", 2), ("1e3", 1), (`"9007199254740993"`, 1)]
   too_low = ["1", "0", "-4"]
-  not_whole = ["2.5", "1e-999", `"2"`, `"9007199254740993"`, "null", "true", "[2]", `"\ud800"`]
+  not_whole = ["2.5", "1e-999", `"2"`, "null", "true", "[2]", `"\ud800"`]
   nested = [`{"First Poke":9}`, `"First Light"`, `0,"Carry the Flame":0`]
   not_json = ["soot", "NaN", "", `"soot`, "[", "}", "2 2", `{"First Poke":9`]
   bad = too_low[..] + not_whole + nested + not_json

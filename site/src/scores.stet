@@ -19,12 +19,59 @@ pub fn stars_for(pokes: Int, par: Int) -> Int {
 
 // Scores are kept by a level's name, so that levels can be added or put in another order.
 pub type Scores { pub readonly best: Map<Text, Int> = Map() }
-pub Scores is Json
+pub Scores is Json { is_saved = true }
 
 pub fn Scores.new() -> Scores {
   claim result.best.size == 0
 
   Scores {}
+}
+
+// Nobody can beat par, so a saved score that does counts as none.
+fn Scores.of(saved: Map<Text, Int>, levels: [Level]) -> Scores {
+  claim every fire: Text {
+    if saved.get(fire) is some(pokes) and not beats_par(fire, pokes, levels) {
+      result.best.get(fire) == pokes
+    } else {
+      not result.best.has(fire)
+    }
+  }
+
+  var best = saved
+  best.retain((fire, pokes) => levels.all(level => level.name != fire or pokes >= level.par()))
+  Scores { best }
+}
+
+spec fn beats_par(fire: Str, pokes: Int, levels: [Level]) -> Bool {
+  any level in levels { level.name == fire and pokes < level.route.size }
+}
+
+// Keeps every good score in the saved text. Returns none if that has no list of scores at all.
+pub fn Scores.read(text: Str, levels: [Level]) -> Scores? {
+  Scores.of(json.try_decode<Scores>(text)?.best else try salvage(text), levels)
+}
+
+// The whole numbers among scores that have been damaged.
+fn salvage(text: Str) -> Map<Text, Int>? {
+  var saved = Map<Text, Int>()
+  if json.parse_object(text) is some(whole) {
+    add_whole_numbers(edit saved, try whole.at("best").as_object())
+  } else {
+    // One bad entry can stop the text from being JSON, so each is read by itself.
+    for entry in (try text.strip_prefix(`{"best":{`)).split(',') {
+      alone = json.parse_object("\{{entry.cut('}').0}}") else continue
+      add_whole_numbers(edit saved, try alone.root().as_object())
+    }
+  }
+
+  saved
+}
+
+fn add_whole_numbers(edit numbers: Map<Text, Int>, entries: json.Members) {
+  for entry in entries {
+    number = entry.value.decimal(Int.min_value(), Int.max_value(), 0) catch _ { continue }
+    numbers[entry.name] = number
+  }
 }
 
 // Only a win changes anything, and only the score of the fire that was won.

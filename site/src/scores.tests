@@ -20,3 +20,14 @@ test "a fire that's untouched, half played or lost gets no score" {
   scores.record(attempt_after(levels[1], each("", "b1<", "b1< b2>")))
   expect scores.best.is_empty()
 }
+
+test "scores read back as they were saved, even one for a fire that this page hasn't got" {
+  saved = `{"best":{"First Light":6,"Bonfire":2,"First Poke":40}}`
+  expect Scores.read(saved, levels).map(scores => json.encode(scores)) == saved
+}
+
+test "any text in place of one score leaves those on either side of it" (damage: Text) {
+  saved = `{"best":{"First Poke":1,"Ashes to Ashes":` + damage + `,"First Light":7}}`
+  scores = Scores.read(saved, levels) else panic("the scores weren't found")
+  expect scores.best.get("First Poke") == 1 and scores.best.get("First Light") == 7
+}
