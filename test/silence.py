@@ -1,6 +1,8 @@
 #!/usr/bin/env python3
 """Listens to what the page sends to the speakers, which a page test can't."""
-from real_tab import open_tab
+import time
+
+from real_tab import Tab, open_tab
 
 # Everything goes through a meter. Times are on the audio's clock, so a slow machine doesn't matter.
 LISTEN = """
@@ -49,8 +51,29 @@ def the_whistle_stops_for_good(tab):
     tab.run("AudioScheduledSourceNode.prototype.connect = node => node")
     tab.click("[aria-label='Turn sound on']")
     expect_silence(tab, turned_off, 2)
+    tab.run("delete AudioScheduledSourceNode.prototype.connect")
 
 
-with open_tab() as tab:
+def any_sound_stops(tab, switch):
+    """`switch` is the tab whose button is pressed. The turn has every sound that there is."""
+    tab.click("[aria-label='Choose a fire']")
+    tab.click(".fires li:nth-child(2) button")
+    for step in range(8):
+        tab.choose_log(2, 2)
+        tab.press("ArrowRight")
+        time.sleep(step * 0.25)
+        switch.click("[aria-label='Turn sound off']")
+        tab.wait_until("""document.querySelector("[aria-label='Turn sound on']") !== null""")
+        expect_silence(tab, tab.run("audio.currentTime"), 0.4)
+        switch.click("[aria-label='Turn sound on']")
+        wait_for_sound(tab)
+        tab.press("z")
+
+
+with open_tab() as other_tab:
+    tab = Tab(other_tab.browser, other_tab.url)
+    other_tab.visit()
     tab.visit(LISTEN)
     the_whistle_stops_for_good(tab)
+    any_sound_stops(tab, switch=tab)
+    any_sound_stops(tab, switch=other_tab)
