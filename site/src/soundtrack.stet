@@ -20,6 +20,13 @@ fn play(sound: Sound) {
   if @speaker is some(speaker) { speaker.play(sound) }
 }
 
+// The sound may have been turned off in another tab.
+task hush {
+  run while @is_muted
+
+  if edit @speaker is some(speaker) { speaker.silence() }
+}
+
 task follow_the_turn {
   restart on @motion
 

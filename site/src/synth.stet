@@ -4,7 +4,8 @@ import random
 
 pub type Sound = scrape | thud | flare | crackle | whistle
 
-pub type Synth { context: AudioContext, noise: AudioBuffer }
+// Every sound reaches the speakers through `outlet`.
+pub type Synth { context: AudioContext, noise: AudioBuffer, outlet: GainNode }
 
 const noise_rate = 44100
 
@@ -14,7 +15,19 @@ pub fn Synth.open() -> Synth? {
   var rng = random.new(7)
   noise = context.create_buffer(1, noise_rate, noise_rate)
   noise.copy_to_channel(List.filled_by(noise_rate, _ => F32(rng.float() * 2.0 - 1.0)), 0)
-  Synth { context, noise }
+  Synth { context, noise, outlet: new_outlet(context) }
+}
+
+fn new_outlet(context: AudioContext) -> GainNode {
+  outlet = GainNode(context)
+  outlet.connect(context.destination)
+  outlet
+}
+
+// Cuts off every sound that has begun, for good.
+pub fn Synth.silence(edit self) {
+  @outlet.disconnect()
+  @outlet = new_outlet(@context)
 }
 
 pub fn Synth.play(self, sound: Sound) {
@@ -66,6 +79,6 @@ fn Synth.output(self, swell: Swell) -> GainNode {
   node.gain.set_value_at_time(0, now)
   node.gain.linear_ramp_to_value_at_time(swell.volume, now + swell.rise)
   node.gain.exponential_ramp_to_value_at_time(0.0005, now + swell.seconds)
-  node.connect(@context.destination)
+  node.connect(@outlet)
   node
 }
