@@ -8,22 +8,34 @@ import ./wording { describe_scene }
 
 type Step = good_poke | any_poke | undo | start_over | open_fire | hint | reload
 
-// What the page should have: every heap since the fire was opened, and each fire's best win.
-data Expected { fire: Int = 0, heaps: List<Heap> = [levels[0].start], best: Map<Text, Int> = Map() }
+// What the page should have: every heap since the fire was lit, the same for each fire that was
+// left half played, and each fire's best win.
+data Expected {
+  fire: Int = 0,
+  heaps: List<Heap> = [levels[0].start],
+  left: Map<Int, List<Heap>> = Map(),
+  last_touched: Int = 0,
+  best: Map<Text, Int> = Map(),
+}
 
 fn Expected.heap(self) -> Heap { @heaps[@pokes()] }
 fn Expected.pokes(self) -> Int { @heaps.size - 1 }
 fn Expected.is_won(self) -> Bool { levels[@fire].kettle.fit(@heap()).is_rest() }
 fn Expected.is_over(self) -> Bool { @is_won() or ruin_of(@heap()) is not none }
 
+fn Expected.leave(edit self) {
+  if @pokes() > 0 and not @is_over() { @left[@fire] = @heaps }
+}
+
 fn Expected.open(edit self, fire: Int) {
   @fire = fire
-  @heaps = [levels[fire].start]
+  @heaps = @left.swap_remove(fire) else [levels[fire].start]
 }
 
 fn Expected.poke(edit self, poke: Poke) {
   if @is_over() { return }
   @heaps.push(@heap().poked(poke)?.after else return)
+  @last_touched = @fire
   name = levels[@fire].name
   if @is_won() and @pokes() < (@best.get(name) else 999) { @best[name] = @pokes() }
 }
@@ -39,21 +51,29 @@ fn Expected.take_step(edit self, tab: BrowserTab, step: Step, edit rng: random.R
     }
     :undo => {
       tab.press("z")
-      if @pokes() > 0 { @heaps.pop() }
+      if @pokes() == 0 { return }
+      @heaps.pop()
+      @last_touched = @fire
     }
     :start_over => {
       tab.press("r")
-      @open(@fire)
+      if @pokes() == 0 { return }
+      @heaps.truncate(1)
+      @last_touched = @fire
     }
     :open_fire => {
       fire = rng.below(4)
       choose_fire(tab, fire + 1)
-      if fire != @fire or @is_over() { @open(fire) }
+      @leave()
+      @open(fire)
+      @last_touched = fire
     }
     :hint => tab.press("h")
     :reload => {
       tab.reload()
-      @open(levels.find_where(fire => not @best.has(fire.name)) else 0)
+      @leave()
+      unwon = levels.find_where(fire => not @best.has(fire.name)) else 0
+      @open(if @left.has(@last_touched) { @last_touched } else { unwon })
     }
   }
 }
