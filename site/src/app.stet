@@ -7,9 +7,15 @@ import ./help { Help }
 import ./panel { Panel }
 import ./soundtrack
 import ./stage { Stage }
+import ./shelf
 
-// No handler, even one that's added later, has another way to save a score.
-claim never uses Storage.set except [game.save_score, soundtrack.toggle_mute]
+// No handler, even one that's added later, has another way to save a score or a fire.
+claim never uses Storage.set except [
+  game.save_score,
+  shelf.save,
+  shelf.mark_as_last,
+  soundtrack.toggle_mute,
+]
 
 type Overlay = chooser | help
 

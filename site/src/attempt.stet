@@ -1,6 +1,6 @@
 // One try at a level.
 import ./heap { Heap, Poke, Turn, played }
-import ./kettle { Ruin, has_burnt_flat, has_gone_out, has_rest, ruin_of }
+import ./kettle { Ruin, has_burnt_flat, has_gone_out, has_rest, is_ruined, ruin_of }
 import ./level { Level }
 
 pub type Outcome = undecided | won | lost(Ruin)
@@ -64,4 +64,36 @@ pub fn Attempt.undone(self, count: Int) -> Attempt {
   }
 
   Attempt { level: @level, heap, pokes }
+}
+
+pub fn Attempt.is_half_played(self) -> Bool { not @pokes.is_empty() and @outcome() == :undecided }
+
+// Makes the saved pokes again. The fire starts afresh if one is refused, or if they end it.
+pub fn Attempt.resumed(level: Level, pokes: [Poke]) -> Attempt {
+  claim result.level == level
+  claim if every made in 0..=pokes.size { leaves_open(level, pokes[..made]) } {
+    result.pokes == pokes
+  } else {
+    result.pokes.is_empty()
+  }
+
+  var attempt = Attempt(level)
+  for made, poke in pokes {
+    invariant attempt.pokes == pokes[..made]
+    invariant every earlier in 0..made { leaves_open(level, pokes[..earlier]) }
+
+    if attempt.poke(poke) is none {
+      prove not (leaves_open(level, pokes[..made]) and leaves_open(level, pokes[..made + 1]))
+      return Attempt(level)
+    }
+  }
+
+  if attempt.is_half_played() { attempt } else { Attempt(level) }
+}
+
+// Each of these pokes has room, and the fire is then neither won nor lost.
+spec fn leaves_open(level: Level, pokes: [Poke]) -> Bool {
+  played(level.start, pokes) is some(heap)
+    and not has_rest(heap.sections, level.kettle)
+    and not is_ruined(heap.sections)
 }

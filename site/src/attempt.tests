@@ -43,3 +43,9 @@ test "Undo goes all the way back, even after more than a thousand pokes" {
 
   expect attempt.pokes.size == 0
 }
+
+test "saved pokes are all made again, unless one is refused or they end the fire" {
+  (route, kept) =
+    each(("b2< a2>", 2), ("b2< a5>", 0), ("b2< a2<", 0), ("b2>", 0), ("b2> c2<", 0), ("b1< b2>", 0))
+  expect Attempt.resumed(levels[1], parse_route(route)).pokes.size == kept
+}

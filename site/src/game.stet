@@ -8,6 +8,7 @@ import ./hint { Hint, hint_for, hint_on_route }
 import ./levels { levels }
 import ./playback { Playback }
 import ./scores { Scores }
+import ./shelf
 
 pub type Notice = blocked | nothing_chosen | thinking | hint(Hint)
 
@@ -17,7 +18,7 @@ live saved_scores = storage.slot("scores", Scores(), from_text: read_scores)
 pub live scores = @saved_scores.value
 pub live total_stars = levels.sum(each_level => @scores.stars(each_level))
 
-pub var level_index = @scores.first_unwon(levels) else 0
+pub var level_index = shelf.fire_to_resume() else @scores.first_unwon(levels) else 0
 pub live level = levels[@level_index]
 
 // After the last level comes any that was skipped.
@@ -27,7 +28,7 @@ pub live next_level = if @level_index + 1 < levels.size {
   @scores.first_unwon(levels)
 }
 
-pub var attempt = Attempt(@level)
+pub var attempt = shelf.load(@level)
 pub live heap = @attempt.heap
 pub live is_open = @attempt.outcome() == :undecided
 
@@ -90,6 +91,7 @@ pub fn poke_chosen(side: Side, pull: F64 = 0.0) {
   @hand.follow(turn.after, piece)
   clear_notice()
   if @attempt.outcome() == :won { save_score(@attempt) }
+  shelf.save(@attempt)
 }
 
 // Shows what a poke would do, or why it would be refused.
@@ -106,21 +108,26 @@ pub fn look_ahead(side: Side) {
 
 fn save_score(won: Attempt) { @saved_scores.change(it => it.record(won)) }
 
-// The fire that's in play keeps its pokes.
+// The fire that's in play keeps its pokes, whatever another tab has saved for it.
 pub fn open_level(index: Int) {
+  shelf.mark_as_last(levels[index])
   if index == @level_index and @is_open { return }
   @level_index = index
-  start_over()
-}
-
-pub fn take_back() {
-  if not @can_undo { return }
-  @attempt = @attempt.undone(1)
+  @attempt = shelf.load(@level)
   drop_everything()
 }
 
+pub fn take_back() {
+  if @can_undo { go_back_to(@attempt.undone(1)) }
+}
+
 pub fn start_over() {
-  @attempt = Attempt(@level)
+  if @can_undo { go_back_to(Attempt(@level)) }
+}
+
+fn go_back_to(take earlier: Attempt) {
+  @attempt = earlier
+  shelf.save(@attempt)
   drop_everything()
 }
 

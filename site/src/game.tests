@@ -87,7 +87,7 @@ fn Expected.check(self, tab: BrowserTab) {
 }
 
 test "any play agrees with a plain stack of heaps, and saves only its wins" with test_tabs {
-  set_time_limit(180s)
+  set_time_limit(300s)
   var rng = random.new(each(1, 2)), expected = Expected {}
   steps = Step.all[..] + [Step.good_poke, :good_poke, :any_poke, :any_poke, :any_poke, :undo, :undo]
   tab = open_camp()

@@ -16,11 +16,32 @@ pub fn Level.new(name: Str, advice: Str, heap: Str, route: Str, kettle: Kettle =
   Level { name, advice, kettle, start, route: parse_route(route) }
 }
 
-// A poke is written as its square, named as on a chessboard, and then its direction.
+// For a route that's in the source.
 pub fn parse_route(route: Str) -> List<Poke> {
-  route.words().list().map(word => Poke {
-    column: word[0] - 'a',
-    row: word[1] - '1',
-    toward: if word[2] == '<' { :left } else { :right },
-  })
+  read_route(route) else panic("a route can't be read")
+}
+
+// A poke is written as its square, named as on a chessboard, and then its direction.
+pub fn write_route(pokes: [Poke]) -> Text {
+  pokes
+    .map(poke => {
+      arrow = if poke.toward == :left { "<" } else { ">" }
+      "{Char(u8('a' + poke.column))}{poke.row + 1}{arrow}"
+    })
+    .join(" ")
+}
+
+// Returns none if any word isn't a poke.
+pub fn read_route(route: Str) -> List<Poke>? {
+  var pokes = List<Poke>()
+  for word in route.words() {
+    if word.bytes is not ['a'..='z', '1'..='9', '<' | '>'] { return none }
+    pokes.push(Poke {
+      column: word[0] - 'a',
+      row: word[1] - '1',
+      toward: if word[2] == '<' { :left } else { :right },
+    })
+  }
+
+  pokes
 }
