@@ -27,3 +27,4 @@ button:hover { background: var(--rule) }
 button[aria-current="true"] { border-color: var(--gold) }
 svg { width: 80% }
 .name { font-size: 0.8rem; line-height: 1.25 }
+.pokes { color: var(--gold); font-size: 0.75rem; line-height: 1 }

@@ -1,4 +1,5 @@
-// A picture of every level, with the stars that it has earned.
+// A picture of every level, with the stars that it has earned and any pokes that it's keeping.
+import storage
 import ./game
 import ./heap { Heap }
 import ./levels { levels }
@@ -6,15 +7,20 @@ import ./piece { pieces }
 import ./scores { most_stars }
 import ./section { columns, rows }
 import ./sheet { Sheet }
+import ./shelf
 import ./stars { Stars }
 
 pub view Chooser(on.close) {
+  var kept = shelf.count_pokes()
+  live other_tabs = storage.watch(shelf.pokes_prefix, on.outside_change: @kept = shelf.count_pokes())
+
   <Sheet title="From dusk until dawn" on.close={on.close()}>
     <p class="muted">
       "You have {game.total_stars} of {levels.size * most_stars} stars. Light the fires in any order."
     </p>
     <ol class="fires">
       for index, level in levels key index {
+        pokes = if game.is_in_play(index) { game.attempt.pokes.size } else { @kept[index] }
         <li>
           <button
             class="plain"
@@ -26,6 +32,7 @@ pub view Chooser(on.close) {
           >
             <Thumbnail heap={level.start}/>
             <span class="name">"{index + 1}. {level.name}"</span>
+            if pokes > 0 { <span class="pokes">{pokes.with_noun("poke", "pokes")}</span> }
             <Stars count={game.scores.stars(level)}/>
           </button>
         </li>

@@ -108,10 +108,12 @@ pub fn look_ahead(side: Side) {
 
 fn save_score(won: Attempt) { @saved_scores.change(it => it.record(won)) }
 
+pub fn is_in_play(index: Int) -> Bool { index == @level_index and @is_open }
+
 // The fire that's in play keeps its pokes, whatever another tab has saved for it.
 pub fn open_level(index: Int) {
   shelf.mark_as_last(levels[index])
-  if index == @level_index and @is_open { return }
+  if is_in_play(index) { return }
   @level_index = index
   @attempt = shelf.load(@level)
   drop_everything()

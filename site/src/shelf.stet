@@ -4,9 +4,10 @@ import ./attempt { Attempt }
 import ./level { Level, read_route, write_route }
 import ./levels { levels }
 
+pub const pokes_prefix = "pokes/"
 const last_fire_key = "last fire"
 
-fn key_of(level: Level) -> Text { "pokes/{level.name}" }
+fn key_of(level: Level) -> Text { pokes_prefix + level.name }
 
 pub fn save(attempt: Attempt) {
   pokes = if attempt.is_half_played() { some(write_route(attempt.pokes)) } else { none }
@@ -19,6 +20,8 @@ pub fn load(level: Level) -> Attempt {
   pokes = read_route(saved) else return Attempt(level)
   Attempt.resumed(level, pokes)
 }
+
+pub fn count_pokes() -> List<Int> { levels.map(level => load(level).pokes.size) }
 
 pub fn mark_as_last(level: Level) { _ = Storage.set(:local, last_fire_key, level.name) }
 

@@ -5,6 +5,14 @@ with test_tabs
 
 fn showing(tab: BrowserTab) -> Text { "{tab.texts(css(".heading h2"))[0]}, {score(tab)}" }
 
+// What the list of fires says of each one that's half played.
+fn listed(tab: BrowserTab) -> List<Text> {
+  tab.click("Choose a fire")
+  fires = tab.texts(css(".fires button:has(.pokes)"))
+  tab.click("Close")
+  fires
+}
+
 test "a half-played fire is still there after a reload" {
   tab = open_camp()
   choose_fire(tab, 18)
@@ -22,7 +30,7 @@ test "on one fire, the last change is kept, and no tab's heap is changed by anot
   two = open_camp()
   play(two, "b3>")
   choose_fire(one, 6)
-  expect score(one) == "1 of 3"
+  expect score(one) == "1 of 3" and listed(one) == ["6. The Big Kettle 1 poke"]
 
   // Leaving a fire isn't a change to it.
   choose_fire(one, 5)
@@ -54,4 +62,44 @@ test "whatever is saved for one fire, it alone starts afresh" {
     choose_fire(tab, 2)
     expect showing(tab) == "Ashes to Ashes, 0 of 1" and tab.stored(:local, "scores") is none
   }
+}
+
+test "each fire keeps its pokes, and is listed with them, until it's won" {
+  set_time_limit(120s)
+  tab = open_camp()
+  choose_fire(tab, 18)
+  play(tab, "g1< b1< d3<")
+  choose_fire(tab, 6)
+  play(tab, "c1>")
+  tab.reload()
+  expect showing(tab) == "The Big Kettle, 1 of 3"
+  expect listed(tab) == ["6. The Big Kettle 1 poke", "18. First Light 3 pokes"]
+  choose_fire(tab, 18)
+  tab.click("Undo")
+  expect score(tab) == "2 of 6"
+  play(tab, "d3< e4> a1> b1< c3<")
+  expect score(tab) == "7 of 6" and listed(tab) == ["6. The Big Kettle 1 poke"]
+  tab.reload()
+  expect showing(tab) == "First Poke, 0 of 1" and listed(tab) == ["6. The Big Kettle 1 poke"]
+  tab.click("Choose a fire")
+  expect tab.name_of(css(".fires li:nth-child(18) .stars")) == "2 of 3 stars"
+}
+
+test "tabs on different fires keep each other's pokes, and bad pokes cost just their fire" {
+  set_time_limit(120s)
+  (one, two) = (open_camp(), open_camp())
+  choose_fire(one, 6)
+  play(one, "c1>")
+  choose_fire(two, 18)
+  play(two, "g1<")
+  two.click("Choose a fire")
+  play(one, "b3>")
+  expect two.texts(css(".pokes")) == ["2 pokes", "1 poke"]
+  three = open_camp()
+  expect showing(three) == "The Big Kettle, 2 of 3"
+  expect listed(three) == ["6. The Big Kettle 2 pokes", "18. First Light 1 poke"]
+  three.store(:local, "pokes/The Big Kettle", "a5>")
+  for tab in [one, two, three] { tab.close() }
+  four = open_camp()
+  expect showing(four) == "First Poke, 0 of 1" and listed(four) == ["18. First Light 1 poke"]
 }
