@@ -50,7 +50,41 @@ test "a click on a log's arrow pokes it, and Undo and Start over take pokes back
   play(tab, "c3<")
   tab.click("Start over")
   expect score(tab) == "0 of 1" and tab.name_of(css("canvas")) == start
+  expect tab.is_enabled("Undo") and tab.is_disabled("Start over")
+}
+
+test "Undo straight after Start over brings all the pokes back" {
+  tab = open_camp()
+  choose_fire(tab, 6)
+  play(tab, "c1> b3>")
+  before = tab.name_of(css("canvas"))
+  for _ in 0..2 { tab.press("r") }
+  expect score(tab) == "0 of 3"
+  tab.click("Undo")
+  expect score(tab) == "2 of 3" and tab.name_of(css("canvas")) == before
+  expect tab.stored(:local, "pokes/The Big Kettle") == "c1> b3>"
+  tab.click("Undo")
+  expect score(tab) == "1 of 3"
+  tab.press("r")
+  play(tab, "c1<")
+  tab.click("Undo")
+  expect score(tab) == "0 of 3" and tab.is_disabled("Undo")
+}
+
+test "another fire or a reload makes Start over final, but a refusal or the same fire doesn't" {
+  set_time_limit(120s)
+  tab = open_camp()
+  choose_fire(tab, 5)
+  play(tab, "c3<")
+  tab.press("r")
+  play(tab, "c1>")
+  choose_fire(tab, 5)
+  expect score(tab) == "0 of 2" and tab.is_enabled("Undo")
+  if each(false, true) { tab.reload() } else { choose_fire(tab, 6) }
+
   expect tab.is_disabled("Undo")
+  choose_fire(tab, 5)
+  expect score(tab) == "0 of 2" and tab.is_disabled("Undo")
 }
 
 test "a blocked poke is explained, and costs nothing" {

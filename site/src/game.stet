@@ -60,10 +60,15 @@ task forget_refusal {
   @refusal = none
 }
 
-pub live can_undo = not @attempt.pokes.is_empty()
+// What Start over has just cleared, which Undo can bring back.
+var cleared: Attempt? = none
+
+pub live has_pokes = not @attempt.pokes.is_empty()
+pub live can_undo = @has_pokes or @cleared is not none
 
 // These are checked after every event of every page test.
 tested claim @attempt.level == @level
+tested claim if @cleared is some(before) { before.level == @level and not @has_pokes }
 
 // A refusal is true for as long as it shows.
 tested claim if @notice == :nothing_chosen { @chosen_piece is none }
@@ -88,6 +93,7 @@ pub fn poke_chosen(side: Side, pull: F64 = 0.0) {
   }
 
   @playback = Playback(turn, pull)
+  @cleared = none
   @hand.follow(turn.after, piece)
   clear_notice()
   if @attempt.outcome() == :won { save_score(@attempt) }
@@ -120,11 +126,14 @@ pub fn open_level(index: Int) {
 }
 
 pub fn take_back() {
-  if @can_undo { go_back_to(@attempt.undone(1)) }
+  if @can_undo { go_back_to(@cleared else @attempt.undone(1)) }
 }
 
 pub fn start_over() {
-  if @can_undo { go_back_to(Attempt(@level)) }
+  if not @has_pokes { return }
+  before = copy @attempt
+  go_back_to(Attempt(@level))
+  @cleared = before
 }
 
 fn go_back_to(take earlier: Attempt) {
@@ -135,6 +144,7 @@ fn go_back_to(take earlier: Attempt) {
 
 // Forgets whatever was about the heap that has just been replaced.
 fn drop_everything() {
+  @cleared = none
   @playback = Playback.idle()
   @hand = Hand()
   clear_notice()

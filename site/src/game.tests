@@ -13,6 +13,7 @@ type Step = good_poke | any_poke | undo | start_over | open_fire | hint | reload
 data Expected {
   fire: Int = 0,
   heaps: List<Heap> = [levels[0].start],
+  before_start_over: List<Heap>? = none,
   left: Map<Int, List<Heap>> = Map(),
   last_touched: Int = 0,
   best: Map<Text, Int> = Map(),
@@ -20,6 +21,7 @@ data Expected {
 
 fn Expected.heap(self) -> Heap { @heaps[@pokes()] }
 fn Expected.pokes(self) -> Int { @heaps.size - 1 }
+fn Expected.can_undo(self) -> Bool { @pokes() > 0 or @before_start_over is not none }
 fn Expected.is_won(self) -> Bool { levels[@fire].kettle.fit(@heap()).is_rest() }
 fn Expected.is_over(self) -> Bool { @is_won() or ruin_of(@heap()) is not none }
 
@@ -35,6 +37,7 @@ fn Expected.open(edit self, fire: Int) {
 fn Expected.poke(edit self, poke: Poke) {
   if @is_over() { return }
   @heaps.push(@heap().poked(poke)?.after else return)
+  @before_start_over = none
   @last_touched = @fire
   name = levels[@fire].name
   if @is_won() and @pokes() < (@best.get(name) else 999) { @best[name] = @pokes() }
@@ -51,19 +54,21 @@ fn Expected.take_step(edit self, tab: BrowserTab, step: Step, edit rng: random.R
     }
     :undo => {
       tab.press("z")
-      if @pokes() == 0 { return }
-      @heaps.pop()
+      if not @can_undo() { return }
+      @heaps = @before_start_over.take() else @heaps[..@pokes()]
       @last_touched = @fire
     }
     :start_over => {
       tab.press("r")
       if @pokes() == 0 { return }
+      @before_start_over = @heaps
       @heaps.truncate(1)
       @last_touched = @fire
     }
     :open_fire => {
       fire = rng.below(4)
       choose_fire(tab, fire + 1)
+      if fire != @fire { @before_start_over = none }
       @leave()
       @open(fire)
       @last_touched = fire
@@ -71,6 +76,7 @@ fn Expected.take_step(edit self, tab: BrowserTab, step: Step, edit rng: random.R
     :hint => tab.press("h")
     :reload => {
       tab.reload()
+      @before_start_over = none
       @leave()
       unwon = levels.find_where(fire => not @best.has(fire.name)) else 0
       @open(if @left.has(@last_touched) { @last_touched } else { unwon })
@@ -81,7 +87,7 @@ fn Expected.take_step(edit self, tab: BrowserTab, step: Step, edit rng: random.R
 fn Expected.check(self, tab: BrowserTab) {
   expect tab.name_of(css("canvas")) == describe_scene(@heap(), levels[@fire].kettle)
   expect score(tab) == "{@pokes()} of {levels[@fire].par()}"
-  expect tab.is_disabled("Undo") == (@pokes() == 0)
+  expect tab.is_enabled("Undo") == @can_undo() and tab.is_enabled("Start over") == (@pokes() > 0)
   saved = tab.stored(:local, "scores") else `{"best":{}}`
   expect saved == `{"best":` + json.encode(@best) + "}"
 }

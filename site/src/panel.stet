@@ -79,7 +79,7 @@ view Controls() {
     <button disabled={not game.can_undo} on.click={game.take_back()}>
       <Icon name={icons.undo_2}/>"Undo"
     </button>
-    <button disabled={not game.can_undo} on.click={game.start_over()}>
+    <button disabled={not game.has_pokes} on.click={game.start_over()}>
       <Icon name={icons.rotate_ccw}/>"Start over"
     </button>
     <button disabled={not game.is_open} on.click={game.ask_for_hint()}>
