@@ -5,6 +5,7 @@ import ./hint { Hint }
 import ./kettle { Ruin }
 import ./levels { levels }
 import ./scores { most_stars, stars_for }
+import ./shelf
 import ./stars { Stars }
 
 pub view Message() {
@@ -23,6 +24,9 @@ pub view Message() {
       <button class="primary" autofocus on.click={game.open_level(next)}>
         "Next fire"<Icon name={icons.arrow_right}/>
       </button>
+    }
+    if shelf.has_failed {
+      <p role="alert">"Some pokes couldn't be saved on this device, so a reload will lose them."</p>
     }
   </div>
 }

@@ -7,18 +7,36 @@ import ./levels { levels }
 pub const pokes_prefix = "pokes/"
 const last_fire_key = "last fire"
 
+// Pokes that the browser wouldn't store, by key. They last for this visit, unless another tab
+// changes what's `stored`.
+data Unsaved { pokes: Text?, stored: Text? }
+
+var unsaved = Map<Text, Unsaved>()
+pub live has_failed = @unsaved.any((_, change) => change.pokes != change.stored)
+
 fn key_of(level: Level) -> Text { pokes_prefix + level.name }
 
 pub fn save(attempt: Attempt) {
+  key = key_of(attempt.level)
   pokes = if attempt.is_half_played() { some(write_route(attempt.pokes)) } else { none }
-  _ = Storage.set(:local, key_of(attempt.level), pokes)
+  if Storage.set(:local, key, pokes) {
+    @unsaved.swap_remove(key)
+  } else {
+    @unsaved[key] = Unsaved { pokes, stored: Storage.get(:local, key) }
+  }
+
   mark_as_last(attempt.level)
 }
 
 pub fn load(level: Level) -> Attempt {
-  saved = Storage.get(:local, key_of(level)) else return Attempt(level)
+  saved = latest(key_of(level)) else return Attempt(level)
   pokes = read_route(saved) else return Attempt(level)
   Attempt.resumed(level, pokes)
+}
+
+fn latest(key: Str) -> Text? {
+  stored = Storage.get(:local, key)
+  if @unsaved.get(key) is some(change) and change.stored == stored { change.pokes } else { stored }
 }
 
 pub fn count_pokes() -> List<Int> { levels.map(level => load(level).pokes.size) }

@@ -103,3 +103,20 @@ test "tabs on different fires keep each other's pokes, and bad pokes cost just t
   four = open_camp()
   expect showing(four) == "First Poke, 0 of 1" and listed(four) == ["18. First Light 1 poke"]
 }
+
+test "pokes that can't be saved are reported, and last until there's a later change" {
+  set_time_limit(120s)
+  warning = "Some pokes couldn't be saved on this device, so a reload will lose them."
+  tab = open_camp()
+  choose_fire(tab, 6)
+  tab.set_storage_full(true)
+  play(tab, "c1> b3>")
+  choose_fire(tab, 1)
+  expect tab.is_visible(warning) and listed(tab) == ["6. The Big Kettle 2 pokes"]
+  tab.set_storage_full(false)
+  (from_other_tab, left) = each<(Bool, Text?)>((false, "c1>"), (true, none))
+  if from_other_tab { tab.store(:local, "pokes/The Big Kettle", "c1<") }
+  choose_fire(tab, 6)
+  tab.click("Undo")
+  expect not tab.is_visible(warning) and tab.stored(:local, "pokes/The Big Kettle") == left
+}
