@@ -12,7 +12,8 @@ import ./stars { Stars }
 
 pub view Chooser(on.close) {
   var kept = shelf.count_pokes()
-  live other_tabs = storage.watch(shelf.pokes_prefix, on.outside_change: @kept = shelf.count_pokes())
+  live other_tabs =
+    storage.watch(shelf.pokes_prefix, on.outside_change: @kept = shelf.count_pokes())
 
   <Sheet title="From dusk until dawn" on.close={on.close()}>
     <p class="muted">
@@ -32,7 +33,9 @@ pub view Chooser(on.close) {
           >
             <Thumbnail heap={level.start}/>
             <span class="name">"{index + 1}. {level.name}"</span>
-            if pokes > 0 { <span class="pokes">{pokes.with_noun("poke", "pokes")}</span> }
+            if pokes > 0 {
+              <span class="pokes">{pokes.with_noun("poke", "pokes")}</span>
+            }
             <Stars count={game.scores.stars(level)}/>
           </button>
         </li>

@@ -19,7 +19,24 @@ pub fn hint_for(attempt: Attempt) -> Hint {
     }
   }
 
-  hint_on_route(attempt) else hint_from(search_from(attempt), attempt)
+  // Off the level's route, a poke that's offered is the first of a shortest win.
+  claim match result {
+    :next(poke, to_go) => result == hint_on_route(attempt) or any route: List<Poke> {
+      is_true(:route(route), attempt.heap, attempt.level.kettle)
+        and route.first() == poke
+        and route.size == to_go
+    }
+    :go_back(undos, is_hopeless) => 0 <= undos <= attempt.pokes.size
+      and (not is_hopeless or is_true(:no_route, attempt.heap, attempt.level.kettle))
+  }
+
+  claim if hint_on_route(attempt) is some(on_route) { result == on_route }
+  claim if result is :go_back(_, is_hopeless) { is_hopeless == (search_from(attempt) == :no_route) }
+
+  if hint_on_route(attempt) is some(hint) { return hint }
+  finding = search_from(attempt)
+  if finding is :route(pokes) { return :next(pokes[0], pokes.size) }
+  :go_back(fewest_undos(attempt), finding == :no_route)
 }
 
 // After the undos that a hint asks for, the next hint offers a poke, and after fewer it doesn't.
@@ -65,17 +82,6 @@ pub fn hint_on_route(attempt: Attempt) -> Hint? {
   made = attempt.pokes.size
   if pokes_on_route(attempt) < made { return none }
   :next(try attempt.level.route.get(made), attempt.level.par() - made)
-}
-
-fn hint_from(finding: Finding, attempt: Attempt) -> Hint {
-  claim match result {
-    :next(poke, to_go) => finding is :route(found) and found.first() == poke and found.size == to_go
-    :go_back(undone, is_hopeless) => finding == (if is_hopeless { :no_route } else { :unfinished })
-      and undone == fewest_undos(attempt)
-  }
-
-  if finding is :route(pokes) { return :next(pokes[0], pokes.size) }
-  :go_back(fewest_undos(attempt), finding == :no_route)
 }
 
 // With every poke undone, a fire is back on the level's route.

@@ -85,7 +85,8 @@ test "past two stars, a hint offers a near win, and looks for no distant one" {
 }
 
 test "a hint that's still being worked out is dropped when the heap changes" with test_tabs {
-  (key, advice) = each(("z", "Wood catches where"), ("right", "Par has slipped by"))
+  (key, advice) =
+    each(("z", "Wood catches where"), ("r", "Wood catches where"), ("right", "Par has slipped by"))
   tab = open_camp()
   choose_fire(tab, 3)
   play(tab, "b1<")
