@@ -4,6 +4,7 @@ A campfire puzzle on a canvas. Nudge the logs so that they burn through in the r
 
     stet run --watch    # serves it at http://127.0.0.1:8080
     stet test           # needs Node 22.15 or later, and Chromium
+    stet test --scripts # also listens to the built page, which needs Python 3.10 or later
     stet prove
     slow/hint_waits.py  # times the hints, after `stet build`
     stet release        # writes the site to site/dist
@@ -22,7 +23,8 @@ Turning the sound off silences it at once, and turning it on again doesn't bring
 
 - While playing on can still earn two stars or more, a hint offers the first poke of a shortest win. Otherwise it offers one only if it finds a win within 1,000 heaps.
 - When it has no poke to offer, it gives the fewest undos after which a hint would offer one.
-- The fire keeps moving while a hint is worked out, and any change of heap ends the wait. The longest wait after any first poke is 5.6 seconds, on fire 14 after `c2<`, and only five of the 163 take over a second. That search needs about 400 MB. Counting back takes a search for each different heap on the way, which came to under two seconds for thirty aimless pokes. These are from Chromium on a four-core Linux machine, and a phone will be slower.
+- The fire keeps moving while a hint is worked out, and any change of heap ends the wait. If the browser can't load the worker that searches, the page stands still until the hint comes.
+- The longest wait after any first poke is **5.6 seconds**, on fire 14 after `c2<`, and only five of the 163 take over a second. That search needs about 400 MB. Counting back takes a search for each different heap on the way, which came to about a second for thirty aimless pokes. These are from Chromium on a four-core Linux machine, and a phone will be slower.
 - A hint chooses its log for you, unless you've pointed at the fire or chosen a log while it was being worked out. It lasts until the heap changes. The reason for a refused poke covers its words until you choose another log.
 
 ### What the browser keeps
@@ -32,8 +34,12 @@ Turning the sound off silences it at once, and turning it on again doesn't bring
 - A new visit opens the fire that was last picked or played, if that's half played, and otherwise the first that isn't won.
 - Undo straight after Start over brings all the pokes back. That chance ends with the next poke, another fire or a reload. Start over with no pokes does nothing.
 - Tabs on different fires never erase each other's pokes. On the same fire, the last change is the one kept. One tab never changes the heap that another is showing.
-- If a fire's saved pokes can't be read, or the rules refuse one, that fire alone starts afresh.
+- Picking the fire that you're on changes nothing, unless it's won or lost. So the list counts the pokes that this tab is showing for it, even if another tab has saved others.
+- If a fire's saved pokes can't be read, or the rules refuse one, that fire alone starts afresh. So does one whose saved pokes win or lose it, which earns no score.
+- If the browser won't store a fire's pokes, the page says so, keeps them until a reload, and tries again at that fire's next change.
 - Each fire's best score is kept. A saved one that isn't a whole number, or is below its fire's par, counts as no score, and the next win there replaces it. It never costs another fire its score.
+
+In local storage, the keys are "scores", "muted", "last fire", and one such as "pokes/The Big Kettle" for each half-played fire, which holds a route such as `c1> b3>`.
 
 ## The rules
 
@@ -63,24 +69,28 @@ The brief leaves some things open, and these are the choices made here.
 - The heap is always just what the counted pokes make of the level's first heap, and the kettle never moves.
 - The forecast lists just the sections that will catch or crumble, and the place of each piece that will end the poke lower than it began.
 - If the search finds a route, that wins, and none is shorter. If it finds that there's none, no run of pokes can win, however long. That includes listing every poke, and skipping only heaps that are lost or that play like one it has met. Until it has an answer, it tries as many heaps as it's asked to.
-- A hint says "can't be won" only if the search found that there's no route. A poke that it suggests is the next on the level's route or the search's, and when it says to undo, it counts back to where you left the level's route.
+- A hint never says to undo while playing on can earn two stars. After the undos that it asks for, the next hint offers a poke, and after fewer it doesn't. It says "can't be won" only if no run of pokes can win. The poke that it offers is the next on the level's route if you've kept to that, and otherwise the first of a shortest win.
+- Undoing pokes leaves just what the earlier ones make of the first heap.
+- A fire that's resumed has all the pokes that were read for it, if each is accepted and it's then neither won nor lost. Otherwise it has none.
+- Of the whole numbers that were read as scores, just those below their fire's par are dropped.
 - A new player has no scores. Recording a score changes nothing unless the fire was won. Then it keeps the better score for that fire, and no other is added, changed or lost. Stars follow from the score as told above.
 - Working out a poke always comes to an end.
 
-**Where the proofs stop.** They cover the answers that the rules give, and don't rule out a panic. They don't say that the search ever reaches an answer, or that the page hands the rules the right values and shows what comes back. They share two one-line helpers with the code, `Piece.has` and `Section.fills`. They take a log to be a run of sections in the heap's list, which is how a sketch is read. The compiler checks that only `save_score` and the sound's switch write to the browser's storage. Scores that are read from there are taken on trust.
+**Where the proofs stop.** They cover the answers that the rules give, and don't rule out a panic. They don't say that the search ever reaches an answer, or that the page hands the rules the right values and shows what comes back. They share two one-line helpers with the code, `Piece.has` and `Section.fills`. They take a log to be a run of sections in the heap's list, which is how a sketch is read. The compiler checks that only `save_score`, the shelf's `save` and `mark_as_last`, and the sound's switch write to the browser's storage. Turning saved text into pokes and numbers is only tested.
 
 **Only tested:**
 
 - A second version of the rules, on a plain grid, agrees on random heaps about reading a sketch, which pokes there are, and each square's fuel and piece in every phase of a poke.
 - Every level can be won at par, and in no fewer. The proved search finds that, and so does a separate one on the grid.
-- A hint's search answers on the examples tried. If it gives up, which it does after 1,000 heaps, the hint says "no quick way". After any first poke of any fire, the grid confirms that there's then no win within four pokes.
-- Undo goes back just one poke, Start over goes back to the first heap, and each win is saved. Random play on the page is compared with a plain stack of heaps after every step.
-- After every event of a page test, the heap is of the fire that's shown. "Choose a log first" shows only while none is chosen, and "no room" only for a log that's blocked on one side or both. The released page doesn't check these.
+- A hint comes at every step of aimless play on each fire. After any first poke, the grid confirms that 1,000 heaps are enough to find any win within four pokes.
+- Undo goes back just one poke or one Start over, each win is saved, each half-played fire is kept, and a new visit opens the right one. Random play on the page is compared with a plain stack of heaps for each fire, after every step.
+- Several tabs at once, full storage, and saved pokes and scores that are damaged in many ways.
+- After every event of a page test, the heap is of the fire that's shown, and so is any that Undo would bring back. "Choose a log first" shows only while none is chosen, and "no room" only for a log that's blocked on one side or both. The released page doesn't check these.
 - A drag, an arrow and the keys each show a poke's forecast and then make that poke, even if a hint comes in between. A drag during a turn pokes the log that's drawn under it.
 - A turn plays back from the old heap to the new, with no jump between its phases.
 - All else that the page does and shows: the mouse, touch and keys, the messages and the panel's figures. The tests read sample pixels of the logs, ash, kettle and marks back from the canvas.
 
-The scenery has only been looked at. The sounds run in the tests, but nobody has listened to them.
+The scenery has only been looked at. A meter on the built page's audio shows that the sound stops when it's turned off, in that tab or another, but nobody has listened to it.
 
 ## The code
 
@@ -91,7 +101,7 @@ It's all in site/src, with each file's tests beside it.
 | The rules | section, fire, piece, gravity, heap, kettle, attempt, scores |
 | The puzzles | sketch, level, levels, search, shape, hint, forecast |
 | Why the search misses nothing | alike, proofs/search |
-| Input and state | hand, commands, game |
+| Input and state | hand, commands, game, and shelf for the half-played fires |
 | The picture | stage runs the canvas, director and playback say what each frame shows, and scene/ draws it |
 | The rest of the page | app, panel, message, chooser, help, sheet, stars, soundtrack, synth |
 
