@@ -41,6 +41,42 @@ Turning the sound off silences it at once, and turning it on again doesn't bring
 
 In local storage, the keys are "scores", "muted", "last fire", and one such as "pokes/The Big Kettle" for each half-played fire, which holds a route such as `c1> b3>`.
 
+## Your own fires
+
+### Building
+
+- "Build a fire" opens your draft. There's one draft, which is the same in every tab, and lasts through lighting, leaving and reloading. At first it's empty, with the kettle's feet at d and f.
+- A log is laid along empty squares of one row, and stays separate from any that it meets end to end. A log can be removed, and any section made wood, blazing or fading. After each change the heap drops, but nothing burns.
+- The feet are two to four columns apart. Moving one takes the other along, if it has to.
+- Clearing the hearth leaves the feet and the name. Copying the fire that you were playing takes its first heap and feet, and leaves the name.
+- Undo takes these changes back one at a time, until a reload or a change in another tab. Something that's refused or changes nothing isn't a step, and nor is naming.
+- A name is trimmed, has at most 30 characters, and is "My fire" if it's blank. An emoji, or a letter with its accents, is one character.
+
+### Lighting and playing
+
+- "Light it" works out par, adds the fire to "Your fires", and opens it. Or it gives the first of these that's true: there's no ember, there's too little wood off the ground, the kettle can already rest, no run of pokes can win, or it's too tangled.
+- Every search on your own fires gives up once it has met 100,000 different heaps. The first heap counts, and those that are won or lost don't. "Too tangled" says the most pokes for which a win was ruled out.
+- Changing the draft, even its name, or leaving it ends the wait.
+- Your fires play as the night's do, but their stars don't count toward the 54, and a win offers the link in place of "Next fire".
+- A hint that gives up before it knows whether two stars are left says "This one's too tangled for a hint." When a hint counts back, it passes over any heap where it would say that.
+- Two of your fires are the same when their logs, embers and feet are. Lighting or receiving one that you have opens it, with its old name, score and pokes. A copy of one of the night's fires is separate from it.
+
+### Sharing and keeping
+
+- "Copy link" gives an address whose fragment holds the fire and its name, with no solution and no par. If it can't be copied, it's shown.
+- Opening a link checks its fire as "Light it" does. Meanwhile the page shows what an ordinary visit would, and picking a fire or building one ends the wait.
+- A link that's cut short, unreadable or refused says why, and adds nothing. If it was pasted into an open tab, that stays on its fire.
+- A link is taken out of the address as soon as it's seen, so a reload is an ordinary visit.
+- Deleting a fire asks first, and takes its score and pokes. If you're on it, you go to the night's first unwon fire, or fire 1. Another tab that's on it keeps its heap, says that the fire has gone, and saves nothing for it.
+- Tabs never lose each other's fires. A saved fire that's damaged is left out of the list, and costs no other. Lighting it again brings it back, with its score and pokes.
+- If the browser won't store a fire, the page says so, and keeps it until a reload. It tries again when any fire is lit, received or deleted.
+
+These must always hold:
+
+- Every fire that you can play can be won at its par, and in no fewer, whatever a link says.
+- A link opens exactly the fire that was shared.
+- Building, opening or deleting one fire never changes another's score or pokes.
+
 ## The rules
 
 1. A poke slides one piece one square, if it has room. Then the heap drops, the fire takes one step, and the heap drops again. A poke that's refused changes nothing.
