@@ -11,7 +11,8 @@ import ./shape { is_shape_of, same_shape_is_alike, shape_of }
 
 part proofs/search
 
-pub type Finding = route(List<Poke>) | no_route | unfinished
+// A search is `tangled` once it has met all the heaps that it may.
+pub type Finding = route(List<Poke>) | no_route | tangled(ruled_out: Int) | unfinished
 
 // A route wins, and none is shorter. `no_route` means that no run of pokes wins, however long.
 pub spec fn is_true(finding: Finding, start: Heap, kettle: Kettle) -> Bool {
@@ -19,6 +20,7 @@ pub spec fn is_true(finding: Finding, start: Heap, kettle: Kettle) -> Bool {
     :route(found) => wins(start, kettle, found)
       and every route: List<Poke> { route.size >= found.size or not wins(start, kettle, route) }
     :no_route => every route: List<Poke> { not wins(start, kettle, route) }
+    :tangled(ruled_out) => takes_more_than(ruled_out, start, kettle)
     :unfinished => true
   }
 }
@@ -38,6 +40,7 @@ data Lead { heap: Heap, route: List<Poke> }
 pub type Search {
   pub readonly start: ProofOnly<Heap>,
   pub readonly kettle: Kettle,
+  pub readonly most_heaps: Int?,
   leads: Deque<Lead>,
   seen: Set<Text>,
   met: ProofOnly<List<Lead>>,
@@ -47,17 +50,29 @@ pub type Search {
   claim are_nearest_first(@met, @met.size - @leads.size)
   claim every i in 0..@met.size - @leads.size { is_tried(@met, @kettle, @met[i]) }
   claim every shape in @seen { has_shape(@met, shape) }
-  claim every method { @start == old @start and @kettle == old @kettle }
+  claim if @most_heaps is some(most) { @seen.size <= max(most, 1) }
+  claim every method {
+    @start == old @start and @kettle == old @kettle and @most_heaps == old @most_heaps
+  }
 
-pub fn Search.new(heap: Heap, kettle: Kettle) -> Search {
-  claim result.start == heap and result.kettle == kettle
+pub fn Search.new(heap: Heap, kettle: Kettle, most_heaps: Int? = none) -> Search {
+  claim result.start == heap and result.kettle == kettle and result.most_heaps == most_heaps
 
   var leads = Deque<Lead>()
   leads.push_back(Lead { heap, route: [] })
   spec first = leads.items()
   shape = shape_of(heap)
-  Search { start: proof_only(heap), kettle, leads, seen: Set.of([shape]), met: proof_only(first) }
+  Search {
+    start: proof_only(heap),
+    kettle,
+    most_heaps,
+    leads,
+    seen: Set.of([shape]),
+    met: proof_only(first),
+  }
 }
+
+pub fn Search.is_full(self) -> Bool { @most_heaps is some(most) and @seen.size >= most }
 
 pub spec fn Search.heaps_tried(self) -> Int { @met.size - @leads.size }
 
@@ -66,6 +81,7 @@ pub fn Search.advance(edit self, heaps: Size) -> Finding {
   claim is_true(result, @start, @kettle)
 
   // It never gives up early.
+  claim if result is :tangled(_) { @is_full() }
   claim if result == :unfinished { @heaps_tried() == old @heaps_tried() + heaps }
 
   for _ in 0..heaps {
@@ -80,6 +96,7 @@ pub fn Search.advance(edit self, heaps: Size) -> Finding {
 pub fn Search.try_all_within(edit self, pokes: Int) -> Finding {
   claim is_true(result, @start, @kettle)
   claim if result == :unfinished { takes_more_than(pokes, @start, @kettle) }
+  claim if result is :tangled(ruled_out) { @is_full() and ruled_out < pokes }
 
   while not (@leads.first() is some(lead) and lead.route.size >= pokes) {
     finding = @try_next_lead()
@@ -94,6 +111,9 @@ pub fn Search.try_all_within(edit self, pokes: Int) -> Finding {
 fn Search.try_next_lead(edit self) -> Finding {
   claim is_true(result, @start, @kettle)
   claim if result == :unfinished { @heaps_tried() == old @heaps_tried() + 1 }
+  claim if result is :tangled(ruled_out) {
+    @is_full() and (old @leads).first()?.route.size == ruled_out
+  }
 
   spec tried = @met.size - @leads.size
   lead = copy @leads.first() else {
@@ -105,6 +125,11 @@ fn Search.try_next_lead(edit self) -> Finding {
   for done, poke in pokes {
     invariant @met.size - @leads.size == tried and @leads.size > 0 and @met[tried] == lead
     invariant every i in 0..done { is_followed(@met, @kettle, lead, pokes[i]) }
+
+    if @is_full() {
+      proof no_shorter_route_wins(@met, @start, @kettle, tried)
+      return :tangled(lead.route.size)
+    }
 
     heap = lead.heap.poked(poke)?.after else panic("a listed poke was refused")
     prove played(@start, lead.route + [poke]) == heap
@@ -130,7 +155,7 @@ fn Search.try_next_lead(edit self) -> Finding {
 // Adds a lead, unless there has been one like it.
 fn Search.meet(edit self, take heap: Heap, from: Lead, poke: Poke) {
   proved require @leads.size > 0 and @met[@met.size - @leads.size] == from
-  proved require played(@start, from.route + [poke]) == heap
+  proved require played(@start, from.route + [poke]) == heap and not @is_full()
   claim has_met(@met, heap, from.route.size + 1)
   claim grows(old @met, @met) and @met.size - @leads.size == old (@met.size - @leads.size)
 
