@@ -9,7 +9,7 @@ pub spec fn are_settled(sections: [Section]) -> Bool {
   every piece: Piece { not is_loose(sections, piece) }
 }
 
-spec fn is_loose(sections: [Section], piece: Piece) -> Bool {
+pub spec fn is_loose(sections: [Section], piece: Piece) -> Bool {
   is_piece(sections, piece) and has_room(sections, piece, :down)
 }
 
