@@ -3,10 +3,15 @@ import ./heap { Heap, Poke }
 import ./kettle { Kettle }
 import ./sketch
 
-// `route` is one of the shortest ways to win, which the tests confirm by searching.
-pub data Level { name: Text, advice: Text, kettle: Kettle, start: Heap, route: List<Poke> }
+// `route` is one of the shortest ways to win, which for the night's fires the tests confirm by
+// searching. Only the player's own fires have a `code`.
+pub data Level { name: Text, advice: Text, kettle: Kettle, start: Heap, route: List<Poke>, code: Text? = none }
 
 pub fn Level.par(self) -> Int { @route.size }
+pub fn Level.is_mine(self) -> Bool { @code is not none }
+
+// Every search on one of the player's own fires gives up once it has met this many heaps.
+pub const most_heaps_for_mine = 100_000
 
 const middle = Kettle { left: 3, right: 5 }
 
