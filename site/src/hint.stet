@@ -1,7 +1,7 @@
 // Advice on what to do next.
 import ./attempt { Attempt }
 import ./heap { Heap, Poke }
-import ./kettle { Kettle }
+import ./level { Level }
 import ./scores { near_par }
 import ./search { Finding, Search, is_true, takes_more_than, wins }
 
@@ -9,7 +9,7 @@ import ./search { Finding, Search, is_true, takes_more_than, wins }
 const heaps_to_try = 1000
 
 // `to_go` counts the poke itself. A fire is only called hopeless once every poke has been tried.
-pub type Hint = next(poke: Poke, to_go: Int) | go_back(pokes: Int, is_hopeless: Bool)
+pub type Hint = next(poke: Poke, to_go: Int) | go_back(pokes: Int, is_hopeless: Bool) | too_tangled
 
 pub fn hint_for(attempt: Attempt) -> Hint {
   // Nobody is told to undo while playing on can earn two stars.
@@ -28,6 +28,11 @@ pub fn hint_for(attempt: Attempt) -> Hint {
     }
     :go_back(undos, is_hopeless) => 0 <= undos <= attempt.pokes.size
       and (not is_hopeless or is_true(:no_route, attempt.heap, attempt.level.kettle))
+
+    // Only a search on the player's own fire gives up, and only short of the last two-star win.
+    :too_tangled => attempt.level.code is not none
+      and search_from(attempt) is :tangled(ruled_out)
+      and attempt.pokes.size + ruled_out < attempt.level.route.size + 2
   }
 
   claim if hint_on_route(attempt) is some(on_route) { result == on_route }
@@ -36,6 +41,7 @@ pub fn hint_for(attempt: Attempt) -> Hint {
   if hint_on_route(attempt) is some(hint) { return hint }
   finding = search_from(attempt)
   if finding is :route(pokes) { return :next(pokes[0], pokes.size) }
+  if finding is :tangled(_) { return :too_tangled }
   :go_back(fewest_undos(attempt), finding == :no_route)
 }
 
@@ -51,7 +57,7 @@ pub proof fn undos_are_just_enough(attempt: Attempt, undos: Int) {
 }
 
 fn search_from(attempt: Attempt) -> Finding {
-  look_for_win(attempt.heap, attempt.level.kettle, spare_pokes(attempt))
+  look_for_win(attempt.heap, attempt.level, spare_pokes(attempt))
 }
 
 // How many more pokes would still earn two stars.
@@ -59,13 +65,14 @@ fn spare_pokes(attempt: Attempt) -> Int {
   max(attempt.level.par() + near_par - attempt.pokes.size, 0)
 }
 
-fn look_for_win(heap: Heap, kettle: Kettle, spare: Int) -> Finding {
-  claim is_true(result, heap, kettle)
-  claim if result == :unfinished { takes_more_than(spare, heap, kettle) }
+fn look_for_win(heap: Heap, level: Level, spare: Int) -> Finding {
+  claim is_true(result, heap, level.kettle)
+  claim if result == :unfinished { takes_more_than(spare, heap, level.kettle) }
+  claim if result is :tangled(ruled_out) { level.code is not none and 0 <= ruled_out < spare }
 
-  var search = Search(heap, kettle)
+  var search = Search(heap, level.kettle, most_heaps: level.most_heaps())
   finding = search.advance(heaps_to_try)
-  if finding == :unfinished { search.try_all_within(spare) } else { finding }
+  if finding is :route(_) | :no_route { finding } else { search.try_all_within(spare) }
 }
 
 // Someone who has kept to the level's own route needs no search.
@@ -94,9 +101,7 @@ fn fewest_undos(attempt: Attempt) -> Int {
   var dead_ends = Set<(Heap, Int)>()
   for undos in 1..attempt.pokes.size {
     invariant every fewer in 1..undos { not has_poke_to_offer(attempt.undone(fewer)) }
-    invariant every end in dead_ends {
-      look_for_win(end.0, attempt.level.kettle, end.1) is not :route(_)
-    }
+    invariant every end in dead_ends { look_for_win(end.0, attempt.level, end.1) is not :route(_) }
 
     earlier = attempt.undone(undos)
     is_new = dead_ends.add((copy earlier.heap, spare_pokes(earlier)))
@@ -109,7 +114,7 @@ fn fewest_undos(attempt: Attempt) -> Int {
 
 spec fn has_poke_to_offer(attempt: Attempt) -> Bool {
   hint_on_route(attempt) is not none
-    or look_for_win(attempt.heap, attempt.level.kettle, spare_pokes(attempt)) is :route(_)
+    or look_for_win(attempt.heap, attempt.level, spare_pokes(attempt)) is :route(_)
 }
 
 fn pokes_on_route(attempt: Attempt) -> Int {

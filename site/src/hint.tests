@@ -2,6 +2,7 @@ import random
 import test_tabs { css, wait }
 import ./attempt { attempt_after }
 import ./levels { levels }
+import ./lighting { design_of, lit }
 import ./model { can_win_within }
 import ./player { Gesture, aim, ask, choose_fire, finish, message, open_camp, play, score }
 import ./wording { describe_scene }
@@ -149,6 +150,7 @@ test "in aimless play, a hint goes back just to where one last offered a poke" {
       match hint_for(attempt) {
         :next(_, _) => last_offered = attempt.pokes.size
         :go_back(undos, _) => expect attempt.pokes.size - undos == last_offered
+        :too_tangled => panic("a hint gave up on one of the night's fires")
       }
 
       pokes = attempt.heap.pokes()
@@ -161,4 +163,17 @@ test "a hint counts back through a long shuffle to and fro" {
   set_time_limit(120s)
   route = "b2< g3> b3> c3< g2> b1< a2> b2< b3< " + "i1< h1> ".repeat(100)
   expect hint_for(attempt_after(levels[11], route)) == :go_back(208, false)
+}
+
+test "on a copy of a fire, a hint finds a distant win, unless it has to meet too many heaps" {
+  set_time_limit(300s)
+  expect hint_for(attempt_after(lit("", design_of(levels[16])), "b1<")) is :next(_, 5)
+  expect hint_for(attempt_after(lit("", design_of(levels[13])), "c2<")) == :too_tangled
+}
+
+// The night's fire 14 has no two-star win after c2<, which is more than its copy can find out.
+test "counting back passes over a heap that's too tangled" {
+  set_time_limit(300s)
+  mine = lit("", design_of(levels[13]))
+  expect hint_for(attempt_after(mine, "c2< b2> c2<")) == :go_back(3, false)
 }

@@ -13,6 +13,8 @@ pub fn Level.is_mine(self) -> Bool { @code is not none }
 // Every search on one of the player's own fires gives up once it has met this many heaps.
 pub const most_heaps_for_mine = 100_000
 
+pub fn Level.most_heaps(self) -> Int? { if @is_mine() { most_heaps_for_mine } else { none } }
+
 const middle = Kettle { left: 3, right: 5 }
 
 pub fn Level.new(name: Str, advice: Str, heap: Str, route: Str, kettle: Kettle = middle) -> Level {

@@ -94,5 +94,6 @@ fn hint_text(hint: Hint) -> Text {
 
       "{why} Undo {pokes.with_noun("poke", "pokes")} to get back on track."
     }
+    :too_tangled => "This one's too tangled for a hint."
   }
 }

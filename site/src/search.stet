@@ -96,7 +96,7 @@ pub fn Search.advance(edit self, heaps: Size) -> Finding {
 pub fn Search.try_all_within(edit self, pokes: Int) -> Finding {
   claim is_true(result, @start, @kettle)
   claim if result == :unfinished { takes_more_than(pokes, @start, @kettle) }
-  claim if result is :tangled(ruled_out) { @is_full() and ruled_out < pokes }
+  claim if result is :tangled(ruled_out) { @is_full() and 0 <= ruled_out < pokes }
 
   while not (@leads.first() is some(lead) and lead.route.size >= pokes) {
     finding = @try_next_lead()
