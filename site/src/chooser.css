@@ -8,7 +8,7 @@
 
 li { margin: 0 }
 
-button {
+.tile {
   display: grid;
   grid-template-rows: auto 1fr auto;
   place-items: center;
@@ -23,8 +23,8 @@ button {
   white-space: normal;
 }
 
-button:hover { background: var(--rule) }
-button[aria-current="true"] { border-color: var(--gold) }
+.tile:hover { background: var(--rule) }
+.tile[aria-current="true"] { border-color: var(--gold) }
 svg { width: 80% }
 .name { font-size: 0.8rem; line-height: 1.25 }
 .pokes { color: var(--gold); font-size: 0.75rem; line-height: 1 }

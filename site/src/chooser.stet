@@ -2,6 +2,7 @@
 import storage
 import ./game
 import ./heap { Heap }
+import ./level { Level }
 import ./levels { levels }
 import ./piece { pieces }
 import ./scores { most_stars }
@@ -11,9 +12,9 @@ import ./shelf
 import ./stars { Stars }
 
 pub view Chooser(on.close) {
-  var kept = shelf.count_pokes()
+  var kept = shelf.count_pokes(levels)
   live other_tabs =
-    storage.watch(shelf.pokes_prefix, on.outside_change: @kept = shelf.count_pokes())
+    storage.watch(shelf.pokes_prefix, on.outside_change: @kept = shelf.count_pokes(levels))
 
   <Sheet title="From dusk until dawn" on.close={on.close()}>
     <p class="muted">
@@ -21,27 +22,30 @@ pub view Chooser(on.close) {
     </p>
     <ol class="fires">
       for index, level in levels key index {
-        pokes = if game.is_in_play(index) { game.attempt.pokes.size } else { @kept[index] }
-        <li>
-          <button
-            class="plain"
-            aria-current={if index == game.level_index { "true" } else { "false" }}
-            on.click={
-              game.open_level(index)
-              on.close()
-            }
-          >
-            <Thumbnail heap={level.start}/>
-            <span class="name">"{index + 1}. {level.name}"</span>
-            if pokes > 0 {
-              <span class="pokes">{pokes.with_noun("poke", "pokes")}</span>
-            }
-            <Stars count={game.scores.stars(level)}/>
-          </button>
-        </li>
+        <li><Tile level={level} label="{index + 1}. {level.name}" kept={@kept} on.open={on.close()}/></li>
       }
     </ol>
   </Sheet>
+}
+
+view Tile(level: Level, label: Str, kept: Map<Text, Int>, on.open) {
+  pokes = if game.is_in_play(level) { some(game.attempt.pokes.size) } else { kept.get(level.id()) }
+
+  <button
+    class="plain tile"
+    aria-current={if level.id() == game.level.id() { "true" } else { "false" }}
+    on.click={
+      game.open_level(level)
+      on.open()
+    }
+  >
+    <Thumbnail heap={level.start}/>
+    <span class="name">{label}</span>
+    if pokes is some(count) and count > 0 {
+      <span class="pokes">{count.with_noun("poke", "pokes")}</span>
+    }
+    <Stars count={game.scores.stars(level)}/>
+  </button>
 }
 
 view Thumbnail(heap: Heap) {

@@ -10,6 +10,8 @@ import ./scene/picture { Picture }
 import ./scene/pose { Pose, poses_of }
 import ./scene/rig { Hanging }
 
+const midnight = 0.5
+
 pub fn first_picture() -> Picture {
   Picture { night: night(), hanging: Hanging { kettle: game.level.kettle, feet: waiting_height() } }
 }
@@ -63,7 +65,8 @@ fn stir(edit picture: Picture, seconds: F64) {
   picture.motes.advance(seconds)
 }
 
-fn night() -> F64 { F64(game.level_index) / F64(levels.size - 1) }
+// The player's own fires burn at midnight.
+fn night() -> F64 { game.level_index.map(index => F64(index) / F64(levels.size - 1)) else midnight }
 
 // The kettle waits higher over a taller heap.
 fn waiting_height() -> F64 {

@@ -5,6 +5,7 @@ import ./attempt { Attempt, Outcome }
 import ./hand { Hand, Spot }
 import ./heap { Side }
 import ./hint { Hint, hint_for, hint_on_route }
+import ./level { Level }
 import ./levels { levels }
 import ./playback { Playback }
 import ./scores { Scores }
@@ -18,14 +19,17 @@ live saved_scores = storage.slot("scores", Scores(), from_text: read_scores)
 pub live scores = @saved_scores.value
 pub live total_stars = levels.sum(each_level => @scores.stars(each_level))
 
-pub var level_index = shelf.fire_to_resume() else @scores.first_unwon(levels) else 0
-pub live level = levels[@level_index]
+live first_unwon = levels[@scores.first_unwon(levels) else 0]
+pub var level = shelf.fire_to_resume(levels) else @first_unwon
+
+// Its place in the night, which the player's own fires don't have.
+pub live level_index = levels.find_where(fire => fire.id() == @level.id())
 
 // After the last level comes any that was skipped.
-pub live next_level = if @level_index + 1 < levels.size {
-  some(@level_index + 1)
-} else {
-  @scores.first_unwon(levels)
+pub live next_level = match @level_index {
+  some(index) if index + 1 < levels.size => some(index + 1)
+  some(_) => @scores.first_unwon(levels)
+  none => none
 }
 
 pub var attempt = shelf.load(@level)
@@ -114,13 +118,13 @@ pub fn look_ahead(side: Side) {
 
 fn save_score(won: Attempt) { @saved_scores.change(it => it.record(won)) }
 
-pub fn is_in_play(index: Int) -> Bool { index == @level_index and @is_open }
+pub fn is_in_play(fire: Level) -> Bool { fire.id() == @level.id() and @is_open }
 
 // The fire that's in play keeps its pokes, whatever another tab has saved for it.
-pub fn open_level(index: Int) {
-  shelf.mark_as_last(levels[index])
-  if is_in_play(index) { return }
-  @level_index = index
+pub fn open_level(fire: Level) {
+  shelf.mark_as_last(fire)
+  if is_in_play(fire) { return }
+  @level = fire
   @attempt = shelf.load(@level)
   drop_everything()
 }

@@ -10,6 +10,13 @@ pub data Level { name: Text, advice: Text, kettle: Kettle, start: Heap, route: L
 pub fn Level.par(self) -> Int { @route.size }
 pub fn Level.is_mine(self) -> Bool { @code is not none }
 
+// What a fire's score and pokes are saved under. The player's own fires may share a name.
+pub fn Level.id(self) -> Text {
+  claim if @code is some(code) { result == code } else { result == @name }
+
+  @code else @name
+}
+
 // Every search on one of the player's own fires gives up once it has met this many heaps.
 pub const most_heaps_for_mine = 100_000
 

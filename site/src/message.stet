@@ -21,7 +21,7 @@ pub view Message() {
       }
     </div>
     if game.outcome == :won and game.next_level is some(next) {
-      <button class="primary" autofocus on.click={game.open_level(next)}>
+      <button class="primary" autofocus on.click={game.open_level(levels[next])}>
         "Next fire"<Icon name={icons.arrow_right}/>
       </button>
     }

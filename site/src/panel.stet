@@ -22,7 +22,9 @@ pub view Panel() {
 view Heading() {
   <div class="heading">
     <hgroup>
-      <p class="eyebrow">"Fire {game.level_index + 1} of {levels.size}"</p>
+      <p class="eyebrow">
+        if game.level_index is some(index) { "Fire {index + 1} of {levels.size}" } else { "Your fire" }
+      </p>
       <h2>{game.level.name}</h2>
     </hgroup>
     <dl class="score">

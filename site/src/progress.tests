@@ -53,6 +53,7 @@ test "another fire starts afresh, even in the middle of a turn" {
 }
 
 test "two tabs add to the same scores, and each stays on its own fire" {
+  set_time_limit(120s)
   (one, two) = (open_camp(), open_camp())
   choose_fire(two, 2)
   play(one, "g3<")

@@ -17,7 +17,7 @@ pub fn stars_for(pokes: Int, par: Int) -> Int {
   if pokes <= par { most_stars } else if pokes <= par + near_par { 2 } else { 1 }
 }
 
-// Scores are kept by a level's name, so that levels can be added or put in another order.
+// Scores are kept by a level's id, so that levels can be added or put in another order.
 pub type Scores { pub readonly best: Map<Text, Int> = Map() }
 pub Scores is Json { is_saved = true }
 
@@ -38,12 +38,12 @@ fn Scores.of(saved: Map<Text, Int>, levels: [Level]) -> Scores {
   }
 
   var best = saved
-  best.retain((fire, pokes) => levels.all(level => level.name != fire or pokes >= level.par()))
+  best.retain((fire, pokes) => levels.all(level => level.id() != fire or pokes >= level.par()))
   Scores { best }
 }
 
 spec fn beats_par(fire: Str, pokes: Int, levels: [Level]) -> Bool {
-  any level in levels { level.name == fire and pokes < level.route.size }
+  any level in levels { level.id() == fire and pokes < level.route.size }
 }
 
 // Keeps every good score in the saved text. Returns none if that has no list of scores at all.
@@ -76,7 +76,7 @@ fn add_whole_numbers(edit numbers: Map<Text, Int>, entries: json.Members) {
 
 // Only a win changes anything, and only the score of the fire that was won.
 pub fn Scores.record(edit self, attempt: Attempt) {
-  spec fire = attempt.level.name
+  spec fire = attempt.level.id()
   spec taken = attempt.pokes.size
   claim if has_rest(attempt.heap.sections, attempt.level.kettle) {
     @best.get(fire) == min(taken, old @best.get(fire) else taken)
@@ -90,28 +90,28 @@ pub fn Scores.record(edit self, attempt: Attempt) {
   claim every other, before in old @best { @best.get(other) is some(after) and after <= before }
 
   if attempt.outcome() != :won { return }
-  (name, pokes) = (attempt.level.name, attempt.pokes.size)
-  @best[name] = min(pokes, @best.get(name) else pokes)
+  (id, pokes) = (attempt.level.id(), attempt.pokes.size)
+  @best[id] = min(pokes, @best.get(id) else pokes)
 }
 
 pub fn Scores.stars(self, level: Level) -> Int {
-  claim if @best.get(level.name) is some(best) {
+  claim if @best.get(level.id()) is some(best) {
     result
       == if best <= level.route.size { 3 } else if best <= level.route.size + 2 { 2 } else { 1 }
   } else {
     result == 0
   }
 
-  @best.get(level.name).map(pokes => stars_for(pokes, level.par())) else 0
+  @best.get(level.id()).map(pokes => stars_for(pokes, level.par())) else 0
 }
 
 // Where someone who comes back should carry on.
 pub fn Scores.first_unwon(self, levels: [Level]) -> Int? {
   claim if result is some(index) {
-    0 <= index < levels.size and not @best.has(levels[index].name)
+    0 <= index < levels.size and not @best.has(levels[index].id())
   }
 
-  claim every i in 0..(result else levels.size) { @best.has(levels[i].name) }
+  claim every i in 0..(result else levels.size) { @best.has(levels[i].id()) }
 
-  levels.find_where(level => not @best.has(level.name))
+  levels.find_where(level => not @best.has(level.id()))
 }

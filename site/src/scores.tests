@@ -1,5 +1,7 @@
 import ./attempt { attempt_after }
+import ./design { built, supper }
 import ./levels { levels }
+import ./lighting { design_of, lit }
 
 expect [4, 5, 6, 7, 50].map(pokes => stars_for(pokes, 4)) == [3, 2, 2, 1, 1]
 
@@ -30,4 +32,11 @@ test "any text in place of one score leaves those on either side of it" (damage:
   saved = `{"best":{"First Poke":1,"Ashes to Ashes":` + damage + `,"First Light":7}}`
   scores = Scores.read(saved, levels) else panic("the scores weren't found")
   expect scores.best.get("First Poke") == 1 and scores.best.get("First Light") == 7
+}
+
+test "a fire of your own shares no score with another of its name, or with the one that it copies" {
+  fires = [lit("First Poke", design_of(levels[0])), lit("First Poke", built(supper)), levels[0]]
+  var scores = Scores()
+  scores.record(attempt_after(fires[0], "g3<"))
+  expect fires.map(fire => scores.stars(fire)) == [3, 0, 0] and scores.first_unwon(levels) == 0
 }

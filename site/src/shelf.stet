@@ -2,7 +2,6 @@
 // nor another fire's bad data can touch it.
 import ./attempt { Attempt }
 import ./level { Level, read_route, write_route }
-import ./levels { levels }
 
 pub const pokes_prefix = "pokes/"
 const last_fire_key = "last fire"
@@ -14,7 +13,7 @@ data Unsaved { pokes: Text?, stored: Text? }
 var unsaved = Map<Text, Unsaved>()
 pub live has_failed = @unsaved.any((_, change) => change.pokes != change.stored)
 
-fn key_of(level: Level) -> Text { pokes_prefix + level.name }
+fn key_of(level: Level) -> Text { pokes_prefix + level.id() }
 
 pub fn save(attempt: Attempt) {
   key = key_of(attempt.level)
@@ -39,13 +38,16 @@ fn latest(key: Str) -> Text? {
   if @unsaved.get(key) is some(change) and change.stored == stored { change.pokes } else { stored }
 }
 
-pub fn count_pokes() -> List<Int> { levels.map(level => load(level).pokes.size) }
+// How many pokes each of these fires is keeping, by its id.
+pub fn count_pokes(fires: [Level]) -> Map<Text, Int> {
+  Map.of(fires, level => (level.id(), load(level).pokes.size))
+}
 
-pub fn mark_as_last(level: Level) { _ = Storage.set(:local, last_fire_key, level.name) }
+pub fn mark_as_last(level: Level) { _ = Storage.set(:local, last_fire_key, level.id()) }
 
 // The fire that was last picked or played, if that's half played.
-pub fn fire_to_resume() -> Int? {
-  name = try Storage.get(:local, last_fire_key)
-  index = try levels.find_where(level => level.name == name)
-  if load(levels[index]).is_half_played() { index } else { none }
+pub fn fire_to_resume(fires: [Level]) -> Level? {
+  id = try Storage.get(:local, last_fire_key)
+  level = try fires.first_where(fire => fire.id() == id)
+  if load(level).is_half_played() { level } else { none }
 }
