@@ -35,6 +35,7 @@ canvas { grid-area: stage; width: 100%; height: 100%; min-height: 0; touch-actio
 .cursor-over_log { cursor: grab }
 .cursor-over_arrow { cursor: pointer }
 .cursor-holding { cursor: grabbing }
+canvas.building { cursor: crosshair }
 
 @media (max-aspect-ratio: 1/1), (max-width: 36rem) {
   .camp {

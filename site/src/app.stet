@@ -1,5 +1,6 @@
 import icons { Icon }
 import widgets/tooltips { Tooltips }
+import ./builder { Builder }
 import ./chooser { Chooser }
 import ./commands { handle_key }
 import ./game
@@ -8,6 +9,7 @@ import ./panel { Panel }
 import ./soundtrack
 import ./stage { Stage }
 import ./shelf
+import ./workshop
 
 // No handler, even one that's added later, has another way to save a score or a fire.
 claim never uses Storage.set except [
@@ -15,6 +17,8 @@ claim never uses Storage.set except [
   shelf.save,
   shelf.mark_as_last,
   soundtrack.toggle_mute,
+  workshop.rename,
+  workshop.save_draft,
 ]
 
 type Overlay = chooser | help
@@ -26,6 +30,7 @@ view Page() {
     <header>
       <h1>"Let the Fire Settle"</h1>
       <Tool label="Choose a fire" icon={icons.layout_grid} on.press={@overlay = :chooser}/>
+      <Tool label="Build a fire" icon={icons.hammer} on.press={workshop.open()}/>
       <Tool
         label={if soundtrack.is_muted { "Turn sound on" } else { "Turn sound off" }}
         icon={if soundtrack.is_muted { icons.volume_x } else { icons.volume_2 }}
@@ -34,7 +39,7 @@ view Page() {
       <Tool label="How to play" icon={icons.circle_question_mark} on.press={@overlay = :help}/>
     </header>
     <Stage/>
-    <Panel/>
+    if workshop.is_open { <Builder/> } else { <Panel/> }
     if @overlay == :chooser { <Chooser on.close={@overlay = none}/> }
     if @overlay == :help { <Help on.close={@overlay = none}/> }
     <Tooltips/>

@@ -10,6 +10,7 @@ import ./section { columns, rows }
 import ./sheet { Sheet }
 import ./shelf
 import ./stars { Stars }
+import ./workshop
 
 pub view Chooser(on.close) {
   var kept = shelf.count_pokes(levels)
@@ -35,6 +36,7 @@ view Tile(level: Level, label: Str, kept: Map<Text, Int>, on.open) {
     class="plain tile"
     aria-current={if level.id() == game.level.id() { "true" } else { "false" }}
     on.click={
+      workshop.close()
       game.open_level(level)
       on.open()
     }

@@ -1,6 +1,7 @@
 // The keyboard's commands.
 import widgets/shortcuts { Command }
 import ./game
+import ./workshop
 
 pub type Action =
   | choose_previous
@@ -28,6 +29,11 @@ pub const commands: List<Command<Action>> = [
 var listener = shortcuts.Listener()
 
 pub fn handle_key(event: KeyEvent) {
+  if workshop.is_open {
+    if event.key == "Escape" { workshop.close() }
+    return
+  }
+
   match @listener.press(event, commands) else return {
     :choose_previous => game.choose_next(-1)
     :choose_next => game.choose_next(1)

@@ -9,6 +9,8 @@ import ./scene/motes { Motes }
 import ./scene/picture { Picture }
 import ./scene/pose { Pose, poses_of }
 import ./scene/rig { Hanging }
+import ./section { rows }
+import ./workshop
 
 const midnight = 0.5
 
@@ -19,16 +21,35 @@ pub fn first_picture() -> Picture {
 pub fn advance(edit picture: Picture, seconds: F64) {
   game.play_on(seconds)
   picture.night += (night() - picture.night) * min(seconds * 2.0, 1.0)
-  picture.choice = current_choice()
-  picture.poses = current_poses(picture.choice)
-  picture.hint = current_hint()
-  show_aim(edit picture, seconds)
-  move_kettle(edit picture, seconds)
+  if workshop.is_open { show_draft(edit picture, seconds) } else { show_play(edit picture, seconds) }
   if Window.matches_media("(prefers-reduced-motion: reduce)") {
     picture.motes = Motes()
   } else {
     stir(edit picture, seconds)
   }
+}
+
+fn show_play(edit picture: Picture, seconds: F64) {
+  picture.choice = current_choice()
+  picture.poses = current_poses(picture.choice)
+  picture.hint = current_hint()
+  picture.tool_span = none
+  show_aim(edit picture, seconds)
+  move_kettle(edit picture, seconds)
+}
+
+fn show_draft(edit picture: Picture, seconds: F64) {
+  workshop.play_on(seconds)
+  (heap, kettle) = (workshop.design.heap, workshop.design.kettle)
+  picture.choice = none
+  picture.poses = workshop.playback.poses() else poses_of(heap.sections)
+  picture.hint = none
+  picture.tool_span = workshop.span
+  picture.forecast = Forecast {}
+  picture.poker.withdraw(seconds)
+  picture.hanging.kettle = kettle
+  picture.hanging.approach(height_over(rows - 1), false, seconds)
+  picture.plumb_lines = plumb_lines(heap, kettle)
 }
 
 fn show_aim(edit picture: Picture, seconds: F64) {
@@ -70,9 +91,10 @@ fn night() -> F64 { game.level_index.map(index => F64(index) / F64(levels.size -
 
 // The kettle waits higher over a taller heap.
 fn waiting_height() -> F64 {
-  top_row = game.level.start.sections.map(section => section.row).max() else 0
-  -2.9 - 0.5 * F64(top_row)
+  height_over(game.level.start.sections.map(section => section.row).max() else 0)
 }
+
+fn height_over(top_row: Int) -> F64 { -2.9 - 0.5 * F64(top_row) }
 
 fn current_poses(choice: Choice?) -> List<Pose> {
   if game.playback.poses() is some(moving) { return moving }

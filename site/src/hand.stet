@@ -12,7 +12,7 @@ const blocked_give = 0.06
 // A place in the hearth, in columns and rows.
 pub data Spot { column: F64, row: F64 }
 
-fn Spot.square(self) -> (Int, Int) {
+pub fn Spot.square(self) -> (Int, Int) {
   (@column.floor().to_int_clamped(), @row.floor().to_int_clamped())
 }
 

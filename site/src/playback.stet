@@ -45,6 +45,11 @@ pub fn Playback.new(turn: Turn, pull: F64) -> Playback {
   }
 }
 
+// Just a fall, as when a log is laid.
+pub fn Playback.dropping(before: [Section], after: [Section]) -> Playback {
+  Playback { shots: falling(before, after) }
+}
+
 fn falling(before: [Section], after: [Section]) -> List<Shot> {
   rows = List.filled_by(before.size, index => before[index].row - after[index].row).max() else 0
   if rows == 0 { return [] }

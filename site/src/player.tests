@@ -15,6 +15,16 @@ pub fn open_camp() -> BrowserTab {
   tab
 }
 
+// A phone's small canvas is the quickest to paint.
+pub fn open_phone(address: Str = "/", browser: Str = "tab") -> BrowserTab {
+  tab = open_blank_tab(browser: browser)
+  tab.resize(360, 740)
+  tab.set_frame_rate(5)
+  tab.visit(address)
+  wait(400ms)
+  tab
+}
+
 // The canvas's pixel at the middle of a square.
 pub fn pixel_of(tab: BrowserTab, column: F64, row: F64) -> (F64, F64) {
   box = tab.bounding_box(css("canvas"))

@@ -6,6 +6,7 @@ import ./hand { Cursor, Spot }
 import ./scene/camera { Camera }
 import ./scene/paint { Pen }
 import ./wording { describe_piece, describe_scene }
+import ./workshop
 
 // The pointer that's down. Other fingers are ignored until it lifts.
 var pressing: Int? = none
@@ -13,12 +14,19 @@ var pressing: Int? = none
 pub view Stage() {
   live cursor = if game.is_open { game.hand.cursor(game.heap) } else { Cursor.plain }
 
+  live scene = if workshop.is_open {
+    describe_scene(workshop.design.heap, workshop.design.kettle)
+  } else {
+    describe_scene(game.heap, game.level.kettle)
+  }
+
   <canvas
     role="img"
-    aria-label={describe_scene(game.heap, game.level.kettle)}
+    aria-label={@scene}
     class="cursor-{@cursor.name}"
+    class.building={workshop.is_open}
     on.pointerdown={press(event)}
-    on.pointermove={if is_followed(event) { game.move_to(spot_of(event)) }}
+    on.pointermove={move(event)}
     on.pointerup={release(event)}
     on.pointercancel={cancel(event)}
     on.pointerleave={cancel(event)}
@@ -38,19 +46,24 @@ fn spot_of(event: PointerEvent) -> Spot {
 fn press(event: PointerEvent) {
   if event.button != 0 or not is_followed(event) { return }
   @pressing = event.id
-  game.press(spot_of(event))
+  if workshop.is_open { workshop.press(spot_of(event)) } else { game.press(spot_of(event)) }
+}
+
+fn move(event: PointerEvent) {
+  if not is_followed(event) { return }
+  if workshop.is_open { workshop.move_to(spot_of(event)) } else { game.move_to(spot_of(event)) }
 }
 
 fn release(event: PointerEvent) {
   if @pressing != event.id { return }
   @pressing = none
-  game.release()
+  if workshop.is_open { workshop.release() } else { game.release() }
 }
 
 fn cancel(event: PointerEvent) {
   if not is_followed(event) { return }
   @pressing = none
-  game.let_go()
+  if workshop.is_open { workshop.let_go() } else { game.let_go() }
 }
 
 fn animate(canvas: HTMLCanvasElement) {

@@ -13,3 +13,7 @@ pub fn describe_piece(heap: Heap, piece: Piece) -> Text {
   stages = sections.map(section => "{section.stage.name}").join(", ")
   "Row {sections[0].row + 1}, from column {sections[0].column + 1}: {stages}."
 }
+
+// Squares are named as on a chessboard.
+pub fn column_name(column: Int) -> Text { "{Char(u8('a' + column))}" }
+pub fn square_name(column: Int, row: Int) -> Text { "{column_name(column)}{row + 1}" }

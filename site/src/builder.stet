@@ -1,0 +1,104 @@
+// The tools beside the hearth while a fire is being built.
+import icons { Icon }
+import ./design { narrowest }
+import ./game
+import ./plan { default_name }
+import ./section { columns }
+import ./wording { column_name, square_name }
+import ./workshop { Notice, Tool }
+
+table label_of(tool: Tool) -> Str {
+  :log     => "Lay"
+  :remove  => "Remove"
+  :wood    => "Wood"
+  :blazing => "Blazing"
+  :fading  => "Fading"
+}
+
+table advice_for(tool: Tool) -> Str {
+  :log     => "Drag along a row to lay a log. It drops when you let go."
+  :remove  => "Tap a log to remove it."
+  :wood    => "Tap a section to make it wood."
+  :blazing => "Tap a section to make it a blazing ember."
+  :fading  => "Tap a section to make it a fading ember."
+}
+
+pub view Builder() {
+  <div class="builder">
+    <hgroup>
+      <h2>"Your draft"</h2>
+      <button class="ghost" on.click={workshop.close()}>
+        <Icon name={icons.arrow_left}/>"Back to play"
+      </button>
+    </hgroup>
+    <div class="tools" role="group" aria-label="Tools">
+      for tool in Tool.all {
+        <button
+          class="tool-{tool.name}"
+          aria-pressed={if tool == workshop.tool { "true" } else { "false" }}
+          on.click={workshop.pick(tool)}
+        >
+          {label_of(tool)}
+        </button>
+      }
+    </div>
+    <p class="advice" role="status" class.notice={workshop.notice is not none}>
+      if workshop.notice is some(notice) {
+        {notice_text(notice)}
+      } else {
+        {advice_for(workshop.tool)}
+      }
+    </p>
+    <Changes/>
+    <Feet/>
+    <label>
+      "Name"
+      <input
+        placeholder={default_name}
+        autocomplete="off"
+        value={workshop.name}
+        on.input={workshop.rename(value)}
+      />
+    </label>
+  </div>
+}
+
+view Changes() {
+  <div class="changes">
+    <button disabled={not workshop.can_undo} on.click={workshop.take_back()}>
+      <Icon name={icons.undo_2}/>"Undo"
+    </button>
+    <button on.click={workshop.clear()}>
+      <Icon name={icons.brush_cleaning}/>"Clear the hearth"
+    </button>
+    <button class="copy" on.click={workshop.copy_fire()}>
+      <Icon name={icons.copy_plus}/>"Copy “{game.level.name}” to the draft"
+    </button>
+  </div>
+}
+
+view Feet() {
+  <div class="feet">
+    <label>
+      "Left foot"
+      <select value={workshop.design.kettle.left} on.change={workshop.move_left_foot(value)}>
+        for column in 0..columns - narrowest {
+          <option value={column}>{column_name(column)}</option>
+        }
+      </select>
+    </label>
+    <label>
+      "Right foot"
+      <select value={workshop.design.kettle.right} on.change={workshop.move_right_foot(value)}>
+        for column in narrowest..columns { <option value={column}>{column_name(column)}</option> }
+      </select>
+    </label>
+  </div>
+}
+
+fn notice_text(notice: Notice) -> Text {
+  match notice {
+    :taken(column, row) => "A log can't go there, since {square_name(column, row)} is taken."
+    :no_log(column, row) => "There's no log at {square_name(column, row)}."
+  }
+}

@@ -1,0 +1,144 @@
+import test_tabs { BrowserTab, css, wait }
+import ./design { Design, built, span_of, supper }
+import ./levels { levels }
+import ./player { choose_fire, mark_at, open_camp, open_phone, play, point, score }
+import ./wording { describe_scene }
+
+with test_tabs
+
+// Makes the steps that `built` reads, with the mouse. "e1x" removes a log, and "e1=" makes wood.
+pub fn build(tab: BrowserTab, steps: Str) {
+  for step in steps.words() {
+    tool = tool_for(step)
+    if tab.texts(css(".tools [aria-pressed=true]")) != [tool] { tab.click(tool) }
+    span = span_of(if tool == "Lay" { step } else { step[..2] })
+    point(tab, span.left, span.row)
+    tab.pointer_down()
+    if span.right != span.left { point(tab, span.right, span.row) }
+    tab.pointer_up()
+  }
+}
+
+pub fn tool_for(step: Str) -> Text {
+  match step[step.size - 1] {
+    '*' => "Blazing"
+    '+' => "Fading"
+    '=' => "Wood"
+    'x' => "Remove"
+    else => "Lay"
+  }
+}
+
+// The feet, and then the logs in the order of their words, which the order of laying doesn't
+// change.
+pub fn scene_of(description: Str) -> List<Text> {
+  description.split('.').map(part => Text(part.trim())).sorted()
+}
+
+pub fn shows(tab: BrowserTab, design: Design) -> Bool {
+  scene_of(tab.name_of(css("canvas"))) == scene_of(describe_scene(design.heap, design.kettle))
+}
+
+pub fn status(tab: BrowserTab) -> Text { tab.texts(css(".builder [role=status]")).join("") }
+
+test "logs are laid, refused and removed, Undo puts them back, and a reload keeps them" {
+  set_time_limit(120s)
+  tab = open_phone()
+  tab.click("Build a fire")
+  expect tab.name_of(css("canvas")).trim() == "The kettle's feet are over columns 4 and 6."
+  expect tab.is_disabled("Undo") and not tab.overflows_horizontally(css("html"))
+  build(tab, "{supper} a2-c2")
+  expect status(tab) == "A log can't go there, since c2 is taken." and shows(tab, built(supper))
+  build(tab, "a1x")
+  expect status(tab) == "There's no log at a1."
+  build(tab, "f1x")
+  expect shows(tab, built("c1-g1 b2-c2 e2-h2"))
+  tab.click("Undo")
+  tab.type("Name", " Supper ")
+  tab.reload()
+  tab.click("Build a fire")
+  expect shows(tab, built(supper)) and tab.value("Name") == " Supper "
+}
+
+test "the canvas shows a log drop, and an ember that burns nothing" {
+  set_time_limit(120s)
+  tab = open_camp()
+  tab.click("Build a fire")
+  build(tab, "a5-c5")
+  wait(200ms)
+  expect mark_at(tab, 1, 0) == "."
+  build(tab, "g1-i1 a5-c5 h1*")
+  wait(2s)
+  expect [0, 1, 2, 3].map(row => mark_at(tab, 1, row)).join("") == "==.."
+  expect mark_at(tab, 7, 0) == "*" and shows(tab, built("a1-c1 g1-i1 a2-c2 h1*"))
+}
+
+test "Undo takes back each kind of change, one at a time, and the fire in play is left alone" {
+  set_time_limit(120s)
+  tab = open_phone()
+  choose_fire(tab, 6)
+  play(tab, "c1>")
+  tab.click("Build a fire")
+  var earlier = List<Text>()
+  for change in 0..7 {
+    earlier.push(tab.name_of(css("canvas")))
+    match change {
+      0 => build(tab, "a1-b1 a1=")
+      1 => build(tab, "b1+ b1+")
+      2 => tab.type("Left foot", "g")
+      3 => tab.type("Right foot", "c")
+      4 => tab.click("Copy “The Big Kettle” to the draft")
+      5 => build(tab, "d1=")
+      else => tab.click("Clear the hearth")
+    }
+
+    if change == 4 {
+      expect tab.name_of(css("canvas")) == describe_scene(levels[5].start, levels[5].kettle)
+    }
+
+    expect tab.name_of(css("canvas")) != earlier[change]
+  }
+
+  expect (tab.value("Left foot"), tab.value("Right foot")) == ("3", "6")
+  tab.click("Back to play")
+  expect score(tab) == "1 of 3"
+  tab.click("Build a fire")
+  while earlier.pop() is some(before) {
+    tab.click("Undo")
+    expect tab.name_of(css("canvas")) == before
+  }
+
+  expect tab.is_disabled("Undo")
+}
+
+test "a drag lays one row, either way and up to the edge, and one from outside lays nothing" {
+  tab = open_phone()
+  tab.click("Build a fire")
+  for (from, to) in [((2, 0), (-1, 3)), ((5, 6), (6, 0))] {
+    point(tab, from.0, from.1)
+    tab.pointer_down()
+    point(tab, to.0, to.1)
+    tab.pointer_up()
+  }
+
+  expect shows(tab, built("a1-c1"))
+}
+
+test "the name's field takes no more than 30 characters" {
+  tab = open_phone()
+  tab.click("Build a fire")
+  tab.paste("Name", "🔥".repeat(30))
+  tab.press("x")
+  expect tab.value("Name") == "🔥".repeat(30)
+}
+
+test "tabs share one draft, and Undo can't erase another tab's work" {
+  set_time_limit(120s)
+  (one, two) = (open_phone(), open_phone())
+  for tab in [one, two] { tab.click("Build a fire") }
+  build(one, "a1-b1")
+  build(two, "d1")
+  expect shows(one, built("a1-b1 d1")) and one.is_disabled("Undo")
+  one.store(:local, "draft", `"soot"`)
+  expect shows(one, Design.empty())
+}

@@ -1,0 +1,183 @@
+// The draft, and all that a builder can do to it.
+import extra/undo
+import storage
+import unicode
+import ./design { Design, Span }
+import ./game
+import ./hand { Spot }
+import ./plan { code_of, longest_name, read_code, tidy_name }
+import ./playback { Playback }
+import ./section { Column, Row, Section, Stage, columns, is_filled }
+
+pub type Tool = log | remove | wood | blazing | fading
+pub type Notice = taken(column: Int, row: Int) | no_log(column: Int, row: Int)
+
+pub var is_open = false
+
+live saved_code = storage.slot("draft", "", on.outside_change: take_draft_from_other_tab())
+live saved_name = storage.slot("draft name", "")
+pub live name = @saved_name.value
+
+// This isn't read from the code after each change, so that each log keeps its bark.
+pub var design = saved_design()
+var history = undo.History<Design>.new(max_steps: 1 << 56)
+pub live can_undo = @history.can_undo()
+pub var playback = Playback.idle()
+pub var notice: Notice? = none
+
+// The square that the tool is on, and the column where it was put down, if it has been.
+pub var tool = Tool.log
+pub var column: Column = 0
+pub var row: Row = 0
+var start: Column? = none
+
+pub live is_tool_down = @start is not none
+pub live span = Span { row: @row, left: min(@column, @start else @column), right: max(@column, @start else @column) }
+
+tested claim @design.heap.sections.is_empty() or code_of(@design) == @saved_code.value
+
+fn saved_design() -> Design { read_code(@saved_code.value) else Design.empty() }
+
+pub fn open() {
+  game.let_go()
+  @is_open = true
+}
+
+pub fn close() {
+  @is_open = false
+  drop_everything()
+}
+
+// Forgets whatever was about the draft as it stood.
+fn drop_everything() {
+  @playback = Playback.idle()
+  @notice = none
+  @start = none
+}
+
+// Undo mustn't erase the other tab's work.
+fn take_draft_from_other_tab() {
+  @design = saved_design()
+  @history.clear()
+  drop_everything()
+}
+
+// `loose` is where the sections were before the heap dropped.
+fn change_to(take changed: Design, loose: [Section] = []) {
+  if code_of(changed) == code_of(@design) { return }
+  @history.record(@design)
+  @design = changed
+  save_draft()
+  @playback = Playback.dropping(loose, @design.heap.sections)
+}
+
+pub fn save_draft() {
+  @saved_code.set(code_of(@design))
+  drop_everything()
+}
+
+pub fn take_back() {
+  if @history.undo(edit @design) { save_draft() }
+}
+
+pub fn rename(typed: Str) {
+  is_too_long = unicode.grapheme_count(unicode.trim(typed)) > longest_name
+  @saved_name.set(if is_too_long { tidy_name(typed) } else { typed })
+}
+
+pub fn clear() {
+  var changed = @design
+  changed.clear()
+  change_to(changed)
+}
+
+pub fn copy_fire() {
+  change_to(Design.of(game.level.start, game.level.kettle) else panic("a fire can't be copied"))
+}
+
+pub fn move_left_foot(to: Column) {
+  var changed = @design
+  changed.move_left_foot(to)
+  change_to(changed)
+}
+
+pub fn move_right_foot(to: Column) {
+  var changed = @design
+  changed.move_right_foot(to)
+  change_to(changed)
+}
+
+pub fn pick(picked: Tool) {
+  @tool = picked
+  @start = none
+}
+
+// A press skips the rest of a drop, so that the tool works on what's drawn.
+pub fn press(spot: Spot) {
+  @start = none
+  @playback = Playback.idle()
+  if move_onto(spot) { @start = @column }
+}
+
+// Once the tool is down, only a log follows the pointer, and only along its row.
+pub fn move_to(spot: Spot) {
+  if not @is_tool_down {
+    _ = move_onto(spot)
+  } else if @tool == :log {
+    @column = spot.square().0.clamp(0, columns - 1)
+  }
+}
+
+// Returns false if the spot is outside the hearth.
+fn move_onto(spot: Spot) -> Bool {
+  (across, up) = spot.square()
+  (some(onto_column), some(onto_row)) = (Column.of(across), Row.of(up)) else return false
+  @column = onto_column
+  @row = onto_row
+  true
+}
+
+pub fn let_go() { @start = none }
+
+pub fn release() {
+  if not @is_tool_down { return }
+  squares = @span
+  @start = none
+  match @tool {
+    :log => lay(squares)
+    :remove => remove()
+    :wood => set_stage(:wood)
+    :blazing => set_stage(:blazing)
+    :fading => set_stage(:fading)
+  }
+}
+
+fn lay(squares: Span) {
+  var changed = @design
+  loose = changed.lay(squares) catch taken {
+    @notice = :taken(taken.column, taken.row)
+    return
+  }
+
+  change_to(changed, loose: loose)
+}
+
+fn remove() {
+  var changed = @design
+  if changed.remove(@column, @row) is some(loose) {
+    change_to(changed, loose: loose)
+  } else {
+    @notice = :no_log(@column, @row)
+  }
+}
+
+fn set_stage(stage: Stage) {
+  @notice = if is_filled(@design.heap.sections, @column, @row) { none } else { :no_log(@column, @row) }
+  var changed = @design
+  changed.set_stage(@column, @row, stage)
+  change_to(changed)
+}
+
+pub fn play_on(seconds: F64) {
+  if @playback.motion() is not none { @playback.advance(seconds) }
+}
