@@ -22,6 +22,9 @@ h2 { font: 500 1.6rem/1.2 var(--font-heading) }
 .copy { grid-column: 1 / -1; height: auto; white-space: normal; overflow-wrap: anywhere }
 .feet { display: grid; grid-template-columns: 1fr 1fr; gap: 0.5rem }
 
+.keys { margin-top: auto; font-size: 0.85rem }
+@media (hover: none) { .keys { display: none } }
+
 /* Where the panel may not all fit, the tools come first. */
 @media (max-aspect-ratio: 1/1), (max-width: 36rem), (max-height: 38rem) {
   .builder { gap: 0.6rem; padding: 0.75rem 1rem 1.25rem }

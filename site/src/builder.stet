@@ -60,6 +60,9 @@ pub view Builder() {
         on.input={workshop.rename(value)}
       />
     </label>
+    <p class="keys muted">
+      "On a keyboard, the arrows choose a square. L begins a log and ends it, X removes one, and W, B and F make wood, blazing and fading."
+    </p>
   </div>
 }
 

@@ -1,7 +1,7 @@
 import test_tabs { BrowserTab, css, wait }
 import ./design { Design, built, span_of, supper }
 import ./levels { levels }
-import ./player { choose_fire, mark_at, open_camp, open_phone, play, point, score }
+import ./player { choose_fire, mark_at, open_camp, open_phone, pixel_of, play, point, score }
 import ./wording { describe_scene }
 
 with test_tabs
@@ -141,4 +141,39 @@ test "tabs share one draft, and Undo can't erase another tab's work" {
   expect shows(one, built("a1-b1 d1")) and one.is_disabled("Undo")
   one.store(:local, "draft", `"soot"`)
   expect shows(one, Design.empty())
+}
+
+pub fn press_keys(tab: BrowserTab, keys: Str) {
+  for key in keys.words() { tab.press(key) }
+}
+
+test "the keys stay in the hearth, use each tool, and leave a field and the fire in play alone" {
+  set_time_limit(120s)
+  tab = open_phone()
+  play(tab, "c3<")
+  tab.click("Build a fire")
+  press_keys(tab, "left down l right up right l b left f left b w r h")
+  expect shows(tab, built("a1-c1 b1+ c1*")) and tab.texts(css(".chosen")) == ["a1: wood."]
+  press_keys(tab, "up up up up up l l down l right escape down down down")
+  tab.key_down("x")
+  tab.key_repeat("x")
+  tab.key_up("x")
+  expect shows(tab, built("a1"))
+  tab.focus("Name")
+  press_keys(tab, "z l l")
+  expect tab.value("Name") == "zll" and shows(tab, built("a1"))
+  tab.focus("Lay")
+  press_keys(tab, "z")
+  expect shows(tab, built("a1-c1 b1+ c1* a2"))
+  press_keys(tab, "escape")
+  expect score(tab) == "1 of 1"
+}
+
+test "a touch that's interrupted lays nothing" {
+  tab = open_phone()
+  tab.click("Build a fire")
+  (x, y) = pixel_of(tab, 2.0, 0.0)
+  tab.finger_down(css("canvas"), x, y)
+  tab.cancel_touch()
+  expect shows(tab, Design.empty())
 }

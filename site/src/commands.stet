@@ -1,7 +1,7 @@
 // The keyboard's commands.
 import widgets/shortcuts { Command }
 import ./game
-import ./workshop
+import ./workshop { Tool }
 
 pub type Action =
   | choose_previous
@@ -26,14 +26,40 @@ pub const commands: List<Command<Action>> = [
   Command { id: :hint, label: "Hint", keys: "h" },
 ]
 
+pub type BuildingAction = step(across: Int, up: Int) | use(Tool) | take_back | back_out
+
+pub const building_commands: List<Command<BuildingAction>> = [
+  Command { id: :step(-1, 0), label: "Go left a square", keys: "left" },
+  Command { id: :step(1, 0), label: "Go right a square", keys: "right" },
+  Command { id: :step(0, 1), label: "Go up a square", keys: "up" },
+  Command { id: :step(0, -1), label: "Go down a square", keys: "down" },
+  Command { id: :use(:log), label: "Begin a log, or end it", keys: "l" },
+  Command { id: :use(:remove), label: "Remove the log", keys: "x" },
+  Command { id: :use(:wood), label: "Make it wood", keys: "w" },
+  Command { id: :use(:blazing), label: "Make it blazing", keys: "b" },
+  Command { id: :use(:fading), label: "Make it fading", keys: "f" },
+  Command { id: :take_back, label: "Undo", keys: "z" },
+  Command { id: :back_out, label: "Give up the log, or go back to play", keys: "escape" },
+]
+
 var listener = shortcuts.Listener()
 
 pub fn handle_key(event: KeyEvent) {
-  if workshop.is_open {
-    if event.key == "Escape" { workshop.close() }
-    return
-  }
+  if workshop.is_open { handle_building_key(event) } else { handle_playing_key(event) }
+}
 
+fn handle_building_key(event: KeyEvent) {
+  match @listener.press(event, building_commands) else return {
+    :step(across, up) => workshop.step(across, up)
+
+    // A key that's held down mustn't remove each log that drops into its square.
+    :use(tool) => if not event.repeat { workshop.use_by_key(tool) }
+    :take_back => workshop.take_back()
+    :back_out => if workshop.is_tool_down { workshop.let_go() } else { workshop.close() }
+  }
+}
+
+fn handle_playing_key(event: KeyEvent) {
   match @listener.press(event, commands) else return {
     :choose_previous => game.choose_next(-1)
     :choose_next => game.choose_next(1)

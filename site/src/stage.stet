@@ -5,7 +5,7 @@ import ./game
 import ./hand { Cursor, Spot }
 import ./scene/camera { Camera }
 import ./scene/paint { Pen }
-import ./wording { describe_piece, describe_scene }
+import ./wording { describe_piece, describe_scene, describe_square }
 import ./workshop
 
 // The pointer that's down. Other fingers are ignored until it lifts.
@@ -33,7 +33,12 @@ pub view Stage() {
     on.mount={await animate(element)}
   ></canvas>
   <p class="chosen sr-only" aria-live="polite">
-    if game.hand.piece(game.heap) is some(piece) { {describe_piece(game.heap, piece)} }
+    if workshop.is_open {
+      {describe_square(workshop.design.heap, workshop.column, workshop.row)}
+      if workshop.is_tool_down and workshop.tool == :log { " A log has been begun." }
+    } else if game.hand.piece(game.heap) is some(piece) {
+      {describe_piece(game.heap, piece)}
+    }
   </p>
 }
 

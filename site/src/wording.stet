@@ -14,6 +14,11 @@ pub fn describe_piece(heap: Heap, piece: Piece) -> Text {
   "Row {sections[0].row + 1}, from column {sections[0].column + 1}: {stages}."
 }
 
+pub fn describe_square(heap: Heap, column: Int, row: Int) -> Text {
+  found = heap.sections.first_where(section => section.fills(column, row))
+  "{square_name(column, row)}: {found?.stage.name else "empty"}."
+}
+
 // Squares are named as on a chessboard.
 pub fn column_name(column: Int) -> Text { "{Char(u8('a' + column))}" }
 pub fn square_name(column: Int, row: Int) -> Text { "{column_name(column)}{row + 1}" }

@@ -7,7 +7,7 @@ import ./game
 import ./hand { Spot }
 import ./plan { code_of, longest_name, read_code, tidy_name }
 import ./playback { Playback }
-import ./section { Column, Row, Section, Stage, columns, is_filled }
+import ./section { Column, Row, Section, Stage, columns, is_filled, rows }
 
 pub type Tool = log | remove | wood | blazing | fading
 pub type Notice = taken(column: Int, row: Int) | no_log(column: Int, row: Int)
@@ -135,6 +135,21 @@ fn move_onto(spot: Spot) -> Bool {
   @column = onto_column
   @row = onto_row
   true
+}
+
+// A log that has been begun keeps to its row.
+pub fn step(across: Int, up: Int) {
+  if @is_tool_down and @tool != :log { return }
+  @column = (@column + across).clamp(0, columns - 1)
+  if not @is_tool_down { @row = (@row + up).clamp(0, rows - 1) }
+}
+
+// A log takes two presses, one at each end.
+pub fn use_by_key(used: Tool) {
+  if used == :log and @tool == :log and @is_tool_down { return release() }
+  @tool = used
+  @start = @column
+  if used != :log { release() }
 }
 
 pub fn let_go() { @start = none }
