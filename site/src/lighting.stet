@@ -43,7 +43,7 @@ pub fn light(plan: Plan) -> Lighting {
   }
 }
 
-fn level_of(plan: Plan, route: [Poke]) -> Level {
+pub fn level_of(plan: Plan, route: [Poke]) -> Level {
   Level {
     name: plan.name,
     advice: "This is one of your own fires. Its stars are kept apart from the night's.",

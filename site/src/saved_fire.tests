@@ -1,0 +1,31 @@
+import ./design { built, supper }
+import ./level { parse_route }
+import ./lighting { lit }
+
+fn saved_supper(name: Str) -> SavedFire { SavedFire { number: 7, level: lit(name, built(supper)) } }
+
+test "a fire reads back as it was saved, whatever its name" (name: Text) {
+  fire = saved_supper("a/b" + name)
+  expect SavedFire.read(fire.text()) == fire
+}
+
+test "a saved fire can't be read if it's cut short, or any one character is changed" {
+  text = saved_supper("Supper").text()
+  for at in 0..text.size {
+    expect SavedFire.read(text[..at]) is none
+    for mark in ["W", "b", ".", "3"] {
+      damaged = text[..at] + mark + text[at + 1..]
+      expect damaged == text or SavedFire.read(damaged) is none
+    }
+  }
+}
+
+test "a longer win can't be put in place of par's" {
+  expect SavedFire.read(saved_supper("").text().replace("b3> e3>", "c2< b3> e3>")) is none
+}
+
+test "a route that doesn't win is refused, even under a good seal" {
+  var fire = saved_supper("")
+  fire.level.route = parse_route(each("", "b3>", "a1> b3> e3>", "b3> e3> c2<"))
+  expect SavedFire.read(fire.text()) is none
+}
