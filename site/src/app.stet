@@ -2,6 +2,7 @@ import icons { Icon }
 import widgets/tooltips { Tooltips }
 import ./builder { Builder }
 import ./chooser { Chooser }
+import ./collection
 import ./commands { handle_key }
 import ./game
 import ./help { Help }
@@ -13,6 +14,7 @@ import ./workshop
 
 // No handler, even one that's added later, has another way to save a score or a fire.
 claim never uses Storage.set except [
+  collection.store_unsaved,
   game.save_score,
   shelf.save,
   shelf.mark_as_last,

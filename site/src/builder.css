@@ -22,6 +22,11 @@ h2 { font: 500 1.6rem/1.2 var(--font-heading) }
 .copy { grid-column: 1 / -1; height: auto; white-space: normal; overflow-wrap: anywhere }
 .feet { display: grid; grid-template-columns: 1fr 1fr; gap: 0.5rem }
 
+form { display: grid; flex: none; grid-template-columns: 1fr auto; align-items: end; gap: 0.5rem }
+form input { min-height: 2.75rem }
+.verdict { grid-column: 1 / -1; min-height: 3em; color: var(--gold); font-size: 1rem; line-height: 1.5 }
+.refused { color: #ff9d84 }
+
 .keys { margin-top: auto; font-size: 0.85rem }
 @media (hover: none) { .keys { display: none } }
 

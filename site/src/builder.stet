@@ -2,6 +2,7 @@
 import icons { Icon }
 import ./design { narrowest }
 import ./game
+import ./lighting { refusal_text }
 import ./plan { default_name }
 import ./section { columns }
 import ./wording { column_name, square_name }
@@ -51,15 +52,7 @@ pub view Builder() {
     </p>
     <Changes/>
     <Feet/>
-    <label>
-      "Name"
-      <input
-        placeholder={default_name}
-        autocomplete="off"
-        value={workshop.name}
-        on.input={workshop.rename(value)}
-      />
-    </label>
+    <Lighting/>
     <p class="keys muted">
       "On a keyboard, the arrows choose a square. L begins a log and ends it, X removes one, and W, B and F make wood, blazing and fading."
     </p>
@@ -97,6 +90,23 @@ view Feet() {
       </select>
     </label>
   </div>
+}
+
+view Lighting() {
+  <form on.submit={workshop.light_it()}>
+    <label>
+      "Name"
+      <input placeholder={default_name} autocomplete="off" value={workshop.name} on.input={workshop.rename(value)}/>
+    </label>
+    <button class="primary"><Icon name={icons.flame}/>"Light it"</button>
+    <p class="verdict" role="status">
+      if workshop.light_it.running {
+        "Working out par…"
+      } else if workshop.refusal is some(why) {
+        <span class="refused">"This fire won't light. {refusal_text(why)}"</span>
+      }
+    </p>
+  </form>
 }
 
 fn notice_text(notice: Notice) -> Text {

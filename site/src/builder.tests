@@ -39,7 +39,7 @@ pub fn shows(tab: BrowserTab, design: Design) -> Bool {
   scene_of(tab.name_of(css("canvas"))) == scene_of(describe_scene(design.heap, design.kettle))
 }
 
-pub fn status(tab: BrowserTab) -> Text { tab.texts(css(".builder [role=status]")).join("") }
+pub fn status(tab: BrowserTab) -> Text { tab.texts(css(".builder .advice")).join("") }
 
 test "logs are laid, refused and removed, Undo puts them back, and a reload keeps them" {
   set_time_limit(120s)

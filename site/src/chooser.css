@@ -1,4 +1,4 @@
-.fires {
+.fires, .mine {
   display: grid;
   grid-template-columns: repeat(auto-fill, minmax(min(7.5rem, 28%), 1fr));
   gap: 0.5rem;
@@ -7,6 +7,7 @@
 }
 
 li { margin: 0 }
+h3 { margin: 0; font: 500 1.3rem/1.2 var(--font-heading) }
 
 .tile {
   display: grid;
@@ -26,5 +27,5 @@ li { margin: 0 }
 .tile:hover { background: var(--rule) }
 .tile[aria-current="true"] { border-color: var(--gold) }
 svg { width: 80% }
-.name { font-size: 0.8rem; line-height: 1.25 }
+.name { font-size: 0.8rem; line-height: 1.25; overflow-wrap: anywhere }
 .pokes { color: var(--gold); font-size: 0.75rem; line-height: 1 }

@@ -1,5 +1,6 @@
 // A picture of every level, with the stars that it has earned and any pokes that it's keeping.
 import storage
+import ./collection
 import ./game
 import ./heap { Heap }
 import ./level { Level }
@@ -13,9 +14,14 @@ import ./stars { Stars }
 import ./workshop
 
 pub view Chooser(on.close) {
-  var kept = shelf.count_pokes(levels)
-  live other_tabs =
-    storage.watch(shelf.pokes_prefix, on.outside_change: @kept = shelf.count_pokes(levels))
+  var kept = count_pokes()
+  live other_tabs = storage.watch(shelf.pokes_prefix, on.outside_change: @kept = count_pokes())
+
+  task count_for_new_fires {
+    restart on collection.fires
+
+    @kept = count_pokes()
+  }
 
   <Sheet title="From dusk until dawn" on.close={on.close()}>
     <p class="muted">
@@ -26,8 +32,20 @@ pub view Chooser(on.close) {
         <li><Tile level={level} label="{index + 1}. {level.name}" kept={@kept} on.open={on.close()}/></li>
       }
     </ol>
+    <h3>"Your fires"</h3>
+    if collection.fires.is_empty() {
+      <p class="muted">"You have none yet. Build one with the hammer, or open a friend's link."</p>
+    } else {
+      <ol class="mine">
+        for level in collection.fires key level.id() {
+          <li><Tile level={level} label={level.name} kept={@kept} on.open={on.close()}/></li>
+        }
+      </ol>
+    }
   </Sheet>
 }
+
+fn count_pokes() -> Map<Text, Int> { shelf.count_pokes(levels + collection.fires) }
 
 view Tile(level: Level, label: Str, kept: Map<Text, Int>, on.open) {
   pokes = if game.is_in_play(level) { some(game.attempt.pokes.size) } else { kept.get(level.id()) }

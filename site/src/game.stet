@@ -2,6 +2,7 @@
 import storage
 import worker
 import ./attempt { Attempt, Outcome }
+import ./collection
 import ./hand { Hand, Spot }
 import ./heap { Side }
 import ./hint { Hint, hint_for, hint_on_route }
@@ -20,7 +21,7 @@ pub live scores = @saved_scores.value
 pub live total_stars = levels.sum(each_level => @scores.stars(each_level))
 
 live first_unwon = levels[@scores.first_unwon(levels) else 0]
-pub var level = shelf.fire_to_resume(levels) else @first_unwon
+pub var level = shelf.fire_to_resume(levels + collection.fires) else @first_unwon
 
 // Its place in the night, which the player's own fires don't have.
 pub live level_index = levels.find_where(fire => fire.id() == @level.id())

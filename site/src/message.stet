@@ -1,5 +1,6 @@
 // What the page has to say just now: advice, a hint or a verdict.
 import icons { Icon }
+import ./collection
 import ./game { Notice }
 import ./hint { Hint }
 import ./kettle { Ruin }
@@ -28,6 +29,9 @@ pub view Message() {
     if shelf.has_failed {
       <p role="alert">"Some pokes couldn't be saved on this device, so a reload will lose them."</p>
     }
+    if collection.has_failed {
+      <p role="alert">"Storage is full or turned off, so a fire that's new will last only for this visit."</p>
+    }
   </div>
 }
 
@@ -53,7 +57,7 @@ view Praise() {
       "You took {taken}. It can be done in {par}."
     }
   </p>
-  if game.scores.first_unwon(levels) is none {
+  if not game.level.is_mine() and game.scores.first_unwon(levels) is none {
     <p>
       "Every fire has had its kettle, and you have {game.total_stars} of {levels.size * most_stars} stars."
     </p>

@@ -21,6 +21,7 @@ section { display: grid; gap: 0.6rem }
 
 .heading { display: flex; justify-content: space-between; align-items: start; gap: 1rem }
 .heading h2, .score dd { font: 500 1.6rem/1.2 var(--font-heading); font-variant-numeric: lining-nums }
+.heading h2 { overflow-wrap: anywhere }
 .heading hgroup, .score div { display: grid; gap: 0.15rem }
 .score { display: flex; flex: none; gap: 1rem; text-align: center }
 

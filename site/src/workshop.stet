@@ -2,10 +2,12 @@
 import extra/undo
 import storage
 import unicode
+import ./collection
 import ./design { Design, Span }
 import ./game
 import ./hand { Spot }
-import ./plan { code_of, longest_name, read_code, tidy_name }
+import ./lighting { Refusal }
+import ./plan { Plan, code_of, longest_name, read_code, tidy_name }
 import ./playback { Playback }
 import ./section { Column, Row, Section, Stage, columns, is_filled, rows }
 
@@ -15,7 +17,7 @@ pub type Notice = taken(column: Int, row: Int) | no_log(column: Int, row: Int)
 pub var is_open = false
 
 live saved_code = storage.slot("draft", "", on.outside_change: take_draft_from_other_tab())
-live saved_name = storage.slot("draft name", "")
+live saved_name = storage.slot("draft name", "", on.outside_change: end_lighting())
 pub live name = @saved_name.value
 
 // This isn't read from the code after each change, so that each log keeps its bark.
@@ -24,6 +26,7 @@ var history = undo.History<Design>.new(max_steps: 1 << 56)
 pub live can_undo = @history.can_undo()
 pub var playback = Playback.idle()
 pub var notice: Notice? = none
+pub var refusal: Refusal? = none
 
 // The square that the tool is on, and the column where it was put down, if it has been.
 pub var tool = Tool.log
@@ -53,6 +56,25 @@ fn drop_everything() {
   @playback = Playback.idle()
   @notice = none
   @start = none
+  end_lighting()
+}
+
+fn end_lighting() {
+  light_it.stop()
+  @refusal = none
+}
+
+pub action light_it() {
+  skip if running
+
+  @refusal = none
+  match await collection.check(Plan(@name, @design)) {
+    :refused(why) => @refusal = why
+    :lit(level) => {
+      game.open_level(collection.add(level))
+      close()
+    }
+  }
 }
 
 // Undo mustn't erase the other tab's work.
@@ -83,6 +105,7 @@ pub fn take_back() {
 pub fn rename(typed: Str) {
   is_too_long = unicode.grapheme_count(unicode.trim(typed)) > longest_name
   @saved_name.set(if is_too_long { tidy_name(typed) } else { typed })
+  end_lighting()
 }
 
 pub fn clear() {

@@ -1,0 +1,61 @@
+// The player's own fires. Each has a key of its own, so that neither another tab's save nor
+// another fire's bad data can touch it.
+import storage
+import worker
+import ./level { Level }
+import ./lighting { Lighting, light }
+import ./plan { Plan }
+import ./saved_fire { SavedFire }
+
+const prefix = "fire/"
+
+var stored = read_stored()
+live other_tabs = storage.watch(prefix, on.outside_change: read_again())
+
+// Fires that the browser wouldn't store, which last for this visit.
+var unsaved = List<SavedFire>()
+pub live has_failed = not @unsaved.is_empty()
+
+live all = (@stored + @unsaved).sorted_by(fire => fire.number)
+pub live fires = @all.map(fire => fire.level)
+
+fn key_of(level: Level) -> Text { prefix + level.id() }
+
+fn read_stored() -> List<SavedFire> {
+  Storage.keys(:local).filter(key => key.starts_with(prefix)).filter_map(key => {
+    fire = try SavedFire.read(try Storage.get(:local, key))
+    if key_of(fire.level) == key { some(fire) } else { none }
+  })
+}
+
+fn read_again() {
+  found = read_stored()
+  @unsaved.retain(fire => not found.any(other => other.level.code == fire.level.code))
+  @stored = found
+}
+
+fn find(code: Text?) -> Level? { @fires.first_where(fire => fire.code == code) }
+
+// A worker searches, so that the page can keep drawing. If none can be loaded, the page has to.
+pub fn check(plan: Plan) -> Lighting {
+  read_again()
+  if find(plan.code) is some(known) { return :lit(known) }
+  (await worker.run(() => light(plan))) else light(plan)
+}
+
+// Returns the fire as it's kept, which has its old name if it was here already.
+pub fn add(level: Level) -> Level {
+  read_again()
+  known = find(level.code)
+  if known is none {
+    @unsaved.push(SavedFire { number: (@all.last()?.number else 0) + 1, level })
+  }
+
+  store_unsaved()
+  known else level
+}
+
+pub fn store_unsaved() {
+  for fire in @unsaved { _ = Storage.set(:local, key_of(fire.level), fire.text()) }
+  read_again()
+}

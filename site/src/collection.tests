@@ -1,0 +1,200 @@
+import test_tabs { BrowserTab, css, wait }
+import ./builder { build, press_keys, shows, tool_for }
+import ./design { built, second_supper, span_of, supper }
+import ./lighting { design_of, lit, tangle }
+import ./levels { levels }
+import ./plan { code_of }
+import ./player { ask, choose_fire, message, open_phone, pixel_of, play, score }
+
+with test_tabs
+
+pub fn light_as(tab: BrowserTab, name: Str) {
+  tab.type("Name", name)
+  tab.click("Light it")
+  wait(100ms)
+}
+
+pub fn build_and_light(tab: BrowserTab, name: Str, steps: Str) {
+  tab.click("Build a fire")
+  tab.click("Clear the hearth")
+  build(tab, steps)
+  light_as(tab, name)
+}
+
+// Puts a fire in storage, as another tab would.
+pub fn give(tab: BrowserTab, number: Int, level: Level) {
+  tab.store(:local, key_of(level), SavedFire { number, level }.text())
+}
+
+pub fn showing(tab: BrowserTab) -> Text { "{tab.texts(css(".heading hgroup"))[0]}, {score(tab)}" }
+
+// Each of your fires as the list has it, and then the night's stars.
+pub fn listed(tab: BrowserTab) -> List<Text> {
+  tab.click("Choose a fire")
+  var lines = List<Text>()
+  for index, words in tab.texts(css(".mine .tile")) {
+    lines.push("{words}, {tab.name_of(css(".mine li:nth-child({index + 1}) .stars"))}")
+  }
+
+  lines.push(tab.texts(css("dialog .muted"))[0].cut('.').0)
+  tab.click("Close")
+  lines
+}
+
+pub const no_stars = "You have 0 of 54 stars"
+
+fn verdict(tab: BrowserTab) -> Text { tab.texts(css(".verdict")).join("") }
+
+test "a fire that's lit is played for stars of its own, and is known again however it's laid" {
+  set_time_limit(300s)
+  tab = open_phone()
+  build_and_light(tab, "Supper", supper)
+  expect showing(tab) == "Your fire Supper, 0 of 2"
+  for (route, stars) in [("c2< b3> e3>", 2), ("b3> e3>", 3)] {
+    tab.press("r")
+    play(tab, route)
+    wait(2s)
+    expect tab.name_of(css(".message .stars")) == "{stars} of 3 stars"
+    expect listed(tab) == ["Supper, {stars} of 3 stars", no_stars]
+      and not tab.is_visible("Next fire")
+  }
+
+  tab.click("Build a fire")
+  expect shows(tab, built(supper))
+  tab.click("Clear the hearth")
+  tab.click("Copy “Supper” to the draft")
+  build(tab, "e3x e3-f3 g3-h3")
+  light_as(tab, "Supper")
+  expect showing(tab) == "Your fire Supper, 0 of 3"
+  expect listed(tab) == ["Supper, 3 of 3 stars", "Supper, 0 of 3 stars", no_stars]
+  play(tab, "c2< b3> e3>")
+  build_and_light(tab, "Lunch", "e1-g1 c5-g5 e5-h5 b5-c5 e1*")
+  expect showing(tab) == "Your fire Supper, 0 of 2"
+  expect listed(tab) == ["Supper, 3 of 3 stars", "Supper, 3 of 3 stars", no_stars]
+}
+
+test "Supper can be built by the keys alone" {
+  set_time_limit(120s)
+  tab = open_phone()
+  press_keys(tab, "tab tab enter right right right right l right right l")
+  press_keys(tab, "up up up up l left left left left l l left l")
+  press_keys(tab, "right right right l right right right l down down down down left left left b")
+  for _ in 0..20 {
+    if not tab.is_focused("Name") { tab.press("tab") }
+  }
+
+  press_keys(tab, "S u p p e r enter")
+  wait(100ms)
+  expect showing(tab) == "Your fire Supper, 0 of 2" and shows(tab, built(supper))
+  press_keys(tab, "h right h right")
+  expect score(tab) == "2 of 2"
+}
+
+test "Supper can be built by touch, on a screen 360 wide" {
+  set_time_limit(120s)
+  tab = open_phone()
+  tab.tap("Build a fire")
+  for step in supper.words() {
+    tab.tap(tool_for(step))
+    span = span_of(step.replace("*", ""))
+    (from, to) =
+      (pixel_of(tab, F64(span.left), F64(span.row)), pixel_of(tab, F64(span.right), F64(span.row)))
+    tab.finger_down(css("canvas"), from.0, from.1)
+    if from != to { tab.finger_move(css("canvas"), to.0, to.1) }
+    tab.finger_up()
+  }
+
+  tab.tap("Light it")
+  wait(100ms)
+  expect showing(tab) == "Your fire My fire, 0 of 2" and shows(tab, built(supper))
+}
+
+test "each refusal says why, leaves the draft as it was, and adds no fire" {
+  set_time_limit(300s)
+  tab = open_phone()
+  tab.click("Build a fire")
+  for (steps, why) in [
+    ("", "It has no ember."),
+    ("d1-f1 e1*", "It has too little wood off the ground."),
+    ("d2 f2", "The kettle can already rest on it."),
+    ("d2x f2x d2-f2", "It can't be won by any run of pokes."),
+    (tangle, "It's too tangled. There's no win in 9 pokes or fewer."),
+  ] {
+    if steps == tangle {
+      tab.click("Clear the hearth")
+      tab.type("Left foot", "g")
+    }
+
+    build(tab, steps)
+    expect verdict(tab) == ""
+    before = tab.name_of(css("canvas"))
+    light_as(tab, "")
+    expect verdict(tab) == "This fire won't light. {why}" and tab.name_of(css("canvas")) == before
+  }
+
+  expect listed(tab) == [no_stars]
+}
+
+test "changing the draft or leaving ends the wait" {
+  set_time_limit(120s)
+  tab = open_phone()
+  tab.click("Build a fire")
+  tab.click("Copy “First Poke” to the draft")
+  tab.click("Light it")
+  expect verdict(tab) == "Working out par…"
+  match each(0..4) {
+    0 => press_keys(tab, "l l")
+    1 => tab.type("Name", "x")
+    2 => tab.click("Back to play")
+    else => choose_fire(tab, 1)
+  }
+
+  wait(1s)
+  expect verdict(tab) == "" and listed(tab) == [no_stars]
+}
+
+test "hints on your own fire lead on, or say that it's too tangled" {
+  set_time_limit(300s)
+  tab = open_phone()
+  for (number, fire, poke, words) in [
+    (1, 17, "b1<", "That leaves 4 more pokes to find."),
+    (2, 14, "c2<", "This one's too tangled for a hint."),
+  ] {
+    give(tab, number, lit("Copy {fire}", design_of(levels[fire - 1])))
+    tab.click("Choose a fire")
+    tab.click(css(".mine li:last-child .tile"))
+    play(tab, poke)
+    expect ask(tab).ends_with(words)
+  }
+}
+
+test "tabs that light fires at the same time lose none, and the first name stays" {
+  set_time_limit(300s)
+  tabs = [open_phone(), open_phone(), open_phone()]
+  for tab in tabs { tab.click("Build a fire") }
+  build(tabs[0], supper)
+  tabs[0].type("Name", "Supper")
+  for tab in tabs { tab.click("Light it") }
+  give(tabs[0], 1, lit("Tea", built(second_supper)))
+  wait(100ms)
+  for tab in tabs {
+    expect showing(tab) == "Your fire Supper, 0 of 2"
+    expect listed(tab) == ["Tea, 0 of 3 stars", "Supper, 0 of 3 stars", no_stars]
+  }
+}
+
+test "a fire that can't be stored is reported, and lasts for the visit" {
+  set_time_limit(120s)
+  warning = "Storage is full or turned off, so a fire that's new will last only for this visit."
+  tab = open_phone()
+  tab.set_storage_full(true)
+  build_and_light(tab, "Supper", supper)
+  play(tab, "c2<")
+  choose_fire(tab, 2)
+  expect tab.is_visible(warning) and listed(tab) == ["Supper 1 poke, 0 of 3 stars", no_stars]
+  tab.set_storage_full(false)
+  tab.click("Build a fire")
+  light_as(tab, "Lunch")
+  expect showing(tab) == "Your fire Supper, 1 of 2" and not tab.is_visible(warning)
+  expect tab.stored(:local, "fire/" + code_of(built(supper))) is not none
+}
