@@ -1,4 +1,5 @@
 import icons { Icon }
+import widgets/dialog
 import widgets/tooltips { Tooltips }
 import ./builder { Builder }
 import ./chooser { Chooser }
@@ -15,6 +16,7 @@ import ./workshop
 // No handler, even one that's added later, has another way to save a score or a fire.
 claim never uses Storage.set except [
   collection.store_unsaved,
+  game.delete_fire,
   game.save_score,
   shelf.save,
   shelf.mark_as_last,
@@ -22,6 +24,9 @@ claim never uses Storage.set except [
   workshop.rename,
   workshop.save_draft,
 ]
+
+// A fire is deleted only once the player has said yes.
+claim before game.delete_fire(_) { dialog.confirm returned true }
 
 type Overlay = chooser | help
 
@@ -44,6 +49,7 @@ view Page() {
     if workshop.is_open { <Builder/> } else { <Panel/> }
     if @overlay == :chooser { <Chooser on.close={@overlay = none}/> }
     if @overlay == :help { <Help on.close={@overlay = none}/> }
+    <dialog.ConfirmDialog/>
     <Tooltips/>
   </main>
 }

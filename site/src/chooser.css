@@ -26,6 +26,10 @@ h3 { margin: 0; font: 500 1.3rem/1.2 var(--font-heading) }
 
 .tile:hover { background: var(--rule) }
 .tile[aria-current="true"] { border-color: var(--gold) }
-svg { width: 80% }
+.tile > svg { width: 80% }
 .name { font-size: 0.8rem; line-height: 1.25; overflow-wrap: anywhere }
 .pokes { color: var(--gold); font-size: 0.75rem; line-height: 1 }
+
+.mine li { position: relative }
+.mine .tile { padding-top: 1.6rem }
+.delete { position: absolute; top: 0; right: 0 }

@@ -1,5 +1,7 @@
 // A picture of every level, with the stars that it has earned and any pokes that it's keeping.
+import icons { Icon }
 import storage
+import widgets/dialog
 import ./collection
 import ./game
 import ./heap { Heap }
@@ -23,6 +25,18 @@ pub view Chooser(on.close) {
     @kept = count_pokes()
   }
 
+  action ask_to_delete(level: Level) {
+    skip if running
+
+    question = "Delete “{level.name}”?"
+    detail = "Its score and its pokes will go with it."
+    if await dialog.confirm(question, detail: detail, accept: "Delete", is_destructive: true) {
+      is_on_it = level.id() == game.level.id() and not workshop.is_open
+      game.delete_fire(level)
+      if is_on_it { await on.close() }
+    }
+  }
+
   <Sheet title="From dusk until dawn" on.close={on.close()}>
     <p class="muted">
       "You have {game.total_stars} of {levels.size * most_stars} stars. Light the fires in any order."
@@ -38,7 +52,12 @@ pub view Chooser(on.close) {
     } else {
       <ol class="mine">
         for level in collection.fires key level.id() {
-          <li><Tile level={level} label={level.name} kept={@kept} on.open={on.close()}/></li>
+          <li>
+            <Tile level={level} label={level.name} kept={@kept} on.open={on.close()}/>
+            <button class="ghost icon delete" aria-label="Delete {level.name}" on.click={ask_to_delete(level)}>
+              <Icon name={icons.trash}/>
+            </button>
+          </li>
         }
       </ol>
     }

@@ -34,7 +34,7 @@ fn read_again() {
   @stored = found
 }
 
-fn find(code: Text?) -> Level? { @fires.first_where(fire => fire.code == code) }
+pub fn find(code: Text?) -> Level? { @fires.first_where(fire => fire.code == code) }
 
 // A worker searches, so that the page can keep drawing. If none can be loaded, the page has to.
 pub fn check(plan: Plan) -> Lighting {
@@ -58,4 +58,11 @@ pub fn add(level: Level) -> Level {
 pub fn store_unsaved() {
   for fire in @unsaved { _ = Storage.set(:local, key_of(fire.level), fire.text()) }
   read_again()
+}
+
+// That may make room for a fire that's unsaved.
+pub fn remove(level: Level) {
+  _ = Storage.set(:local, key_of(level), none)
+  @unsaved.retain(fire => fire.level.code != level.code)
+  store_unsaved()
 }

@@ -198,3 +198,98 @@ test "a fire that can't be stored is reported, and lasts for the visit" {
   expect showing(tab) == "Your fire Supper, 1 of 2" and not tab.is_visible(warning)
   expect tab.stored(:local, "fire/" + code_of(built(supper))) is not none
 }
+
+fn delete(tab: BrowserTab, name: Str) {
+  tab.click("Choose a fire")
+  tab.click("Delete {name}")
+  tab.click("Delete")
+}
+
+test "a copy of a night's fire has its own score, and deleting it asks first and leaves the night's" {
+  set_time_limit(120s)
+  tab = open_phone()
+  tab.click("Build a fire")
+  tab.click("Copy “First Poke” to the draft")
+  light_as(tab, "First Poke")
+  play(tab, "g3<")
+  expect listed(tab) == ["First Poke, 3 of 3 stars", no_stars]
+  choose_fire(tab, 1)
+  play(tab, "g3<")
+  tab.click("Choose a fire")
+  for answer in ["Cancel", "Delete"] {
+    tab.click("Delete First Poke")
+    tab.click(answer)
+  }
+
+  tab.click("Close")
+  expect listed(tab) == ["You have 3 of 54 stars"]
+    and showing(tab) == "Fire 1 of 18 First Poke, 1 of 1"
+  expect tab.stored(:local, "scores") == `{"best":{"First Poke":1}}`
+}
+
+test "deleting the fire that you're on goes to the first unwon, or to fire 1, and leaves the rest" {
+  set_time_limit(120s)
+  (won, fire) = each((2, "Fire 3 of 18"), (18, "Fire 1 of 18"))
+  (first, second) = (lit("Supper", built(supper)), lit("Tea", built(second_supper)))
+  scores = levels[..won].map(level => "\"{level.name}\":9").join(",") + ",\"{second.id()}\":4"
+  tab = open_phone()
+  tab.store(:local, "scores", `{"best":{` + scores + ",\"{first.id()}\":2}}")
+  for number, level in [first, second] {
+    give(tab, number, level)
+    tab.store(:local, "pokes/{level.id()}", "c2<")
+  }
+
+  tab.click("Choose a fire")
+  tab.click(css(".mine li:first-child .tile"))
+  delete(tab, "Supper")
+  expect tab.is_visible(fire) and listed(tab)[0] == "Tea 1 poke, 2 of 3 stars"
+  expect tab.stored(:local, "scores") == `{"best":{` + scores + "}}"
+  expect not tab.stored_keys(:local).any(key => key.ends_with(first.id()))
+}
+
+test "tabs keep each other's fires, a damaged one costs no other, and a deleted one has no pokes" {
+  set_time_limit(300s)
+  (one, two) = (open_phone(), open_phone())
+  build_and_light(one, "Supper", supper)
+  build_and_light(two, "Tea", second_supper)
+  play(two, "c2<")
+  three = open_phone()
+  expect showing(three) == "Your fire Tea, 1 of 3"
+  expect listed(three) == ["Supper, 0 of 3 stars", "Tea 1 poke, 0 of 3 stars", no_stars]
+  key = "fire/" + code_of(built(supper))
+  three.store(:local, key, three.stored(:local, key).map(text => text.replace("bwW", "wbW")))
+  for tab in [one, two, three] { tab.close() }
+  four = open_phone()
+  expect showing(four) == "Your fire Tea, 1 of 3"
+    and listed(four) == ["Tea 1 poke, 0 of 3 stars", no_stars]
+  delete(four, "Tea")
+  expect showing(four) == "Fire 1 of 18 First Poke, 0 of 1"
+  four.click("Build a fire")
+  light_as(four, "Tea")
+  expect showing(four) == "Your fire Tea, 0 of 3"
+}
+
+test "a tab that's on a fire that another deletes keeps its heap, and saves nothing for it" {
+  set_time_limit(120s)
+  one = open_phone()
+  build_and_light(one, "Supper", supper)
+  two = open_phone()
+  delete(two, "Supper")
+  expect one.is_visible("This fire is no longer among yours, so nothing is saved for it.")
+  play(one, "b3> e3>")
+  one.press("z")
+  expect score(one) == "1 of 2" and one.stored(:local, "scores") is none
+  one.click("Build a fire")
+  light_as(one, "Lunch")
+  expect showing(one) == "Your fire Lunch, 0 of 2"
+}
+
+test "a saved score that beats your fire's par counts as none, and gives way to the next win" {
+  set_time_limit(120s)
+  tab = open_phone()
+  tab.store(:local, "scores", `{"best":{"` + code_of(built(supper)) + `":1}}`)
+  build_and_light(tab, "Supper", supper)
+  expect listed(tab) == ["Supper, 0 of 3 stars", no_stars]
+  play(tab, "c2< b3> e3>")
+  expect listed(tab) == ["Supper, 2 of 3 stars", no_stars]
+}

@@ -33,6 +33,9 @@ pub live next_level = match @level_index {
   none => none
 }
 
+// Another tab has deleted this fire. It can be played on, but nothing is saved for it.
+pub live is_gone = @level.is_mine() and collection.find(@level.code) is none
+
 pub var attempt = shelf.load(@level)
 pub live heap = @attempt.heap
 pub live is_open = @attempt.outcome() == :undecided
@@ -101,8 +104,8 @@ pub fn poke_chosen(side: Side, pull: F64 = 0.0) {
   @cleared = none
   @hand.follow(turn.after, piece)
   clear_notice()
-  if @attempt.outcome() == :won { save_score(@attempt) }
-  shelf.save(@attempt)
+  if @attempt.outcome() == :won and not @is_gone { save_score(@attempt) }
+  save_pokes()
 }
 
 // Shows what a poke would do, or why it would be refused.
@@ -117,14 +120,45 @@ pub fn look_ahead(side: Side) {
   @refusal = if @heap.can_slide(piece, side) { none } else { :blocked }
 }
 
-fn save_score(won: Attempt) { @saved_scores.change(it => it.record(won)) }
+// A saved score that earns nothing is one that beats par, and it mustn't outlast a real win.
+fn save_score(won: Attempt) {
+  @saved_scores.change(it => {
+    if it.stars(won.level) == 0 { it.forget(won.level) }
+    it.record(won)
+  })
+}
+
+fn save_pokes() {
+  if not @is_gone { shelf.save(@attempt) }
+}
+
+// The fire goes last, so that there's as much room as can be for one that's unsaved.
+pub fn delete_fire(fire: Level) {
+  require fire.is_mine()
+
+  if @scores.best.has(fire.id()) { @saved_scores.change(it => it.forget(fire)) }
+  shelf.forget(fire)
+  collection.remove(fire)
+  if fire.id() == @level.id() { open_level(copy @first_unwon) }
+}
+
+// Adds a fire to the player's own, unless it's there already, and opens it.
+pub fn open_lit(lit: Level) {
+  was_gone = @is_gone
+  fire = collection.add(lit)
+  open_level(fire)
+  if was_gone { switch_to(fire) }
+}
 
 pub fn is_in_play(fire: Level) -> Bool { fire.id() == @level.id() and @is_open }
 
 // The fire that's in play keeps its pokes, whatever another tab has saved for it.
 pub fn open_level(fire: Level) {
   shelf.mark_as_last(fire)
-  if is_in_play(fire) { return }
+  if not is_in_play(fire) { switch_to(fire) }
+}
+
+fn switch_to(fire: Level) {
   @level = fire
   @attempt = shelf.load(@level)
   drop_everything()
@@ -143,7 +177,7 @@ pub fn start_over() {
 
 fn go_back_to(take earlier: Attempt) {
   @attempt = earlier
-  shelf.save(@attempt)
+  save_pokes()
   drop_everything()
 }
 

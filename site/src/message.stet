@@ -29,6 +29,9 @@ pub view Message() {
     if shelf.has_failed {
       <p role="alert">"Some pokes couldn't be saved on this device, so a reload will lose them."</p>
     }
+    if game.is_gone {
+      <p role="alert">"This fire is no longer among yours, so nothing is saved for it."</p>
+    }
     if collection.has_failed {
       <p role="alert">"Storage is full or turned off, so a fire that's new will last only for this visit."</p>
     }

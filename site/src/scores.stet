@@ -94,15 +94,24 @@ pub fn Scores.record(edit self, attempt: Attempt) {
   @best[id] = min(pokes, @best.get(id) else pokes)
 }
 
+pub fn Scores.forget(edit self, level: Level) {
+  claim not @best.has(level.id())
+  claim every other: Text { other == level.id() or @best.get(other) == (old @best).get(other) }
+
+  @best.swap_remove(level.id())
+}
+
+// The scores are read before the player's own fires are, so one of those may still beat par.
 pub fn Scores.stars(self, level: Level) -> Int {
-  claim if @best.get(level.id()) is some(best) {
+  claim if @best.get(level.id()) is some(best) and best >= level.route.size {
     result
       == if best <= level.route.size { 3 } else if best <= level.route.size + 2 { 2 } else { 1 }
   } else {
     result == 0
   }
 
-  @best.get(level.id()).map(pokes => stars_for(pokes, level.par())) else 0
+  pokes = @best.get(level.id()) else return 0
+  if pokes < level.par() { 0 } else { stars_for(pokes, level.par()) }
 }
 
 // Where someone who comes back should carry on.

@@ -16,15 +16,19 @@ pub live has_failed = @unsaved.any((_, change) => change.pokes != change.stored)
 fn key_of(level: Level) -> Text { pokes_prefix + level.id() }
 
 pub fn save(attempt: Attempt) {
-  key = key_of(attempt.level)
   pokes = if attempt.is_half_played() { some(write_route(attempt.pokes)) } else { none }
+  store(key_of(attempt.level), pokes)
+  mark_as_last(attempt.level)
+}
+
+pub fn forget(level: Level) { store(key_of(level), none) }
+
+fn store(key: Str, pokes: Text?) {
   if Storage.set(:local, key, pokes) {
     @unsaved.swap_remove(key)
   } else {
     @unsaved[key] = Unsaved { pokes, stored: Storage.get(:local, key) }
   }
-
-  mark_as_last(attempt.level)
 }
 
 pub fn load(level: Level) -> Attempt {

@@ -71,7 +71,7 @@ pub action light_it() {
   match await collection.check(Plan(@name, @design)) {
     :refused(why) => @refusal = why
     :lit(level) => {
-      game.open_level(collection.add(level))
+      game.open_lit(level)
       close()
     }
   }
