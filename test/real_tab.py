@@ -1,4 +1,5 @@
 """The built site in Chromium, with the real clock, workers and audio that page tests lack."""
+import base64
 import contextlib
 import functools
 import http.server
@@ -8,6 +9,7 @@ import subprocess
 import tempfile
 import threading
 import time
+import zlib
 
 
 class Tab:
@@ -62,6 +64,11 @@ class Tab:
                 return
             self.press("ArrowDown")
         raise AssertionError("no log begins there")
+
+
+def link_to(name, code):
+    text = f"{name}/{code}".encode()
+    return "#" + base64.urlsafe_b64encode(text + b"%08x" % zlib.crc32(text)).decode().rstrip("=")
 
 
 class QuietFiles(http.server.SimpleHTTPRequestHandler):

@@ -10,6 +10,7 @@ import ./help { Help }
 import ./panel { Panel }
 import ./soundtrack
 import ./stage { Stage }
+import ./sharing
 import ./shelf
 import ./workshop
 
@@ -32,12 +33,19 @@ type Overlay = chooser | help
 
 var overlay: Overlay? = none
 
+// Nothing may hide what a link opens.
+task make_way_for_link {
+  restart on sharing.arrivals
+
+  @overlay = none
+}
+
 view Page() {
   <main class="camp dark" on.keydown={handle_key(event)}>
     <header>
       <h1>"Let the Fire Settle"</h1>
       <Tool label="Choose a fire" icon={icons.layout_grid} on.press={@overlay = :chooser}/>
-      <Tool label="Build a fire" icon={icons.hammer} on.press={workshop.open()}/>
+      <Tool label="Build a fire" icon={icons.hammer} on.press={sharing.forget_link(); workshop.open()}/>
       <Tool
         label={if soundtrack.is_muted { "Turn sound on" } else { "Turn sound off" }}
         icon={if soundtrack.is_muted { icons.volume_x } else { icons.volume_2 }}

@@ -10,6 +10,7 @@ import ./levels { levels }
 import ./piece { pieces }
 import ./scores { most_stars }
 import ./section { columns, rows }
+import ./sharing
 import ./sheet { Sheet }
 import ./shelf
 import ./stars { Stars }
@@ -73,6 +74,7 @@ view Tile(level: Level, label: Str, kept: Map<Text, Int>, on.open) {
     class="plain tile"
     aria-current={if level.id() == game.level.id() { "true" } else { "false" }}
     on.click={
+      sharing.forget_link()
       workshop.close()
       game.open_level(level)
       on.open()

@@ -5,12 +5,15 @@ import ./game { Notice }
 import ./hint { Hint }
 import ./kettle { Ruin }
 import ./levels { levels }
+import ./lighting { refusal_text }
 import ./scores { most_stars, stars_for }
+import ./sharing
 import ./shelf
 import ./stars { Stars }
 
 pub view Message() {
   <div class="message" class.won={game.outcome == :won} class.lost={game.outcome is :lost(_)}>
+    <Arrival/>
     <div role="status">
       match game.outcome {
         :won => <Praise/>
@@ -22,10 +25,11 @@ pub view Message() {
       }
     </div>
     if game.outcome == :won and game.next_level is some(next) {
-      <button class="primary" autofocus on.click={game.open_level(levels[next])}>
+      <button class="primary" autofocus on.click={sharing.forget_link(); game.open_level(levels[next])}>
         "Next fire"<Icon name={icons.arrow_right}/>
       </button>
     }
+    if game.level.is_mine() { <Share/> }
     if shelf.has_failed {
       <p role="alert">"Some pokes couldn't be saved on this device, so a reload will lose them."</p>
     }
@@ -34,6 +38,37 @@ pub view Message() {
     }
     if collection.has_failed {
       <p role="alert">"Storage is full or turned off, so a fire that's new will last only for this visit."</p>
+    }
+  </div>
+}
+
+view Arrival() {
+  if sharing.receive.running {
+    <p class="notice" role="alert">"Working out par for the fire in this link…"</p>
+  } else if sharing.trouble is some(trouble) {
+    <p role="alert">
+      match trouble {
+        :unreadable => "This link can't be read. It may have been cut short."
+        :refused(why) => "The fire in this link won't light. {refusal_text(why)}"
+      }
+    </p>
+  }
+}
+
+view Share() {
+  live is_won = game.outcome == :won
+
+  <button class.primary={@is_won} autofocus={@is_won} on.click={sharing.copy_link()}>
+    <Icon name={icons.link}/>"Copy link"
+  </button>
+  <div class="copying" aria-live="polite">
+    match sharing.copying {
+      none => {}
+      some(:copied) => <p class="notice">"The link is copied."</p>
+      some(:failed(address)) => {
+        <p>"The link couldn't be copied, so here it is:"</p>
+        <p class="address">{address}</p>
+      }
     }
   </div>
 }

@@ -1,0 +1,99 @@
+import test_tabs { BrowserTab, css, wait }
+import ./builder { shows }
+import ./collection { build_and_light, give, listed, no_stars, showing }
+import ./design { built, second_supper, supper }
+import ./lighting { lit, unwinnable }
+import ./plan { code_of }
+import ./player { choose_fire, open_phone, play }
+
+with test_tabs
+
+fn link_to(name: Str, steps: Str) -> Text { "/#" + write_link(name, code_of(built(steps))) }
+fn alerts(tab: BrowserTab) -> List<Text> { tab.texts(css(".message [role=alert]")) }
+
+// Puts a link in an open tab's address bar, which doesn't load the page again.
+fn paste_address(tab: BrowserTab, link: Str) { tab.visit(link) }
+
+test "a link opens just the fire that was shared, adds it once, and acts once" {
+  set_time_limit(300s)
+  name = "<b>Tea</b> & 100% #1 🔥"
+  sender = open_phone()
+  build_and_light(sender, name, second_supper)
+  play(sender, "c2<")
+  sender.click("Copy link")
+  expect sender.is_visible("The link is copied.")
+  address = sender.copied() else panic("nothing was copied")
+  expect address.starts_with("http") and address.ends_with(link_to(name, second_supper))
+  sender.close()
+
+  link = "/#" + (address.cut('#').1 else "")
+  first = open_phone(address: link, browser: "friend")
+  expect showing(first) == "Your fire {name}, 0 of 3" and shows(first, built(second_supper))
+  play(first, "b3>")
+  first.close()
+  tab = open_phone(address: link, browser: "friend")
+  expect showing(tab) == "Your fire {name}, 1 of 3" and tab.address() == "/"
+  expect listed(tab) == ["{name} 1 poke, 0 of 3 stars", no_stars]
+  choose_fire(tab, 6)
+  play(tab, "c1>")
+  tab.reload()
+  expect showing(tab) == "Fire 6 of 18 The Big Kettle, 1 of 3"
+  for over in ["Build a fire", "How to play"] {
+    choose_fire(tab, 6)
+    tab.click(over)
+    paste_address(tab, link)
+    wait(100ms)
+    expect showing(tab) == "Your fire {name}, 1 of 3" and tab.count(css("dialog")) == 0
+  }
+}
+
+test "a bad link says why, adds nothing, and leaves you where an ordinary visit would" {
+  set_time_limit(120s)
+  whole = link_to("Tea", second_supper)
+  before = open_phone()
+  choose_fire(before, 6)
+  play(before, "c1>")
+  before.close()
+  for (link, why) in [
+    (Text(whole[..whole.size - 1]), "This link can't be read. It may have been cut short."),
+    (Text("/#%ff%"), "This link can't be read. It may have been cut short."),
+    (
+      link_to("Tea", unwinnable),
+      "The fire in this link won't light. It can't be won by any run of pokes.",
+    ),
+  ] {
+    tab = open_phone(address: link)
+    expect alerts(tab) == [why] and showing(tab) == "Fire 6 of 18 The Big Kettle, 1 of 3"
+    expect listed(tab) == [no_stars]
+    play(tab, "b3>")
+    expect alerts(tab).is_empty()
+    tab.press("z")
+    tab.reload()
+    expect alerts(tab).is_empty()
+    tab.close()
+  }
+}
+
+test "a link to a fire that you have opens it with its old name, and a win offers its link" {
+  set_time_limit(120s)
+  tab = open_phone()
+  expect not tab.is_visible("Copy link")
+  give(tab, 1, lit("Supper", built(supper)))
+  paste_address(tab, link_to("Lunch", supper))
+  wait(100ms)
+  play(tab, "b3> e3>")
+  wait(2s)
+  expect tab.is_focused("Copy link") and not tab.is_visible("Next fire")
+  tab.press("enter")
+  expect tab.copied() is some(address) and address.ends_with(link_to("Supper", supper))
+}
+
+test "picking a fire or building one ends the wait for a link" {
+  set_time_limit(120s)
+  tab = open_phone()
+  paste_address(tab, link_to("Supper", supper))
+  expect alerts(tab) == ["Working out par for the fire in this link…"]
+  if each(false, true) { tab.click("Build a fire") } else { choose_fire(tab, 2) }
+  wait(1s)
+  expect listed(tab) == [no_stars]
+}
