@@ -5,16 +5,7 @@ import sys
 import time
 
 sys.path.insert(0, "test")
-from real_tab import open_tab
-
-WATCH_FRAMES = """
-  var longestFrame = 0, lastFrame = 0;
-  requestAnimationFrame(function watch(now) {
-    longestFrame = Math.max(longestFrame, now - lastFrame);
-    lastFrame = now;
-    requestAnimationFrame(watch);
-  });
-"""
+from real_tab import WATCH_FRAMES, open_tab
 
 
 def time_hint(tab):

@@ -11,6 +11,15 @@ import threading
 import time
 import zlib
 
+WATCH_FRAMES = """
+  var longestFrame = 0, lastFrame = 0;
+  requestAnimationFrame(function watch(now) {
+    longestFrame = Math.max(longestFrame, now - lastFrame);
+    lastFrame = now;
+    requestAnimationFrame(watch);
+  });
+"""
+
 
 class Tab:
     """Talks to Chromium by its DevTools protocol, in which a zero byte ends each message."""
