@@ -45,7 +45,14 @@ view Page() {
     <header>
       <h1>"Let the Fire Settle"</h1>
       <Tool label="Choose a fire" icon={icons.layout_grid} on.press={@overlay = :chooser}/>
-      <Tool label="Build a fire" icon={icons.hammer} on.press={sharing.forget_link(); workshop.open()}/>
+      <Tool
+        label="Build a fire"
+        icon={icons.hammer}
+        on.press={
+          sharing.forget_link()
+          workshop.open()
+        }
+      />
       <Tool
         label={if soundtrack.is_muted { "Turn sound on" } else { "Turn sound off" }}
         icon={if soundtrack.is_muted { icons.volume_x } else { icons.volume_2 }}

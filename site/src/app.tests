@@ -132,7 +132,9 @@ test "the page and its dialogs fit a phone" {
   tab.resize(340, 640)
   expect not tab.overflows_horizontally(css("html"))
   for (button, words) in [
-    ("How to play", "never burns again"), ("Choose a fire", "18. First Light"),
+    ("How to play", "never burns again"),
+    ("How to play", "The hammer opens your draft"),
+    ("Choose a fire", "18. First Light"),
   ] {
     tab.click(button)
     expect tab.has_text(css("dialog"), words) and not tab.overflows_horizontally(css("dialog"))

@@ -1,6 +1,6 @@
 import icons { Icon }
 import widgets/shortcuts
-import ./commands { commands }
+import ./commands { building_commands, commands }
 import ./scores { near_par }
 import ./sheet { Sheet }
 
@@ -41,6 +41,11 @@ pub view Help(on.close) {
         <h3>"Keys"</h3>
         <shortcuts.Sheet commands={commands}/>
       </section>
+      <Building/>
+      <section class="keys">
+        <h3>"Keys for building"</h3>
+        <shortcuts.Sheet commands={building_commands}/>
+      </section>
     </div>
   </Sheet>
 }
@@ -56,6 +61,27 @@ view Burning() {
     </ol>
     <p>
       "A section moves on one stage if it touches both an ember and open air. Corners don't count. Otherwise it stays as it is, so a lone or smothered ember keeps glowing. Ash holds nothing up, and never burns again."
+    </p>
+  </section>
+}
+
+view Building() {
+  <section>
+    <h3>"Building a fire"</h3>
+    <p>
+      "The hammer opens your draft. Drag along empty squares of a row to lay a log. With the other tools, tap a log to remove it, or a section to make it wood, blazing or fading. The heap drops after each change, but nothing burns."
+    </p>
+    <p>
+      "You can move the kettle's feet, two to four columns apart, clear the hearth, or start from a copy of the fire that you were playing. Undo takes back one change at a time."
+    </p>
+  </section>
+  <section>
+    <h3>"Lighting and sharing it"</h3>
+    <p>
+      "“Light it” works out par, and adds the fire to “Your fires” in the list, where you can also delete it. It needs an ember, some wood off the ground, and a way to win that takes at least one poke. A fire with too many ways to go is too tangled to light."
+    </p>
+    <p>
+      "Its stars don't count toward the night's. “Copy link” gives an address that holds the whole fire, but not how to win it."
     </p>
   </section>
 }
