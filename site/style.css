@@ -29,6 +29,8 @@ body { background: var(--soot); color: var(--cream) }
   border-bottom: 1px solid var(--rule);
 }
 
+dialog.confirm { overflow-wrap: anywhere }
+
 h1 { margin: 0 auto 0 0; font-size: 1.25rem; font-style: italic; font-weight: 500 }
 
 canvas { grid-area: stage; width: 100%; height: 100%; min-height: 0; touch-action: pan-y; user-select: none }

@@ -94,11 +94,6 @@ view Feet() {
 
 view Lighting() {
   <form on.submit={workshop.light_it()}>
-    <label>
-      "Name"
-      <input placeholder={default_name} autocomplete="off" value={workshop.name} on.input={workshop.rename(value)}/>
-    </label>
-    <button class="primary"><Icon name={icons.flame}/>"Light it"</button>
     <p class="verdict" role="status">
       if workshop.light_it.running {
         "Working out par…"
@@ -106,6 +101,11 @@ view Lighting() {
         <span class="refused">"This fire won't light. {refusal_text(why)}"</span>
       }
     </p>
+    <label>
+      "Name"
+      <input placeholder={default_name} autocomplete="off" value={workshop.name} on.input={workshop.rename(value)}/>
+    </label>
+    <button class="primary"><Icon name={icons.flame}/>"Light it"</button>
   </form>
 }
 

@@ -7,7 +7,7 @@
 }
 
 li { margin: 0 }
-h3 { margin: 0; font: 500 1.3rem/1.2 var(--font-heading) }
+h3 { margin: 1.25rem 0 0.6rem; font: 500 1.3rem/1.2 var(--font-heading) }
 
 .tile {
   display: grid;

@@ -97,3 +97,15 @@ test "picking a fire or building one ends the wait for a link" {
   wait(1s)
   expect listed(tab) == [no_stars]
 }
+
+test "the longest name fits a phone, in the panel, the list, the question and the draft" {
+  set_time_limit(120s)
+  name = "W".repeat(30)
+  tab = open_phone(address: link_to(name, supper))
+  expect tab.is_visible(name) and not tab.overflows_horizontally(css("html"))
+  tab.click("Build a fire")
+  expect not tab.overflows_horizontally(css("html"))
+  tab.click("Choose a fire")
+  tab.click("Delete {name}")
+  expect tab.count(css("dialog")) == 2 and not tab.overflows_horizontally(css("dialog"))
+}
