@@ -103,7 +103,12 @@ view Lighting() {
     </p>
     <label>
       "Name"
-      <input placeholder={default_name} autocomplete="off" value={workshop.name} on.input={workshop.rename(value)}/>
+      <input
+        placeholder={default_name}
+        autocomplete="off"
+        value={workshop.name}
+        on.input={workshop.rename(value)}
+      />
     </label>
     <button class="primary"><Icon name={icons.flame}/>"Light it"</button>
   </form>

@@ -44,7 +44,9 @@ pub view Chooser(on.close) {
     </p>
     <ol class="fires">
       for index, level in levels key index {
-        <li><Tile level={level} label="{index + 1}. {level.name}" kept={@kept} on.open={on.close()}/></li>
+        <li>
+          <Tile level={level} label="{index + 1}. {level.name}" kept={@kept} on.open={on.close()}/>
+        </li>
       }
     </ol>
     <h3>"Your fires"</h3>
@@ -55,7 +57,11 @@ pub view Chooser(on.close) {
         for level in collection.fires key level.id() {
           <li>
             <Tile level={level} label={level.name} kept={@kept} on.open={on.close()}/>
-            <button class="ghost icon delete" aria-label="Delete {level.name}" on.click={ask_to_delete(level)}>
+            <button
+              class="ghost icon delete"
+              aria-label="Delete {level.name}"
+              on.click={ask_to_delete(level)}
+            >
               <Icon name={icons.trash}/>
             </button>
           </li>

@@ -293,3 +293,33 @@ test "a saved score that beats your fire's par counts as none, and gives way to 
   play(tab, "c2< b3> e3>")
   expect listed(tab) == ["Supper, 2 of 3 stars", no_stars]
 }
+
+test "deleting a fire takes it even if it was never stored, and makes room for another that wasn't" {
+  set_time_limit(120s)
+  tab = open_phone()
+  tab.set_storage_full(true)
+  build_and_light(tab, "Supper", supper)
+  play(tab, "c2<")
+  tab.click("Build a fire")
+  tab.click("Copy “Supper” to the draft")
+  build(tab, "e3x e3-f3 g3-h3")
+  light_as(tab, "Tea")
+  tab.set_storage_full(false)
+  delete(tab, "Supper")
+  expect tab.count(css(".message [role=alert]")) == 0
+  tab.reload()
+  expect listed(tab) == ["Tea, 0 of 3 stars", no_stars]
+}
+
+test "a damaged fire that's lit again has its pokes" {
+  set_time_limit(120s)
+  tab = open_phone()
+  build_and_light(tab, "Supper", supper)
+  play(tab, "c2<")
+  tab.store(:local, "fire/" + code_of(built(supper)), "soot")
+  tab.reload()
+  expect showing(tab) == "Fire 1 of 18 First Poke, 0 of 1" and listed(tab) == [no_stars]
+  tab.click("Build a fire")
+  light_as(tab, "Lunch")
+  expect showing(tab) == "Your fire Lunch, 1 of 2"
+}

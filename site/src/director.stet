@@ -21,7 +21,12 @@ pub fn first_picture() -> Picture {
 pub fn advance(edit picture: Picture, seconds: F64) {
   game.play_on(seconds)
   picture.night += (night() - picture.night) * min(seconds * 2.0, 1.0)
-  if workshop.is_open { show_draft(edit picture, seconds) } else { show_play(edit picture, seconds) }
+  if workshop.is_open {
+    show_draft(edit picture, seconds)
+  } else {
+    show_play(edit picture, seconds)
+  }
+
   if Window.matches_media("(prefers-reduced-motion: reduce)") {
     picture.motes = Motes()
   } else {
@@ -87,7 +92,9 @@ fn stir(edit picture: Picture, seconds: F64) {
 }
 
 // The player's own fires burn at midnight.
-fn night() -> F64 { game.level_index.map(index => F64(index) / F64(levels.size - 1)) else midnight }
+fn night() -> F64 {
+  game.level_index.map(index => F64(index) / F64(levels.size - 1)) else midnight
+}
 
 // The kettle waits higher over a taller heap.
 fn waiting_height() -> F64 {

@@ -5,7 +5,14 @@ import ./sketch
 
 // `route` is one of the shortest ways to win, which for the night's fires the tests confirm by
 // searching. Only the player's own fires have a `code`.
-pub data Level { name: Text, advice: Text, kettle: Kettle, start: Heap, route: List<Poke>, code: Text? = none }
+pub data Level {
+  name: Text,
+  advice: Text,
+  kettle: Kettle,
+  start: Heap,
+  route: List<Poke>,
+  code: Text? = none,
+}
 
 pub fn Level.par(self) -> Int { @route.size }
 pub fn Level.is_mine(self) -> Bool { @code is not none }
@@ -20,7 +27,9 @@ pub fn Level.id(self) -> Text {
 // Every search on one of the player's own fires gives up once it has met this many heaps.
 pub const most_heaps_for_mine = 100_000
 
-pub fn Level.most_heaps(self) -> Int? { if @is_mine() { most_heaps_for_mine } else { none } }
+pub fn Level.most_heaps(self) -> Int? {
+  if @is_mine() { most_heaps_for_mine } else { none }
+}
 
 const middle = Kettle { left: 3, right: 5 }
 

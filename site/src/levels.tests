@@ -1,3 +1,4 @@
+import ./plan { read_code }
 import ./search { Search }
 
 test "each level's route makes a rest with its last poke, and not before" {
@@ -20,4 +21,8 @@ test "no level can be won in fewer pokes than its par" {
 
 test "no two levels share a name, which is what a score is saved under" {
   expect Set.of(levels.map(level => level.name)).size == levels.size
+}
+
+test "no level's name is a code, which is what the player's own fires are saved under" {
+  expect levels.all(level => read_code(level.name) is none)
 }

@@ -25,7 +25,14 @@ pub view Message() {
       }
     </div>
     if game.outcome == :won and game.next_level is some(next) {
-      <button class="primary" autofocus on.click={sharing.forget_link(); game.open_level(levels[next])}>
+      <button
+        class="primary"
+        autofocus
+        on.click={
+          sharing.forget_link()
+          game.open_level(levels[next])
+        }
+      >
         "Next fire"<Icon name={icons.arrow_right}/>
       </button>
     }
@@ -37,7 +44,9 @@ pub view Message() {
       <p role="alert">"This fire is no longer among yours, so nothing is saved for it."</p>
     }
     if collection.has_failed {
-      <p role="alert">"Storage is full or turned off, so a fire that's new will last only for this visit."</p>
+      <p role="alert">
+        "Storage is full or turned off, so a fire that's new will last only for this visit."
+      </p>
     }
   </div>
 }

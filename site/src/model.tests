@@ -1,11 +1,13 @@
 // Plays random heaps against a second version of the rules, which keeps a grid of squares and
 // shares no code with the first.
 import random
+import ./design { Design, Span }
 import ./heap { Heap, Poke, Side, Turn, heap_of }
 import ./kettle { Kettle }
 import ./levels { levels }
 import ./piece { pieces }
-import ./section { Section }
+import ./plan { code_of, read_code }
+import ./section { Section, Stage }
 
 // A square with no fuel is air.
 data Square { log: Int = 0, fuel: Int = 0 }
@@ -224,4 +226,49 @@ fn fewest_pokes(start: Grid, kettle: Kettle, most: Int) -> Int? {
   }
 
   none
+}
+
+// Returns false, and lays nothing, if a square is taken.
+fn Grid.lay(edit self, y: Int, left: Int, right: Int) -> Bool {
+  for x in left..=right {
+    if @at(x, y).fuel > 0 { return false }
+  }
+
+  for x in left..=right { @squares[y * 9 + x] = Square { log: 99, fuel: 3 } }
+  true
+}
+
+test "building does what it does on a plain grid, and a code is the same just when that is" (
+  seed: u32,
+) {
+  var rng = random.new(seed), design = Design.empty(), grid = Grid {}
+  for _ in 0..40 {
+    (code_before, grid_before) = (code_of(design), copy grid)
+    (x, y) = (rng.below(9), rng.below(5))
+    here = grid.at(x, y)
+    match rng.below(4) {
+      0 => {
+        _ = design.remove(x, y)
+        for edit square in grid.squares {
+          if square.log == here.log { square = Square {} }
+        }
+      }
+      1 => {
+        fuel = 1 + rng.below(3)
+        design.set_stage(x, y, [Stage.fading, :blazing, :wood][fuel - 1])
+        if here.fuel > 0 { grid.squares[y * 9 + x].fuel = fuel }
+      }
+      else => {
+        span = Span { row: y, left: x, right: min(x + rng.below(5), 8) }
+        is_laid = (design.lay(span).size > 0) catch _ { false }
+        expect is_laid == grid.lay(y, x, span.right)
+      }
+    }
+
+    grid.renumber()
+    grid.fall()
+    expect grid_of(design.heap.sections) == grid
+    expect read_code(code_of(design)).map(again => grid_of(again.heap.sections)) == grid
+    expect (code_of(design) == code_before) == (grid == grid_before)
+  }
 }

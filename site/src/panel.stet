@@ -23,7 +23,11 @@ view Heading() {
   <div class="heading">
     <hgroup>
       <p class="eyebrow">
-        if game.level_index is some(index) { "Fire {index + 1} of {levels.size}" } else { "Your fire" }
+        if game.level_index is some(index) {
+          "Fire {index + 1} of {levels.size}"
+        } else {
+          "Your fire"
+        }
       </p>
       <h2>{game.level.name}</h2>
     </hgroup>

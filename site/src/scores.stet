@@ -96,7 +96,9 @@ pub fn Scores.record(edit self, attempt: Attempt) {
 
 pub fn Scores.forget(edit self, level: Level) {
   claim not @best.has(level.id())
-  claim every other: Text { other == level.id() or @best.get(other) == (old @best).get(other) }
+  claim every other: Text {
+    other == level.id() or @best.get(other) == (old @best).get(other)
+  }
 
   @best.swap_remove(level.id())
 }

@@ -1,7 +1,7 @@
 // The draft, and all that a builder can do to it.
-import extra/undo
 import storage
 import unicode
+import extra/undo
 import ./collection
 import ./design { Design, Span }
 import ./game
@@ -35,7 +35,12 @@ pub var row: Row = 0
 var start: Column? = none
 
 pub live is_tool_down = @start is not none
-pub live span = Span { row: @row, left: min(@column, @start else @column), right: max(@column, @start else @column) }
+
+pub live span = Span {
+  row: @row,
+  left: min(@column, @start else @column),
+  right: max(@column, @start else @column),
+}
 
 tested claim @design.heap.sections.is_empty() or code_of(@design) == @saved_code.value
 
@@ -210,7 +215,12 @@ fn remove() {
 }
 
 fn set_stage(stage: Stage) {
-  @notice = if is_filled(@design.heap.sections, @column, @row) { none } else { :no_log(@column, @row) }
+  @notice = if is_filled(@design.heap.sections, @column, @row) {
+    none
+  } else {
+    :no_log(@column, @row)
+  }
+
   var changed = @design
   changed.set_stage(@column, @row, stage)
   change_to(changed)

@@ -24,15 +24,27 @@ pub fn draw_names(pen: Pen) {
   pen.text_align = :center
   pen.text_baseline = :middle
   pen.fill_style = "#fff3dc"
-  for column in 0..columns { pen.fill_text(column_name(column), F64(column) * 100.0 + 50.0, 25.0) }
-  for row in 0..rows { pen.fill_text("{row + 1}", -56.0, (F64(row) + 0.5) * row_height * -100.0) }
+  for column in 0..columns {
+    pen.fill_text(column_name(column), F64(column) * 100.0 + 50.0, 25.0)
+  }
+
+  for row in 0..rows {
+    pen.fill_text("{row + 1}", -56.0, (F64(row) + 0.5) * row_height * -100.0)
+  }
+
   pen.restore()
 }
 
 // Outlines the squares that the tool is on.
 pub fn draw_span(pen: Pen, span: Span) {
   pen.begin_path()
-  pen.round_rect(F64(span.left), top_of_row(F64(span.row)), F64(span.right - span.left + 1), row_height, 0.2)
+  pen.round_rect(
+    F64(span.left),
+    top_of_row(F64(span.row)),
+    F64(span.right - span.left + 1),
+    row_height,
+    0.2,
+  )
   pen.fill_style = "rgb(255 243 220 / 0.15)"
   pen.fill()
   set_stroke(pen, "#fff3dc", 0.05)
