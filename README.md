@@ -1,13 +1,14 @@
 # Let the Fire Settle
 
-A campfire puzzle on a canvas. Nudge the logs so that they burn through in the right order, and collapse into a level rest for the kettle. There are eighteen fires, from dusk until dawn.
+A campfire puzzle on a canvas. Nudge the logs so that they burn through in the right order, and collapse into a level rest for the kettle. There are eighteen fires, from dusk until dawn, and you can build your own and share them by a link.
 
-    stet run --watch    # serves it at http://127.0.0.1:8080
-    stet test           # needs Node 22.15 or later, and Chromium
-    stet test --scripts # also listens to the built page, which needs Python 3.10 or later
+    stet run --watch        # serves it at http://127.0.0.1:8080
+    stet test               # needs Node 22.15 or later, and Chromium
+    stet test --scripts     # also tries the built page, which needs Python 3.10 or later
     stet prove
-    slow/hint_waits.py  # times the hints, after `stet build`
-    stet release        # writes the site to site/dist
+    slow/hint_waits.py      # times the hints, after `stet build`
+    slow/lighting_waits.py  # times "Light it" and measures its memory, on Linux
+    stet release            # writes the site to site/dist
 
 It's written in Stet, whose pages are experimental. It has only been tried in Chromium.
 
@@ -20,6 +21,8 @@ Par is the fewest pokes that can win. It earns three stars, up to two pokes more
 Turning the sound off silences it at once, and turning it on again doesn't bring back a sound that was cut short.
 
 ### Hints
+
+The times here are for the night's fires, whose searches have no limit while two stars are left.
 
 - While playing on can still earn two stars or more, a hint offers the first poke of a shortest win. Otherwise it offers one only if it finds a win within 1,000 heaps.
 - When it has no poke to offer, it gives the fewest undos after which a hint would offer one.
@@ -39,13 +42,14 @@ Turning the sound off silences it at once, and turning it on again doesn't bring
 - If the browser won't store a fire's pokes, the page says so, keeps them until a reload, and tries again at that fire's next change.
 - Each fire's best score is kept. A saved one that isn't a whole number, or is below its fire's par, counts as no score, and the next win there replaces it. It never costs another fire its score.
 
-In local storage, the keys are "scores", "muted", "last fire", and one such as "pokes/The Big Kettle" for each half-played fire, which holds a route such as `c1> b3>`.
+In local storage, the keys are "scores", "muted", "last fire", "draft", "draft name", and one such as "pokes/The Big Kettle" for each half-played fire, which holds a route such as `c1> b3>`. Each of your own fires goes by a code in place of its name, which is a mark for each square and then the feet. It's kept under "fire/" and that code, with its name, a shortest win and a checksum.
 
 ## Your own fires
 
 ### Building
 
 - "Build a fire" opens your draft. There's one draft, which is the same in every tab, and lasts through lighting, leaving and reloading. At first it's empty, with the kettle's feet at d and f.
+- Pick a tool, and then drag along a row to lay a log, or tap a square. On a keyboard, the arrows choose a square, L begins a log and ends it, X removes one, W, B and F make wood, blazing and fading, Z undoes, and Escape gives up a log or goes back to play. A reload is an ordinary visit, so it doesn't open the draft.
 - A log is laid along empty squares of one row, and stays separate from any that it meets end to end. A log can be removed, and any section made wood, blazing or fading. After each change the heap drops, but nothing burns.
 - The feet are two to four columns apart. Moving one takes the other along, if it has to.
 - Clearing the hearth leaves the feet and the name. Copying the fire that you were playing takes its first heap and feet, and leaves the name.
@@ -56,20 +60,22 @@ In local storage, the keys are "scores", "muted", "last fire", and one such as "
 
 - "Light it" works out par, adds the fire to "Your fires", and opens it. Or it gives the first of these that's true: there's no ember, there's too little wood off the ground, the kettle can already rest, no run of pokes can win, or it's too tangled.
 - Every search on your own fires gives up once it has met 100,000 different heaps. The first heap counts, and those that are won or lost don't. "Too tangled" says the most pokes for which a win was ruled out.
-- Changing the draft, even its name, or leaving it ends the wait.
+- The page keeps moving meanwhile, unless the browser can't load the worker. Changing the draft, even its name, or leaving it ends the wait.
+- The longest wait on 73 crowded hearths was **9.6 seconds**, and the most memory that a search added was **306 MB**. No frame took over 67 ms. Nearly all of those hearths had a separate log in each filled square, and there may be worse ones. These are from Chromium on a four-core Linux machine, and a phone will be slower.
 - Your fires play as the night's do, but their stars don't count toward the 54, and a win offers the link in place of "Next fire".
-- A hint that gives up before it knows whether two stars are left says "This one's too tangled for a hint." When a hint counts back, it passes over any heap where it would say that.
+- A hint that gives up before it knows whether two stars are left says "This one's too tangled for a hint." When a hint counts back, it passes over any heap where it would say that, and each of those takes about as long as lighting a tangle.
 - Two of your fires are the same when their logs, embers and feet are. Lighting or receiving one that you have opens it, with its old name, score and pokes. A copy of one of the night's fires is separate from it.
 
 ### Sharing and keeping
 
 - "Copy link" gives an address whose fragment holds the fire and its name, with no solution and no par. If it can't be copied, it's shown.
 - Opening a link checks its fire as "Light it" does. Meanwhile the page shows what an ordinary visit would, and picking a fire or building one ends the wait.
-- A link that's cut short, unreadable or refused says why, and adds nothing. If it was pasted into an open tab, that stays on its fire.
+- A link that's cut short, unreadable or refused says why, until the next poke or another fire, and adds nothing. Anything after a # is taken for a link. If it was pasted into an open tab, that stays on its fire.
 - A link is taken out of the address as soon as it's seen, so a reload is an ordinary visit.
 - Deleting a fire asks first, and takes its score and pokes. If you're on it, you go to the night's first unwon fire, or fire 1. Another tab that's on it keeps its heap, says that the fire has gone, and saves nothing for it.
 - Tabs never lose each other's fires. A saved fire that's damaged is left out of the list, and costs no other. Lighting it again brings it back, with its score and pokes.
 - If the browser won't store a fire, the page says so, and keeps it until a reload. It tries again when any fire is lit, received or deleted.
+- There's no limit on how many you keep. The list takes 0.3 seconds to open with 100 of them, and 2 seconds with 1,000.
 
 These must always hold:
 
@@ -104,23 +110,32 @@ The brief leaves some things open, and these are the choices made here.
 - A fire is called lost exactly when rule 6 says, and for the right reason. It has no rest then, and no poke can change that.
 - The heap is always just what the counted pokes make of the level's first heap, and the kettle never moves.
 - The forecast lists just the sections that will catch or crumble, and the place of each piece that will end the poke lower than it began.
-- If the search finds a route, that wins, and none is shorter. If it finds that there's none, no run of pokes can win, however long. That includes listing every poke, and skipping only heaps that are lost or that play like one it has met. Until it has an answer, it tries as many heaps as it's asked to.
-- A hint never says to undo while playing on can earn two stars. After the undos that it asks for, the next hint offers a poke, and after fewer it doesn't. It says "can't be won" only if no run of pokes can win. The poke that it offers is the next on the level's route if you've kept to that, and otherwise the first of a shortest win.
+- If the search finds a route, that wins, and none is shorter. If it finds that there's none, no run of pokes can win, however long. If it gives up, it has met just as many heaps as it was allowed, and there's no win in the pokes that it has ruled out. That includes listing every poke, and skipping only heaps that are lost or that play like one it has met. Until it has an answer, it tries as many heaps as it's asked to.
+- A hint never says to undo while playing on can earn two stars. After the undos that it asks for, the next hint offers a poke, and after fewer it doesn't. It says "can't be won" only if no run of pokes can win. The poke that it offers is the next on the level's route if you've kept to that, and otherwise the first of a shortest win. It says "too tangled" only on your own fires, and only if its search gave up short of the longest win for two stars.
 - Undoing pokes leaves just what the earlier ones make of the first heap.
 - A fire that's resumed has all the pokes that were read for it, if each is accepted and it's then neither won nor lost. Otherwise it has none.
 - Of the whole numbers that were read as scores, just those below their fire's par are dropped.
-- A new player has no scores. Recording a score changes nothing unless the fire was won. Then it keeps the better score for that fire, and no other is added, changed or lost. Stars follow from the score as told above.
+- A new player has no scores. Recording a score changes nothing unless the fire was won. Then it keeps the better score for that fire, and no other is added, changed or lost. Forgetting one fire's score leaves every other. Stars follow from the score as told above, and one that beats par earns none.
+- A log is laid just when its squares are empty, and is fixed to no other. Laying or removing one drops the heap, and burns nothing. Changing a section's stage changes nothing else. A draft has no ash, and its feet are two to four apart.
+- A fire that's lit has its plan's name, heap and feet, and can be won at its par and in no fewer. Each reason for a refusal is true, and the first three are given whenever they apply. That a fire isn't called too tangled before 100,000 heaps is only tested, since the claims take the limit as it's passed in.
+- Two fires share a code only if their logs, embers and feet are the same. That the same fire always has the same code is only tested.
 - Working out a poke always comes to an end.
 
-**Where the proofs stop.** They cover the answers that the rules give, and don't rule out a panic. They don't say that the search ever reaches an answer, or that the page hands the rules the right values and shows what comes back. They share two one-line helpers with the code, `Piece.has` and `Section.fills`. They take a log to be a run of sections in the heap's list, which is how a sketch is read. The compiler checks that only `save_score`, the shelf's `save` and `mark_as_last`, and the sound's switch write to the browser's storage. Turning saved text into pokes and numbers is only tested.
+**Checked on every call,** and proved to be:
+
+- A link opens a fire only if it's just the link that would be written for that fire and name. That every link that's written can be opened is only tested.
+- A saved fire is read only if its route wins. That no shorter one does isn't searched for again, and rests on its checksum. That shows damage, but wouldn't stop someone who rewrote both in their own browser's storage.
+
+**Where the proofs stop.** They cover the answers that the rules give, and don't rule out a panic. They don't say that the search ever reaches an answer, or that the page hands the rules the right values and shows what comes back. They share two one-line helpers with the code, `Piece.has` and `Section.fills`. They take a log to be a run of sections in the heap's list, which is how a sketch is read. The compiler checks that only the eight functions that app.stet names write to the browser's storage, and it's proved that a fire is deleted only after a yes. Turning saved text into pokes and numbers is only tested, and so is keeping each fire's pokes apart.
 
 **Only tested:**
 
-- A second version of the rules, on a plain grid, agrees on random heaps about reading a sketch, which pokes there are, and each square's fuel and piece in every phase of a poke.
+- A second version of the rules, on a plain grid, agrees on random heaps about reading a sketch, which pokes there are, and each square's fuel and piece in every phase of a poke. It also agrees about random building, and about the par of some fires that are lit.
 - Every level can be won at par, and in no fewer. The proved search finds that, and so does a separate one on the grid.
 - A hint comes at every step of aimless play on each fire. After any first poke, the grid confirms that 1,000 heaps are enough to find any win within four pokes.
 - Undo goes back just one poke or one Start over, each win is saved, each half-played fire is kept, and a new visit opens the right one. Random play on the page is compared with a plain stack of heaps for each fire, after every step.
-- Several tabs at once, full storage, and saved pokes and scores that are damaged in many ways.
+- Several tabs at once, full storage, and saved pokes, scores and fires that are damaged in many ways.
+- Names, and links that are cut short or changed at each character. Building by mouse, touch and keys, the draft's Undo, ending a wait, and deleting. test/links.py pastes a link into the built page, with a clipboard that refuses.
 - After every event of a page test, the heap is of the fire that's shown, and so is any that Undo would bring back. "Choose a log first" shows only while none is chosen, and "no room" only for a log that's blocked on one side or both. The released page doesn't check these.
 - A drag, an arrow and the keys each show a poke's forecast and then make that poke, even if a hint comes in between. A drag during a turn pokes the log that's drawn under it.
 - A turn plays back from the old heap to the new, with no jump between its phases.
@@ -137,10 +152,11 @@ It's all in site/src, with each file's tests beside it.
 | The rules | section, fire, piece, gravity, heap, kettle, attempt, scores |
 | The puzzles | sketch, level, levels, search, shape, hint, forecast |
 | Why the search misses nothing | alike, proofs/search |
-| Input and state | hand, commands, game, and shelf for the half-played fires |
+| Your own fires | design, plan, lighting, and link, saved_fire and seal for their texts |
+| Input and state | hand, commands, game, shelf for the half-played fires, workshop for the draft, collection for your fires, and sharing |
 | The picture | stage runs the canvas, director and playback say what each frame shows, and scene/ draws it |
-| The rest of the page | app, panel, message, chooser, help, sheet, stars, soundtrack, synth |
+| The rest of the page | app, panel, builder, message, chooser, help, sheet, stars, soundtrack, synth |
 
 To add a fire, sketch it in levels.stet with a winning route, naming each log by its leftmost square. The tests fail if the route doesn't win, or if there's a shorter one.
 
-The page uses Stet's look, icons, dialog, tooltips and shortcuts. It leaves out toasts, since a hint or a verdict has to stay beside the fire until the next poke, and undo, since a fire's pokes are already its history.
+The page uses Stet's look, icons, dialog, tooltips and shortcuts, and undo for the draft. It leaves out toasts, since a hint, a verdict or a link's refusal has to stay beside the fire until the next poke. Play doesn't use undo, since a fire's pokes are already its history.
