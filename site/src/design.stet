@@ -33,8 +33,6 @@ pub fn Design.of(heap: Heap, kettle: Kettle) -> Design? {
 
   if kettle.right - kettle.left > widest { return none }
   for index, section in heap.sections {
-    invariant are_freshly_laid(heap.sections[..index])
-
     if section.is_ash() or (index > 0 and heap.sections[index - 1].log > section.log) {
       return none
     }

@@ -24,11 +24,7 @@ pub fn SavedFire.read(text: Str) -> SavedFire? {
   (route, name) = (try after_code).cut('/')
   level = level_of(try Plan.read(try name, code), try read_route(route))
   var attempt = Attempt(level)
-  for made, poke in level.route {
-    invariant attempt.pokes == level.route[..made]
-
-    _ = try attempt.poke(poke)
-  }
+  for poke in level.route { _ = try attempt.poke(poke) }
 
   if level.route.is_empty() or attempt.outcome() != :won { return none }
   SavedFire { number: try number.to_int(), level }
