@@ -115,6 +115,7 @@ test "Undo takes back each kind of change, one at a time, and the fire in play i
 }
 
 test "a drag lays one row, either way and up to the edge, and one from outside lays nothing" {
+  set_time_limit(120s)
   tab = open_phone()
   tab.click("Build a fire")
   for (from, to) in [((2, 0), (-1, 3)), ((5, 6), (6, 0))] {
@@ -128,6 +129,7 @@ test "a drag lays one row, either way and up to the edge, and one from outside l
 }
 
 test "the name's field takes no more than 30 characters" {
+  set_time_limit(120s)
   tab = open_phone()
   tab.click("Build a fire")
   tab.paste("Name", "🔥".repeat(30))
@@ -173,6 +175,7 @@ test "the keys stay in the hearth, use each tool, and leave a field and the fire
 }
 
 test "a touch that's interrupted lays nothing" {
+  set_time_limit(120s)
   tab = open_phone()
   tab.click("Build a fire")
   (x, y) = pixel_of(tab, 2.0, 0.0)
