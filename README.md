@@ -66,6 +66,16 @@ In local storage, the keys are "scores", "muted", "last fire", "draft", "draft n
 - A hint that gives up before it knows whether two stars are left says "This one's too tangled for a hint." When a hint counts back, it passes over any heap where it would say that, and each of those takes about as long as lighting a tangle.
 - Two of your fires are the same when their logs, embers and feet are. Lighting or receiving one that you have opens it, with its old name, score and pokes. A copy of one of the night's fires is separate from it.
 
+### Replacing
+
+- While the fire that you were playing is one of yours, the builder has a button such as "Replace “Supper”". It checks the draft as "Light it" does, with the same wait and refusals. Then the draft takes that fire's place in the list, and opens. The draft stays as it was.
+- The fire takes the draft's name, or keeps its own if the draft's is blank.
+- If the logs, embers and feet are unchanged, it's only renamed. Nothing is asked, and its score and pokes stay. Another tab that's on it shows the new name, and plays on.
+- Otherwise it asks first, once the draft has passed the check. The old version goes, with its score and pokes, and another tab that's on it behaves as after a deletion. The new one starts with none, even if a damaged copy of it had left some.
+- It says why, and changes nothing, if the browser won't store it, if the old fire has gone meanwhile, or if the draft is the same as another of your fires. That one has a place, a score and pokes of its own, which replacing mustn't touch.
+- Whatever ends the wait also takes the question away. Pressing "Light it" or "Replace" ends the other's wait, and Enter in the name's field still means "Light it".
+- Each small picture in the list shows the kettle's feet, which embers are fading, and a break between logs that lie end to end.
+
 ### Sharing and keeping
 
 - "Copy link" gives an address whose fragment holds the fire and its name, with no solution and no par. If it can't be copied, it's shown.
@@ -74,14 +84,16 @@ In local storage, the keys are "scores", "muted", "last fire", "draft", "draft n
 - A link is taken out of the address as soon as it's seen, so a reload is an ordinary visit.
 - Deleting a fire asks first, and takes its score and pokes. If you're on it, you go to the night's first unwon fire, or fire 1. Another tab that's on it keeps its heap, says that the fire has gone, and saves nothing for it.
 - Tabs never lose each other's fires. A saved fire that's damaged is left out of the list, and costs no other. Lighting it again brings it back, with its score and pokes.
-- If the browser won't store a fire, the page says so, and keeps it until a reload. It tries again when any fire is lit, received or deleted.
+- If the browser won't store a fire, the page says so, and keeps it until a reload. It tries again when any fire is lit, received, replaced or deleted.
 - There's no limit on how many you keep. The list takes 0.3 seconds to open with 100 of them, and 2 seconds with 1,000.
 
 These must always hold:
 
 - Every fire that you can play can be won at its par, and in no fewer, whatever a link says.
 - A link opens exactly the fire that was shared.
-- Building, opening or deleting one fire never changes another's score or pokes.
+- Building, opening, replacing or deleting one fire never changes another's score or pokes.
+- Replacing never makes your list longer.
+- A replacement that's refused, declined or interrupted leaves the old fire just as it was.
 
 ## The rules
 
