@@ -26,7 +26,6 @@ h3 { margin: 1.25rem 0 0.6rem; font: 500 1.3rem/1.2 var(--font-heading) }
 
 .tile:hover { background: var(--rule) }
 .tile[aria-current="true"] { border-color: var(--gold) }
-.tile > svg { width: 80% }
 .name { font-size: 0.8rem; line-height: 1.25; overflow-wrap: anywhere }
 .pokes { color: var(--gold); font-size: 0.75rem; line-height: 1 }
 

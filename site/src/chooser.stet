@@ -4,16 +4,14 @@ import storage
 import widgets/dialog
 import ./collection
 import ./game
-import ./heap { Heap }
 import ./level { Level }
 import ./levels { levels }
-import ./piece { pieces }
 import ./scores { most_stars }
-import ./section { columns, rows }
 import ./sharing
 import ./sheet { Sheet }
 import ./shelf
 import ./stars { Stars }
+import ./thumbnail { Thumbnail }
 import ./workshop
 
 pub view Chooser(on.close) {
@@ -86,37 +84,11 @@ view Tile(level: Level, label: Str, kept: Map<Text, Int>, on.open) {
       on.open()
     }
   >
-    <Thumbnail heap={level.start}/>
+    <Thumbnail heap={level.start} kettle={level.kettle}/>
     <span class="name">{label}</span>
     if pokes is some(count) and count > 0 {
       <span class="pokes">{count.with_noun("poke", "pokes")}</span>
     }
     <Stars count={game.scores.stars(level)}/>
   </button>
-}
-
-view Thumbnail(heap: Heap) {
-  <svg viewBox="0 0 {columns} {rows}" aria-hidden="true">
-    for piece in pieces(heap.sections) key piece.first {
-      first = heap.sections[piece.first]
-      <rect
-        x={first.column}
-        y={rows - 1 - first.row}
-        width={piece.length()}
-        height="0.85"
-        rx="0.3"
-        fill="#87633f"
-      />
-    }
-    for index, ember in heap.sections.filter(section => section.is_ember()) key index {
-      <rect
-        x={ember.column}
-        y={rows - 1 - ember.row}
-        width="1"
-        height="0.85"
-        rx="0.15"
-        fill="#ff7a24"
-      />
-    }
-  </svg>
 }
