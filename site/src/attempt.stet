@@ -66,6 +66,12 @@ pub fn Attempt.undone(self, count: Int) -> Attempt {
   Attempt { level: @level, heap, pokes }
 }
 
+pub fn Attempt.renamed(self, name: Str) -> Attempt {
+  claim result.level == Level { ..@level, name } and result.pokes == @pokes
+
+  Attempt { ..self, level: Level { ..@level, name } }
+}
+
 pub fn Attempt.is_half_played(self) -> Bool { not @pokes.is_empty() and @outcome() == :undecided }
 
 // Makes the saved pokes again. The fire starts afresh if one is refused, or if they end it.

@@ -323,3 +323,19 @@ test "a damaged fire that's lit again has its pokes" {
   light_as(tab, "Lunch")
   expect showing(tab) == "Your fire Lunch, 1 of 2"
 }
+
+test "a tab that's on a fire that another renames shows the new name, and plays on as it was" {
+  set_time_limit(120s)
+  tab = open_phone()
+  build_and_light(tab, "Supper", supper)
+  play(tab, "c2<")
+  tab.visit("/#soot")
+  hint = ask(tab)
+  give(tab, 1, lit("Tea", built(supper)))
+  expect showing(tab) == "Your fire Tea, 1 of 2" and message(tab) == hint
+  expect tab.is_visible("This link can't be read. It may have been cut short.")
+  tab.click("Start over")
+  give(tab, 1, lit("Lunch", built(supper)))
+  tab.click("Undo")
+  expect showing(tab) == "Your fire Lunch, 1 of 2"
+}

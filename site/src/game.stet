@@ -33,8 +33,9 @@ pub live next_level = match @level_index {
   none => none
 }
 
-// Another tab has deleted this fire. It can be played on, but nothing is saved for it.
-pub live is_gone = @level.is_mine() and collection.find(@level.code) is none
+// Another tab has deleted or replaced this fire. It can be played on, but nothing is saved for it.
+pub live is_gone = @level.is_mine() and @listed_name is none
+live listed_name = collection.find(@level.code)?.name
 
 pub var attempt = shelf.load(@level)
 pub live heap = @attempt.heap
@@ -70,6 +71,16 @@ task forget_refusal {
 
 // What Start over has just cleared, which Undo can bring back.
 var cleared: Attempt? = none
+
+// A fire that's renamed, in this tab or another, plays on just as it was.
+task follow_renaming {
+  restart on @listed_name
+
+  name = @listed_name else return
+  @level.name = name
+  @attempt = @attempt.renamed(name)
+  @cleared = @cleared.map(before => before.renamed(name))
+}
 
 pub live has_pokes = not @attempt.pokes.is_empty()
 pub live can_undo = @has_pokes or @cleared is not none

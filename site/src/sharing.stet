@@ -33,7 +33,7 @@ task forget_copying {
 }
 
 task forget_trouble {
-  restart on game.attempt
+  restart on game.level.id(), game.attempt.pokes
 
   @trouble = none
 }
