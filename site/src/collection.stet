@@ -16,7 +16,7 @@ live other_tabs = storage.watch(prefix, on.outside_change: read_again())
 var unsaved = List<SavedFire>()
 pub live has_failed = not @unsaved.is_empty()
 
-live all = (@stored + @unsaved).sorted_by(fire => fire.number)
+live all = (@stored + @unsaved).sorted_by(fire => fire.place())
 pub live fires = @all.map(fire => fire.level)
 
 fn key_of(level: Level) -> Text { prefix + level.id() }

@@ -6,11 +6,15 @@ import ./plan { Plan }
 import ./seal { sealed, unsealed }
 import ./search { wins }
 
-// Fires are listed by their numbers.
-pub data SavedFire { number: Int, level: Level }
+// Fires are listed by their numbers. Two tabs may give out the same one, and then codes decide. A
+// fire that has replaced one of those is still `listed_as` the code that it replaced.
+pub data SavedFire { number: Int, level: Level, listed_as: Text? = none }
+
+pub fn SavedFire.place(self) -> (Int, Text) { (@number, @listed_as else @level.id()) }
 
 pub fn SavedFire.text(self) -> Text {
-  sealed("{@number}/{@level.id()}/{write_route(@level.route)}/{@level.name}")
+  place = if @listed_as is some(code) { "{@number} {code}" } else { "{@number}" }
+  sealed("{place}/{@level.id()}/{write_route(@level.route)}/{@level.name}")
 }
 
 // Searching again for par could take seconds for each fire. So the route is only played through,
@@ -19,13 +23,14 @@ pub fn SavedFire.read(text: Str) -> SavedFire? {
   claim if result is some(fire) { wins(fire.level.start, fire.level.kettle, fire.level.route) }
 
   inside = try unsealed(text)
-  (number, after_number) = inside.cut('/')
-  (code, after_code) = (try after_number).cut('/')
+  (place, after_place) = inside.cut('/')
+  (number, listed_as) = place.cut(' ')
+  (code, after_code) = (try after_place).cut('/')
   (route, name) = (try after_code).cut('/')
   level = level_of(try Plan.read(try name, code), try read_route(route))
   var attempt = Attempt(level)
   for poke in level.route { _ = try attempt.poke(poke) }
 
   if level.route.is_empty() or attempt.outcome() != :won { return none }
-  SavedFire { number: try number.to_int(), level }
+  SavedFire { number: try number.to_int(), level, listed_as: listed_as.map(it => Text(it)) }
 }

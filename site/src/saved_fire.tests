@@ -5,7 +5,9 @@ import ./lighting { lit }
 fn saved_supper(name: Str) -> SavedFire { SavedFire { number: 7, level: lit(name, built(supper)) } }
 
 test "a fire reads back as it was saved, whatever its name" (name: Text) {
-  fire = saved_supper("a/b" + name)
+  var fire = saved_supper("a/b" + name)
+  expect SavedFire.read(fire.text()) == fire
+  fire.listed_as = fire.level.code
   expect SavedFire.read(fire.text()) == fire
 }
 
@@ -28,4 +30,9 @@ test "a route that doesn't win is refused, even under a good seal" {
   var fire = saved_supper("")
   fire.level.route = parse_route(each("", "b3>", "a1> b3> e3>", "b3> e3> c2<"))
   expect SavedFire.read(fire.text()) is none
+}
+
+test "a fire that was saved before there was replacing still reads, and is written the same" {
+  text = "7/....bwW....wwwwW...wW.wwwW...................35/b3> e3>/Supper9d4852d1"
+  expect SavedFire.read(text) == saved_supper("Supper") and saved_supper("Supper").text() == text
 }

@@ -1,0 +1,57 @@
+// What takes a fire's place in the list when a draft replaces it.
+import ./level { Level }
+import ./saved_fire { SavedFire }
+
+// A twin is another of the player's fires that's the same as the draft.
+pub type Obstacle = gone | twin(name: Text) | not_stored
+
+// `draft` has been lit. With no `name`, the fire keeps whatever name it has by then.
+pub data Replacement { former: Level, draft: Level, name: Text? }
+
+pub fn Replacement.is_renaming(self) -> Bool {
+  claim result == (@draft.code == @former.code)
+
+  @draft.code == @former.code
+}
+
+pub fn Replacement.successor(self, fires: [SavedFire]) -> SavedFire {
+  spec is_listed = any fire in fires { fire.level.code == @former.code }
+  spec has_twin = any fire in fires {
+    fire.level.code == @draft.code and fire.level.code != @former.code
+  }
+
+  claim succeeds == (is_listed and not has_twin)
+
+  // It's the draft, and it stands just where the old fire stood among the others.
+  claim if succeeds {
+    any listed in fires {
+      listed.level.code == @former.code
+        and result.level == Level { ..@draft, name: @name else listed.level.name }
+        and every other in fires {
+          other.level.code == @former.code
+            or ((result.place() < other.place()) == (listed.place() < other.place())
+              and (other.place() < result.place()) == (other.place() < listed.place()))
+        }
+    }
+  }
+
+  // Storing it can't write over any other fire.
+  claim if succeeds {
+    every other in fires {
+      other.level.code == @former.code or other.level.code != result.level.code
+    }
+  }
+
+  listed = fires.first_where(fire => fire.level.code == @former.code) else fail Obstacle.gone
+  if not @is_renaming()
+      and fires.first_where(fire => fire.level.code == @draft.code) is some(twin) {
+    fail Obstacle.twin(twin.level.name)
+  }
+
+  is_tied = fires.any(fire => fire.number == listed.number and fire.level.code != @former.code)
+  SavedFire {
+    number: listed.number,
+    level: Level { ..@draft, name: @name else listed.level.name },
+    listed_as: if is_tied { listed.place().1 } else { none },
+  }
+}
