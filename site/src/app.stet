@@ -18,6 +18,7 @@ import ./workshop
 claim never uses Storage.set except [
   collection.store_unsaved,
   game.delete_fire,
+  game.replace_fire,
   game.save_score,
   shelf.save,
   shelf.mark_as_last,
@@ -28,6 +29,11 @@ claim never uses Storage.set except [
 
 // A fire is deleted only once the player has said yes.
 claim before game.delete_fire(_) { dialog.confirm returned true }
+
+// So is one that's replaced, unless that only renames it.
+claim before game.replace_fire(replacement) {
+  replacement.is_renaming() or dialog.confirm returned true
+}
 
 type Overlay = chooser | help
 

@@ -19,12 +19,13 @@ h2 { font: 500 1.6rem/1.2 var(--font-heading) }
 .notice { color: var(--gold) }
 
 .changes { display: grid; flex: none; grid-template-columns: auto auto; gap: 0.5rem }
-.copy { grid-column: 1 / -1; height: auto; padding-block: 0.4rem; white-space: normal; overflow-wrap: anywhere }
+.copy, .replace { grid-column: 1 / -1; height: auto; padding-block: 0.4rem; white-space: normal; overflow-wrap: anywhere }
 .feet { display: grid; grid-template-columns: 1fr 1fr; gap: 0.5rem }
 
 form { display: grid; flex: none; grid-template-columns: 1fr auto; align-items: end; gap: 0.5rem }
 form input { min-height: 2.75rem }
 form button { align-self: end; margin: 0 }
+.replace { justify-self: stretch }
 .verdict { grid-column: 1 / -1; min-height: 3em; color: var(--gold); font-size: 1rem; line-height: 1.5 }
 .refused { color: #ff9d84 }
 

@@ -4,6 +4,7 @@ import ./design { narrowest }
 import ./game
 import ./lighting { refusal_text }
 import ./plan { default_name }
+import ./replacement { Obstacle }
 import ./section { columns }
 import ./wording { column_name, square_name }
 import ./workshop { Notice, Tool }
@@ -95,10 +96,12 @@ view Feet() {
 view Lighting() {
   <form on.submit={workshop.light_it()}>
     <p class="verdict" role="status">
-      if workshop.light_it.running {
+      if workshop.is_checking {
         "Working out par…"
       } else if workshop.refusal is some(why) {
         <span class="refused">"This fire won't light. {refusal_text(why)}"</span>
+      } else if workshop.obstacle is some(why) {
+        <span class="refused">"Nothing was replaced. {obstacle_text(why)}"</span>
       }
     </p>
     <label>
@@ -111,7 +114,20 @@ view Lighting() {
       />
     </label>
     <button class="primary"><Icon name={icons.flame}/>"Light it"</button>
+    if game.level.is_mine() and not game.is_gone {
+      <button type="button" class="replace" on.click={workshop.replace_it()}>
+        <Icon name={icons.replace}/>"Replace “{game.level.name}”"
+      </button>
+    }
   </form>
+}
+
+fn obstacle_text(obstacle: Obstacle) -> Text {
+  match obstacle {
+    :gone => "That fire is no longer among yours."
+    :twin(name) => "You already have this fire, as “{name}”."
+    :not_stored => "It couldn't be saved, since storage is full or turned off."
+  }
 }
 
 fn notice_text(notice: Notice) -> Text {

@@ -5,6 +5,7 @@ import worker
 import ./level { Level }
 import ./lighting { Lighting, light }
 import ./plan { Plan }
+import ./replacement { Obstacle, Replacement }
 import ./saved_fire { SavedFire }
 
 const prefix = "fire/"
@@ -53,6 +54,26 @@ pub fn add(level: Level) -> Level {
 
   store_unsaved()
   known else level
+}
+
+// Fails if the list as it now stands, in any tab, rules the replacement out.
+pub fn successor(replacement: Replacement) -> SavedFire {
+  read_again()
+  replacement.successor(@all)
+}
+
+// The new version is stored before the old one goes, and never just kept for this visit.
+pub fn replace(replacement: Replacement) -> Level {
+  fire = successor(replacement)
+  if not Storage.set(:local, key_of(fire.level), fire.text()) { fail Obstacle.not_stored }
+  if not replacement.is_renaming() and not Storage.set(:local, key_of(replacement.former), none) {
+    _ = Storage.set(:local, key_of(fire.level), none)
+    fail Obstacle.not_stored
+  }
+
+  @unsaved.retain(other => other.level.code != replacement.former.code)
+  store_unsaved()
+  fire.level
 }
 
 pub fn store_unsaved() {

@@ -43,7 +43,7 @@ pub fn listed(tab: BrowserTab) -> List<Text> {
 
 pub const no_stars = "You have 0 of 54 stars"
 
-fn verdict(tab: BrowserTab) -> Text { tab.texts(css(".verdict")).join("") }
+pub fn verdict(tab: BrowserTab) -> Text { tab.texts(css(".verdict")).join("") }
 
 test "a fire that's lit is played for stars of its own, and is known again however it's laid" {
   set_time_limit(300s)

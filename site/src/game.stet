@@ -9,6 +9,7 @@ import ./hint { Hint, hint_for, hint_on_route }
 import ./level { Level }
 import ./levels { levels }
 import ./playback { Playback }
+import ./replacement { Replacement }
 import ./scores { Scores }
 import ./shelf
 
@@ -147,10 +148,24 @@ fn save_pokes() {
 pub fn delete_fire(fire: Level) {
   require fire.is_mine()
 
-  if @scores.best.has(fire.id()) { @saved_scores.change(it => it.forget(fire)) }
-  shelf.forget(fire)
+  forget_progress(fire)
   collection.remove(fire)
   if fire.id() == @level.id() { open_level(copy @first_unwon) }
+}
+
+pub fn replace_fire(replacement: Replacement) {
+  fire = collection.replace(replacement)
+  if not replacement.is_renaming() {
+    forget_progress(replacement.former)
+    forget_progress(fire)  // A damaged copy of it may have left some.
+  }
+
+  open_level(fire)
+}
+
+fn forget_progress(fire: Level) {
+  if @scores.best.has(fire.id()) { @saved_scores.change(it => it.forget(fire)) }
+  shelf.forget(fire)
 }
 
 // Adds a fire to the player's own, unless it's there already, and opens it.

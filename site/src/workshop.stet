@@ -2,6 +2,7 @@
 import storage
 import unicode
 import extra/undo
+import widgets/dialog
 import ./collection
 import ./design { Design, Span }
 import ./game
@@ -9,6 +10,7 @@ import ./hand { Spot }
 import ./lighting { Refusal }
 import ./plan { Plan, code_of, longest_name, read_code, tidy_name }
 import ./playback { Playback }
+import ./replacement { Obstacle, Replacement }
 import ./section { Column, Row, Section, Stage, columns, is_filled, rows }
 
 pub type Tool = log | remove | wood | blazing | fading
@@ -27,6 +29,8 @@ pub live can_undo = @history.can_undo()
 pub var playback = Playback.idle()
 pub var notice: Notice? = none
 pub var refusal: Refusal? = none
+pub var obstacle: Obstacle? = none
+pub live is_checking = light_it.running or replace_it.running
 
 // The square that the tool is on, and the column where it was put down, if it has been.
 pub var tool = Tool.log
@@ -66,19 +70,61 @@ fn drop_everything() {
 
 fn end_lighting() {
   light_it.stop()
+  replace_it.stop()
+  ask_to_replace.stop()
+  forget_verdict()
+}
+
+fn forget_verdict() {
   @refusal = none
+  @obstacle = none
 }
 
 pub action light_it() {
   skip if running
 
-  @refusal = none
+  replace_it.stop()
+  forget_verdict()
   match await collection.check(Plan(@name, @design)) {
     :refused(why) => @refusal = why
     :lit(level) => {
       game.open_lit(level)
       close()
     }
+  }
+}
+
+pub action replace_it() {
+  skip if running
+
+  light_it.stop()
+  forget_verdict()
+  former = copy game.level
+  plan = Plan(@name, @design)
+  new_name = if unicode.trim(@name).is_empty() { none } else { some(plan.name) }
+  match await collection.check(plan) {
+    :refused(why) => @refusal = why
+    :lit(draft) => ask_to_replace(Replacement { former, draft, name: new_name })
+  }
+}
+
+action ask_to_replace(replacement: Replacement) {
+  restart if running
+
+  {
+    if not replacement.is_renaming() {
+      _ = collection.successor(replacement)  // There's no use in asking if it can't be done.
+      question = "Replace “{replacement.former.name}”?"
+      detail = "The old version will go, with its score and its pokes."
+      is_sure =
+        await dialog.confirm(question, detail: detail, accept: "Replace", is_destructive: true)
+      if not is_sure { return }
+    }
+
+    game.replace_fire(replacement)
+    close()
+  } catch why {
+    @obstacle = why
   }
 }
 
