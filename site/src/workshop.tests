@@ -1,10 +1,11 @@
 // Replacing one of your fires with the draft.
 import test_tabs { BrowserTab, css, wait }
 import ./builder { build, press_keys, shows }
-import ./collection { give, light_as, listed, no_stars, showing, verdict }
+import ./collection { build_and_light, give, light_as, listed, no_stars, showing, verdict }
 import ./design { built, second_supper, supper }
 import ./lighting { lit }
 import ./player { choose_fire, open_phone, play }
+import ./saved_fire { SavedFire }
 
 with test_tabs
 
@@ -46,6 +47,12 @@ fn replace_as(tab: BrowserTab, name: Str) {
   press_replace(tab)
 }
 
+// A reload holds the page where it was, down by the name, until someone scrolls by hand.
+fn reload(tab: BrowserTab) {
+  tab.reload()
+  tab.scroll_by(css("canvas"), 0.0, -600.0)
+}
+
 fn is_asking(tab: BrowserTab) -> Bool { tab.count(css("dialog.confirm")) > 0 }
 
 test "a new version takes the old one's place and name, with no score, and leaves the next alone" {
@@ -66,8 +73,7 @@ test "a new version takes the old one's place and name, with no score, and leave
   tab.click("Build a fire")
   expect shows(tab, built(second_supper)) and tab.value("Name") == " \u{3000}"
   expect tab.is_enabled("Undo")
-  tab.reload()
-  tab.scroll_by(css("canvas"), 0.0, -600.0)
+  reload(tab)
   expect listed(tab) == both
   pick_mine(tab, 1)
   play(tab, "c2< b3> e3>")
@@ -187,4 +193,155 @@ test "only your own fire can be replaced, and that by the keys alone or by touch
   expect showing(tab) == "Your fire Supper, 0 of 3"
   press_keys(tab, "h left")
   expect showing(tab) == "Your fire Supper, 1 of 3"
+}
+
+test "a draft that's the same as another of your fires replaces nothing, and costs that nothing" {
+  set_time_limit(300s)
+  tab = open_supper()
+  twin = lit("Tea", built(second_supper))
+  split(tab)
+  comes_late = each(false, true)
+  if comes_late { press_replace(tab) }
+  tab.store(:local, "pokes/{twin.id()}", "c2<")
+  give(tab, 2, twin)
+  if comes_late { tab.click("Replace") } else { press_replace(tab) }
+  expect verdict(tab) == "Nothing was replaced. You already have this fire, as “Tea”."
+  expect not is_asking(tab) and listed(tab) == [untouched, "Tea 1 poke, 0 of 3 stars", no_stars]
+  tab.type("Name", "x")
+  expect verdict(tab) == ""
+}
+
+test "of two tabs that replace a fire at once, the second is told that it has gone" {
+  set_time_limit(300s)
+  tabs = [open_supper(), open_phone()]
+  split(tabs[0])
+  tabs[1].click("Build a fire")
+  for tab in tabs { press_replace(tab) }
+  for tab in tabs { tab.click("Replace") }
+  expect verdict(tabs[1]) == "Nothing was replaced. That fire is no longer among yours."
+  for tab in tabs { expect listed(tab) == ["Supper, 0 of 3 stars", no_stars] }
+}
+
+test "a yes goes by what's stored by then, even if this tab hasn't heard of it" {
+  set_time_limit(300s)
+  tab = open_supper()
+  split(tab)
+  press_replace(tab)
+  tea = SavedFire { number: 1, level: lit("Tea", built(supper)) }
+  is_deleted = each(false, true)
+  text = if is_deleted { none } else { some(tea.text()) }
+  tab.store(:local, "fire/{tea.level.id()}", text, is_heard: false)
+  tab.click("Replace")
+  expect listed(tab) == if is_deleted { [no_stars] } else { ["Tea, 0 of 3 stars", no_stars] }
+}
+
+test "whatever ends the wait or takes the question away leaves the fire as it was" {
+  set_time_limit(300s)
+  tab = open_supper()
+  split(tab)
+  for way in 0..7 {
+    tab.click("Build a fire")
+    tab.click("Replace “Supper”")
+    expect verdict(tab) == "Working out par…"
+    if way >= 3 {
+      wait(100ms)
+      expect is_asking(tab)
+    }
+
+    match way {
+      0 => tab.type("Name", "x")
+      1 => tab.click("Back to play")
+      2 => pick_mine(tab, 1)
+      3 => tab.store(:local, "draft name", `"y"`)
+      4 => tab.store(:local, "draft", "\"{code_of(built("{supper} e1+"))}\"")
+      5 => tab.visit("/#soot")
+      else => reload(tab)
+    }
+
+    wait(200ms)
+    expect not is_asking(tab) and verdict(tab) == ""
+    expect tab.stored_keys(:local).count(key => key.starts_with("fire/")) == 1
+  }
+
+  expect showing(tab) == "Your fire Supper, 1 of 2" and listed(tab) == [untouched, no_stars]
+}
+
+test "of Light it and Replace, the later press is the one that counts, and Enter lights" {
+  set_time_limit(300s)
+  tab = open_supper()
+  split(tab)
+  tab.click("Light it")
+  press_replace(tab)
+  tab.click("Cancel")
+  expect listed(tab) == [untouched, no_stars]
+  tab.click("Replace “Supper”")
+  tab.press_in("Name", "enter")
+  wait(100ms)
+  expect not is_asking(tab) and listed(tab) == [untouched, "My fire, 0 of 3 stars", no_stars]
+}
+
+test "a fire that's deleted from the list during the wait doesn't come back" {
+  set_time_limit(300s)
+  tab = open_supper()
+  split(tab)
+  tab.click("Replace “Supper”")
+  tab.click("Choose a fire")
+  tab.click("Delete Supper")
+  wait(100ms)
+  tab.click("Delete")
+
+  // The dialog drops the question that was waiting its turn, and says so.
+  expect not is_asking(tab) and tab.has_text(css("body"), "before you could answer")
+  tab.click("Close")
+  expect listed(tab) == [no_stars]
+}
+
+test "a new version starts with none of what a damaged copy of it left" {
+  set_time_limit(300s)
+  tab = open_supper()
+  code = code_of(built(second_supper))
+  for (key, text) in [
+    ("fire/{code}", "soot"),
+    ("pokes/{code}", "c2<"),
+    ("scores", `{"best":{"First Poke":1,"` + code + `":3}}`),
+  ] {
+    tab.store(:local, key, text)
+  }
+
+  split(tab)
+  press_replace(tab)
+  tab.click("Replace")
+  expect listed(tab) == ["Supper, 0 of 3 stars", "You have 3 of 54 stars"]
+}
+
+test "a fire that was never stored is replaced once there's room" {
+  set_time_limit(300s)
+  tab = open_phone()
+  tab.set_storage_full(true)
+  build_and_light(tab, "Supper", supper)
+  play(tab, "c2<")
+  tab.set_storage_full(false)
+  is_new_version = each(true, false)
+  if is_new_version { split(tab) } else { copy_to_draft(tab) }
+  replace_as(tab, "Tea")
+  if is_new_version { tab.click("Replace") }
+  tile = if is_new_version { "Tea" } else { "Tea 1 poke" }
+  expect listed(tab) == ["{tile}, 0 of 3 stars", no_stars]
+  tab.reload()
+  expect listed(tab) == ["Tea, 0 of 3 stars", no_stars]
+}
+
+test "a fire that shares its number with the next keeps its place in the list" {
+  set_time_limit(300s)
+  tab = open_phone()
+  give(tab, 1, lit("Supper", built(supper)))
+  give(tab, 1, lit("Tea", built(second_supper)))
+  both: List<Text> = ["Tea, 0 of 3 stars", "Supper, 0 of 3 stars", no_stars]
+  expect listed(tab) == both
+  pick_mine(tab, 1)
+  copy_to_draft(tab)
+  build(tab, "e1+")
+  press_replace(tab)
+  tab.click("Replace")
+  expect listed(tab) == both
 }
