@@ -134,6 +134,7 @@ test "the page and its dialogs fit a phone" {
   for (button, words) in [
     ("How to play", "never burns again"),
     ("How to play", "The hammer opens your draft"),
+    ("How to play", "takes that fire's place in the list"),
     ("Choose a fire", "18. First Light"),
   ] {
     tab.click(button)

@@ -84,4 +84,13 @@ view Building() {
       "Its stars don't count toward the night's. “Copy link” gives an address that holds the whole fire, but not how to win it."
     </p>
   </section>
+  <section>
+    <h3>"Replacing one of your fires"</h3>
+    <p>
+      "Pick the fire, open your draft, and press “Replace”. The draft is checked as it is for lighting, and then takes that fire's place in the list. It keeps the old name if the draft has none."
+    </p>
+    <p>
+      "If only the name has changed, the score and pokes stay. Otherwise you're asked first, since they go with the old version."
+    </p>
+  </section>
 }

@@ -104,7 +104,7 @@ test "the longest name fits a phone, in the panel, the list, the question and th
   tab = open_phone(address: link_to(name, supper))
   expect tab.is_visible(name) and not tab.overflows_horizontally(css("html"))
   tab.click("Build a fire")
-  expect not tab.overflows_horizontally(css("html"))
+  expect tab.is_visible("Replace “{name}”") and not tab.overflows_horizontally(css("html"))
   tab.click("Choose a fire")
   tab.click("Delete {name}")
   expect tab.count(css("dialog")) == 2 and not tab.overflows_horizontally(css("dialog"))
