@@ -32,7 +32,14 @@ claim before game.delete_fire(_) { dialog.confirm returned true }
 
 // So is one that's replaced, unless that only renames it.
 claim before game.replace_fire(replacement) {
-  replacement.is_renaming() or dialog.confirm returned true
+  replacement.draft.code == replacement.former.code or dialog.confirm returned true
+}
+
+// A renaming costs no score or pokes, and nor does a replacement that can't be done.
+claim never uses game.forget_progress except [game.delete_fire, game.forget_both_versions]
+
+claim before game.forget_both_versions(replacement) {
+  replacement.draft.code != replacement.former.code and collection.replace returned _
 }
 
 type Overlay = chooser | help

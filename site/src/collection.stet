@@ -64,6 +64,18 @@ pub fn successor(replacement: Replacement) -> SavedFire {
 
 // The new version is stored before the old one goes, and never just kept for this visit.
 pub fn replace(replacement: Replacement) -> Level {
+  // Nothing is removed until a fire has been stored.
+  claim before Storage.set(_, _, text) {
+    text is not none or any Storage.set(_, _, kept) returned true { kept is not none }
+  }
+
+  // A new version counts only if the old one has gone.
+  claim if succeeds and not replacement.is_renaming() {
+    any Storage.set(_, key, text) returned true {
+      key == key_of(replacement.former) and text is none
+    }
+  }
+
   fire = successor(replacement)
   if not Storage.set(:local, key_of(fire.level), fire.text()) { fail Obstacle.not_stored }
   if not replacement.is_renaming() and not Storage.set(:local, key_of(replacement.former), none) {

@@ -155,12 +155,14 @@ pub fn delete_fire(fire: Level) {
 
 pub fn replace_fire(replacement: Replacement) {
   fire = collection.replace(replacement)
-  if not replacement.is_renaming() {
-    forget_progress(replacement.former)
-    forget_progress(fire)  // A damaged copy of it may have left some.
-  }
-
+  if not replacement.is_renaming() { forget_both_versions(replacement) }
   open_level(fire)
+}
+
+// A damaged copy of the new version may have left a score or pokes.
+fn forget_both_versions(replacement: Replacement) {
+  forget_progress(replacement.former)
+  forget_progress(replacement.draft)
 }
 
 fn forget_progress(fire: Level) {

@@ -8,11 +8,7 @@ pub type Obstacle = gone | twin(name: Text) | not_stored
 // `draft` has been lit. With no `name`, the fire keeps whatever name it has by then.
 pub data Replacement { former: Level, draft: Level, name: Text? }
 
-pub fn Replacement.is_renaming(self) -> Bool {
-  claim result == (@draft.code == @former.code)
-
-  @draft.code == @former.code
-}
+pub fn Replacement.is_renaming(self) -> Bool { @draft.code == @former.code }
 
 pub fn Replacement.successor(self, fires: [SavedFire]) -> SavedFire {
   spec is_listed = any fire in fires { fire.level.code == @former.code }
