@@ -42,7 +42,7 @@ The times here are for the night's fires, whose searches have no limit while two
 - If the browser won't store a fire's pokes, the page says so, keeps them until a reload, and tries again at that fire's next change.
 - Each fire's best score is kept. A saved one that isn't a whole number, or is below its fire's par, counts as no score, and the next win there replaces it. It never costs another fire its score.
 
-In local storage, the keys are "scores", "muted", "last fire", "draft", "draft name", and one such as "pokes/The Big Kettle" for each half-played fire, which holds a route such as `c1> b3>`. Each of your own fires goes by a code in place of its name, which is a mark for each square and then the feet. It's kept under "fire/" and that code, with its name, a shortest win and a checksum.
+In local storage, the keys are "scores", "muted", "last fire", "draft", "draft name", and one such as "pokes/The Big Kettle" for each half-played fire, which holds a route such as `c1> b3>`. Each of your own fires goes by a code in place of its name, which is a mark for each square and then the feet. It's kept under "fire/" and that code, with its place in the list, its name, a shortest win and a checksum.
 
 ## Your own fires
 
@@ -74,7 +74,8 @@ In local storage, the keys are "scores", "muted", "last fire", "draft", "draft n
 - Otherwise it asks first, once the draft has passed the check. The old version goes, with its score and pokes, and another tab that's on it behaves as after a deletion. The new one starts with none, even if a damaged copy of it had left some.
 - It says why, and changes nothing, if the browser won't store it, if the old fire has gone meanwhile, or if the draft is the same as another of your fires. That one has a place, a score and pokes of its own, which replacing mustn't touch.
 - Whatever ends the wait also takes the question away. Pressing "Light it" or "Replace" ends the other's wait, and Enter in the name's field still means "Light it".
-- Each small picture in the list shows the kettle's feet, which embers are fading, and a break between logs that lie end to end.
+- The new version is stored, and the old one removed in the very next call, so storage needs room for both. A browser has no way to make those one write, and if it's killed between them you have both fires.
+- With 1,000 fires, replacing one takes 0.2 seconds after the yes.
 
 ### Sharing and keeping
 
@@ -85,6 +86,7 @@ In local storage, the keys are "scores", "muted", "last fire", "draft", "draft n
 - Deleting a fire asks first, and takes its score and pokes. If you're on it, you go to the night's first unwon fire, or fire 1. Another tab that's on it keeps its heap, says that the fire has gone, and saves nothing for it.
 - Tabs never lose each other's fires. A saved fire that's damaged is left out of the list, and costs no other. Lighting it again brings it back, with its score and pokes.
 - If the browser won't store a fire, the page says so, and keeps it until a reload. It tries again when any fire is lit, received, replaced or deleted.
+- Each small picture in the list, the night's too, shows the kettle's legs down to what its feet would meet, and a break between logs that lie end to end. A blazing ember is yellow, and a fading one is red and hollow.
 - There's no limit on how many you keep. The list takes 0.3 seconds to open with 100 of them, and 2 seconds with 1,000.
 
 These must always hold:
@@ -131,6 +133,8 @@ The brief leaves some things open, and these are the choices made here.
 - A log is laid just when its squares are empty, and is fixed to no other. Laying or removing one drops the heap, and burns nothing. Changing a section's stage changes nothing else. A draft has no ash, and its feet are two to four apart.
 - A fire that's lit has its plan's name, heap and feet, and can be won at its par and in no fewer. Each reason for a refusal is true, and the first three are given whenever they apply. That a fire isn't called too tangled before 100,000 heaps is only tested, since the claims take the limit as it's passed in.
 - Two fires share a code only if their logs, embers and feet are the same. That the same fire always has the same code is only tested.
+- The fire that's worked out to replace another is the lit draft, with the name that it's given or else the old one, and it sorts just where the old one did among the others. There's one unless the old fire isn't in the list or another has the draft's code, so it never has another fire's code.
+- A replacement removes nothing from storage until it has stored something, and a new version counts only if the old one was removed. It forgets no score or pokes if it fails, or only renames. That the list is then no longer, that a failed one leaves storage as it was, and whose score and pokes go are only tested.
 - Working out a poke always comes to an end.
 
 **Checked on every call,** and proved to be:
@@ -138,7 +142,7 @@ The brief leaves some things open, and these are the choices made here.
 - A link opens a fire only if it's just the link that would be written for that fire and name. That every link that's written can be opened is only tested.
 - A saved fire is read only if its route wins. That no shorter one does isn't searched for again, and rests on its checksum. That shows damage, but wouldn't stop someone who rewrote both in their own browser's storage.
 
-**Where the proofs stop.** They cover the answers that the rules give, and don't rule out a panic. They don't say that the search ever reaches an answer, or that the page hands the rules the right values and shows what comes back. They share two one-line helpers with the code, `Piece.has` and `Section.fills`. They take a log to be a run of sections in the heap's list, which is how a sketch is read. The compiler checks that only the eight functions that app.stet names write to the browser's storage, and it's proved that a fire is deleted only after a yes. Turning saved text into pokes and numbers is only tested, and so is keeping each fire's pokes apart.
+**Where the proofs stop.** They cover the answers that the rules give, and don't rule out a panic. They don't say that the search ever reaches an answer, or that the page hands the rules the right values and shows what comes back. They share two one-line helpers with the code, `Piece.has` and `Section.fills`. They take a log to be a run of sections in the heap's list, which is how a sketch is read. The compiler checks that only the nine functions that app.stet names write to the browser's storage, and it's proved that a fire is deleted, or replaced by a different one, only after a yes. Turning saved text into pokes and numbers is only tested, and so is keeping each fire's pokes apart.
 
 **Only tested:**
 
@@ -148,6 +152,7 @@ The brief leaves some things open, and these are the choices made here.
 - Undo goes back just one poke or one Start over, each win is saved, each half-played fire is kept, and a new visit opens the right one. Random play on the page is compared with a plain stack of heaps for each fire, after every step.
 - Several tabs at once, full storage, and saved pokes, scores and fires that are damaged in many ways.
 - Names, and links that are cut short or changed at each character. Building by mouse, touch and keys, the draft's Undo, ending a wait, and deleting. test/links.py pastes a link into the built page, with a clipboard that refuses.
+- Replacing and renaming on the page, by mouse, touch and keys: from two tabs at once, with each way of ending the wait, and with a blank name. test/replacing.py does it in storage that's really full, or that won't remove the old fire. The small pictures' shapes are measured on a screen 360 wide, and their colors have only been looked at.
 - After every event of a page test, the heap is of the fire that's shown, and so is any that Undo would bring back. "Choose a log first" shows only while none is chosen, and "no room" only for a log that's blocked on one side or both. The released page doesn't check these.
 - A drag, an arrow and the keys each show a poke's forecast and then make that poke, even if a hint comes in between. A drag during a turn pokes the log that's drawn under it.
 - A turn plays back from the old heap to the new, with no jump between its phases.
@@ -164,10 +169,10 @@ It's all in site/src, with each file's tests beside it.
 | The rules | section, fire, piece, gravity, heap, kettle, attempt, scores |
 | The puzzles | sketch, level, levels, search, shape, hint, forecast |
 | Why the search misses nothing | alike, proofs/search |
-| Your own fires | design, plan, lighting, and link, saved_fire and seal for their texts |
+| Your own fires | design, plan, lighting, replacement, and link, saved_fire and seal for their texts |
 | Input and state | hand, commands, game, shelf for the half-played fires, workshop for the draft, collection for your fires, and sharing |
 | The picture | stage runs the canvas, director and playback say what each frame shows, and scene/ draws it |
-| The rest of the page | app, panel, builder, message, chooser, help, sheet, stars, soundtrack, synth |
+| The rest of the page | app, panel, builder, message, chooser, thumbnail, help, sheet, stars, soundtrack, synth |
 
 To add a fire, sketch it in levels.stet with a winning route, naming each log by its leftmost square. The tests fail if the route doesn't win, or if there's a shorter one.
 
