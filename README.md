@@ -134,7 +134,7 @@ The brief leaves some things open, and these are the choices made here.
 - A fire that's lit has its plan's name, heap and feet, and can be won at its par and in no fewer. Each reason for a refusal is true, and the first three are given whenever they apply. That a fire isn't called too tangled before 100,000 heaps is only tested, since the claims take the limit as it's passed in.
 - Two fires share a code only if their logs, embers and feet are the same. That the same fire always has the same code is only tested.
 - The fire that's worked out to replace another is the lit draft, with the name that it's given or else the old one, and it sorts just where the old one did among the others. There's one unless the old fire isn't in the list or another has the draft's code, so it never has another fire's code.
-- A replacement removes nothing from storage until it has stored something, and a new version counts only if the old one was removed. It forgets no score or pokes if it fails, or only renames. That the list is then no longer, that a failed one leaves storage as it was, and whose score and pokes go are only tested.
+- A replacement removes nothing from storage until it has stored something, and a new version counts only if the old one was removed. The step that forgets a score and pokes is never taken if it fails, or only renames. That the list is then no longer, that a failed one leaves storage as it was, and whose score and pokes go are only tested.
 - Working out a poke always comes to an end.
 
 **Checked on every call,** and proved to be:
