@@ -117,32 +117,56 @@ The brief leaves some things open, and these are the choices made here.
 
 ## What's proved, and what's tested
 
-**Proved,** for every heap:
+**Proved,** for every heap.
 
-- Rules 1 to 6, and each line of the kettle's checklist.
-- A piece reaches just as far as its log hasn't burnt through. It never bends or tears, and never hangs in the air.
-- A fire is called lost exactly when rule 6 says, and for the right reason. It has no rest then, and no poke can change that.
-- The heap is always just what the counted pokes make of the level's first heap, and the kettle never moves.
-- The forecast lists just the sections that will catch or crumble, and the place of each piece that will end the poke lower than it began.
-- If the search finds a route, that wins, and none is shorter. If it finds that there's none, no run of pokes can win, however long. If it gives up, it has met just as many heaps as it was allowed, and there's no win in the pokes that it has ruled out. That includes listing every poke, and skipping only heaps that are lost or that play like one it has met. Until it has an answer, it tries as many heaps as it's asked to.
-- A hint never says to undo while playing on can earn two stars. After the undos that it asks for, the next hint offers a poke, and after fewer it doesn't. It says "can't be won" only if no run of pokes can win. The poke that it offers is the next on the level's route if you've kept to that, and otherwise the first of a shortest win. It says "too tangled" only on your own fires, and only if its search gave up short of the longest win for two stars.
-- Undoing pokes leaves just what the earlier ones make of the first heap.
-- A fire that's resumed has all the pokes that were read for it, if each is accepted and it's then neither won nor lost. Otherwise it has none.
-- Of the whole numbers that were read as scores, just those below their fire's par are dropped.
-- A new player has no scores. Recording a score changes nothing unless the fire was won. Then it keeps the better score for that fire, and no other is added, changed or lost. Forgetting one fire's score leaves every other. Stars follow from the score as told above, and one that beats par earns none.
-- A log is laid just when its squares are empty, and is fixed to no other. Laying or removing one drops the heap, and burns nothing. Changing a section's stage changes nothing else. A draft has no ash, and its feet are two to four apart.
-- A fire that's lit has its plan's name, heap and feet, and can be won at its par and in no fewer. Each reason for a refusal is true, and the first three are given whenever they apply. That a fire isn't called too tangled before 100,000 heaps is only tested, since the claims take the limit as it's passed in.
-- Two fires share a code only if their logs, embers and feet are the same. That the same fire always has the same code is only tested.
-- The fire that's worked out to replace another is the lit draft, with the name that it's given or else the old one, and it sorts just where the old one did among the others. There's one unless the old fire isn't in the list or another has the draft's code, so it never has another fire's code.
-- A replacement removes nothing from storage until it has stored something, and a new version counts only if the old one was removed. The step that forgets a score and pokes is never taken if it fails, or only renames. That the list is then no longer, that a failed one leaves storage as it was, and whose score and pokes go are only tested.
+Playing:
+
+- Rules 1 to 6 hold, and each line of the kettle's checklist is right.
+- A log splits only where it has burnt through. A piece never bends or tears, and never hangs in the air.
+- A fire is called lost exactly when rule 6 says, and for the right reason. No poke could save it then.
+- The heap is always just what the counted pokes make of the fire's first heap, even after Undo. The kettle never moves.
+- Looking ahead marks just the sections that will catch or crumble, and where each piece that falls will land.
+- A fire that you come back to has all the pokes that were read from storage. It has none if the rules refuse one, or if they win or lose it.
 - Working out a poke always comes to an end.
+
+Par and hints:
+
+- A route that the search finds wins, and none is shorter. If it says that there's none, no run of pokes can win, however long.
+- The search gives up only at the limit that it's given, and there's no win in the pokes that it has ruled out. That the limit is 100,000 heaps is only tested.
+- A hint offers the next poke of the fire's own solution if you've kept to that, and otherwise the first of a shortest win.
+- A hint never says to undo while playing on can earn two stars. After the undos that it asks for, the next hint offers a poke, and after fewer it doesn't.
+- A hint says "can't be won" only if that's true. It says "too tangled" only on your own fires, and only if its search gave up before it could rule out two stars.
+
+Scores:
+
+- A new player has none. Only a win records one, and then the better score is kept.
+- Recording or forgetting one fire's score leaves every other as it was.
+- Stars follow from the score, as "How to play" says. A saved score that beats par earns none, and dropping it costs no other fire its score.
+
+Your own fires:
+
+- A log can be laid just when its squares are empty, and is joined to no other. Laying or removing one drops the heap, and burns nothing.
+- Making a section wood, blazing or fading changes nothing else. A draft has no ash, and its feet are two to four columns apart.
+- A newly lit fire has the draft's name, logs, embers and feet, and can be won at its par and in no fewer.
+- The reason given for not lighting a fire is true. No ember, too little wood and a kettle that can already rest come before the other reasons.
+- Two fires count as the same only if their logs, embers and feet are. That the same fire is always recognized is only tested.
+- A fire's new version is the lit draft, with the new name or else the old one, and has the old version's place in the list. Unless storage fails, the only things that stop it are that the old fire has gone, or that the draft is the same as another of yours.
+- Deleting a fire, or replacing it with a different one, goes ahead only after a yes. It's only tested that no fire is lost in another way, such as by renaming it.
+- Replacing a fire with a different one stores something before it removes the old version, and succeeds only if that has gone. That the list gets no longer, and that a failure leaves the old fire as it was, are only tested.
+- A renaming or a failed replacement never runs the code that's meant to clear a fire's score and pokes. That nothing else clears them, and that the right fire's go, are only tested.
 
 **Checked on every call,** and proved to be:
 
 - A link opens a fire only if it's just the link that would be written for that fire and name. That every link that's written can be opened is only tested.
-- A saved fire is read only if its route wins. That no shorter one does isn't searched for again, and rests on its checksum. That shows damage, but wouldn't stop someone who rewrote both in their own browser's storage.
+- A saved fire is read only if its saved solution wins. Its par isn't worked out again, and rests on a checksum. That shows damage, but wouldn't stop someone who rewrote both in their own browser's storage.
 
-**Where the proofs stop.** They cover the answers that the rules give, and don't rule out a panic. They don't say that the search ever reaches an answer, or that the page hands the rules the right values and shows what comes back. They share two one-line helpers with the code, `Piece.has` and `Section.fills`. They take a log to be a run of sections in the heap's list, which is how a sketch is read. The compiler checks that only the nine functions that app.stet names write to the browser's storage, and it's proved that a fire is deleted, or replaced by a different one, only after a yes. Turning saved text into pokes and numbers is only tested, and so is keeping each fire's pokes apart.
+**Where the proofs stop.**
+
+- They don't say that the page hands the rules the right values, or shows what comes back.
+- They don't cover saving scores and pokes, reading them back, or keeping each fire's apart. The compiler checks that only the nine functions named in app.stet, and their helpers, write to storage, but not what they write.
+- They don't rule out a panic, or say that a search ever ends.
+- They don't say that the night's fires are read correctly from their sketches in levels.stet, or have the right par.
+- They share two one-line helpers with the code, `Piece.has` and `Section.fills`.
 
 **Only tested:**
 
