@@ -33,3 +33,31 @@ One bug was found, and it takes a link that was made on purpose. All of this was
 ### What's called proved
 
 README.md said that a fire is proved to be deleted only after a yes, and that a replacement removes nothing until it has stored something. Those claims say less. In a scratch copy, a renaming was made to delete the fire unasked, and a replacement to erase the pokes before it had stored anything. `stet prove` still passed with all 167 claims. The program has neither fault.
+
+## 2027-01-08, a second review, at 52922c3
+
+The review above was mostly of your own fires, so this one was mostly of play itself, small screens and hints. One small bug was found, which loses nothing. All of this was seen on the built page in Chromium, with phones emulated. No code has changed since the review above, so its bug is still open.
+
+### Bug: on a short phone screen, a win scrolls the fire out of sight, and the next fire opens there too
+
+**Input.** Make a first visit with a viewport of 375 by 553, as a small phone has inside its browser's bars. Drag g3 left by touch, which wins fire 1, and touch nothing else. Then tap "Next fire".
+
+**Right answer.** The player sees the kettle on the rest that they made, which is the aim of the game, and then sees fire 2. That's what happens at 360 by 640.
+
+**What happened.** At the win, the page scrolled down 306 pixels by itself. The kettle and both its supports were above the top of the screen, and only the bottom row of the heap showed. "Next fire" then opened fire 2 with its kettle and top row out of sight, until the player scrolls back. It was much the same at 360 by 560 and 360 by 600. At 320 by 454, no log of either fire showed. It didn't happen at 360 by 620, 390 by 664 or 412 by 780.
+
+### For the owner to decide
+
+- **"Light it" leaves a phone's page scrolled down.** The player has to scroll to reach the button, and the new fire opens there. At 360 by 640 its kettle is out of sight, and at 375 by 553 so is Supper's top row.
+- **Typing past the end of a name can join two words.** "The longest night of the year again", typed a key at a time, leaves "The longest night of the yearg".
+- **A win that couldn't be saved is dropped when another tab saves one.** Win fire 1 with storage full, which the page reports. Make room, and win fire 2 in a second tab. The first tab then has 3 stars, not 6, without a reload.
+- **The letter keys need a Latin layout.** The Z key does nothing when it types "я".
+
+### Also tried, with nothing wrong
+
+- 810 random steps over all 18 fires, by mouse, touch, taps on arrows and keys, with Undo, Start over, hints and reloads. After each, the heap and the count of pokes agreed with a separate model of the rules. Every fire was then won at par, for 54 stars after a reload.
+- Hints after every run of up to three pokes on the night's fires were ranked by a separate search, and the three worst fires timed. The longest wait was 7.3 seconds, on fire 14 after `c2< c4> b2>`. A hint took 2.6 seconds after 500 aimless pokes, and at most 4.5 after 30 on six crowded fires of your own.
+- Nineteen odd names through lighting, a reload and a link, such as a byte order mark, a zero byte, half a surrogate pair and HTML. Japanese and Chinese input, with Escape in the middle of a word. Fragments and queries with broken escapes.
+- Double presses on a half-played fire's tile and on a fire's bin, at three screen sizes. Keys after the focused button is disabled, and a drag that ends off the canvas.
+- Replace's question coming while Delete's is open, a link coming during Delete's question, and poking while a link is checked.
+- Going Back to a draft that another tab had changed, and lighting and hints after going offline.
