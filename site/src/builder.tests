@@ -1,6 +1,7 @@
 import test_tabs { BrowserTab, css, wait }
 import ./design { Design, built, span_of, supper }
 import ./levels { levels }
+import ./plan { accented }
 import ./player { choose_fire, mark_at, open_camp, open_phone, pixel_of, play, point, score }
 import ./wording { describe_scene }
 
@@ -135,6 +136,19 @@ test "the name's field takes no more than 30 characters" {
   tab.paste("Name", "🔥".repeat(30))
   tab.press("x")
   expect tab.value("Name") == "🔥".repeat(30)
+}
+
+test "the draft's name has no more than 500 code points, whether it's pasted or was saved" {
+  set_time_limit(120s)
+  tab = open_phone()
+  tab.click("Build a fire")
+  tab.store(:local, "draft name", "\"{accented(501)}\"")
+  expect tab.value("Name") == ""
+  tab.type("Name", "Tea")
+  tab.paste("Name", accented(498))
+  expect tab.value("Name") == "Tea"
+  tab.paste("Name", accented(497))
+  expect tab.value("Name") == "Tea" + accented(497)
 }
 
 test "tabs share one draft, and Undo can't erase another tab's work" {

@@ -3,8 +3,9 @@ import ./builder { build, press_keys, shows, tool_for }
 import ./design { built, second_supper, span_of, supper }
 import ./lighting { design_of, lit, tangle }
 import ./levels { levels }
-import ./plan { code_of }
+import ./plan { accented, code_of }
 import ./player { ask, choose_fire, message, open_phone, pixel_of, play, score }
+import ./seal { sealed }
 
 with test_tabs
 
@@ -338,4 +339,15 @@ test "a tab that's on a fire that another renames shows the new name, and plays 
   give(tab, 1, lit("Lunch", built(supper)))
   tab.click("Undo")
   expect showing(tab) == "Your fire Lunch, 1 of 2"
+}
+
+test "a fire that was saved with over 500 code points in its name is My fire, and loses nothing" {
+  set_time_limit(120s)
+  code = code_of(built(supper))
+  tab = open_phone()
+  tab.store(:local, "fire/{code}", sealed("1/{code}/b3> e3>/{accented(501)}"))
+  tab.store(:local, "scores", `{"best":{"` + code + `":2}}`)
+  tab.store(:local, "pokes/{code}", "c2<")
+  give(tab, 2, lit("Tea", built(second_supper)))
+  expect listed(tab) == ["My fire 1 poke, 3 of 3 stars", "Tea, 0 of 3 stars", no_stars]
 }

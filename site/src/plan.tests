@@ -2,6 +2,12 @@ import random
 import ./design { Span, built, second_supper, supper }
 import ./piece { pieces }
 
+// One character, of this many code points.
+pub fn accented(code_points: Size) -> Text { "e" + "\u{301}".repeat(code_points - 1) }
+
+// One character, of seven code points.
+pub const family = "\u{1f468}\u{200d}\u{1f469}\u{200d}\u{1f467}\u{200d}\u{1f466}"
+
 // A design after a run of changes of every kind.
 pub fn random_design(seed: u32) -> Design {
   var rng = random.new(seed), design = Design.empty()

@@ -3,7 +3,7 @@ import ./builder { shows }
 import ./collection { build_and_light, give, listed, no_stars, showing }
 import ./design { built, second_supper, supper }
 import ./lighting { lit, unwinnable }
-import ./plan { code_of }
+import ./plan { accented, code_of, family }
 import ./player { choose_fire, open_phone, play }
 
 with test_tabs
@@ -108,4 +108,15 @@ test "the longest name fits a phone, in the panel, the list, the question and th
   tab.click("Choose a fire")
   tab.click("Delete {name}")
   expect tab.count(css("dialog")) == 2 and not tab.overflows_horizontally(css("dialog"))
+}
+
+test "a link is refused if its name has over 500 code points, and opens if it has no more" {
+  set_time_limit(120s)
+  tab = open_phone(address: link_to(accented(501), supper))
+  expect alerts(tab) == ["This link can't be read. It may have been cut short."]
+  expect listed(tab) == [no_stars]
+  name = each(accented(500), family.repeat(30))
+  paste_address(tab, link_to(name, supper))
+  wait(100ms)
+  expect showing(tab) == "Your fire {name}, 0 of 2"
 }
