@@ -56,6 +56,11 @@ class Tab:
         self.call("Page.navigate", url=self.url)
         self.wait_until("document.querySelector('canvas') !== null")
 
+    def reload(self):
+        self.run("window.isStale = true")
+        self.call("Page.reload")
+        self.wait_until("!window.isStale && document.querySelector('canvas') !== null")
+
     def text(self, selector):
         return self.run(f"document.querySelector({selector!r}).textContent")
 
@@ -75,9 +80,12 @@ class Tab:
         raise AssertionError("no log begins there")
 
 
+def sealed(text):
+    return f"{text}{zlib.crc32(text.encode()):08x}"
+
+
 def link_to(name, code):
-    text = f"{name}/{code}".encode()
-    return "#" + base64.urlsafe_b64encode(text + b"%08x" % zlib.crc32(text)).decode().rstrip("=")
+    return "#" + base64.urlsafe_b64encode(sealed(f"{name}/{code}").encode()).decode().rstrip("=")
 
 
 class QuietFiles(http.server.SimpleHTTPRequestHandler):

@@ -2,6 +2,7 @@
 import ./heap { Heap, Poke, Turn, played }
 import ./kettle { Ruin, has_burnt_flat, has_gone_out, has_rest, is_ruined, ruin_of }
 import ./level { Level }
+import ./name { Name }
 
 pub type Outcome = undecided | won | lost(Ruin)
 
@@ -66,7 +67,7 @@ pub fn Attempt.undone(self, count: Int) -> Attempt {
   Attempt { level: @level, heap, pokes }
 }
 
-pub fn Attempt.renamed(self, name: Str) -> Attempt {
+pub fn Attempt.renamed(self, name: Name) -> Attempt {
   claim result.level == Level { ..@level, name } and result.pokes == @pokes
 
   Attempt { ..self, level: Level { ..@level, name } }

@@ -3,7 +3,7 @@ import icons { Icon }
 import ./design { narrowest }
 import ./game
 import ./lighting { refusal_text }
-import ./plan { default_name }
+import ./name { default_name }
 import ./replacement { Obstacle }
 import ./section { columns }
 import ./wording { column_name, square_name }

@@ -1,12 +1,13 @@
 // One puzzle: a heap, and a kettle that waits above it.
 import ./heap { Heap, Poke }
 import ./kettle { Kettle }
+import ./name { Name }
 import ./sketch
 
 // `route` is one of the shortest ways to win, which for the night's fires the tests confirm by
 // searching. Only the player's own fires have a `code`.
 pub data Level {
-  name: Text,
+  name: Name,
   advice: Text,
   kettle: Kettle,
   start: Heap,
@@ -33,7 +34,7 @@ pub fn Level.most_heaps(self) -> Int? {
 
 const middle = Kettle { left: 3, right: 5 }
 
-pub fn Level.new(name: Str, advice: Str, heap: Str, route: Str, kettle: Kettle = middle) -> Level {
+pub fn Level.new(name: Name, advice: Str, heap: Str, route: Str, kettle: Kettle = middle) -> Level {
   sections = sketch.parse(heap) else panic("a level's sketch can't be read")
   start = Heap.of(sections) else panic("a level's logs overlap")
   Level { name, advice, kettle, start, route: parse_route(route) }

@@ -1,19 +1,11 @@
 // A design and its name, written as text so that they can be saved or sent.
-import unicode
 import ./alike { are_alike }
 import ./design { Design, narrowest }
 import ./heap { Heap }
 import ./kettle { Kettle }
+import ./name { Name, tidy_name }
 import ./section { Column, Row, Section, Stage, columns, rows }
 import ./shape { same_shape_is_alike, shape_of }
-
-pub const longest_name = 30
-pub const default_name = "My fire"
-
-pub fn tidy_name(typed: Str) -> Text {
-  name = unicode.trim(unicode.first_graphemes(unicode.trim(typed), longest_name))
-  if name.is_empty() { default_name } else { name }
-}
 
 const code_size = columns * rows + 2
 
@@ -58,7 +50,7 @@ pub fn read_code(code: Str) -> Design? {
 
 // A plan's design is always read from its code. So a search tries its pokes in one order, and
 // gives up at the same place for whoever built it as for whoever is sent it.
-pub type Plan { pub readonly name: Text, pub readonly code: Text, pub readonly design: Design }
+pub type Plan { pub readonly name: Name, pub readonly code: Text, pub readonly design: Design }
   claim read_code(@code) == @design
 
 pub fn Plan.new(typed_name: Str, design: Design) -> Plan {

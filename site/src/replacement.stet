@@ -1,12 +1,13 @@
 // What takes a fire's place in the list when a draft replaces it.
 import ./level { Level }
+import ./name { Name }
 import ./saved_fire { SavedFire }
 
 // A twin is another of the player's fires that's the same as the draft.
-pub type Obstacle = gone | twin(name: Text) | not_stored
+pub type Obstacle = gone | twin(name: Name) | not_stored
 
 // `draft` has been lit. With no `name`, the fire keeps whatever name it has by then.
-pub data Replacement { former: Level, draft: Level, name: Text? }
+pub data Replacement { former: Level, draft: Level, name: Name? }
 
 pub fn Replacement.is_renaming(self) -> Bool { @draft.code == @former.code }
 

@@ -8,7 +8,8 @@ import ./design { Design, Span }
 import ./game
 import ./hand { Spot }
 import ./lighting { Refusal }
-import ./plan { Plan, code_of, longest_name, read_code, tidy_name }
+import ./name { Name, longest_name, tidy_name }
+import ./plan { Plan, code_of, read_code }
 import ./playback { Playback }
 import ./replacement { Obstacle, Replacement }
 import ./section { Column, Row, Section, Stage, columns, is_filled, rows }
@@ -20,7 +21,7 @@ pub var is_open = false
 
 live saved_code = storage.slot("draft", "", on.outside_change: take_draft_from_other_tab())
 live saved_name = storage.slot("draft name", "", on.outside_change: end_lighting())
-pub live name = @saved_name.value
+pub live name: Name = @saved_name.value
 
 // This isn't read from the code after each change, so that each log keeps its bark.
 pub var design = saved_design()

@@ -1,0 +1,97 @@
+#!/usr/bin/env python3
+"""Sends, saves and pastes endless names of every kind, and times the page by the real clock."""
+import contextlib
+import json
+import time
+
+from real_tab import link_to, open_tab, sealed
+
+SUPPER = "....bwW.." "..wwwwW.." ".wW.wwwW." "........." "........." "35"
+LENGTH = 200_000
+
+# Each endless name, and how much of it there's room for after "Tea".
+NAMES = {
+    "accents": ("e" + "\u0301" * LENGTH, ""),
+    "joined emoji": ("\U0001f468\u200d" * (LENGTH // 2), ""),
+    "Hangul": ("\u1100" * LENGTH, ""),
+    "a conjunct": ("\u0915\u094d" * (LENGTH // 2), ""),
+    "tags": ("\U0001f3f4" + "\U000e0067" * LENGTH, ""),
+}
+
+
+@contextlib.contextmanager
+def promptly(tab, what):
+    start = time.monotonic()
+    yield
+    tab.run("document.body.offsetHeight")  # This waits for the layout.
+    seconds = time.monotonic() - start
+    print(f"{seconds:.2f} s: {what}")
+    assert seconds < 2, what
+
+
+def fires(tab):
+    return tab.run("Object.keys(localStorage).filter(key => key.startsWith('fire/'))")
+
+
+def name_field(tab):
+    tab.wait_until("document.querySelector('input') !== null")
+    return tab.run("document.querySelector('input').value")
+
+
+def send(tab, kind, name):
+    with promptly(tab, f"a link with {kind}"):
+        tab.call("Page.navigate", url=tab.url + link_to(name, SUPPER))
+
+        # That's a refusal, or else the button that copies a new fire's link.
+        tab.wait_until("!!document.querySelector('[role=alert]:not(.notice), .message button')")
+    assert "can't be read" in tab.text(".message [role=alert]") and fires(tab) == []
+
+
+def paste(tab, kind, name, kept):
+    tab.click("[aria-label='Build a fire']")
+    assert name_field(tab) == ""
+    tab.run("document.querySelector('input').focus()")
+    tab.call("Input.insertText", text="Tea")
+    with promptly(tab, f"pasting {kind}"):
+        tab.call("Input.insertText", text=name)
+    assert name_field(tab) == "Tea" + kept
+    tab.reload()
+    tab.click("[aria-label='Build a fire']")
+    assert name_field(tab) == "Tea" + kept
+
+
+def find_saved(tab, kind, name):
+    saved = {
+        "fire/" + SUPPER: sealed(f"1/{SUPPER}/b3> e3>/{name}"),
+        "scores": json.dumps({"best": {SUPPER: 2}}),
+        "pokes/" + SUPPER: "c2<",
+        "last fire": SUPPER,
+        "draft name": json.dumps(name, ensure_ascii=False),
+    }
+    tab.run(f"Object.assign(localStorage, {json.dumps(saved)}); null")
+    with promptly(tab, f"loading with {kind}"):
+        tab.reload()
+    assert tab.text(".heading h2") == "My fire"
+    with promptly(tab, f"the draft with {kind}"):
+        tab.click("[aria-label='Build a fire']")
+        assert name_field(tab) == ""
+    with promptly(tab, f"the list with {kind}"):
+        tab.click("[aria-label='Choose a fire']")
+        tab.wait_until("document.querySelector('.mine') !== null")
+    assert tab.text(".mine .name") == "My fire" and tab.text(".mine .pokes") == "1 poke"
+    assert tab.run("document.querySelector('.mine .stars').ariaLabel") == "3 of 3 stars"
+    with promptly(tab, f"deleting {kind}"):
+        tab.click("[aria-label='Delete My fire']")
+        tab.click("dialog.confirm button:last-of-type")
+        tab.wait_until("document.querySelector('.mine') === null")
+    assert fires(tab) == []
+
+
+with open_tab() as tab:
+    tab.visit()
+    for kind, (name, kept) in NAMES.items():
+        send(tab, kind, name)
+        paste(tab, kind, name, kept)
+        find_saved(tab, kind, name)
+        tab.run("localStorage.clear()")
+        tab.reload()
