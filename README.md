@@ -55,6 +55,7 @@ In local storage, the keys are "scores", "muted", "last fire", "draft", "draft n
 - Clearing the hearth leaves the feet and the name. Copying the fire that you were playing takes its first heap and feet, and leaves the name.
 - Undo takes these changes back one at a time, until a reload or a change in another tab. Something that's refused or changes nothing isn't a step, and nor is naming.
 - A name is trimmed, has at most 30 characters, and is "My fire" if it's blank. An emoji, or a letter with its accents, is one character.
+- A name also has at most 500 Unicode code points. A link with a longer one can't be read. One that's already saved with more counts as blank, so its fire is "My fire", and keeps its place, score and pokes.
 
 ### Lighting and playing
 
@@ -94,6 +95,7 @@ These must always hold:
 - Every fire that you can play can be won at its par, and in no fewer, whatever a link says.
 - A link opens exactly the fire that was shared.
 - Building, opening, replacing or deleting one fire never changes another's score or pokes.
+- No name, whether it's sent, typed or saved, can freeze the page.
 - Replacing never makes your list longer.
 - A replacement that's refused, declined or interrupted leaves the old fire just as it was.
 

@@ -7,15 +7,20 @@ import time
 from real_tab import link_to, open_tab, sealed
 
 SUPPER = "....bwW.." "..wwwwW.." ".wW.wwwW." "........." "........." "35"
-LENGTH = 200_000
+
+
+def endless(part):
+    """As many bytes as 200,000 accents have."""
+    return part * (400_000 // len(part.encode()))
+
 
 # Each endless name, and how much of it there's room for after "Tea".
 NAMES = {
-    "accents": ("e" + "\u0301" * LENGTH, ""),
-    "joined emoji": ("\U0001f468\u200d" * (LENGTH // 2), ""),
-    "Hangul": ("\u1100" * LENGTH, ""),
-    "a conjunct": ("\u0915\u094d" * (LENGTH // 2), ""),
-    "tags": ("\U0001f3f4" + "\U000e0067" * LENGTH, ""),
+    "accents": ("e" + endless("\u0301"), ""),
+    "joined emoji": (endless("\U0001f468\u200d"), ""),
+    "Hangul": (endless("\u1100"), ""),
+    "a conjunct": (endless("\u0915\u094d"), ""),
+    "tags": ("\U0001f3f4" + endless("\U000e0067"), ""),
 }
 
 

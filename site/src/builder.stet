@@ -3,7 +3,7 @@ import icons { Icon }
 import ./design { narrowest }
 import ./game
 import ./lighting { refusal_text }
-import ./name { default_name }
+import ./name { default_name, most_code_points }
 import ./replacement { Obstacle }
 import ./section { columns }
 import ./wording { column_name, square_name }
@@ -93,7 +93,14 @@ view Feet() {
   </div>
 }
 
+// The browser lays out a paste before the page hears of it, so it has to cut an endless one itself.
+// It counts up to two units to a code point, so a paste that it cuts is still too long to be taken.
+const most_units = 2 * (most_code_points + 1)
+
 view Lighting() {
+  // A field of Names wouldn't tell of text that's too long, and would leave it showing.
+  live text: Text = workshop.name
+
   <form on.submit={workshop.light_it()}>
     <p class="verdict" role="status">
       if workshop.is_checking {
@@ -109,7 +116,8 @@ view Lighting() {
       <input
         placeholder={default_name}
         autocomplete="off"
-        value={workshop.name}
+        maxlength={most_units}
+        value={@text}
         on.input={workshop.rename(value)}
       />
     </label>

@@ -1,5 +1,5 @@
 import ./design { built, second_supper }
-import ./plan { code_of, random_design }
+import ./plan { accented, code_of, random_design }
 
 test "any plan reads back from its link" (name: Text, seed: u32) {
   plan = Plan(name, random_design(seed))
@@ -19,7 +19,7 @@ test "a link can't be read if it's cut short anywhere, or any one character is c
 }
 
 test "a link can't be read if its name is one that no fire could have" {
-  name = each<Text>("", " Tea", "a".repeat(31))
+  name = each<Text>("", " Tea", "a".repeat(31), accented(501), accented(17).repeat(30))
   expect read_link(write_link(name, code_of(built(second_supper)))) is none
 }
 

@@ -10,5 +10,5 @@ pub type Name = Text where it.char_count() <= most_code_points
 
 pub fn tidy_name(typed: Str) -> Name {
   name = unicode.trim(unicode.first_graphemes(unicode.trim(typed), longest_name))
-  if name.is_empty() { default_name } else { name }
+  if name.is_empty() { default_name } else { Name.of(name) else default_name }
 }

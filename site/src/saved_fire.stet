@@ -2,6 +2,7 @@
 import ./attempt { Attempt }
 import ./level { Level, read_route, write_route }
 import ./lighting { level_of }
+import ./name { Name, default_name }
 import ./plan { Plan }
 import ./seal { sealed, unsealed }
 import ./search { wins }
@@ -27,7 +28,10 @@ pub fn SavedFire.read(text: Str) -> SavedFire? {
   (number, listed_as) = place.cut(' ')
   (code, after_code) = (try after_place).cut('/')
   (route, name) = (try after_code).cut('/')
-  level = level_of(try Plan.read(try name, code), try read_route(route))
+
+  // A name with too many code points was saved before there was a limit, and counts as blank.
+  plan = try Plan.read(Name.of(try name) else default_name, code)
+  level = level_of(plan, try read_route(route))
   var attempt = Attempt(level)
   for poke in level.route { _ = try attempt.poke(poke) }
 

@@ -21,7 +21,9 @@ pub var is_open = false
 
 live saved_code = storage.slot("draft", "", on.outside_change: take_draft_from_other_tab())
 live saved_name = storage.slot("draft name", "", on.outside_change: end_lighting())
-pub live name: Name = @saved_name.value
+
+// A name that was saved with too many code points counts as blank.
+pub live name: Name = Name.of(@saved_name.value) else ""
 
 // This isn't read from the code after each change, so that each log keeps its bark.
 pub var design = saved_design()
@@ -156,7 +158,7 @@ pub fn take_back() {
 
 pub fn rename(typed: Str) {
   is_too_long = unicode.grapheme_count(unicode.trim(typed)) > longest_name
-  @saved_name.set(if is_too_long { tidy_name(typed) } else { typed })
+  @saved_name.set(Name.of(if is_too_long { tidy_name(typed) } else { typed }) else @name)
   end_lighting()
 }
 
