@@ -138,6 +138,19 @@ test "the name's field takes no more than 30 characters" {
   expect tab.value("Name") == "🔥".repeat(30)
 }
 
+test "typing or pasting into a full name is cut short, and what was there stays" {
+  set_time_limit(120s)
+  full = "abcdefghijklmnopqrstuvwxyz1234"
+  tab = open_phone()
+  tab.click("Build a fire")
+  tab.type("Name", full)
+  press_keys(tab, "home X Y")
+  expect tab.value("Name") == full
+  press_keys(tab, "shift+right shift+right shift+right")
+  tab.paste("Name", "VWXYZ")
+  expect tab.value("Name") == "VWXdefghijklmnopqrstuvwxyz1234"
+}
+
 test "the draft's name has no more than 500 code points, whether it's pasted or was saved" {
   set_time_limit(120s)
   tab = open_phone()

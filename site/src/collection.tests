@@ -91,6 +91,13 @@ test "Supper can be built by the keys alone" {
   expect score(tab) == "2 of 2"
 }
 
+test "a name that's typed past its end stops there, and joins no words" {
+  set_time_limit(120s)
+  tab = open_phone()
+  build_and_light(tab, "The longest night of the year again", supper)
+  expect showing(tab) == "Your fire The longest night of the year, 0 of 2"
+}
+
 test "Supper can be built by touch, on a screen 360 wide" {
   set_time_limit(120s)
   tab = open_phone()
