@@ -35,10 +35,13 @@ class Tab:
         self.browser.stdin.write(json.dumps(request).encode() + b"\0")
         self.browser.stdin.flush()
         while True:
-            reply = json.loads(b"".join(iter(lambda: self.browser.stdout.read(1) or b"\0", b"\0")))
+            reply = self.receive()
             if "id" in reply:
                 assert "result" in reply, reply
                 return reply["result"]
+
+    def receive(self):
+        return json.loads(b"".join(iter(lambda: self.browser.stdout.read(1) or b"\0", b"\0")))
 
     def run(self, script):
         answer = self.call("Runtime.evaluate", expression=script, returnByValue=True, userGesture=True)
@@ -57,9 +60,10 @@ class Tab:
         self.wait_until("document.querySelector('canvas') !== null")
 
     def reload(self):
-        self.run("window.isStale = true")
-        self.call("Page.reload")
-        self.wait_until("!window.isStale && document.querySelector('canvas') !== null")
+        self.run("void setTimeout(() => location.reload(), 20)")
+        while self.receive().get("method") != "Page.frameNavigated":
+            pass
+        self.wait_until("document.querySelector('canvas') !== null")
 
     def text(self, selector):
         return self.run(f"document.querySelector({selector!r}).textContent")
