@@ -20,6 +20,10 @@ NAMES = {
     "joined emoji": (endless("\U0001f468\u200d"), ""),
     "Hangul": (endless("\u1100"), ""),
     "a conjunct": (endless("\u0915\u094d"), ""),
+    "letters": (endless("x"), "x" * 27),
+    "flags": (endless("\U0001f1f3\U0001f1f4"), "\U0001f1f3\U0001f1f4" * 27),
+    "spaces": (endless(" "), " " * 497),
+    "heavy characters": (endless("e" + "\u0301" * 199), ("e" + "\u0301" * 199) * 2),
     "tags": ("\U0001f3f4" + endless("\U000e0067"), ""),
 }
 

@@ -1,7 +1,8 @@
+import random
 import test_tabs { BrowserTab, css, wait }
 import ./design { Design, built, span_of, supper }
 import ./levels { levels }
-import ./plan { accented }
+import ./plan { accented, family }
 import ./player { choose_fire, mark_at, open_camp, open_phone, pixel_of, play, point, score }
 import ./wording { describe_scene }
 
@@ -149,6 +150,47 @@ test "typing or pasting into a full name is cut short, and what was there stays"
   press_keys(tab, "shift+right shift+right shift+right")
   tab.paste("Name", "VWXYZ")
   expect tab.value("Name") == "VWXdefghijklmnopqrstuvwxyz1234"
+}
+
+// Spaces at either end aren't among the 30, since a name is trimmed.
+fn is_within_limits(characters: [Text]) -> Bool {
+  first = characters.find_where(it => it != " ") else 0
+  last = characters.find_last_where(it => it != " ") else 0
+  last - first < 30 and characters.sum(it => it.char_count()) <= 500
+}
+
+test "any edit keeps the rest of the name, and takes as many whole characters as there's room for" {
+  set_time_limit(300s)
+  plain: List<Text> = ["a", "b", " "]
+  kinds = each(plain, plain + ["é", "è", "🔥", "🇳🇴", family, accented(60), accented(140)])
+  var rng = random.new(each(1, 2)), name = List<Text>(), caret = 0
+  tab = open_phone()
+  tab.click("Build a fire")
+  tab.focus("Name")
+  for _ in 0..30 {
+    // Half of the edits go on from where the last one ended.
+    var (from, to) = (caret, caret)
+    if rng.below(2) == 0 {
+      from = rng.below(name.size + 1)
+      to = min(from + rng.below(4), name.size)
+      press_keys(tab, "left ".repeat(max(caret - from, 0)) + "right ".repeat(max(from - caret, 0)))
+      press_keys(tab, "shift+right ".repeat(to - from))
+    }
+
+    is_key = rng.below(3) == 0
+    var entered: List<Text> = ["a"]
+    if is_key {
+      tab.press("a")
+    } else {
+      entered = List.filled_by(1 + rng.below(12), _ => kinds[rng.below(kinds.size)])
+      tab.paste("Name", entered.join(""))
+    }
+
+    while not is_within_limits(name[..from] + entered + name[to..]) { _ = entered.pop() }
+    name = name[..from] + entered + name[to..]
+    caret = from + entered.size
+    expect tab.value("Name") == name.join("")
+  }
 }
 
 test "the draft's name has no more than 500 code points, whether it's pasted or was saved" {
