@@ -56,6 +56,7 @@ In local storage, the keys are "scores", "muted", "last fire", "draft", "draft n
 - Undo takes these changes back one at a time, until a reload or a change in another tab. Something that's refused or changes nothing isn't a step, and nor is naming.
 - A name is trimmed, has at most 30 characters, and is "My fire" if it's blank. An emoji, or a letter with its accents, is one character.
 - A name also has at most 500 Unicode code points. A link with a longer one can't be read. One that's already saved with more counts as blank, so its fire is "My fire", and keeps its place, score and pokes.
+- When there's no room under either limit, what you type or paste is cut short, at a whole character. What was in the field stays, unless it was selected. Spaces at either end of the field count toward the 500, but not the 30. An input method's word is cut once it's finished.
 
 ### Lighting and playing
 

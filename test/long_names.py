@@ -69,6 +69,20 @@ def paste(tab, kind, name, kept):
     assert name_field(tab) == "Tea" + kept
 
 
+def compose(tab):
+    """An input method's word may be too long on its way, and costs the rest of the name nothing."""
+    tab.click("[aria-label='Build a fire']")
+    assert name_field(tab) == ""
+    tab.run("document.querySelector('input').focus()")
+    tab.call("Input.insertText", text="x" * 28)
+    tab.run("document.querySelector('input').setSelectionRange(3, 3)")
+    for word in ["に", "にほ", "にほん", "にほんご", "日本語"]:
+        tab.call("Input.imeSetComposition", text=word, selectionStart=len(word), selectionEnd=len(word))
+        assert name_field(tab) == "xxx" + word + "x" * 25
+    tab.call("Input.insertText", text="日本語")
+    tab.wait_until(f"document.querySelector('input').value == 'xxx日本{'x' * 25}'")
+
+
 def find_saved(tab, kind, name):
     saved = {
         "fire/" + SUPPER: sealed(f"1/{SUPPER}/b3> e3>/{name}"),
@@ -104,3 +118,4 @@ with open_tab() as tab:
         find_saved(tab, kind, name)
         tab.run("localStorage.clear()")
         tab.reload()
+    compose(tab)

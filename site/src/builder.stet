@@ -3,7 +3,7 @@ import icons { Icon }
 import ./design { narrowest }
 import ./game
 import ./lighting { refusal_text }
-import ./name { default_name, most_code_points }
+import ./name { Edit, default_name, most_code_points }
 import ./replacement { Obstacle }
 import ./section { columns }
 import ./wording { column_name, square_name }
@@ -93,14 +93,7 @@ view Feet() {
   </div>
 }
 
-// The browser lays out a paste before the page hears of it, so it has to cut an endless one itself.
-// It counts up to two units to a code point, so a paste that it cuts is still too long to be taken.
-const most_units = 2 * (most_code_points + 1)
-
 view Lighting() {
-  // A field of Names wouldn't tell of text that's too long, and would leave it showing.
-  live text: Text = workshop.name
-
   <form on.submit={workshop.light_it()}>
     <p class="verdict" role="status">
       if workshop.is_checking {
@@ -111,16 +104,7 @@ view Lighting() {
         <span class="refused">"Nothing was replaced. {obstacle_text(why)}"</span>
       }
     </p>
-    <label>
-      "Name"
-      <input
-        placeholder={default_name}
-        autocomplete="off"
-        maxlength={most_units}
-        value={@text}
-        on.input={workshop.rename(value)}
-      />
-    </label>
+    <NameField/>
     <button class="primary"><Icon name={icons.flame}/>"Light it"</button>
     if game.level.is_mine() and not game.is_gone {
       <button type="button" class="replace" on.click={workshop.replace_it()}>
@@ -128,6 +112,34 @@ view Lighting() {
       </button>
     }
   </form>
+}
+
+// The browser lays out a paste before the page hears of it, so it has to cut an endless one itself.
+// It counts up to two units to a code point, so a paste that it cuts is still too long to be taken.
+const most_units = 2 * (most_code_points + 1)
+
+view NameField() {
+  // A field of Names wouldn't tell of text that's too long, and would leave it showing.
+  live text: Text = workshop.name
+
+  fn enter(typed: Str, caret: Int) {
+    whole = Edit(workshop.name, typed, caret)
+    kept = whole.cut_short()
+    workshop.rename(kept.text())
+    if kept != whole { Window.place_caret("name", kept.before + kept.entered) }
+  }
+
+  <label>
+    "Name"
+    <input
+      id="name"
+      placeholder={default_name}
+      autocomplete="off"
+      maxlength={most_units}
+      value={@text}
+      on.input={enter(value, event.selection?.1 else value.size)}
+    />
+  </label>
 }
 
 fn obstacle_text(obstacle: Obstacle) -> Text {

@@ -8,7 +8,7 @@ import ./design { Design, Span }
 import ./game
 import ./hand { Spot }
 import ./lighting { Refusal }
-import ./name { Name, longest_name, tidy_name }
+import ./name { Name }
 import ./plan { Plan, code_of, read_code }
 import ./playback { Playback }
 import ./replacement { Obstacle, Replacement }
@@ -156,9 +156,8 @@ pub fn take_back() {
   if @history.undo(edit @design) { save_draft() }
 }
 
-pub fn rename(typed: Str) {
-  is_too_long = unicode.grapheme_count(unicode.trim(typed)) > longest_name
-  @saved_name.set(Name.of(if is_too_long { tidy_name(typed) } else { typed }) else @name)
+pub fn rename(new_name: Name) {
+  @saved_name.set(new_name)
   end_lighting()
 }
 
