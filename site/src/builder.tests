@@ -152,6 +152,19 @@ test "typing or pasting into a full name is cut short, and what was there stays"
   expect tab.value("Name") == "VWXdefghijklmnopqrstuvwxyz1234"
 }
 
+test "a character that comes a code point at a time is taken whole as the 30th, and not as the 31st" {
+  set_time_limit(120s)
+  tab = open_phone()
+  tab.click("Build a fire")
+  for character in [accented(2), "कि", "👍🏽", "🇳🇴", family] {
+    tab.type("Name", "x".repeat(29))
+    for _ in 0..2 {
+      for part in character.chars { tab.paste("Name", "{part}") }
+      expect tab.value("Name") == "x".repeat(29) + character
+    }
+  }
+}
+
 // Spaces at either end aren't among the 30, since a name is trimmed.
 fn is_within_limits(characters: [Text]) -> Bool {
   first = characters.find_where(it => it != " ") else 0

@@ -20,7 +20,8 @@ fn is_within_limits(text: Str) -> Bool {
 // What has just been typed or pasted, between the parts of the old name that it left alone.
 pub data Edit { before: Text, entered: Text, after: Text }
 
-// `caret` is where the edit left off in `typed`, without which "aa" could be "a" edited at either end.
+// `caret` is where the edit left off in `typed`, without which "aa" could be "a" edited at either
+// end.
 pub fn Edit.new(name: Str, typed: Str, caret: Int) -> Edit {
   var after = typed[caret..]
   while not name.ends_with(after) { after = after[unicode.first_graphemes(after, 1).size..] }
