@@ -122,9 +122,14 @@ view NameField() {
   // A field of Names wouldn't tell of text that's too long, and would leave it showing.
   live text: Text = workshop.name
 
+  // The last edit, if it was cut short.
+  var cut: Edit? = none
+
   fn enter(typed: Str, caret: Int) {
     whole = Edit(workshop.name, typed, caret)
-    kept = whole.cut_short()
+    is_stray = @cut is some(cut) and whole.continues(cut)
+    kept = if is_stray { Edit { ..whole, entered: "" } } else { whole.cut_short() }
+    @cut = if kept == whole { none } else { some(kept) }
     workshop.rename(kept.text())
     if kept != whole { Window.place_caret("name", kept.before + kept.entered) }
   }

@@ -50,3 +50,11 @@ pub fn Edit.cut_short(self) -> Edit {
 
   Edit { ..self, entered: kept }
 }
+
+// Whether this goes on with a character that `cut` had no room for, as an accent follows its
+// letter. It would otherwise land on the character before.
+pub fn Edit.continues(self, cut: Edit) -> Bool {
+  @before == cut.before + cut.entered
+    and @after == cut.after
+    and unicode.grapheme_start(@before + @entered, @before.size) < @before.size
+}
