@@ -4,7 +4,7 @@ import ./builder { build, press_keys, shows }
 import ./collection { build_and_light, give, light_as, listed, no_stars, showing, verdict }
 import ./design { built, second_supper, supper }
 import ./lighting { lit }
-import ./player { choose_fire, open_phone, play }
+import ./player { choose_fire, message, open_phone, play }
 import ./saved_fire { SavedFire }
 
 with test_tabs
@@ -94,6 +94,34 @@ test "a renaming asks nothing, keeps the score and pokes, and goes into the link
     friend.close()
     tab.reload()
   }
+}
+
+const losing = "c2< e1> b3< e3< b1>"
+
+test "a lost or won fire comes back from a renaming with its pokes, until it's picked or reloaded" {
+  set_time_limit(300s)
+  tab = open_phone()
+  give(tab, 1, lit("Supper", built(supper)))
+  pick_mine(tab, 1)
+  play(tab, losing)
+  wait(2s)
+  copy_to_draft(tab)
+  replace_as(tab, "Tea")
+  expect not is_asking(tab) and showing(tab) == "Your fire Tea, 5 of 2"
+  expect message(tab).starts_with("No tea from this one")
+  tab.click("Undo")
+  expect showing(tab) == "Your fire Tea, 4 of 2" and tab.count(css(".lost")) == 0
+  tab.click("Start over")
+  play(tab, "b3> e3>")
+  wait(2s)
+  copy_to_draft(tab)
+  replace_as(tab, "Cocoa")
+  expect showing(tab) == "Your fire Cocoa, 2 of 2"
+  expect tab.name_of(css(".message .stars")) == "3 of 3 stars"
+  if each(true, false) { reload(tab) }
+  expect listed(tab) == ["Cocoa, 3 of 3 stars", no_stars]
+  pick_mine(tab, 1)
+  expect showing(tab) == "Your fire Cocoa, 0 of 2"
 }
 
 test "a draft that's refused or declined leaves the fire and the draft as they were" {
