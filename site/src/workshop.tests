@@ -124,6 +124,41 @@ test "a lost or won fire comes back from a renaming with its pokes, until it's p
   expect showing(tab) == "Your fire Cocoa, 0 of 2"
 }
 
+// All that shows, and all that's stored apart from the draft and the fire's own entry.
+fn everything(tab: BrowserTab) -> List<Text> {
+  keys = tab.stored_keys(:local).filter(key => not key.starts_with("draft"))
+  saved = keys.sorted().map(key => {
+    if key.starts_with("fire/") { key } else { "{key}: {tab.stored(:local, key) else ""}" }
+  })
+
+  saved + [tab.screen(), tab.name_of(css("canvas")), "Undo: {tab.is_enabled("Undo")}"]
+}
+
+test "a renaming changes nothing that shows or is stored but the name, however the fire was left" {
+  set_time_limit(300s)
+  (route, keys) = each(
+    ("", ""),
+    ("c2<", "down h"),
+    ("b3> e3>", ""),
+    ("b3> e3>", "r"),
+    (losing, ""),
+    (losing, "z"),
+  )
+  tab = open_phone()
+  give(tab, 1, lit("Supper", built(supper)))
+  pick_mine(tab, 1)
+  play(tab, route)
+  press_keys(tab, keys)
+  wait(2s)
+
+  // Another tab has played since.
+  tab.store(:local, "last fire", "The Big Kettle")
+  before = everything(tab)
+  copy_to_draft(tab)
+  replace_as(tab, "Cocoa")
+  expect everything(tab) == before.map(text => text.replace("Supper", "Cocoa"))
+}
+
 test "a draft that's refused or declined leaves the fire and the draft as they were" {
   set_time_limit(300s)
   tab = open_supper()
