@@ -33,7 +33,7 @@ The times here are for the night's fires, whose searches have no limit while two
 ### What the browser keeps
 
 - Each fire that's neither won nor lost keeps its pokes through reloads and visits to other fires. Undo still goes back through them, one at a time. The list of fires shows how many pokes each half-played one has.
-- A won or lost fire starts afresh when it's next opened.
+- A won or lost fire starts afresh when it's next opened, which renaming it doesn't do.
 - A new visit opens the fire that was last picked or played, if that's half played, and otherwise the first that isn't won.
 - Undo straight after Start over brings all the pokes back. That chance ends with the next poke, another fire or a reload. Start over with no pokes does nothing.
 - Tabs on different fires never erase each other's pokes. On the same fire, the last change is the one kept. One tab never changes the heap that another is showing.
@@ -72,7 +72,7 @@ In local storage, the keys are "scores", "muted", "last fire", "draft", "draft n
 
 - While the fire that you were playing is one of yours, the builder has a button such as "Replace “Supper”". It checks the draft as "Light it" does, with the same wait and refusals. Then the draft takes that fire's place in the list, and opens. The draft stays as it was.
 - The fire takes the draft's name, or keeps its own if the draft's is blank.
-- If the logs, embers and feet are unchanged, it's only renamed. Nothing is asked, and its score and pokes stay. Another tab that's on it shows the new name, and plays on.
+- If the logs, embers and feet are unchanged, it's only renamed. Nothing is asked, and you come back to the fire just as you left it, even if it's won or lost. Another tab that's on it shows the new name, and plays on.
 - Otherwise it asks first, once the draft has passed the check. The old version goes, with its score and pokes, and another tab that's on it behaves as after a deletion. The new one starts with none, even if a damaged copy of it had left some.
 - It says why, and changes nothing, if the browser won't store it, if the old fire has gone meanwhile, or if the draft is the same as another of your fires. That one has a place, a score and pokes of its own, which replacing mustn't touch.
 - Whatever ends the wait also takes the question away. Pressing "Light it" or "Replace" ends the other's wait, and Enter in the name's field still means "Light it".
@@ -97,6 +97,7 @@ These must always hold:
 - A link opens exactly the fire that was shared.
 - Building, opening, replacing or deleting one fire never changes another's score or pokes.
 - No name, whether it's sent, typed or saved, can freeze the page.
+- A renaming changes nothing but the name.
 - Replacing never makes your list longer.
 - A replacement that's refused, declined or interrupted leaves the old fire just as it was.
 

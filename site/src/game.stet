@@ -153,9 +153,11 @@ pub fn delete_fire(fire: Level) {
   if fire.id() == @level.id() { open_level(copy @first_unwon) }
 }
 
+// A fire that's only renamed isn't opened again, since that would start a won or lost one afresh.
 pub fn replace_fire(replacement: Replacement) {
   fire = collection.replace(replacement)
-  if not replacement.is_renaming() { forget_both_versions(replacement) }
+  if replacement.is_renaming() { return }
+  forget_both_versions(replacement)
   open_level(fire)
 }
 
