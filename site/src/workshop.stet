@@ -51,6 +51,11 @@ pub live span = Span {
 
 tested claim @design.heap.sections.is_empty() or code_of(@design) == @saved_code.value
 
+// Nobody waits for, or is asked about, the replacing of a fire that they no longer have.
+tested claim if replace_it.running or ask_to_replace.running {
+  game.level.is_mine() and not game.is_gone
+}
+
 fn saved_design() -> Design { read_code(@saved_code.value) else Design.empty() }
 
 pub fn open() {

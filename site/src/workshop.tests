@@ -55,6 +55,13 @@ fn reload(tab: BrowserTab) {
 
 fn is_asking(tab: BrowserTab) -> Bool { tab.count(css("dialog.confirm")) > 0 }
 
+// The page says why nothing was replaced, and nothing else.
+fn says_gone(tab: BrowserTab) -> Bool {
+  verdict(tab) == "Nothing was replaced. That fire is no longer among yours."
+    and not is_asking(tab)
+    and not tab.has_text(css("body"), "before you could answer")
+}
+
 test "a new version takes the old one's place and name, with no score, and leaves the next alone" {
   set_time_limit(300s)
   tab = open_supper()
@@ -280,9 +287,34 @@ test "of two tabs that replace a fire at once, the second is told that it has go
   split(tabs[0])
   tabs[1].click("Build a fire")
   for tab in tabs { press_replace(tab) }
-  for tab in tabs { tab.click("Replace") }
-  expect verdict(tabs[1]) == "Nothing was replaced. That fire is no longer among yours."
+  tabs[0].click("Replace")
+  expect says_gone(tabs[1])
   for tab in tabs { expect listed(tab) == ["Supper, 0 of 3 stars", no_stars] }
+}
+
+test "however Replace was pressed, and whenever its fire goes, the page says so and keeps the draft" {
+  set_time_limit(300s)
+  tab = open_phone()
+  fire = lit("Supper", built(supper))
+  for way in 0..4 {
+    for is_during_question in [false, true] {
+      give(tab, 1, fire)
+      pick_mine(tab, 1)
+      if way == 0 { split(tab) } else { tab.click("Build a fire") }
+      match way {
+        0 => tab.click("Replace “Supper”")
+        1 => tab.tap("Replace “Supper”")
+        2 => tab.press_in("Replace “Supper”", "enter")
+        else => tab.fire_event("Replace “Supper”", "click")
+      }
+
+      if is_during_question { wait(100ms) }
+      expect is_asking(tab) == is_during_question
+      tab.store(:local, "fire/{fire.id()}", none)
+      wait(100ms)
+      expect says_gone(tab) and shows(tab, built(second_supper)) and listed(tab) == [no_stars]
+    }
+  }
 }
 
 test "a yes goes by what's stored by then, even if this tab hasn't heard of it" {
@@ -295,6 +327,7 @@ test "a yes goes by what's stored by then, even if this tab hasn't heard of it" 
   text = if is_deleted { none } else { some(tea.text()) }
   tab.store(:local, "fire/{tea.level.id()}", text, is_heard: false)
   tab.click("Replace")
+  expect says_gone(tab) == is_deleted
   expect listed(tab) == if is_deleted { [no_stars] } else { ["Tea, 0 of 3 stars", no_stars] }
 }
 
@@ -352,11 +385,8 @@ test "a fire that's deleted from the list during the wait doesn't come back" {
   tab.click("Delete Supper")
   wait(100ms)
   tab.click("Delete")
-
-  // The dialog drops the question that was waiting its turn, and says so.
-  expect not is_asking(tab) and tab.has_text(css("body"), "before you could answer")
   tab.click("Close")
-  expect listed(tab) == [no_stars]
+  expect says_gone(tab) and listed(tab) == [no_stars]
 }
 
 test "a new version starts with none of what a damaged copy of it left" {
