@@ -75,6 +75,7 @@ In local storage, the keys are "scores", "muted", "last fire", "draft", "draft n
 - If the logs, embers and feet are unchanged, it's only renamed. Nothing is asked, and you come back to the fire just as you left it, even if it's won or lost. Another tab that's on it shows the new name, and plays on.
 - Otherwise it asks first, once the draft has passed the check. The old version goes, with its score and pokes, and another tab that's on it behaves as after a deletion. The new one starts with none, even if a damaged copy of it had left some.
 - It says why, and changes nothing, if the browser won't store it, if the old fire has gone meanwhile, or if the draft is the same as another of your fires. That one has a place, a score and pokes of its own, which replacing mustn't touch.
+- If the old fire is deleted or replaced during the wait or the question, in any tab, that ends at once, and the page says that the fire is no longer among yours.
 - Whatever ends the wait also takes the question away. Pressing "Light it" or "Replace" ends the other's wait, and Enter in the name's field still means "Light it".
 - The new version is stored, and the old one removed in the very next call, so storage needs room for both. A browser has no way to make those one write, and if it's killed between them you have both fires.
 - With 1,000 fires, replacing one takes 0.2 seconds after the yes.

@@ -106,7 +106,7 @@ view Lighting() {
     </p>
     <NameField/>
     <button class="primary"><Icon name={icons.flame}/>"Light it"</button>
-    if game.level.is_mine() and not game.is_gone {
+    if workshop.can_replace {
       <button type="button" class="replace" on.click={workshop.replace_it()}>
         <Icon name={icons.replace}/>"Replace “{game.level.name}”"
       </button>

@@ -34,6 +34,7 @@ pub var notice: Notice? = none
 pub var refusal: Refusal? = none
 pub var obstacle: Obstacle? = none
 pub live is_checking = light_it.running or replace_it.running
+pub live can_replace = game.level.is_mine() and not game.is_gone
 
 // The square that the tool is on, and the column where it was put down, if it has been.
 pub var tool = Tool.log
@@ -134,6 +135,14 @@ action ask_to_replace(replacement: Replacement) {
   } catch why {
     @obstacle = why
   }
+}
+
+// The button goes with its fire, and the dialog would then drop its question without saying why.
+task stop_replacing_gone_fire {
+  run while (replace_it.running or ask_to_replace.running) and not @can_replace
+
+  end_lighting()
+  @obstacle = :gone
 }
 
 // Undo mustn't erase the other tab's work.
