@@ -16,9 +16,9 @@ pub fn open_camp() -> BrowserTab {
 }
 
 // A phone's small canvas is the quickest to paint.
-pub fn open_phone(address: Str = "/", browser: Str = "tab") -> BrowserTab {
+pub fn open_phone(address: Str = "/", browser: Str = "tab", size: (Int, Int) = (360, 740)) -> BrowserTab {
   tab = open_blank_tab(browser: browser)
-  tab.resize(360, 740)
+  tab.resize(size.0, size.1)
   tab.set_frame_rate(5)
   tab.visit(address)
   wait(400ms)
