@@ -1,9 +1,12 @@
 // Keeping the kettle and the heap in sight, on a screen that's too short for the whole page.
 import test_tabs { BrowserTab, css, wait }
-import ./builder { build }
-import ./collection { showing }
-import ./design { supper }
-import ./player { open_phone, pixel_of }
+import ./builder { build, press_keys }
+import ./collection { give, showing }
+import ./design { built, second_supper, supper }
+import ./lighting { lit }
+import ./link { write_link }
+import ./plan { code_of }
+import ./player { open_phone, pixel_of, play }
 
 with test_tabs
 
@@ -55,4 +58,100 @@ test "a fire that's lit opens in sight, and so does its new version" {
   tap_and_wait(tab, "Replace “Supper”")
   tap_and_wait(tab, "Replace")
   expect showing(tab) == "Your fire Supper, 0 of 3" and is_in_sight(tab, size)
+}
+
+const smallest = (320, 454)
+
+fn open_supper() -> BrowserTab {
+  tab = open_phone(size: smallest)
+  follow_link(tab, supper)
+  tab
+}
+
+fn follow_link(tab: BrowserTab, steps: Str) {
+  tab.visit("/#" + write_link("Supper", code_of(built(steps))))
+  wait(400ms)
+}
+
+// A press that scrolls nothing by itself, as one that's sent by a screen reader may not.
+fn press_unseen(tab: BrowserTab, target: Str) {
+  tab.fire_event(target, "click")
+  wait(400ms)
+}
+
+type Way = list | same_fire | deletion | link | same_link | reload | lighting | renaming | leaving
+
+test "however you come to a fire, and however you left it, it opens in sight" {
+  set_time_limit(300s)
+  route = each("c2<", "b3> e3>")
+  tab = open_supper()
+  for way in Way.all {
+    follow_link(tab, supper)
+    tab.press("r")
+    play(tab, route)
+    wait(2s)
+    if way is :lighting | :renaming | :leaving {
+      tab.click("Build a fire")
+      tab.click(css(".copy"))
+    }
+
+    scroll_down(tab)
+    if way is :list | :same_fire | :deletion { press_unseen(tab, "Choose a fire") }
+    match way {
+      :list => tab.click(css(".fires li:last-child button"))
+      :same_fire => tab.click(css(".tile[aria-current=true]"))
+      :deletion => {
+        tab.click("Delete Supper")
+        tab.click("Delete")
+      }
+      :link => follow_link(tab, second_supper)
+      :same_link => follow_link(tab, supper)
+      :reload => tab.reload()
+      :lighting => tab.tap("Light it")
+      :renaming => tab.tap("Replace “Supper”")
+      :leaving => tab.press("escape")
+    }
+
+    wait(1s)
+    expect (way, tab.count(css(".panel")), is_in_sight(tab, smallest)) == (way, 1, true)
+  }
+}
+
+test "any win is in sight, from wherever the page was, and Enter then takes up what it offers" {
+  set_time_limit(120s)
+  (is_mine, is_scrolled, is_covered) = (each(false, true), each(false, true), each(false, true))
+  tab = if is_mine { open_supper() } else { open_phone(size: smallest) }
+  if is_mine { press_keys(tab, "h right") }
+  if is_scrolled { scroll_down(tab) }
+  press_keys(tab, if is_mine { "h right" } else { "h left" })
+  if is_covered { tab.click("How to play") }
+  wait(2s)
+  if is_covered { tab.press("escape") }
+  expect tab.count(css(".won")) == 1 and is_in_sight(tab, smallest)
+  if is_covered { return }
+
+  scroll_down(tab)
+  tab.press("enter")
+  wait(400ms)
+  if is_mine {
+    expect tab.is_visible("The link is copied.")
+  } else {
+    expect tab.is_visible("Ashes to Ashes") and is_in_sight(tab, smallest)
+  }
+}
+
+test "the page stays where you scroll it, through play, a new name and after a win" {
+  set_time_limit(120s)
+  tab = open_supper()
+  for keys in ["h right", "z", "h right r", "h right h right"] {
+    scroll_down(tab)
+    press_keys(tab, keys)
+    wait(2s)
+    expect is_in_sight(tab, smallest) == (tab.count(css(".won")) == 1)
+  }
+
+  scroll_down(tab)
+  give(tab, 1, lit("Tea", built(supper)))
+  wait(2s)
+  expect showing(tab) == "Your fire Tea, 2 of 2" and not is_in_sight(tab, smallest)
 }
