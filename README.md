@@ -18,6 +18,8 @@ Drag a log sideways, or tap it and then one of its arrows. While you hold a drag
 
 Par is the fewest pokes that can win. It earns three stars, up to two pokes more earn two, and any other win earns one. Undo and hints are free, and the fires can be played in any order.
 
+On a short screen the page scrolls. It goes to the top, where the kettle and the heap are in sight, whenever a fire opens or is won, even after a reload or on coming back from the draft. You may then have to scroll to "Next fire", but Enter still presses it. That holds for screens as small as 320 by 454.
+
 Turning the sound off silences it at once, and turning it on again doesn't bring back a sound that was cut short.
 
 ### Hints
@@ -98,6 +100,7 @@ These must always hold:
 - A link opens exactly the fire that was shared.
 - Building, opening, replacing or deleting one fire never changes another's score or pokes.
 - No name, whether it's sent, typed or saved, can freeze the page.
+- Every fire opens with its kettle and heap in sight, and a win never scrolls them away.
 - A renaming changes nothing but the name.
 - Replacing never makes your list longer.
 - A replacement that's refused, declined or interrupted leaves the old fire just as it was.

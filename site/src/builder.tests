@@ -58,9 +58,7 @@ test "logs are laid, refused and removed, Undo puts them back, and a reload keep
   tab.click("Undo")
   tab.type("Name", " Supper ")
   tab.reload()
-
-  // A reload holds the page where it was, down by the name, until someone scrolls by hand.
-  tab.scroll_by(css("canvas"), 0.0, -300.0)
+  wait(400ms)
   tab.click("Build a fire")
   expect shows(tab, built(supper)) and tab.value("Name") == " Supper "
 }

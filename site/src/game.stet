@@ -24,6 +24,9 @@ pub live total_stars = levels.sum(each_level => @scores.stars(each_level))
 live first_unwon = levels[@scores.first_unwon(levels) else 0]
 pub var level = shelf.fire_to_resume(levels + collection.fires) else @first_unwon
 
+// How many times a fire has been opened, even if it was the one in play.
+pub var openings = 0
+
 // Its place in the night, which the player's own fires don't have.
 pub live level_index = levels.find_where(fire => fire.id() == @level.id())
 
@@ -184,6 +187,7 @@ pub fn is_in_play(fire: Level) -> Bool { fire.id() == @level.id() and @is_open }
 
 // The fire that's in play keeps its pokes, whatever another tab has saved for it.
 pub fn open_level(fire: Level) {
+  @openings += 1
   shelf.mark_as_last(fire)
   if not is_in_play(fire) { switch_to(fire) }
 }

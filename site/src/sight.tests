@@ -79,18 +79,30 @@ fn press_unseen(tab: BrowserTab, target: Str) {
   wait(400ms)
 }
 
-type Way = list | same_fire | deletion | link | same_link | reload | lighting | renaming | leaving
+type Way =
+  | list
+  | same_fire
+  | deletion
+  | link
+  | same_link
+  | reload
+  | lighting
+  | renaming
+  | leaving
+  | reload_of_draft
+  | link_over_draft
 
 test "however you come to a fire, and however you left it, it opens in sight" {
   set_time_limit(300s)
   route = each("c2<", "b3> e3>")
   tab = open_supper()
+  var unseen = List<Way>()
   for way in Way.all {
     follow_link(tab, supper)
     tab.press("r")
     play(tab, route)
     wait(2s)
-    if way is :lighting | :renaming | :leaving {
+    if way is :lighting | :renaming | :leaving | :reload_of_draft | :link_over_draft {
       tab.click("Build a fire")
       tab.click(css(".copy"))
     }
@@ -105,16 +117,19 @@ test "however you come to a fire, and however you left it, it opens in sight" {
         tab.click("Delete")
       }
       :link => follow_link(tab, second_supper)
-      :same_link => follow_link(tab, supper)
-      :reload => tab.reload()
+      :same_link | :link_over_draft => follow_link(tab, supper)
+      :reload | :reload_of_draft => tab.reload()
       :lighting => tab.tap("Light it")
       :renaming => tab.tap("Replace “Supper”")
       :leaving => tab.press("escape")
     }
 
     wait(1s)
-    expect (way, tab.count(css(".panel")), is_in_sight(tab, smallest)) == (way, 1, true)
+    expect tab.count(css(".panel")) == 1
+    if not is_in_sight(tab, smallest) { unseen.push(way) }
   }
+
+  expect unseen == []
 }
 
 test "any win is in sight, from wherever the page was, and Enter then takes up what it offers" {

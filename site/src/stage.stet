@@ -1,5 +1,6 @@
 // The canvas, the pointer on it, and the loop that paints it.
 import browser
+import router
 import ./director
 import ./game
 import ./hand { Cursor, Spot }
@@ -10,6 +11,24 @@ import ./workshop
 
 // The pointer that's down. Other fingers are ignored until it lifts.
 var pressing: Int? = none
+
+// On a short screen, the canvas is wholly in sight only from the top of the page. After a reload or
+// a pasted link, Stet puts the page back where it was, and holds it against a plain scroll. Going to
+// this same address a frame later ends that and goes to the top, without adding to the history.
+task show_opened_fire {
+  run while not workshop.is_open
+  restart on game.openings
+
+  _ = await Window.next_frame()
+  if safe_href(router.url) is some(here) { router.push(here) }
+}
+
+// This comes after the scroll that gives a win's button the focus, and before that's been seen.
+task show_win {
+  run while game.outcome == :won and not workshop.is_open
+
+  Window.scroll("html", 0, 0)
+}
 
 pub view Stage() {
   live cursor = if game.is_open { game.hand.cursor(game.heap) } else { Cursor.plain }

@@ -47,10 +47,10 @@ fn replace_as(tab: BrowserTab, name: Str) {
   press_replace(tab)
 }
 
-// A reload holds the page where it was, down by the name, until someone scrolls by hand.
+// The page goes back to the top at its first frame.
 fn reload(tab: BrowserTab) {
   tab.reload()
-  tab.scroll_by(css("canvas"), 0.0, -600.0)
+  wait(400ms)
 }
 
 fn is_asking(tab: BrowserTab) -> Bool { tab.count(css("dialog.confirm")) > 0 }
