@@ -357,4 +357,14 @@ test "a fire that was saved with over 500 code points in its name is My fire, an
   tab.store(:local, "pokes/{code}", "c2<")
   give(tab, 2, lit("Tea", built(second_supper)))
   expect listed(tab) == ["My fire 1 poke, 3 of 3 stars", "Tea, 0 of 3 stars", no_stars]
+  tab.reload()
+  wait(400ms)
+  for target in ["Choose a fire", css(".mine li:first-child .tile"), "Build a fire", css(".copy")] {
+    tab.click(target)
+  }
+
+  tab.type("Name", "Cocoa")
+  tab.click("Replace “My fire”")
+  wait(100ms)
+  expect listed(tab) == ["Cocoa 1 poke, 3 of 3 stars", "Tea, 0 of 3 stars", no_stars]
 }

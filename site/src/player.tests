@@ -16,7 +16,11 @@ pub fn open_camp() -> BrowserTab {
 }
 
 // A phone's small canvas is the quickest to paint.
-pub fn open_phone(address: Str = "/", browser: Str = "tab", size: (Int, Int) = (360, 740)) -> BrowserTab {
+pub fn open_phone(
+  address: Str = "/",
+  browser: Str = "tab",
+  size: (Int, Int) = (360, 740),
+) -> BrowserTab {
   tab = open_blank_tab(browser: browser)
   tab.resize(size.0, size.1)
   tab.set_frame_rate(5)

@@ -13,8 +13,8 @@ import ./workshop
 var pressing: Int? = none
 
 // On a short screen, the canvas is wholly in sight only from the top of the page. After a reload or
-// a pasted link, Stet puts the page back where it was, and holds it against a plain scroll. Going to
-// this same address a frame later ends that and goes to the top, without adding to the history.
+// a pasted link, Stet puts the page back where it was, and holds it against a plain scroll. Going
+// to this same address a frame later ends that and goes to the top, without adding to the history.
 task show_opened_fire {
   run while not workshop.is_open
   restart on game.openings
