@@ -157,6 +157,7 @@ Your own fires:
 - Making a section wood, blazing or fading changes nothing else. A draft has no ash, and its feet are two to four columns apart.
 - A newly lit fire has the draft's name, logs, embers and feet, and can be won at its par and in no fewer.
 - The reason given for not lighting a fire is true. No ember, too little wood and a kettle that can already rest come before the other reasons.
+- Cutting an edit of the name short takes only from the end of what was entered. Telling that apart from the old name, and how much there's room for, are only tested.
 - Two fires count as the same only if their logs, embers and feet are. That the same fire is always recognized is only tested.
 - A fire's new version is the lit draft, with the new name or else the old one, and has the old version's place in the list. Unless storage fails, the only things that stop it are that the old fire has gone, or that the draft is the same as another of yours.
 - Deleting a fire, or replacing it with a different one, goes ahead only after a yes. It's only tested that no fire is lost in another way, such as by renaming it.
@@ -167,6 +168,8 @@ Your own fires:
 
 - A link opens a fire only if it's just the link that would be written for that fire and name. That every link that's written can be opened is only tested.
 - A saved fire is read only if its saved solution wins. Its par isn't worked out again, and rests on a checksum. That shows damage, but wouldn't stop someone who rewrote both in their own browser's storage.
+
+Every name that the page shows is a `Name`, a type that can't hold more than 500 code points. That this is few enough to keep the page moving is only tested.
 
 **Where the proofs stop.**
 
@@ -184,8 +187,11 @@ Your own fires:
 - Undo goes back just one poke or one Start over, each win is saved, each half-played fire is kept, and a new visit opens the right one. Random play on the page is compared with a plain stack of heaps for each fire, after every step.
 - Several tabs at once, full storage, and saved pokes, scores and fires that are damaged in many ways.
 - Names, and links that are cut short or changed at each character. Building by mouse, touch and keys, the draft's Undo, ending a wait, and deleting. test/links.py pastes a link into the built page, with a clipboard that refuses.
-- Replacing and renaming on the page, by mouse, touch and keys: from two tabs at once, with each way of ending the wait, and with a blank name. test/replacing.py does it in storage that's really full, or that won't remove the old fire. The small pictures' shapes are measured on a screen 360 wide, and their colors have only been looked at.
-- After every event of a page test, the heap is of the fire that's shown, and so is any that Undo would bring back. "Choose a log first" shows only while none is chosen, and "no room" only for a log that's blocked on one side or both. The released page doesn't check these.
+- Random typing and pasting in the name's field is compared with a plain list of characters. test/long_names.py sends, pastes and saves nine kinds of 400 KB name, and gives the built page two seconds for each step. The slowest is a link, at half a second.
+- On a screen 320 by 454, the canvas is in sight after each way of coming to a fire, and after a win on either kind. The phones are emulated.
+- A renaming leaves all that shows or is stored as it was, apart from the name, whether the fire is fresh, half played, started over, won or lost.
+- Replacing and renaming on the page, by mouse, touch and keys: from two tabs at once, with each way of ending the wait, and with a blank name. test/replacing.py does it in storage that's really full, or that won't remove the old fire, and test/gone.py takes the fire away in a second real tab. The small pictures' shapes are measured on a screen 360 wide, and their colors have only been looked at.
+- After every event of a page test, the heap is of the fire that's shown, and so is any that Undo would bring back. "Choose a log first" shows only while none is chosen, and "no room" only for a log that's blocked on one side or both. Replace never waits or asks about a fire that has gone. The released page doesn't check these.
 - A drag, an arrow and the keys each show a poke's forecast and then make that poke, even if a hint comes in between. A drag during a turn pokes the log that's drawn under it.
 - A turn plays back from the old heap to the new, with no jump between its phases.
 - All else that the page does and shows: the mouse, touch and keys, the messages and the panel's figures. The tests read sample pixels of the logs, ash, kettle and marks back from the canvas.
@@ -201,7 +207,7 @@ It's all in site/src, with each file's tests beside it.
 | The rules | section, fire, piece, gravity, heap, kettle, attempt, scores |
 | The puzzles | sketch, level, levels, search, shape, hint, forecast |
 | Why the search misses nothing | alike, proofs/search |
-| Your own fires | design, plan, lighting, replacement, and link, saved_fire and seal for their texts |
+| Your own fires | design, name, plan, lighting, replacement, and link, saved_fire and seal for their texts |
 | Input and state | hand, commands, game, shelf for the half-played fires, workshop for the draft, collection for your fires, and sharing |
 | The picture | stage runs the canvas, director and playback say what each frame shows, and scene/ draws it |
 | The rest of the page | app, panel, builder, message, chooser, thumbnail, help, sheet, stars, soundtrack, synth |
