@@ -187,7 +187,7 @@ Every name that the page shows is a `Name`, a type that can't hold more than 500
 - Undo goes back just one poke or one Start over, each win is saved, each half-played fire is kept, and a new visit opens the right one. Random play on the page is compared with a plain stack of heaps for each fire, after every step.
 - Several tabs at once, full storage, and saved pokes, scores and fires that are damaged in many ways.
 - Names, and links that are cut short or changed at each character. Building by mouse, touch and keys, the draft's Undo, ending a wait, and deleting. test/links.py pastes a link into the built page, with a clipboard that refuses.
-- Random typing and pasting in the name's field is compared with a plain list of characters. test/long_names.py sends, pastes and saves nine kinds of 400 KB name, and gives the built page two seconds for each step. The slowest is a link, at half a second.
+- Random typing and pasting in the name's field is compared with a plain list of characters. test/long_names.py sends, pastes and saves nine kinds of 400 KB name, and gives the built page two seconds of processor time for each step. The slowest is a link, which takes half a second by the clock on an idle machine.
 - On a screen 320 by 454, the canvas is in sight after each way of coming to a fire, and after a win on either kind. The phones are emulated.
 - A renaming leaves all that shows or is stored as it was, apart from the name, whether the fire is fresh, half played, started over, won or lost.
 - Replacing and renaming on the page, by mouse, touch and keys: from two tabs at once, with each way of ending the wait, and with a blank name. test/replacing.py does it in storage that's really full, or that won't remove the old fire, and test/gone.py takes the fire away in a second real tab. The small pictures' shapes are measured on a screen 360 wide, and their colors have only been looked at.

@@ -1,5 +1,5 @@
 #!/usr/bin/env python3
-"""Sends, saves and pastes endless names of every kind, and times the page by the real clock."""
+"""Sends, saves and pastes endless names of every kind, and times the page in a real browser."""
 import contextlib
 import json
 import time
@@ -28,14 +28,21 @@ NAMES = {
 }
 
 
+def time_worked(tab):
+    tab.run("document.body.offsetHeight")  # This waits for the layout.
+    metrics = tab.call("Performance.getMetrics")["metrics"]
+    return next(metric["value"] for metric in metrics if metric["name"] == "ThreadTime")
+
+
 @contextlib.contextmanager
-def promptly(tab, what):
+def promptly(tab, what, reloads=False):
+    """Limits the page's own time on the processor, since other scripts' browsers run beside it."""
+    worked = 0 if reloads else time_worked(tab)  # A new page counts from 0.
     start = time.monotonic()
     yield
-    tab.run("document.body.offsetHeight")  # This waits for the layout.
-    seconds = time.monotonic() - start
-    print(f"{seconds:.2f} s: {what}")
-    assert seconds < 2, what
+    seconds = time_worked(tab) - worked
+    print(f"{seconds:.2f} s of work, in {time.monotonic() - start:.2f} s: {what}")
+    assert 0 <= seconds < 2, what
 
 
 def fires(tab):
@@ -92,7 +99,7 @@ def find_saved(tab, kind, name):
         "draft name": json.dumps(name, ensure_ascii=False),
     }
     tab.run(f"Object.assign(localStorage, {json.dumps(saved)}); null")
-    with promptly(tab, f"loading with {kind}"):
+    with promptly(tab, f"loading with {kind}", reloads=True):
         tab.reload()
     assert tab.text(".heading h2") == "My fire"
     with promptly(tab, f"the draft with {kind}"):
@@ -112,6 +119,7 @@ def find_saved(tab, kind, name):
 
 with open_tab() as tab:
     tab.visit()
+    tab.call("Performance.enable")
     for kind, (name, kept) in NAMES.items():
         send(tab, kind, name)
         paste(tab, kind, name, kept)
