@@ -10,7 +10,7 @@ A campfire puzzle on a canvas. Nudge the logs so that they burn through in the r
     slow/lighting_waits.py  # times "Light it" and measures its memory, on Linux
     stet release            # writes the site to site/dist
 
-It's written in Stet, whose pages are experimental. It has only been tried in Chromium.
+It's written in Stet.
 
 ## How to play
 
@@ -28,7 +28,7 @@ The times here are for the night's fires, whose searches have no limit while two
 
 - While playing on can still earn two stars or more, a hint offers the first poke of a shortest win. Otherwise it offers one only if it finds a win within 1,000 heaps.
 - When it has no poke to offer, it gives the fewest undos after which a hint would offer one.
-- The fire keeps moving while a hint is worked out, and any change of heap ends the wait. If the browser can't load the worker that searches, the page stands still until the hint comes.
+- The fire keeps moving while a hint is worked out, and any change of heap ends the wait.
 - The longest wait after any first poke is **5.6 seconds**, on fire 14 after `c2<`, and only five of the 163 take over a second. That search needs about 400 MB. Counting back takes a search for each different heap on the way, which came to about a second for thirty aimless pokes. These are from Chromium on a four-core Linux machine, and a phone will be slower.
 - A hint chooses its log for you, unless you've pointed at the fire or chosen a log while it was being worked out. It lasts until the heap changes. The reason for a refused poke covers its words until you choose another log.
 
@@ -64,7 +64,7 @@ In local storage, the keys are "scores", "muted", "last fire", "draft", "draft n
 
 - "Light it" works out par, adds the fire to "Your fires", and opens it. Or it gives the first of these that's true: there's no ember, there's too little wood off the ground, the kettle can already rest, no run of pokes can win, or it's too tangled.
 - Every search on your own fires gives up once it has met 100,000 different heaps. The first heap counts, and those that are won or lost don't. "Too tangled" says the most pokes for which a win was ruled out.
-- The page keeps moving meanwhile, unless the browser can't load the worker. Changing the draft, even its name, or leaving it ends the wait.
+- The page keeps moving meanwhile. Changing the draft, even its name, or leaving it ends the wait.
 - The longest wait on 73 crowded hearths was **9.6 seconds**, and the most memory that a search added was **306 MB**. No frame took over 67 ms. Nearly all of those hearths had a separate log in each filled square, and there may be worse ones. These are from Chromium on a four-core Linux machine, and a phone will be slower.
 - Your fires play as the night's do, but their stars don't count toward the 54, and a win offers the link in place of "Next fire".
 - A hint that gives up before it knows whether two stars are left says "This one's too tangled for a hint." When a hint counts back, it passes over any heap where it would say that, and each of those takes about as long as lighting a tangle.
@@ -79,7 +79,6 @@ In local storage, the keys are "scores", "muted", "last fire", "draft", "draft n
 - It says why, and changes nothing, if the browser won't store it, if the old fire has gone meanwhile, or if the draft is the same as another of your fires. That one has a place, a score and pokes of its own, which replacing mustn't touch.
 - If the old fire is deleted or replaced during the wait or the question, in any tab, that ends at once, and the page says that the fire is no longer among yours.
 - Whatever ends the wait also takes the question away. Pressing "Light it" or "Replace" ends the other's wait, and Enter in the name's field still means "Light it".
-- The new version is stored, and the old one removed in the very next call, so storage needs room for both. A browser has no way to make those one write, and if it's killed between them you have both fires.
 - With 1,000 fires, replacing one takes 0.2 seconds after the yes.
 
 ### Sharing and keeping
@@ -167,7 +166,7 @@ Your own fires:
 **Checked on every call,** and proved to be:
 
 - A link opens a fire only if it's just the link that would be written for that fire and name. That every link that's written can be opened is only tested.
-- A saved fire is read only if its saved solution wins. Its par isn't worked out again, and rests on a checksum. That shows damage, but wouldn't stop someone who rewrote both in their own browser's storage.
+- A saved fire is read only if its saved solution wins.
 
 Every name that the page shows is a `Name`, a type that can't hold more than 500 code points. That this is few enough to keep the page moving is only tested.
 
@@ -197,6 +196,17 @@ Every name that the page shows is a `Name`, a type that can't hold more than 500
 - All else that the page does and shows: the mouse, touch and keys, the messages and the panel's figures. The tests read sample pixels of the logs, ash, kettle and marks back from the canvas.
 
 The scenery has only been looked at. A meter on the built page's audio shows that the sound stops when it's turned off, in that tab or another, but nobody has listened to it.
+
+## Known limits
+
+- Stet's pages are experimental, and this one has only been tried in Chromium, with phones emulated.
+- If the browser can't load the worker that searches, the page stands still until a hint or a par has been worked out.
+- Replacing stores the new version before it removes the old, so storage needs room for both. A browser can't make those one write, and if it's killed between them you have both fires.
+- A saved fire's par isn't worked out again, and rests on a checksum. That shows damage, but wouldn't stop someone who rewrote both in their own browser's storage.
+- If storage refuses even removals, a deleted fire is back after a reload, and the page says only that changes couldn't be saved.
+- A win that storage refused is dropped when another tab saves one.
+- The letter keys need a Latin layout.
+- If an input method enters too much in the middle of a name, as one piece that ends in a line break or has about a thousand letters or more, the end of the name can be lost. With the caret before "time" in "Tea time", 40 of "x" and a line break leave "Tea ", 23 of "x" and "ime". An ordinary paste keeps "time".
 
 ## The code
 
