@@ -1,47 +1,24 @@
 import random
 import test_tabs { BrowserTab, css, wait }
-import ./design { Design, built, span_of, supper }
+import ./design { Design, built, supper }
 import ./levels { levels }
 import ./plan { accented, family }
-import ./player { choose_fire, mark_at, open_camp, open_phone, pixel_of, play, point, score }
+import ./player {
+  build, choose_fire, mark_at, open_camp, open_phone, pixel_of, play, point, press_keys, reload,
+  score, shows,
+}
 import ./wording { describe_scene }
 
 with test_tabs
 
-// Makes the steps that `built` reads, with the mouse. "e1x" removes a log, and "e1=" makes wood.
-pub fn build(tab: BrowserTab, steps: Str) {
-  for step in steps.words() {
-    tool = tool_for(step)
-    if tab.texts(css(".tools [aria-pressed=true]")) != [tool] { tab.click(tool) }
-    span = span_of(if tool == "Lay" { step } else { step[..2] })
-    point(tab, span.left, span.row)
-    tab.pointer_down()
-    if span.right != span.left { point(tab, span.right, span.row) }
-    tab.pointer_up()
-  }
-}
+fn status(tab: BrowserTab) -> Text { tab.texts(css(".builder .advice")).join("") }
 
-pub fn tool_for(step: Str) -> Text {
-  match step[step.size - 1] {
-    '*' => "Blazing"
-    '+' => "Fading"
-    '=' => "Wood"
-    'x' => "Remove"
-    else => "Lay"
-  }
+// Spaces at either end aren't among the 30, since a name is trimmed.
+fn is_within_limits(characters: [Text]) -> Bool {
+  first = characters.find_where(it => it != " ") else 0
+  last = characters.find_last_where(it => it != " ") else 0
+  last - first < 30 and characters.sum(it => it.char_count()) <= 500
 }
-
-// The feet, and then the logs in the order of their words, which the order of laying doesn't
-// change.
-pub fn scene_of(description: Str) -> List<Text> {
-  description.split('.').map(part => Text(part.trim())).sorted()
-}
-
-pub fn shows(tab: BrowserTab, design: Design) -> Bool {
-  scene_of(tab.name_of(css("canvas"))) == scene_of(describe_scene(design.heap, design.kettle))
-}
-
-pub fn status(tab: BrowserTab) -> Text { tab.texts(css(".builder .advice")).join("") }
 
 test "logs are laid, refused and removed, Undo puts them back, and a reload keeps them" {
   set_time_limit(120s)
@@ -57,8 +34,7 @@ test "logs are laid, refused and removed, Undo puts them back, and a reload keep
   expect shows(tab, built("c1-g1 b2-c2 e2-h2"))
   tab.click("Undo")
   tab.type("Name", " Supper ")
-  tab.reload()
-  wait(400ms)
+  reload(tab)
   tab.click("Build a fire")
   expect shows(tab, built(supper)) and tab.value("Name") == " Supper "
 }
@@ -163,13 +139,6 @@ test "a character that comes a code point at a time is taken whole as the 30th, 
   }
 }
 
-// Spaces at either end aren't among the 30, since a name is trimmed.
-fn is_within_limits(characters: [Text]) -> Bool {
-  first = characters.find_where(it => it != " ") else 0
-  last = characters.find_last_where(it => it != " ") else 0
-  last - first < 30 and characters.sum(it => it.char_count()) <= 500
-}
-
 test "any edit keeps the rest of the name, and takes as many whole characters as there's room for" {
   set_time_limit(300s)
   plain: List<Text> = ["a", "b", " "]
@@ -226,10 +195,6 @@ test "tabs share one draft, and Undo can't erase another tab's work" {
   expect shows(one, built("a1-b1 d1")) and one.is_disabled("Undo")
   one.store(:local, "draft", `"soot"`)
   expect shows(one, Design.empty())
-}
-
-pub fn press_keys(tab: BrowserTab, keys: Str) {
-  for key in keys.words() { tab.press(key) }
 }
 
 test "the keys stay in the hearth, use each tool, and leave a field and the fire in play alone" {

@@ -1,50 +1,16 @@
-import test_tabs { BrowserTab, css, wait }
-import ./builder { build, press_keys, shows, tool_for }
+import test_tabs { css, wait }
 import ./design { built, second_supper, span_of, supper }
 import ./lighting { design_of, lit, tangle }
 import ./levels { levels }
 import ./plan { accented, code_of }
-import ./player { ask, choose_fire, message, open_phone, pixel_of, play, score }
+import ./player {
+  ask, build, build_and_light, choose_fire, copy_to_draft, delete_mine, give, light_as, listed,
+  message, no_stars, open_phone, paste_address, pick_mine, pixel_of, play, press_keys, reload,
+  score, showing, shows, tab_to, tool_for, verdict,
+}
 import ./seal { sealed }
 
 with test_tabs
-
-pub fn light_as(tab: BrowserTab, name: Str) {
-  tab.type("Name", name)
-  tab.click("Light it")
-  wait(100ms)
-}
-
-pub fn build_and_light(tab: BrowserTab, name: Str, steps: Str) {
-  tab.click("Build a fire")
-  tab.click("Clear the hearth")
-  build(tab, steps)
-  light_as(tab, name)
-}
-
-// Puts a fire in storage, as another tab would.
-pub fn give(tab: BrowserTab, number: Int, level: Level) {
-  tab.store(:local, key_of(level), SavedFire { number, level }.text())
-}
-
-pub fn showing(tab: BrowserTab) -> Text { "{tab.texts(css(".heading hgroup"))[0]}, {score(tab)}" }
-
-// Each of your fires as the list has it, and then the night's stars.
-pub fn listed(tab: BrowserTab) -> List<Text> {
-  tab.click("Choose a fire")
-  var lines = List<Text>()
-  for index, words in tab.texts(css(".mine .tile")) {
-    lines.push("{words}, {tab.name_of(css(".mine li:nth-child({index + 1}) .stars"))}")
-  }
-
-  lines.push(tab.texts(css("dialog .muted"))[0].cut('.').0)
-  tab.click("Close")
-  lines
-}
-
-pub const no_stars = "You have 0 of 54 stars"
-
-pub fn verdict(tab: BrowserTab) -> Text { tab.texts(css(".verdict")).join("") }
 
 test "a fire that's lit is played for stars of its own, and is known again however it's laid" {
   set_time_limit(300s)
@@ -80,10 +46,7 @@ test "Supper can be built by the keys alone" {
   press_keys(tab, "tab tab enter right right right right l right right l")
   press_keys(tab, "up up up up l left left left left l l left l")
   press_keys(tab, "right right right l right right right l down down down down left left left b")
-  for _ in 0..20 {
-    if not tab.is_focused("Name") { tab.press("tab") }
-  }
-
+  tab_to(tab, "Name")
   press_keys(tab, "S u p p e r enter")
   wait(100ms)
   expect showing(tab) == "Your fire Supper, 0 of 2" and shows(tab, built(supper))
@@ -169,8 +132,7 @@ test "hints on your own fire lead on, or say that it's too tangled" {
     (2, 14, "c2<", "This one's too tangled for a hint."),
   ] {
     give(tab, number, lit("Copy {fire}", design_of(levels[fire - 1])))
-    tab.click("Choose a fire")
-    tab.click(css(".mine li:last-child .tile"))
+    pick_mine(tab, number)
     play(tab, poke)
     expect ask(tab).ends_with(words)
   }
@@ -207,12 +169,6 @@ test "a fire that can't be stored is reported, and lasts for the visit" {
   expect tab.stored(:local, "fire/" + code_of(built(supper))) is not none
 }
 
-fn delete(tab: BrowserTab, name: Str) {
-  tab.click("Choose a fire")
-  tab.click("Delete {name}")
-  tab.click("Delete")
-}
-
 test "a copy of a night's fire has its own score, and deleting it asks first and leaves the night's" {
   set_time_limit(120s)
   tab = open_phone()
@@ -247,9 +203,8 @@ test "deleting the fire that you're on goes to the first unwon, or to fire 1, an
     tab.store(:local, "pokes/{level.id()}", "c2<")
   }
 
-  tab.click("Choose a fire")
-  tab.click(css(".mine li:first-child .tile"))
-  delete(tab, "Supper")
+  pick_mine(tab, 1)
+  delete_mine(tab, "Supper")
   expect tab.is_visible(fire) and listed(tab)[0] == "Tea 1 poke, 2 of 3 stars"
   expect tab.stored(:local, "scores") == `{"best":{` + scores + "}}"
   expect not tab.stored_keys(:local).any(key => key.ends_with(first.id()))
@@ -270,7 +225,7 @@ test "tabs keep each other's fires, a damaged one costs no other, and a deleted 
   four = open_phone()
   expect showing(four) == "Your fire Tea, 1 of 3"
     and listed(four) == ["Tea 1 poke, 0 of 3 stars", no_stars]
-  delete(four, "Tea")
+  delete_mine(four, "Tea")
   expect showing(four) == "Fire 1 of 18 First Poke, 0 of 1"
   four.click("Build a fire")
   light_as(four, "Tea")
@@ -282,7 +237,7 @@ test "a tab that's on a fire that another deletes keeps its heap, and saves noth
   one = open_phone()
   build_and_light(one, "Supper", supper)
   two = open_phone()
-  delete(two, "Supper")
+  delete_mine(two, "Supper")
   expect one.is_visible("This fire is no longer among yours, so nothing is saved for it.")
   play(one, "b3> e3>")
   one.press("z")
@@ -313,7 +268,7 @@ test "deleting a fire takes it even if it was never stored, and makes room for a
   build(tab, "e3x e3-f3 g3-h3")
   light_as(tab, "Tea")
   tab.set_storage_full(false)
-  delete(tab, "Supper")
+  delete_mine(tab, "Supper")
   expect tab.count(css(".message [role=alert]")) == 0
   tab.reload()
   expect listed(tab) == ["Tea, 0 of 3 stars", no_stars]
@@ -337,7 +292,7 @@ test "a tab that's on a fire that another renames shows the new name, and plays 
   tab = open_phone()
   build_and_light(tab, "Supper", supper)
   play(tab, "c2<")
-  tab.visit("/#soot")
+  paste_address(tab, "/#soot")
   hint = ask(tab)
   give(tab, 1, lit("Tea", built(supper)))
   expect showing(tab) == "Your fire Tea, 1 of 2" and message(tab) == hint
@@ -357,12 +312,9 @@ test "a fire that was saved with over 500 code points in its name is My fire, an
   tab.store(:local, "pokes/{code}", "c2<")
   give(tab, 2, lit("Tea", built(second_supper)))
   expect listed(tab) == ["My fire 1 poke, 3 of 3 stars", "Tea, 0 of 3 stars", no_stars]
-  tab.reload()
-  wait(400ms)
-  for target in ["Choose a fire", css(".mine li:first-child .tile"), "Build a fire", css(".copy")] {
-    tab.click(target)
-  }
-
+  reload(tab)
+  pick_mine(tab, 1)
+  copy_to_draft(tab)
   tab.type("Name", "Cocoa")
   tab.click("Replace “My fire”")
   wait(100ms)

@@ -3,7 +3,7 @@ import random
 import test_tabs { BrowserTab, css }
 import ./heap { Heap, Poke }
 import ./kettle { ruin_of }
-import ./player { choose_fire, drag, open_camp, point, score }
+import ./player { choose_fire, drag, open_camp, open_phone, score }
 import ./wording { describe_scene }
 
 type Step = good_poke | any_poke | undo | start_over | open_fire | hint | reload
@@ -96,10 +96,7 @@ test "any play agrees with a plain stack of heaps, and saves only its wins" with
   set_time_limit(300s)
   var rng = random.new(each(1, 2)), expected = Expected {}
   steps = Step.all[..] + [Step.good_poke, :good_poke, :any_poke, :any_poke, :any_poke, :undo, :undo]
-  tab = open_camp()
-
-  // A phone's small canvas is the quickest to paint.
-  tab.resize(360, 740)
+  tab = open_phone()
   for _ in 0..50 {
     expected.take_step(tab, steps[rng.below(steps.size)], edit rng)
     expected.check(tab)

@@ -1,15 +1,12 @@
 import test_tabs { css, wait }
 import ./levels { levels }
-import ./player { choose_fire, drag, message, open_camp, play, score }
+import ./player { choose_fire, drag, message, open_camp, open_phone, play, score }
 
 with test_tabs
 
 test "the whole night can be played at par" {
   set_time_limit(300s)
-  tab = open_camp()
-
-  // A phone's small canvas is the quickest to paint.
-  tab.resize(360, 740)
+  tab = open_phone()
   for index, level in levels {
     expect tab.texts(css(".heading h2")) == [level.name]
     for poke in level.route { drag(tab, poke) }

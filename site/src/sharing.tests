@@ -1,18 +1,13 @@
-import test_tabs { BrowserTab, css, wait }
-import ./builder { shows }
-import ./collection { build_and_light, give, listed, no_stars, showing }
+import test_tabs { css, wait }
 import ./design { built, second_supper, supper }
 import ./lighting { lit, unwinnable }
-import ./plan { accented, code_of, family }
-import ./player { choose_fire, open_phone, play }
+import ./plan { accented, family }
+import ./player {
+  alerts, build_and_light, choose_fire, copied_link, give, link_to, listed, no_stars, open_phone,
+  paste_address, play, showing, shows,
+}
 
 with test_tabs
-
-fn link_to(name: Str, steps: Str) -> Text { "/#" + write_link(name, code_of(built(steps))) }
-fn alerts(tab: BrowserTab) -> List<Text> { tab.texts(css(".message [role=alert]")) }
-
-// Puts a link in an open tab's address bar, which doesn't load the page again.
-fn paste_address(tab: BrowserTab, link: Str) { tab.visit(link) }
 
 test "a link opens just the fire that was shared, adds it once, and acts once" {
   set_time_limit(300s)
@@ -24,9 +19,9 @@ test "a link opens just the fire that was shared, adds it once, and acts once" {
   expect sender.is_visible("The link is copied.")
   address = sender.copied() else panic("nothing was copied")
   expect address.starts_with("http") and address.ends_with(link_to(name, second_supper))
+  link = copied_link(sender)
   sender.close()
 
-  link = "/#" + (address.cut('#').1 else "")
   first = open_phone(address: link, browser: "friend")
   expect showing(first) == "Your fire {name}, 0 of 3" and shows(first, built(second_supper))
   play(first, "b3>")

@@ -1,12 +1,11 @@
 // Keeping the kettle and the heap in sight, on a screen that's too short for the whole page.
 import test_tabs { BrowserTab, css, wait }
-import ./builder { build, press_keys }
-import ./collection { give, showing }
 import ./design { built, second_supper, supper }
 import ./lighting { lit }
-import ./link { write_link }
-import ./plan { code_of }
-import ./player { open_phone, pixel_of, play }
+import ./player {
+  build, copy_to_draft, give, link_to, open_phone, paste_address, pixel_of, play, press_keys,
+  showing,
+}
 
 with test_tabs
 
@@ -24,6 +23,25 @@ fn scroll_down(tab: BrowserTab) {
 
 fn tap_and_wait(tab: BrowserTab, target: Str) {
   tab.tap(target)
+  wait(400ms)
+}
+
+const smallest = (320, 454)
+
+fn open_smallest_by_link() -> BrowserTab {
+  tab = open_phone(size: smallest)
+  follow_link(tab, supper)
+  tab
+}
+
+fn follow_link(tab: BrowserTab, steps: Str) {
+  paste_address(tab, link_to("Supper", steps))
+  wait(400ms)
+}
+
+// A press that scrolls nothing by itself, as one that's sent by a screen reader may not.
+fn press_unseen(tab: BrowserTab, target: Str) {
+  tab.fire_event(target, "click")
   wait(400ms)
 }
 
@@ -60,25 +78,6 @@ test "a fire that's lit opens in sight, and so does its new version" {
   expect showing(tab) == "Your fire Supper, 0 of 3" and is_in_sight(tab, size)
 }
 
-const smallest = (320, 454)
-
-fn open_supper() -> BrowserTab {
-  tab = open_phone(size: smallest)
-  follow_link(tab, supper)
-  tab
-}
-
-fn follow_link(tab: BrowserTab, steps: Str) {
-  tab.visit("/#" + write_link("Supper", code_of(built(steps))))
-  wait(400ms)
-}
-
-// A press that scrolls nothing by itself, as one that's sent by a screen reader may not.
-fn press_unseen(tab: BrowserTab, target: Str) {
-  tab.fire_event(target, "click")
-  wait(400ms)
-}
-
 type Way =
   | list
   | same_fire
@@ -95,7 +94,7 @@ type Way =
 test "however you come to a fire, and however you left it, it opens in sight" {
   set_time_limit(300s)
   route = each("c2<", "b3> e3>")
-  tab = open_supper()
+  tab = open_smallest_by_link()
   var unseen = List<Way>()
   for way in Way.all {
     follow_link(tab, supper)
@@ -103,8 +102,7 @@ test "however you come to a fire, and however you left it, it opens in sight" {
     play(tab, route)
     wait(2s)
     if way is :lighting | :renaming | :leaving | :reload_of_draft | :link_over_draft {
-      tab.click("Build a fire")
-      tab.click(css(".copy"))
+      copy_to_draft(tab)
     }
 
     scroll_down(tab)
@@ -135,7 +133,7 @@ test "however you come to a fire, and however you left it, it opens in sight" {
 test "any win is in sight, from wherever the page was, and Enter then takes up what it offers" {
   set_time_limit(120s)
   (is_mine, is_scrolled, is_covered) = (each(false, true), each(false, true), each(false, true))
-  tab = if is_mine { open_supper() } else { open_phone(size: smallest) }
+  tab = if is_mine { open_smallest_by_link() } else { open_phone(size: smallest) }
   if is_mine { press_keys(tab, "h right") }
   if is_scrolled { scroll_down(tab) }
   press_keys(tab, if is_mine { "h right" } else { "h left" })
@@ -157,7 +155,7 @@ test "any win is in sight, from wherever the page was, and Enter then takes up w
 
 test "the page stays where you scroll it, through play, a new name and after a win" {
   set_time_limit(120s)
-  tab = open_supper()
+  tab = open_smallest_by_link()
   for keys in ["h right", "z", "h right r", "h right h right"] {
     scroll_down(tab)
     press_keys(tab, keys)

@@ -1,8 +1,7 @@
 import test_tabs { BrowserTab, css }
-import ./collection { give }
 import ./design { built, second_supper, supper }
 import ./lighting { lit }
-import ./player { open_phone }
+import ./player { give, open_phone }
 
 with test_tabs
 

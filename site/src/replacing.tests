@@ -1,35 +1,27 @@
 // Replacing one of your fires with the draft.
 import test_tabs { BrowserTab, css, wait }
-import ./builder { build, press_keys, shows }
-import ./collection { build_and_light, give, light_as, listed, no_stars, showing, verdict }
 import ./design { built, second_supper, supper }
 import ./lighting { lit }
-import ./player { choose_fire, message, open_phone, play }
+import ./plan { code_of }
+import ./player {
+  build, build_and_light, choose_fire, copied_link, copy_to_draft, give, light_as, listed, message,
+  no_stars, open_phone, open_supper, paste_address, pick_mine, play, press_keys, press_replace,
+  reload, showing, shows, tab_to, verdict,
+}
 import ./saved_fire { SavedFire }
 
 with test_tabs
 
 const untouched = "Supper 1 poke, 3 of 3 stars"
+const losing = "c2< e1> b3< e3< b1>"
 
 // Supper is the only fire. It's been won with three stars, started over and poked once.
-fn open_supper() -> BrowserTab {
-  tab = open_phone()
-  give(tab, 1, lit("Supper", built(supper)))
-  pick_mine(tab, 1)
+fn open_played_supper() -> BrowserTab {
+  tab = open_supper()
   play(tab, "b3> e3>")
   tab.press("r")
   play(tab, "c2<")
   tab
-}
-
-fn pick_mine(tab: BrowserTab, place: Int) {
-  tab.click("Choose a fire")
-  tab.click(css(".mine li:nth-child({place}) .tile"))
-}
-
-fn copy_to_draft(tab: BrowserTab) {
-  tab.click("Build a fire")
-  tab.click(css(".copy"))
 }
 
 fn split(tab: BrowserTab) {
@@ -37,20 +29,9 @@ fn split(tab: BrowserTab) {
   build(tab, "e3x e3-f3 g3-h3")
 }
 
-fn press_replace(tab: BrowserTab) {
-  tab.click(css("button.replace"))
-  wait(100ms)
-}
-
 fn replace_as(tab: BrowserTab, name: Str) {
   tab.type("Name", name)
   press_replace(tab)
-}
-
-// The page goes back to the top at its first frame.
-fn reload(tab: BrowserTab) {
-  tab.reload()
-  wait(400ms)
 }
 
 fn is_asking(tab: BrowserTab) -> Bool { tab.count(css("dialog.confirm")) > 0 }
@@ -62,9 +43,19 @@ fn says_gone(tab: BrowserTab) -> Bool {
     and not tab.has_text(css("body"), "before you could answer")
 }
 
+// All that shows, and all that's stored apart from the draft and the fire's own entry.
+fn everything(tab: BrowserTab) -> List<Text> {
+  keys = tab.stored_keys(:local).filter(key => not key.starts_with("draft"))
+  saved = keys.sorted().map(key => {
+    if key.starts_with("fire/") { key } else { "{key}: {tab.stored(:local, key) else ""}" }
+  })
+
+  saved + [tab.screen(), tab.name_of(css("canvas")), "Undo: {tab.is_enabled("Undo")}"]
+}
+
 test "a new version takes the old one's place and name, with no score, and leaves the next alone" {
   set_time_limit(300s)
-  tab = open_supper()
+  tab = open_played_supper()
   copy_to_draft(tab)
   tab.type("Left foot", "c")
   light_as(tab, "Lunch")
@@ -89,27 +80,23 @@ test "a new version takes the old one's place and name, with no score, and leave
 
 test "a renaming asks nothing, keeps the score and pokes, and goes into the link" {
   set_time_limit(300s)
-  tab = open_supper()
+  tab = open_played_supper()
   copy_to_draft(tab)
   replace_as(tab, " Tea ")
   for _ in 0..2 {
     expect not is_asking(tab) and showing(tab) == "Your fire Tea, 1 of 2"
     expect listed(tab) == ["Tea 1 poke, 3 of 3 stars", no_stars]
     tab.click("Copy link")
-    friend = open_phone(address: "/#" + (tab.copied()?.cut('#').1 else ""), browser: "friend")
+    friend = open_phone(address: copied_link(tab), browser: "friend")
     expect showing(friend) == "Your fire Tea, 0 of 2"
     friend.close()
     tab.reload()
   }
 }
 
-const losing = "c2< e1> b3< e3< b1>"
-
 test "a lost or won fire comes back from a renaming with its pokes, until it's picked or reloaded" {
   set_time_limit(300s)
-  tab = open_phone()
-  give(tab, 1, lit("Supper", built(supper)))
-  pick_mine(tab, 1)
+  tab = open_supper()
   play(tab, losing)
   wait(2s)
   copy_to_draft(tab)
@@ -131,16 +118,6 @@ test "a lost or won fire comes back from a renaming with its pokes, until it's p
   expect showing(tab) == "Your fire Cocoa, 0 of 2"
 }
 
-// All that shows, and all that's stored apart from the draft and the fire's own entry.
-fn everything(tab: BrowserTab) -> List<Text> {
-  keys = tab.stored_keys(:local).filter(key => not key.starts_with("draft"))
-  saved = keys.sorted().map(key => {
-    if key.starts_with("fire/") { key } else { "{key}: {tab.stored(:local, key) else ""}" }
-  })
-
-  saved + [tab.screen(), tab.name_of(css("canvas")), "Undo: {tab.is_enabled("Undo")}"]
-}
-
 test "a renaming changes nothing that shows or is stored but the name, however the fire was left" {
   set_time_limit(300s)
   (route, keys) = each(
@@ -151,9 +128,7 @@ test "a renaming changes nothing that shows or is stored but the name, however t
     (losing, ""),
     (losing, "z"),
   )
-  tab = open_phone()
-  give(tab, 1, lit("Supper", built(supper)))
-  pick_mine(tab, 1)
+  tab = open_supper()
   play(tab, route)
   press_keys(tab, keys)
   wait(2s)
@@ -168,7 +143,7 @@ test "a renaming changes nothing that shows or is stored but the name, however t
 
 test "a draft that's refused or declined leaves the fire and the draft as they were" {
   set_time_limit(300s)
-  tab = open_supper()
+  tab = open_played_supper()
   copy_to_draft(tab)
   build(tab, "e1=")
   press_replace(tab)
@@ -186,14 +161,14 @@ test "a draft that's refused or declined leaves the fire and the draft as they w
 
 test "the old version's link brings it back at the end of the list, with no score or pokes" {
   set_time_limit(300s)
-  tab = open_supper()
+  tab = open_played_supper()
   tab.click("Copy link")
-  link = "/#" + (tab.copied()?.cut('#').1 else "")
+  link = copied_link(tab)
   split(tab)
   replace_as(tab, "Late supper")
   tab.click("Replace")
   expect showing(tab) == "Your fire Late supper, 0 of 3"
-  tab.visit(link)
+  paste_address(tab, link)
   wait(100ms)
   expect showing(tab) == "Your fire Supper, 0 of 2"
   expect listed(tab) == ["Late supper, 0 of 3 stars", "Supper, 0 of 3 stars", no_stars]
@@ -201,7 +176,7 @@ test "the old version's link brings it back at the end of the list, with no scor
 
 test "another tab shows a new name, and keeps its heap when the fire is replaced" {
   set_time_limit(300s)
-  one = open_supper()
+  one = open_played_supper()
   two = open_phone()
   heap = two.name_of(css("canvas"))
   copy_to_draft(one)
@@ -221,7 +196,7 @@ test "another tab shows a new name, and keeps its heap when the fire is replaced
 
 test "if storage is full, neither a new version nor a new name changes anything" {
   set_time_limit(300s)
-  tab = open_supper()
+  tab = open_played_supper()
   tab.set_storage_full(true)
   is_new_version = each(true, false)
   if is_new_version { split(tab) } else { copy_to_draft(tab) }
@@ -238,7 +213,7 @@ test "if storage is full, neither a new version nor a new name changes anything"
 
 test "only your own fire can be replaced, and that by the keys alone or by touch" {
   set_time_limit(300s)
-  tab = open_supper()
+  tab = open_played_supper()
   choose_fire(tab, 6)
   tab.click("Build a fire")
   expect tab.count(css("button.replace")) == 0
@@ -247,10 +222,7 @@ test "only your own fire can be replaced, and that by the keys alone or by touch
   expect not tab.overflows_horizontally(css("html"))
   if each(true, false) {
     for target in ["Replace “Supper”", "Replace"] {
-      for _ in 0..20 {
-        if not tab.is_focused(target) { tab.press("tab") }
-      }
-
+      tab_to(tab, target)
       tab.press("enter")
       wait(100ms)
     }
@@ -267,7 +239,7 @@ test "only your own fire can be replaced, and that by the keys alone or by touch
 
 test "a draft that's the same as another of your fires replaces nothing, and costs that nothing" {
   set_time_limit(300s)
-  tab = open_supper()
+  tab = open_played_supper()
   twin = lit("Tea", built(second_supper))
   split(tab)
   comes_late = each(false, true)
@@ -283,7 +255,7 @@ test "a draft that's the same as another of your fires replaces nothing, and cos
 
 test "of two tabs that replace a fire at once, the second is told that it has gone" {
   set_time_limit(300s)
-  tabs = [open_supper(), open_phone()]
+  tabs = [open_played_supper(), open_phone()]
   split(tabs[0])
   tabs[1].click("Build a fire")
   for tab in tabs { press_replace(tab) }
@@ -319,7 +291,7 @@ test "however Replace was pressed, and whenever its fire goes, the page says so 
 
 test "a yes goes by what's stored by then, even if this tab hasn't heard of it" {
   set_time_limit(300s)
-  tab = open_supper()
+  tab = open_played_supper()
   split(tab)
   press_replace(tab)
   tea = SavedFire { number: 1, level: lit("Tea", built(supper)) }
@@ -333,7 +305,7 @@ test "a yes goes by what's stored by then, even if this tab hasn't heard of it" 
 
 test "whatever ends the wait or takes the question away leaves the fire as it was" {
   set_time_limit(300s)
-  tab = open_supper()
+  tab = open_played_supper()
   split(tab)
   for way in 0..7 {
     tab.click("Build a fire")
@@ -350,7 +322,7 @@ test "whatever ends the wait or takes the question away leaves the fire as it wa
       2 => pick_mine(tab, 1)
       3 => tab.store(:local, "draft name", `"y"`)
       4 => tab.store(:local, "draft", "\"{code_of(built("{supper} e1+"))}\"")
-      5 => tab.visit("/#soot")
+      5 => paste_address(tab, "/#soot")
       else => reload(tab)
     }
 
@@ -364,7 +336,7 @@ test "whatever ends the wait or takes the question away leaves the fire as it wa
 
 test "of Light it and Replace, the later press is the one that counts, and Enter lights" {
   set_time_limit(300s)
-  tab = open_supper()
+  tab = open_played_supper()
   split(tab)
   tab.click("Light it")
   press_replace(tab)
@@ -378,7 +350,7 @@ test "of Light it and Replace, the later press is the one that counts, and Enter
 
 test "a fire that's deleted from the list during the wait doesn't come back" {
   set_time_limit(300s)
-  tab = open_supper()
+  tab = open_played_supper()
   split(tab)
   tab.click("Replace “Supper”")
   tab.click("Choose a fire")
@@ -391,7 +363,7 @@ test "a fire that's deleted from the list during the wait doesn't come back" {
 
 test "a new version starts with none of what a damaged copy of it left" {
   set_time_limit(300s)
-  tab = open_supper()
+  tab = open_played_supper()
   code = code_of(built(second_supper))
   for (key, text) in [
     ("fire/{code}", "soot"),
