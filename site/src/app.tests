@@ -164,6 +164,18 @@ test "a fire that has burnt flat says so, and takes no more pokes until Undo" {
   expect tab.name_of(css("canvas")).contains("Row 2, from column 1:")
 }
 
+test "a fire that has gone out says so, and gives no hint until Undo" {
+  tab = open_camp()
+  choose_fire(tab, 6)
+  play(tab, "b3> c2< f1>")
+  wait(2s)
+  expect message(tab)
+    == "No tea from this one The last ember has gone out. Undo a poke or two, or start over."
+  expect tab.is_disabled("Hint") and tab.count(css(".lost")) == 1
+  tab.click("Undo")
+  expect score(tab) == "2 of 3" and tab.is_enabled("Hint") and tab.count(css(".lost")) == 0
+}
+
 test "no run of clicks and keys breaks the page" {
   set_time_limit(120s)
   tab = open_camp()

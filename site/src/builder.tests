@@ -90,6 +90,34 @@ test "Undo takes back each kind of change, one at a time, and the fire in play i
   expect tab.is_disabled("Undo")
 }
 
+test "naming the draft isn't a step, so Undo leaves the name" {
+  set_time_limit(120s)
+  tab = open_phone()
+  tab.click("Build a fire")
+  tab.click("Copy “First Poke” to the draft")
+  tab.type("Name", "Tea")
+  tab.click("Undo")
+  expect shows(tab, Design.empty()) and tab.value("Name") == "Tea" and tab.is_disabled("Undo")
+}
+
+test "a notice and a log that's been begun outlast a new name, but not a change or leaving" {
+  set_time_limit(120s)
+  tab = open_phone()
+  tab.click("Build a fire")
+  build(tab, "c1")
+  press_keys(tab, "left x l")
+  tab.store(:local, "draft name", `"Tea"`)
+  expect status(tab) == "There's no log at b1."
+  expect tab.texts(css(".chosen")) == ["b1: empty. A log has been begun."]
+  match each(0..3) {
+    0 => tab.press("z")
+    1 => tab.store(:local, "draft", none)
+    else => for target in ["Back to play", "Build a fire"] { tab.click(target) }
+  }
+
+  expect status(tab).starts_with("Drag along a row") and tab.texts(css(".chosen")) == ["b1: empty."]
+}
+
 test "a drag lays one row, either way and up to the edge, and one from outside lays nothing" {
   set_time_limit(120s)
   tab = open_phone()

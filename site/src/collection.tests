@@ -5,8 +5,8 @@ import ./levels { levels }
 import ./plan { accented, code_of }
 import ./player {
   ask, build, build_and_light, choose_fire, copy_to_draft, delete_mine, give, light_as, listed,
-  message, no_stars, open_phone, paste_address, pick_mine, pixel_of, play, press_keys, reload,
-  score, showing, shows, tab_to, tool_for, verdict,
+  message, no_stars, open_phone, open_supper, paste_address, pick_mine, pixel_of, play, press_keys,
+  reload, score, showing, shows, tab_to, tool_for, verdict,
 }
 import ./seal { sealed }
 
@@ -208,6 +208,18 @@ test "deleting the fire that you're on goes to the first unwon, or to fire 1, an
   expect tab.is_visible(fire) and listed(tab)[0] == "Tea 1 poke, 2 of 3 stars"
   expect tab.stored(:local, "scores") == `{"best":{` + scores + "}}"
   expect not tab.stored_keys(:local).any(key => key.ends_with(first.id()))
+}
+
+test "deleting the fire in play from over the draft leaves the list open, and the draft as it was" {
+  set_time_limit(120s)
+  tab = open_supper()
+  copy_to_draft(tab)
+  expect tab.is_visible("Replace “Supper”")
+  delete_mine(tab, "Supper")
+  expect tab.is_visible("From dusk until dawn") and tab.count(css(".mine")) == 0
+  tab.click("Close")
+  expect shows(tab, built(supper)) and tab.count(css("button.replace")) == 0 and verdict(tab) == ""
+  expect tab.is_visible("Copy “First Poke” to the draft")
 }
 
 test "tabs keep each other's fires, a damaged one costs no other, and a deleted one has no pokes" {

@@ -187,6 +187,12 @@ pub fn delete_mine(tab: BrowserTab, name: Str) {
   tab.click("Delete")
 }
 
+// Puts these scores in storage, by their fires' ids, as another tab would.
+pub fn give_scores(tab: BrowserTab, scores: [(Text, Int)]) {
+  entries = scores.map(((id, pokes)) => "\"{id}\":{pokes}").join(",")
+  tab.store(:local, "scores", `{"best":{` + entries + "}}")
+}
+
 // Puts a fire in storage, as another tab would.
 pub fn give(tab: BrowserTab, number: Int, level: Level) {
   tab.store(:local, "fire/{level.id()}", SavedFire { number, level }.text())

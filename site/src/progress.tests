@@ -1,8 +1,21 @@
-import test_tabs { css, wait }
+import test_tabs { BrowserTab, css, wait }
+import ./design { built, supper }
 import ./levels { levels }
-import ./player { choose_fire, drag, message, open_camp, open_phone, play, score }
+import ./plan { code_of }
+import ./player {
+  choose_fire, drag, give_scores, listed, message, open_camp, open_phone, open_supper, pick_mine,
+  play, reload, score, showing,
+}
 
 with test_tabs
+
+// The stars that the list shows for each of these fires of the night.
+fn stars_of(tab: BrowserTab, numbers: [Int]) -> List<Text> {
+  tab.click("Choose a fire")
+  stars = numbers.map(number => tab.name_of(css(".fires li:nth-child({number}) .stars")))
+  tab.click("Close")
+  stars
+}
 
 test "the whole night can be played at par" {
   set_time_limit(300s)
@@ -82,6 +95,36 @@ test "a bad score counts as none, hides no other, and gives way to the next win"
   tab.reload()
   tab.click("Choose a fire")
   expect tab.has_text(css("dialog"), "You have 8 of 54 stars.")
+}
+
+test "after the last fire comes one whose saved score beats par" {
+  set_time_limit(120s)
+  tab = open_phone()
+  give_scores(tab, [("First Poke", 1), ("Ashes to Ashes", 0), ("Carry the Flame", 2)])
+  choose_fire(tab, 18)
+  play(tab, "b1< g1< e4> a1> b1< d3<")
+  wait(2s)
+  tab.click("Next fire")
+  expect showing(tab) == "Fire 2 of 18 Ashes to Ashes, 0 of 1"
+  expect listed(tab) == ["You have 9 of 54 stars"]
+}
+
+test "scores that beat par, yours or the night's, earn nothing after a save, and give way to wins" {
+  set_time_limit(120s)
+  tab = open_supper()
+  give_scores(tab, [(code_of(built(supper)), 1), ("Carry the Flame", 1)])
+  choose_fire(tab, 1)
+  play(tab, "g3<")
+  reload(tab)
+  expect stars_of(tab, [1, 3]) == ["3 of 3 stars", "0 of 3 stars"]
+  expect listed(tab) == ["Supper, 0 of 3 stars", "You have 3 of 54 stars"]
+  pick_mine(tab, 1)
+  play(tab, "c2< b3> e3>")
+  choose_fire(tab, 3)
+  play(tab, "f3< f1< e3>")
+  reload(tab)
+  expect stars_of(tab, [1, 3]) == ["3 of 3 stars", "2 of 3 stars"]
+  expect listed(tab) == ["Supper, 2 of 3 stars", "You have 5 of 54 stars"]
 }
 
 test "whatever is saved as one fire's score, it earns what it should, and the rest keep theirs" {

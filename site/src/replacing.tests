@@ -253,6 +253,27 @@ test "a draft that's the same as another of your fires replaces nothing, and cos
   expect verdict(tab) == ""
 }
 
+test "a verdict doesn't outlast leaving the draft, and a twin that can't replace can be lit" {
+  set_time_limit(120s)
+  tab = open_phone()
+  give(tab, 1, lit("Tea", built(second_supper)))
+  give(tab, 2, lit("Supper", built(supper)))
+  pick_mine(tab, 2)
+  split(tab)
+  twin = "Nothing was replaced. You already have this fire, as “Tea”."
+  press_replace(tab)
+  expect verdict(tab) == twin
+  tab.click("Back to play")
+  tab.click("Build a fire")
+  expect verdict(tab) == ""
+  press_replace(tab)
+  expect verdict(tab) == twin
+  tab.click("Light it")
+  wait(400ms)
+  expect showing(tab) == "Your fire Tea, 0 of 3"
+  expect listed(tab) == ["Tea, 0 of 3 stars", "Supper, 0 of 3 stars", no_stars]
+}
+
 test "of two tabs that replace a fire at once, the second is told that it has gone" {
   set_time_limit(300s)
   tabs = [open_played_supper(), open_phone()]

@@ -3,8 +3,8 @@ import ./design { built, second_supper, supper }
 import ./lighting { lit, unwinnable }
 import ./plan { accented, family }
 import ./player {
-  alerts, build_and_light, choose_fire, copied_link, give, link_to, listed, no_stars, open_phone,
-  paste_address, play, showing, shows,
+  alerts, build_and_light, choose_fire, copied_link, copy_to_draft, delete_mine, give, link_to,
+  listed, no_stars, open_phone, open_supper, paste_address, play, press_replace, showing, shows,
 }
 
 with test_tabs
@@ -91,6 +91,45 @@ test "picking a fire or building one ends the wait for a link" {
   if each(false, true) { tab.click("Build a fire") } else { choose_fire(tab, 2) }
   wait(1s)
   expect listed(tab) == [no_stars]
+}
+
+test "deleting the fire in play doesn't end the wait for a link" {
+  set_time_limit(120s)
+  tab = open_supper()
+  paste_address(tab, link_to("Tea", second_supper))
+  delete_mine(tab, "Supper")
+  expect alerts(tab) == ["Working out par for the fire in this link…"]
+  wait(1s)
+  expect showing(tab) == "Your fire Tea, 0 of 3"
+}
+
+test "a link brings back a fire that another tab deleted with no pokes, and after that keeps them" {
+  set_time_limit(120s)
+  tab = open_supper()
+  play(tab, "c2<")
+  delete_mine(open_phone(), "Supper")
+  expect showing(tab) == "Your fire Supper, 1 of 2"
+  expect alerts(tab) == ["This fire is no longer among yours, so nothing is saved for it."]
+  paste_address(tab, link_to("Supper", supper))
+  wait(400ms)
+  expect showing(tab) == "Your fire Supper, 0 of 2" and tab.is_disabled("Undo")
+  expect alerts(tab).is_empty()
+  play(tab, "c2<")
+  paste_address(tab, link_to("Supper", supper))
+  wait(400ms)
+  expect showing(tab) == "Your fire Supper, 1 of 2" and alerts(tab).is_empty()
+}
+
+test "the word that a link is copied outlasts a poke, but not a renaming" {
+  set_time_limit(120s)
+  tab = open_supper()
+  tab.click("Copy link")
+  play(tab, "c2<")
+  expect tab.is_visible("The link is copied.")
+  copy_to_draft(tab)
+  tab.type("Name", "Tea")
+  press_replace(tab)
+  expect showing(tab) == "Your fire Tea, 1 of 2" and not tab.is_visible("The link is copied.")
 }
 
 test "the longest name fits a phone, in the panel, the list, the question and the draft" {
