@@ -2,7 +2,7 @@ import random
 import test_tabs { BrowserTab, css, wait }
 import ./design { Design, built, supper }
 import ./levels { levels }
-import ./plan { accented, family }
+import ./name { accented, family }
 import ./player {
   build, choose_fire, mark_at, open_camp, open_phone, pixel_of, play, point, press_keys, reload,
   score, shows,

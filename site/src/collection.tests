@@ -2,7 +2,8 @@ import test_tabs { css, wait }
 import ./design { built, second_supper, span_of, supper }
 import ./lighting { design_of, lit, tangle }
 import ./levels { levels }
-import ./plan { accented, code_of }
+import ./name { accented }
+import ./plan { code_of }
 import ./player {
   ask, build, build_and_light, choose_fire, copy_to_draft, delete_mine, give, light_as, listed,
   message, no_stars, open_phone, open_supper, paste_address, pick_mine, pixel_of, play, press_keys,

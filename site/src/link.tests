@@ -1,5 +1,6 @@
 import ./design { built, second_supper }
-import ./plan { accented, code_of, random_design }
+import ./name { accented }
+import ./plan { code_of, random_design }
 
 test "any plan reads back from its link" (name: Text, seed: u32) {
   plan = Plan(name, random_design(seed))

@@ -1,3 +1,18 @@
+// One character, of this many code points.
+pub fn accented(code_points: Size) -> Text { "e" + "\u{301}".repeat(code_points - 1) }
+
+// One character, of seven code points.
+pub const family = "\u{1f468}\u{200d}\u{1f469}\u{200d}\u{1f467}\u{200d}\u{1f466}"
+
+test "a name is trimmed, cut to 30 characters, and never blank" {
+  expect tidy_name(" \u{a0}Supper\t") == "Supper" and tidy_name(" \u{3000} ") == "My fire"
+  for character in ["a", "🔥", "e\u{301}", "🇳🇴"] {
+    expect tidy_name("  " + character.repeat(31)) == character.repeat(30)
+  }
+
+  expect tidy_name("a".repeat(29) + " b") == "a".repeat(29)
+}
+
 test "an edit is the text that it was read from, and cutting it never breaks a limit" (
   start: Text,
   selected: Text,

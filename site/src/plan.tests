@@ -2,12 +2,6 @@ import random
 import ./design { Span, built, second_supper, supper }
 import ./piece { pieces }
 
-// One character, of this many code points.
-pub fn accented(code_points: Size) -> Text { "e" + "\u{301}".repeat(code_points - 1) }
-
-// One character, of seven code points.
-pub const family = "\u{1f468}\u{200d}\u{1f469}\u{200d}\u{1f467}\u{200d}\u{1f466}"
-
 // A design after a run of changes of every kind.
 pub fn random_design(seed: u32) -> Design {
   var rng = random.new(seed), design = Design.empty()
@@ -69,15 +63,6 @@ test "a code is refused if nobody could have built it" {
   )
   code = code_of(built(supper))
   expect code.contains(from) and read_code(code.replace(from, to)) is none
-}
-
-test "a name is trimmed, cut to 30 characters, and never blank" {
-  expect tidy_name(" \u{a0}Supper\t") == "Supper" and tidy_name(" \u{3000} ") == "My fire"
-  for character in ["a", "🔥", "e\u{301}", "🇳🇴"] {
-    expect tidy_name("  " + character.repeat(31)) == character.repeat(30)
-  }
-
-  expect tidy_name("a".repeat(29) + " b") == "a".repeat(29)
 }
 
 test "whatever is typed, the plan reads back" (typed: Text, times: u8) {

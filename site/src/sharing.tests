@@ -1,7 +1,7 @@
 import test_tabs { css, wait }
 import ./design { built, second_supper, supper }
 import ./lighting { lit, unwinnable }
-import ./plan { accented, family }
+import ./name { accented, family }
 import ./player {
   alerts, build_and_light, choose_fire, copied_link, copy_to_draft, delete_mine, give, link_to,
   listed, no_stars, open_phone, open_supper, paste_address, play, press_replace, showing, shows,
