@@ -2,10 +2,8 @@
 """Takes a fire away in a second real tab, while the first is asking whether to replace it."""
 import json
 
-from real_tab import Tab, open_tab, sealed
+from real_tab import SPLIT, SUPPER, Tab, open_tab, sealed
 
-SUPPER = "....bwW.." "..wwwwW.." ".wW.wwwW." "........." "........." "35"
-SPLIT = SUPPER.replace("wwwW.....", "wWwW.....")
 SAVED = {
     "fire/" + SUPPER: sealed(f"1/{SUPPER}/b3> e3>/Supper"),
     "pokes/" + SUPPER: "c2<",

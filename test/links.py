@@ -2,14 +2,13 @@
 """Follows a link with a real worker and address bar, and a clipboard that refuses."""
 import json
 
-from real_tab import link_to, open_tab
+from real_tab import SPLIT, link_to, open_tab
 
 REFUSE_TO_COPY = """
   navigator.clipboard.writeText = navigator.clipboard.write = () => Promise.reject(new Error());
   document.execCommand = () => false;
 """
 NAME = "<b>Tea</b> & 100% #1 🔥"
-CODE = "....bwW.." "..wwwwW.." ".wW.wWwW." "........." "........." "35"
 
 
 def wait_for_fire(tab, name):
@@ -17,7 +16,7 @@ def wait_for_fire(tab, name):
 
 
 with open_tab() as tab:
-    address = tab.url + link_to(NAME, CODE)
+    address = tab.url + link_to(NAME, SPLIT)
     tab.visit(REFUSE_TO_COPY)
     tab.run("var isSamePage = true")
     for _ in range(2):

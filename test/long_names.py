@@ -4,9 +4,7 @@ import contextlib
 import json
 import time
 
-from real_tab import link_to, open_tab, sealed
-
-SUPPER = "....bwW.." "..wwwwW.." ".wW.wwwW." "........." "........." "35"
+from real_tab import SUPPER, link_to, open_tab, sealed
 
 
 def endless(part):

@@ -11,6 +11,10 @@ import threading
 import time
 import zlib
 
+# The codes of two fires. The second is Supper with its top right log split in two.
+SUPPER = "....bwW.." "..wwwwW.." ".wW.wwwW." "........." "........." "35"
+SPLIT = SUPPER.replace("wwwW.....", "wWwW.....")
+
 WATCH_FRAMES = """
   var longestFrame = 0, lastFrame = 0;
   requestAnimationFrame(function watch(now) {

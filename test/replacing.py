@@ -2,10 +2,8 @@
 """Replaces a fire with a real worker, in storage that's really full, or won't let the old one go."""
 import json
 
-from real_tab import link_to, open_tab
+from real_tab import SPLIT, SUPPER, link_to, open_tab
 
-SUPPER = "....bwW.." "..wwwwW.." ".wW.wwwW." "........." "........." "35"
-SPLIT = SUPPER.replace("wwwW.....", "wWwW.....")
 BEFORE = {
     "draft": json.dumps(SPLIT),
     "scores": json.dumps({"best": {SUPPER: 2}}),
