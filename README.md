@@ -214,12 +214,12 @@ It's all in site/src, with each file's tests beside it.
 
 | Part | Files |
 |-|-|
-| The rules | section, fire, piece, gravity, heap, kettle, attempt, scores |
+| The rules | section, burning, piece, gravity, heap, kettle, attempt, scores |
 | The puzzles | sketch, level, levels, search, shape, hint, forecast |
 | Why the search misses nothing | alike, proofs/search |
 | Your own fires | design, name, plan, lighting, replacement, and link, saved_fire and seal for their texts |
 | Input and state | hand, commands, game, shelf for the half-played fires, workshop for the draft, collection for your fires, and sharing |
-| The picture | stage runs the canvas, director and playback say what each frame shows, and scene/ draws it |
+| The picture | canvas runs the loop and the pointer, director and playback say what each frame shows, and scene/ draws it |
 | The rest of the page | app, panel, builder, message, chooser, thumbnail, help, sheet, stars, soundtrack, synth |
 
 To add a fire, sketch it in levels.stet with a winning route, naming each log by its leftmost square. The tests fail if the route doesn't win, or if there's a shorter one.

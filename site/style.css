@@ -14,7 +14,7 @@ body { background: var(--soot); color: var(--cream) }
 
 .camp {
   display: grid;
-  grid-template: "stage header" auto "stage panel" minmax(0, 1fr) / minmax(0, 1fr) 22.5rem;
+  grid-template: "canvas header" auto "canvas panel" minmax(0, 1fr) / minmax(0, 1fr) 22.5rem;
   height: 100dvh;
   outline: none;
   background: var(--soot);
@@ -33,7 +33,7 @@ dialog.confirm { overflow-wrap: anywhere }
 
 h1 { margin: 0 auto 0 0; font-size: 1.25rem; font-style: italic; font-weight: 500 }
 
-canvas { grid-area: stage; width: 100%; height: 100%; min-height: 0; touch-action: pan-y; user-select: none }
+canvas { grid-area: canvas; width: 100%; height: 100%; min-height: 0; touch-action: pan-y; user-select: none }
 .cursor-over_log { cursor: grab }
 .cursor-over_arrow { cursor: pointer }
 .cursor-holding { cursor: grabbing }
@@ -41,7 +41,7 @@ canvas.building { cursor: crosshair }
 
 @media (max-aspect-ratio: 1/1), (max-width: 36rem) {
   .camp {
-    grid-template: "header" auto "stage" min(96vw, 60dvh) "panel" 1fr / minmax(0, 1fr);
+    grid-template: "header" auto "canvas" min(96vw, 60dvh) "panel" 1fr / minmax(0, 1fr);
     height: auto;
     min-height: 100dvh;
   }

@@ -1,6 +1,6 @@
 // Heaps that look the same play the same, however their logs are numbered and wherever their ash
 // fell. That's what lets a search try just one of them. This file is all proof, and never runs.
-import ./fire { burn, touches_air, touches_fire }
+import ./burning { burn, touches_air, touches_fire }
 import ./gravity { are_settled, has_dropped, keeps_order, lies_on, nothing_floats, settle }
 import ./heap { Heap, Poke, Side, Turn, is_aimed_at, is_covered }
 import ./kettle { Kettle, has_rest, is_ruined }

@@ -2,6 +2,7 @@ import icons { Icon }
 import widgets/dialog
 import widgets/tooltips { Tooltips }
 import ./builder { Builder }
+import ./canvas { Canvas }
 import ./chooser { Chooser }
 import ./collection
 import ./commands { handle_key }
@@ -9,7 +10,6 @@ import ./game
 import ./help { Help }
 import ./panel { Panel }
 import ./soundtrack
-import ./stage { Stage }
 import ./sharing
 import ./shelf
 import ./workshop
@@ -57,8 +57,8 @@ view Page() {
   <main class="camp dark" on.keydown={handle_key(event)}>
     <header>
       <h1>"Let the Fire Settle"</h1>
-      <Tool label="Choose a fire" icon={icons.layout_grid} on.press={@overlay = :chooser}/>
-      <Tool
+      <HeaderButton label="Choose a fire" icon={icons.layout_grid} on.press={@overlay = :chooser}/>
+      <HeaderButton
         label="Build a fire"
         icon={icons.hammer}
         on.press={
@@ -66,14 +66,18 @@ view Page() {
           workshop.open()
         }
       />
-      <Tool
+      <HeaderButton
         label={if soundtrack.is_muted { "Turn sound on" } else { "Turn sound off" }}
         icon={if soundtrack.is_muted { icons.volume_x } else { icons.volume_2 }}
         on.press={soundtrack.toggle_mute()}
       />
-      <Tool label="How to play" icon={icons.circle_question_mark} on.press={@overlay = :help}/>
+      <HeaderButton
+        label="How to play"
+        icon={icons.circle_question_mark}
+        on.press={@overlay = :help}
+      />
     </header>
-    <Stage/>
+    <Canvas/>
     if workshop.is_open { <Builder/> } else { <Panel/> }
     if @overlay == :chooser { <Chooser on.close={@overlay = none}/> }
     if @overlay == :help { <Help on.close={@overlay = none}/> }
@@ -82,7 +86,7 @@ view Page() {
   </main>
 }
 
-view Tool(label: Str, icon: icons.Drawing, on.press) {
+view HeaderButton(label: Str, icon: icons.Drawing, on.press) {
   <button class="ghost icon" aria-label={label} data-tip={label} on.click={on.press()}>
     <Icon name={icon}/>
   </button>

@@ -78,7 +78,7 @@ pub fn Attempt.is_half_played(self) -> Bool { not @pokes.is_empty() and @outcome
 // Makes the saved pokes again. The fire starts afresh if one is refused, or if they end it.
 pub fn Attempt.resumed(level: Level, pokes: [Poke]) -> Attempt {
   claim result.level == level
-  claim if every made in 0..=pokes.size { leaves_open(level, pokes[..made]) } {
+  claim if every made in 0..=pokes.size { leaves_undecided(level, pokes[..made]) } {
     result.pokes == pokes
   } else {
     result.pokes.is_empty()
@@ -87,10 +87,11 @@ pub fn Attempt.resumed(level: Level, pokes: [Poke]) -> Attempt {
   var attempt = Attempt(level)
   for made, poke in pokes {
     invariant attempt.pokes == pokes[..made]
-    invariant every earlier in 0..made { leaves_open(level, pokes[..earlier]) }
+    invariant every earlier in 0..made { leaves_undecided(level, pokes[..earlier]) }
 
     if attempt.poke(poke) is none {
-      prove not (leaves_open(level, pokes[..made]) and leaves_open(level, pokes[..made + 1]))
+      prove not (leaves_undecided(level, pokes[..made])
+        and leaves_undecided(level, pokes[..made + 1]))
       return Attempt(level)
     }
   }
@@ -99,7 +100,7 @@ pub fn Attempt.resumed(level: Level, pokes: [Poke]) -> Attempt {
 }
 
 // Each of these pokes has room, and the fire is then neither won nor lost.
-spec fn leaves_open(level: Level, pokes: [Poke]) -> Bool {
+spec fn leaves_undecided(level: Level, pokes: [Poke]) -> Bool {
   played(level.start, pokes) is some(heap)
     and not has_rest(heap.sections, level.kettle)
     and not is_ruined(heap.sections)

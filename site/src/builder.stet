@@ -53,7 +53,7 @@ pub view Builder() {
     </p>
     <Changes/>
     <Feet/>
-    <Lighting/>
+    <LightingForm/>
     <p class="keys muted">
       "On a keyboard, the arrows choose a square. L begins a log and ends it, X removes one, and W, B and F make wood, blazing and fading."
     </p>
@@ -93,7 +93,7 @@ view Feet() {
   </div>
 }
 
-view Lighting() {
+view LightingForm() {
   <form on.submit={workshop.light_it()}>
     <p class="verdict" role="status">
       if workshop.is_checking {

@@ -80,7 +80,7 @@ fn move_kettle(edit picture: Picture, seconds: F64) {
   height = if is_won { lines[0].landing } else { waiting_height() }
   picture.hanging.kettle = game.level.kettle
   picture.hanging.approach(height, is_won, seconds)
-  picture.plumb_lines = if game.is_open and game.is_still { lines } else { [] }
+  picture.plumb_lines = if game.is_undecided and game.is_still { lines } else { [] }
 }
 
 // Moves all that's only there for the look of it.
@@ -115,7 +115,7 @@ fn current_poses(choice: Choice?) -> List<Pose> {
 }
 
 fn current_choice() -> Choice? {
-  if not (game.is_open and game.is_still) { return none }
+  if not (game.is_undecided and game.is_still) { return none }
   piece = try game.hand.piece(game.heap)
   Choice {
     piece,

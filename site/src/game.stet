@@ -43,7 +43,7 @@ live listed_name = collection.find(@level.code)?.name
 
 pub var attempt = shelf.load(@level)
 pub live heap = @attempt.heap
-pub live is_open = @attempt.outcome() == :undecided
+pub live is_undecided = @attempt.outcome() == :undecided
 
 // A poke takes effect at once, and the picture catches up, so a quick player never has to wait.
 pub var playback = Playback.idle()
@@ -103,7 +103,7 @@ tested claim if @notice == :blocked {
 
 // `pull` is how far the piece has already been dragged.
 pub fn poke_chosen(side: Side, pull: F64 = 0.0) {
-  if not @is_open { return }
+  if not @is_undecided { return }
   piece = @chosen_piece else {
     @refusal = :nothing_chosen
     return
@@ -125,7 +125,7 @@ pub fn poke_chosen(side: Side, pull: F64 = 0.0) {
 
 // Shows what a poke would do, or why it would be refused.
 pub fn look_ahead(side: Side) {
-  if not @is_open { return }
+  if not @is_undecided { return }
   piece = @chosen_piece else {
     @refusal = :nothing_chosen
     return
@@ -183,7 +183,7 @@ pub fn open_lit(lit: Level) {
   if was_gone { switch_to(fire) }
 }
 
-pub fn is_in_play(fire: Level) -> Bool { fire.id() == @level.id() and @is_open }
+pub fn is_in_play(fire: Level) -> Bool { fire.id() == @level.id() and @is_undecided }
 
 // The fire that's in play keeps its pokes, whatever another tab has saved for it.
 pub fn open_level(fire: Level) {
@@ -232,7 +232,7 @@ fn clear_notice() {
 pub action ask_for_hint() {
   skip if running
 
-  if not @is_open { return }
+  if not @is_undecided { return }
   @refusal = none
   hand_when_asked = copy @hand
   @hint = hint_on_route(@attempt) else await search_for_hint()
@@ -258,7 +258,7 @@ pub fn play_on(seconds: F64) {
 // A press takes hold of the log that's drawn there, and skips the rest of the last turn, so that
 // it's held where it really is.
 pub fn press(spot: Spot) {
-  if not @is_open { return }
+  if not @is_undecided { return }
   if @playback.section_at(spot) is some(index) {
     @hand.take_hold(@heap, spot, index)
   } else {

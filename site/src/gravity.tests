@@ -1,4 +1,4 @@
-import ./fire { burn }
+import ./burning { burn }
 import ./piece { pieces }
 import ./sketch { drawn, sketched }
 

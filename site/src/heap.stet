@@ -1,5 +1,5 @@
 // The heap of logs, and the one thing that a player can do to it.
-import ./fire { burn, fuel }
+import ./burning { burn, fuel }
 import ./gravity { are_settled, settle }
 import ./piece {
   Direction, Piece, are_whole, can_move, has_moved, has_room, is_joined, is_piece, move, piece_of,

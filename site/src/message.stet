@@ -85,7 +85,7 @@ view Share() {
 view Advice() {
   if game.notice is some(notice) {
     <p class="notice">{notice_text(notice)}</p>
-  } else if game.is_open and game.attempt.pokes.size >= game.level.par() {
+  } else if game.is_undecided and game.attempt.pokes.size >= game.level.par() {
     <p>"Par has slipped by. Play on, undo, or ask for a hint to see if there's still a way."</p>
   } else {
     <p>{game.level.advice}</p>

@@ -88,7 +88,7 @@ view Controls() {
     <button disabled={not game.has_pokes} on.click={game.start_over()}>
       <Icon name={icons.rotate_ccw}/>"Start over"
     </button>
-    <button disabled={not game.is_open} on.click={game.ask_for_hint()}>
+    <button disabled={not game.is_undecided} on.click={game.ask_for_hint()}>
       <Icon name={icons.lightbulb}/>"Hint"
     </button>
   </div>

@@ -1,5 +1,5 @@
 // How each section looks at one instant. The rules move in steps, and poses fill in between them.
-import ../fire { has_air }
+import ../burning { has_air }
 import ../piece { is_joined }
 import ../section { Section, Stage }
 import ./camera { row_height, top_of_row }

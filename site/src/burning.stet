@@ -70,15 +70,15 @@ pub spec fn touches_fire(sections: [Section], section: Section) -> Bool {
   }
 }
 
-spec fn is_open(sections: [Section], column: Int, row: Int) -> Bool {
+spec fn is_air(sections: [Section], column: Int, row: Int) -> Bool {
   row >= 0 and every other in sections {
     other.stage == :ash or other.column != column or other.row != row
   }
 }
 
 pub spec fn touches_air(sections: [Section], section: Section) -> Bool {
-  is_open(sections, section.column - 1, section.row)
-    or is_open(sections, section.column + 1, section.row)
-    or is_open(sections, section.column, section.row - 1)
-    or is_open(sections, section.column, section.row + 1)
+  is_air(sections, section.column - 1, section.row)
+    or is_air(sections, section.column + 1, section.row)
+    or is_air(sections, section.column, section.row - 1)
+    or is_air(sections, section.column, section.row + 1)
 }

@@ -30,8 +30,8 @@ task show_win {
   Window.scroll("html", 0, 0)
 }
 
-pub view Stage() {
-  live cursor = if game.is_open { game.hand.cursor(game.heap) } else { Cursor.plain }
+pub view Canvas() {
+  live cursor = if game.is_undecided { game.hand.cursor(game.heap) } else { Cursor.plain }
 
   live scene = if workshop.is_open {
     describe_scene(workshop.design.heap, workshop.design.kettle)
