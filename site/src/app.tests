@@ -27,10 +27,10 @@ test "dragging the right log wins the first fire, and the panel keeps count" {
 }
 
 test "each line of the checklist shows its own need" {
-  (fire, unmet) =
+  (number, unmet) =
     each((3, "A dip between them, with a bare ember"), (1, "Both supports at the same height"))
   tab = open_camp()
-  choose_fire(tab, fire)
+  choose_fire(tab, number)
   expect tab.texts(css(".needs li:not(.met)")) == ["Not yet: {unmet}"]
 }
 

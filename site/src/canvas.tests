@@ -101,13 +101,13 @@ test "a log that's still to fall can be dragged from where it's drawn" {
 
 test "during a turn, a drag pokes whichever section is drawn there, unless that crumbles" {
   set_time_limit(180s)
-  (fire, route, last) = each((2, "", "b2<"), (12, "g2< b2<", "g3>"), (17, "d5< a2>", "d3>"))
-  var attempt = attempt_after(levels[fire - 1], route)
+  (number, route, last) = each((2, "", "b2<"), (12, "g2< b2<", "g3>"), (17, "d5< a2>", "d3>"))
+  var attempt = attempt_after(levels[number - 1], route)
   turn = attempt.poke(parse_route(last)[0]) else panic("refused")
   var playback = Playback(turn, F64(turn.toward.direction.across))
   playback.advance(0.4)
   tab = open_camp()
-  choose_fire(tab, fire)
+  choose_fire(tab, number)
   play(tab, route)
   for pose in playback.poses() else panic("the turn is over") {
     (column, row) = (pose.x, -pose.y / row_height - 1.0)

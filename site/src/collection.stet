@@ -17,21 +17,21 @@ live other_tabs = storage.watch(prefix, on.outside_change: read_again())
 var unsaved = List<SavedFire>()
 pub live has_failed = not @unsaved.is_empty()
 
-live all = (@stored + @unsaved).sorted_by(fire => fire.place())
-pub live fires = @all.map(fire => fire.level)
+live all = (@stored + @unsaved).sorted_by(saved => saved.place())
+pub live fires = @all.map(saved => saved.level)
 
 fn key_of(level: Level) -> Text { prefix + level.id() }
 
 fn read_stored() -> List<SavedFire> {
   Storage.keys(:local).filter(key => key.starts_with(prefix)).filter_map(key => {
-    fire = try SavedFire.read(try Storage.get(:local, key))
-    if key_of(fire.level) == key { some(fire) } else { none }
+    saved = try SavedFire.read(try Storage.get(:local, key))
+    if key_of(saved.level) == key { some(saved) } else { none }
   })
 }
 
 fn read_again() {
   found = read_stored()
-  @unsaved.retain(fire => not found.any(other => other.level.code == fire.level.code))
+  @unsaved.retain(saved => not found.any(other => other.level.code == saved.level.code))
   @stored = found
 }
 
@@ -76,26 +76,26 @@ pub fn replace(replacement: Replacement) -> Level {
     }
   }
 
-  fire = successor(replacement)
-  if not Storage.set(:local, key_of(fire.level), fire.text()) { fail Obstacle.not_stored }
+  saved = successor(replacement)
+  if not Storage.set(:local, key_of(saved.level), saved.text()) { fail Obstacle.not_stored }
   if not replacement.is_renaming() and not Storage.set(:local, key_of(replacement.former), none) {
-    _ = Storage.set(:local, key_of(fire.level), none)
+    _ = Storage.set(:local, key_of(saved.level), none)
     fail Obstacle.not_stored
   }
 
   @unsaved.retain(other => other.level.code != replacement.former.code)
   store_unsaved()
-  fire.level
+  saved.level
 }
 
 pub fn store_unsaved() {
-  for fire in @unsaved { _ = Storage.set(:local, key_of(fire.level), fire.text()) }
+  for saved in @unsaved { _ = Storage.set(:local, key_of(saved.level), saved.text()) }
   read_again()
 }
 
 // That may make room for a fire that's unsaved.
 pub fn remove(level: Level) {
   _ = Storage.set(:local, key_of(level), none)
-  @unsaved.retain(fire => fire.level.code != level.code)
+  @unsaved.retain(saved => saved.level.code != level.code)
   store_unsaved()
 }

@@ -128,11 +128,11 @@ test "changing the draft or leaving ends the wait" {
 test "hints on your own fire lead on, or say that it's too tangled" {
   set_time_limit(300s)
   tab = open_phone()
-  for (number, fire, poke, words) in [
+  for (number, original, poke, words) in [
     (1, 17, "b1<", "That leaves 4 more pokes to find."),
     (2, 14, "c2<", "This one's too tangled for a hint."),
   ] {
-    give(tab, number, lit("Copy {fire}", design_of(levels[fire - 1])))
+    give(tab, number, lit("Copy {original}", design_of(levels[original - 1])))
     pick_mine(tab, number)
     play(tab, poke)
     expect ask(tab).ends_with(words)
@@ -194,7 +194,7 @@ test "a copy of a night's fire has its own score, and deleting it asks first and
 
 test "deleting the fire that you're on goes to the first unwon, or to fire 1, and leaves the rest" {
   set_time_limit(120s)
-  (won, fire) = each((2, "Fire 3 of 18"), (18, "Fire 1 of 18"))
+  (won, heading) = each((2, "Fire 3 of 18"), (18, "Fire 1 of 18"))
   (first, second) = (lit("Supper", built(supper)), lit("Tea", built(second_supper)))
   scores = levels[..won].map(level => "\"{level.name}\":9").join(",") + ",\"{second.id()}\":4"
   tab = open_phone()
@@ -206,7 +206,7 @@ test "deleting the fire that you're on goes to the first unwon, or to fire 1, an
 
   pick_mine(tab, 1)
   delete_mine(tab, "Supper")
-  expect tab.is_visible(fire) and listed(tab)[0] == "Tea 1 poke, 2 of 3 stars"
+  expect tab.is_visible(heading) and listed(tab)[0] == "Tea 1 poke, 2 of 3 stars"
   expect tab.stored(:local, "scores") == `{"best":{` + scores + "}}"
   expect not tab.stored_keys(:local).any(key => key.ends_with(first.id()))
 }

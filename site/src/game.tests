@@ -11,7 +11,7 @@ type Step = good_poke | any_poke | undo | start_over | open_fire | hint | reload
 // What the page should have: every heap since the fire was lit, the same for each fire that was
 // left half played, and each fire's best win.
 data Expected {
-  fire: Int = 0,
+  index: Int = 0,
   heaps: List<Heap> = [levels[0].start],
   before_start_over: List<Heap>? = none,
   left: Map<Int, List<Heap>> = Map(),
@@ -22,24 +22,24 @@ data Expected {
 fn Expected.heap(self) -> Heap { @heaps[@pokes()] }
 fn Expected.pokes(self) -> Int { @heaps.size - 1 }
 fn Expected.can_undo(self) -> Bool { @pokes() > 0 or @before_start_over is not none }
-fn Expected.is_won(self) -> Bool { levels[@fire].kettle.fit(@heap()).is_rest() }
+fn Expected.is_won(self) -> Bool { levels[@index].kettle.fit(@heap()).is_rest() }
 fn Expected.is_over(self) -> Bool { @is_won() or ruin_of(@heap()) is not none }
 
 fn Expected.leave(edit self) {
-  if @pokes() > 0 and not @is_over() { @left[@fire] = @heaps }
+  if @pokes() > 0 and not @is_over() { @left[@index] = @heaps }
 }
 
-fn Expected.open(edit self, fire: Int) {
-  @fire = fire
-  @heaps = @left.swap_remove(fire) else [levels[fire].start]
+fn Expected.open(edit self, index: Int) {
+  @index = index
+  @heaps = @left.swap_remove(index) else [levels[index].start]
 }
 
 fn Expected.poke(edit self, poke: Poke) {
   if @is_over() { return }
   @heaps.push(@heap().poked(poke)?.after else return)
   @before_start_over = none
-  @last_touched = @fire
-  name = levels[@fire].name
+  @last_touched = @index
+  name = levels[@index].name
   if @is_won() and @pokes() < (@best.get(name) else 999) { @best[name] = @pokes() }
 }
 
@@ -47,7 +47,7 @@ fn Expected.take_step(edit self, tab: BrowserTab, step: Step, edit rng: random.R
   match step {
     :good_poke | :any_poke => {
       pokes = @heap().pokes()
-      poke = if step == :good_poke { levels[@fire].route.get(@pokes()) } else { none }
+      poke = if step == :good_poke { levels[@index].route.get(@pokes()) } else { none }
       chosen = poke else pokes[rng.below(pokes.size)]
       drag(tab, chosen)
       @poke(chosen)
@@ -56,37 +56,37 @@ fn Expected.take_step(edit self, tab: BrowserTab, step: Step, edit rng: random.R
       tab.press("z")
       if not @can_undo() { return }
       @heaps = @before_start_over.take() else @heaps[..@pokes()]
-      @last_touched = @fire
+      @last_touched = @index
     }
     :start_over => {
       tab.press("r")
       if @pokes() == 0 { return }
       @before_start_over = @heaps
       @heaps.truncate(1)
-      @last_touched = @fire
+      @last_touched = @index
     }
     :open_fire => {
-      fire = rng.below(4)
-      choose_fire(tab, fire + 1)
-      if fire != @fire { @before_start_over = none }
+      index = rng.below(4)
+      choose_fire(tab, index + 1)
+      if index != @index { @before_start_over = none }
       @leave()
-      @open(fire)
-      @last_touched = fire
+      @open(index)
+      @last_touched = index
     }
     :hint => tab.press("h")
     :reload => {
       tab.reload()
       @before_start_over = none
       @leave()
-      unwon = levels.find_where(fire => not @best.has(fire.name)) else 0
+      unwon = levels.find_where(level => not @best.has(level.name)) else 0
       @open(if @left.has(@last_touched) { @last_touched } else { unwon })
     }
   }
 }
 
 fn Expected.check(self, tab: BrowserTab) {
-  expect tab.name_of(css("canvas")) == describe_scene(@heap(), levels[@fire].kettle)
-  expect score(tab) == "{@pokes()} of {levels[@fire].par()}"
+  expect tab.name_of(css("canvas")) == describe_scene(@heap(), levels[@index].kettle)
+  expect score(tab) == "{@pokes()} of {levels[@index].par()}"
   expect tab.is_enabled("Undo") == @can_undo() and tab.is_enabled("Start over") == (@pokes() > 0)
   saved = tab.stored(:local, "scores") else `{"best":{}}`
   expect saved == `{"best":` + json.encode(@best) + "}"

@@ -65,9 +65,9 @@ test "a hint doesn't throw away a fire that's one Undo from a win" with test_tab
 
 test "hints lead to a distant win, while that still earns two stars" with test_tabs {
   set_time_limit(300s)
-  (fire, first, more, final_score) = each((17, "b1<", 4, "6 of 5"), (14, "e1>", 5, "7 of 5"))
+  (number, first, more, final_score) = each((17, "b1<", 4, "6 of 5"), (14, "e1>", 5, "7 of 5"))
   tab = open_camp()
-  choose_fire(tab, fire)
+  choose_fire(tab, number)
   play(tab, first)
   for step in 0..=more {
     words = ask(tab)
@@ -142,10 +142,10 @@ test "after any first poke, a hint that gives up has missed no win of four pokes
 
 test "in aimless play, a hint goes back just to where one last offered a poke" {
   set_time_limit(300s)
-  fire = each(0..levels.size)
-  var rng = random.new(fire)
+  index = each(0..levels.size)
+  var rng = random.new(index)
   for _ in 0..3 {
-    var attempt = Attempt(levels[fire]), last_offered = 0
+    var attempt = Attempt(levels[index]), last_offered = 0
     while attempt.outcome() == :undecided and attempt.pokes.size < 7 {
       match hint_for(attempt) {
         :next(_, _) => last_offered = attempt.pokes.size

@@ -143,7 +143,7 @@ test "whatever is saved as one fire's score, it earns what it should, and the re
     tab.store(:local, "scores", none)
     saved = `{"best":{"First Poke":1,"Carry the Flame":` + value + `,"First Light":7}}`
     tab.store(:local, "scores", saved)
-    expect [1, 3, 18].map(fire => tab.name_of(css(".fires li:nth-child({fire}) .stars")))
+    expect [1, 3, 18].map(number => tab.name_of(css(".fires li:nth-child({number}) .stars")))
       == [3, stars, 2].map(count => "{count} of 3 stars")
   }
 }

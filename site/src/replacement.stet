@@ -11,20 +11,20 @@ pub data Replacement { former: Level, draft: Level, name: Name? }
 
 pub fn Replacement.is_renaming(self) -> Bool { @draft.code == @former.code }
 
-pub fn Replacement.successor(self, fires: [SavedFire]) -> SavedFire {
-  spec is_listed = any fire in fires { fire.level.code == @former.code }
-  spec has_twin = any fire in fires {
-    fire.level.code == @draft.code and fire.level.code != @former.code
+pub fn Replacement.successor(self, all: [SavedFire]) -> SavedFire {
+  spec is_listed = any saved in all { saved.level.code == @former.code }
+  spec has_twin = any saved in all {
+    saved.level.code == @draft.code and saved.level.code != @former.code
   }
 
   claim succeeds == (is_listed and not has_twin)
 
   // It's the draft, and it stands just where the old fire stood among the others.
   claim if succeeds {
-    any listed in fires {
+    any listed in all {
       listed.level.code == @former.code
         and result.level == Level { ..@draft, name: @name else listed.level.name }
-        and every other in fires {
+        and every other in all {
           other.level.code == @former.code
             or ((result.place() < other.place()) == (listed.place() < other.place())
               and (other.place() < result.place()) == (other.place() < listed.place()))
@@ -34,18 +34,18 @@ pub fn Replacement.successor(self, fires: [SavedFire]) -> SavedFire {
 
   // Storing it can't write over any other fire.
   claim if succeeds {
-    every other in fires {
+    every other in all {
       other.level.code == @former.code or other.level.code != result.level.code
     }
   }
 
-  listed = fires.first_where(fire => fire.level.code == @former.code) else fail Obstacle.gone
+  listed = all.first_where(saved => saved.level.code == @former.code) else fail Obstacle.gone
   if not @is_renaming()
-      and fires.first_where(fire => fire.level.code == @draft.code) is some(twin) {
+      and all.first_where(saved => saved.level.code == @draft.code) is some(twin) {
     fail Obstacle.twin(twin.level.name)
   }
 
-  is_tied = fires.any(fire => fire.number == listed.number and fire.level.code != @former.code)
+  is_tied = all.any(saved => saved.number == listed.number and saved.level.code != @former.code)
   SavedFire {
     number: listed.number,
     level: Level { ..@draft, name: @name else listed.level.name },

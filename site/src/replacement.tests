@@ -6,10 +6,10 @@ fn saved(number: Int, name: Str, steps: Str) -> SavedFire {
 }
 
 test "the draft takes the old fire's number, and its name if it has none" {
-  (old_fire, draft) = (saved(4, "Supper", supper), lit("My fire", built(second_supper)))
+  (listed, draft) = (saved(4, "Supper", supper), lit("My fire", built(second_supper)))
   (name, kept) = each<(Text?, Str)>((none, "Supper"), ("Tea", "Tea"), ("My fire", "My fire"))
-  replacement = Replacement { former: old_fire.level, draft, name }
-  expect replacement.successor([saved(1, "Lunch", "{supper} e1+"), old_fire])
+  replacement = Replacement { former: listed.level, draft, name }
+  expect replacement.successor([saved(1, "Lunch", "{supper} e1+"), listed])
     == saved(4, kept, second_supper)
 }
 
@@ -22,13 +22,13 @@ test "a fire that has gone isn't replaced, and nor is one by another's twin" {
 }
 
 test "a fire that shares its number keeps its place, however often it's replaced" {
-  var fires = [saved(1, "A", supper), saved(1, "B", "{supper} e1+")].sorted_by(it => it.place())
-  names = fires.map(fire => fire.level.name)
+  var all = [saved(1, "A", supper), saved(1, "B", "{supper} e1+")].sorted_by(it => it.place())
+  names = all.map(it => it.level.name)
   at = each(0, 1)
   for steps in [second_supper, "{second_supper} e1+", "a1 {supper}"] {
-    replacement = Replacement { former: fires[at].level, draft: lit("", built(steps)), name: none }
+    replacement = Replacement { former: all[at].level, draft: lit("", built(steps)), name: none }
 
-    fires[at] = SavedFire.read(replacement.successor(fires).text()) else panic("it can't be read")
-    expect fires.sorted_by(fire => fire.place()).map(fire => fire.level.name) == names
+    all[at] = SavedFire.read(replacement.successor(all).text()) else panic("it can't be read")
+    expect all.sorted_by(it => it.place()).map(it => it.level.name) == names
   }
 }

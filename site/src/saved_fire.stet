@@ -21,7 +21,9 @@ pub fn SavedFire.text(self) -> Text {
 // Searching again for par could take seconds for each fire. So the route is only played through,
 // and it's the seal that shows that this is the heap and the route that were found together.
 pub fn SavedFire.read(text: Str) -> SavedFire? {
-  claim if result is some(fire) { wins(fire.level.start, fire.level.kettle, fire.level.route) }
+  claim if result is some(saved) {
+    wins(saved.level.start, saved.level.kettle, saved.level.route)
+  }
 
   inside = try unsealed(text)
   (place, after_place) = inside.cut('/')

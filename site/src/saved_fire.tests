@@ -5,10 +5,10 @@ import ./lighting { lit }
 fn saved_supper(name: Str) -> SavedFire { SavedFire { number: 7, level: lit(name, built(supper)) } }
 
 test "a fire reads back as it was saved, whatever its name" (name: Text) {
-  var fire = saved_supper("a/b" + name)
-  expect SavedFire.read(fire.text()) == fire
-  fire.listed_as = fire.level.code
-  expect SavedFire.read(fire.text()) == fire
+  var saved = saved_supper("a/b" + name)
+  expect SavedFire.read(saved.text()) == saved
+  saved.listed_as = saved.level.code
+  expect SavedFire.read(saved.text()) == saved
 }
 
 test "a saved fire can't be read if it's cut short, or any one character is changed" {
@@ -27,9 +27,9 @@ test "a longer win can't be put in place of par's" {
 }
 
 test "a route that doesn't win is refused, even under a good seal" {
-  var fire = saved_supper("")
-  fire.level.route = parse_route(each("", "b3>", "a1> b3> e3>", "b3> e3> c2<"))
-  expect SavedFire.read(fire.text()) is none
+  var saved = saved_supper("")
+  saved.level.route = parse_route(each("", "b3>", "a1> b3> e3>", "b3> e3> c2<"))
+  expect SavedFire.read(saved.text()) is none
 }
 
 test "a fire that was saved before there was replacing still reads, and is written the same" {

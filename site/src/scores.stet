@@ -29,21 +29,21 @@ pub fn Scores.new() -> Scores {
 
 // Nobody can beat par, so a saved score that does counts as none.
 fn Scores.of(saved: Map<Text, Int>, levels: [Level]) -> Scores {
-  claim every fire: Text {
-    if saved.get(fire) is some(pokes) and not beats_par(fire, pokes, levels) {
-      result.best.get(fire) == pokes
+  claim every id: Text {
+    if saved.get(id) is some(pokes) and not beats_par(id, pokes, levels) {
+      result.best.get(id) == pokes
     } else {
-      not result.best.has(fire)
+      not result.best.has(id)
     }
   }
 
   var best = saved
-  best.retain((fire, pokes) => levels.all(level => level.id() != fire or pokes >= level.par()))
+  best.retain((id, pokes) => levels.all(level => level.id() != id or pokes >= level.par()))
   Scores { best }
 }
 
-spec fn beats_par(fire: Str, pokes: Int, levels: [Level]) -> Bool {
-  any level in levels { level.id() == fire and pokes < level.route.size }
+spec fn beats_par(id: Str, pokes: Int, levels: [Level]) -> Bool {
+  any level in levels { level.id() == id and pokes < level.route.size }
 }
 
 // Keeps every good score in the saved text. Returns none if that has no list of scores at all.
@@ -76,22 +76,22 @@ fn add_whole_numbers(edit numbers: Map<Text, Int>, entries: json.Members) {
 
 // Only a win changes anything, and only the score of the fire that was won.
 pub fn Scores.record(edit self, attempt: Attempt) {
-  spec fire = attempt.level.id()
+  spec id = attempt.level.id()
   spec taken = attempt.pokes.size
   claim if has_rest(attempt.heap.sections, attempt.level.kettle) {
-    @best.get(fire) == min(taken, old @best.get(fire) else taken)
+    @best.get(id) == min(taken, old @best.get(id) else taken)
   } else {
     identical(self, old self)
   }
 
-  claim every other: Text { other == fire or @best.get(other) == (old @best).get(other) }
+  claim every other: Text { other == id or @best.get(other) == (old @best).get(other) }
 
   // Playing again never loses a score, or makes one worse.
   claim every other, before in old @best { @best.get(other) is some(after) and after <= before }
 
   if attempt.outcome() != :won { return }
-  (id, pokes) = (attempt.level.id(), attempt.pokes.size)
-  @best[id] = min(pokes, @best.get(id) else pokes)
+  pokes = attempt.pokes.size
+  @best[attempt.level.id()] = min(pokes, @best.get(attempt.level.id()) else pokes)
 }
 
 pub fn Scores.forget(edit self, level: Level) {
