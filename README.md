@@ -175,13 +175,13 @@ Every name that the page shows is a `Name`, a type that can't hold more than 500
 - They don't say that the page hands the rules the right values, or shows what comes back.
 - They don't cover saving scores and pokes, reading them back, or keeping each fire's apart. The compiler checks that only the nine functions named in app.stet, and their helpers, write to storage, but not what they write.
 - They don't rule out a panic, or say that a search ever ends.
-- They don't say that the night's fires are read correctly from their sketches in levels.stet, or have the right par.
+- They don't say that the night's fires are read correctly from their sketches in night.stet, or have the right par.
 - They share two one-line helpers with the code, `Piece.has` and `Section.fills`.
 
 **Only tested:**
 
 - A second version of the rules, on a plain grid, agrees on random heaps about reading a sketch, which pokes there are, and each square's fuel and piece in every phase of a poke. It also agrees about random building, and about the par of some fires that are lit.
-- Every level can be won at par, and in no fewer. The proved search finds that, and so does a separate one on the grid.
+- Each of the night's fires can be won at par, and in no fewer. The proved search finds that, and so does a separate one on the grid.
 - A hint comes at every step of aimless play on each fire. After any first poke, the grid confirms that 1,000 heaps are enough to find any win within four pokes.
 - Undo goes back just one poke or one Start over, each win is saved, each half-played fire is kept, and a new visit opens the right one. Random play on the page is compared with a plain stack of heaps for each fire, after every step.
 - Several tabs at once, full storage, and saved pokes, scores and fires that are damaged in many ways.
@@ -215,13 +215,13 @@ It's all in site/src, with each file's tests beside it.
 | Part | Files |
 |-|-|
 | The rules | section, burning, piece, gravity, heap, kettle, attempt, scores |
-| The puzzles | sketch, level, levels, search, shape, hint, forecast |
+| The puzzles | sketch, fire, night, search, shape, hint, forecast |
 | Why the search misses nothing | alike, proofs/search |
 | Your own fires | design, name, plan, lighting, replacement, and link, saved_fire and seal for their texts |
 | Input and state | hand, commands, game, shelf for the half-played fires, workshop for the draft, collection for your fires, and sharing |
 | The picture | canvas runs the loop and the pointer, director and playback say what each frame shows, and scene/ draws it |
 | The rest of the page | app, panel, builder, message, chooser, thumbnail, help, sheet, stars, soundtrack, synth |
 
-To add a fire, sketch it in levels.stet with a winning route, naming each log by its leftmost square. The tests fail if the route doesn't win, or if there's a shorter one.
+To add a fire, sketch it in night.stet with a winning route, naming each log by its leftmost square. The tests fail if the route doesn't win, or if there's a shorter one.
 
 The page uses Stet's look, icons, dialog, tooltips and shortcuts, and undo for the draft. It leaves out toasts, since a hint, a verdict or a link's refusal has to stay beside the fire until the next poke. Play doesn't use undo, since a fire's pokes are already its history.

@@ -1,36 +1,36 @@
-// One try at a level.
+// One try at a fire.
+import ./fire { Fire }
 import ./heap { Heap, Poke, Turn, played }
 import ./kettle { Ruin, has_burnt_flat, has_gone_out, has_rest, is_ruined, ruin_of }
-import ./level { Level }
 import ./name { Name }
 
 pub type Outcome = undecided | won | lost(Ruin)
 
 pub type Attempt {
-  pub readonly level: Level,
+  pub readonly fire: Fire,
   pub readonly heap: Heap,
   pub readonly pokes: List<Poke>,
 }
-  // The heap is always just what the counted pokes make of the level, even after an Undo.
-  claim played(@level.start, @pokes) == @heap
-  // Nothing moves the kettle, or changes the level in any other way.
-  claim every method { @level == old @level }
+  // The heap is always just what the counted pokes make of the first one, even after an Undo.
+  claim played(@fire.start, @pokes) == @heap
+  // Nothing moves the kettle, or changes which fire this is a try at.
+  claim every method { @fire == old @fire }
 
-pub fn Attempt.new(level: Level) -> Attempt {
-  claim result.level == level and result.heap == level.start and result.pokes.is_empty()
+pub fn Attempt.new(fire: Fire) -> Attempt {
+  claim result.fire == fire and result.heap == fire.start and result.pokes.is_empty()
 
-  Attempt { level, heap: level.start, pokes: [] }
+  Attempt { fire, heap: fire.start, pokes: [] }
 }
 
 pub fn Attempt.outcome(self) -> Outcome {
-  claim (result == :won) == has_rest(@heap.sections, @level.kettle)
+  claim (result == :won) == has_rest(@heap.sections, @fire.kettle)
 
   // A fire that has both gone out and burnt flat is said to have gone out.
   claim (result == :lost(:gone_out)) == has_gone_out(@heap.sections)
   claim (result == :lost(:burnt_flat))
     == (has_burnt_flat(@heap.sections) and not has_gone_out(@heap.sections))
 
-  if @level.kettle.fit(@heap).is_rest() { return :won }
+  if @fire.kettle.fit(@heap).is_rest() { return :won }
   if ruin_of(@heap) is some(ruin) { :lost(ruin) } else { :undecided }
 }
 
@@ -53,55 +53,55 @@ pub fn Attempt.poke(edit self, poke: Poke) -> Turn? {
 // The attempt as it was before its last `count` pokes.
 pub fn Attempt.undone(self, count: Int) -> Attempt {
   require 0 <= count <= @pokes.size
-  claim result.level == @level and result.pokes == @pokes[..@pokes.size - count]
+  claim result.fire == @fire and result.pokes == @pokes[..@pokes.size - count]
 
   pokes = @pokes[..@pokes.size - count]
-  var heap = @level.start
+  var heap = @fire.start
   for made, poke in pokes {
-    invariant played(@level.start, pokes[..made]) == heap
+    invariant played(@fire.start, pokes[..made]) == heap
 
     turn = heap.poked(poke) else panic("a counted poke was refused")
     heap = turn.after
   }
 
-  Attempt { level: @level, heap, pokes }
+  Attempt { fire: @fire, heap, pokes }
 }
 
 pub fn Attempt.renamed(self, name: Name) -> Attempt {
-  claim result.level == Level { ..@level, name } and result.pokes == @pokes
+  claim result.fire == Fire { ..@fire, name } and result.pokes == @pokes
 
-  Attempt { ..self, level: Level { ..@level, name } }
+  Attempt { ..self, fire: Fire { ..@fire, name } }
 }
 
 pub fn Attempt.is_half_played(self) -> Bool { not @pokes.is_empty() and @outcome() == :undecided }
 
 // Makes the saved pokes again. The fire starts afresh if one is refused, or if they end it.
-pub fn Attempt.resumed(level: Level, pokes: [Poke]) -> Attempt {
-  claim result.level == level
-  claim if every made in 0..=pokes.size { leaves_undecided(level, pokes[..made]) } {
+pub fn Attempt.resumed(fire: Fire, pokes: [Poke]) -> Attempt {
+  claim result.fire == fire
+  claim if every made in 0..=pokes.size { leaves_undecided(fire, pokes[..made]) } {
     result.pokes == pokes
   } else {
     result.pokes.is_empty()
   }
 
-  var attempt = Attempt(level)
+  var attempt = Attempt(fire)
   for made, poke in pokes {
     invariant attempt.pokes == pokes[..made]
-    invariant every earlier in 0..made { leaves_undecided(level, pokes[..earlier]) }
+    invariant every earlier in 0..made { leaves_undecided(fire, pokes[..earlier]) }
 
     if attempt.poke(poke) is none {
-      prove not (leaves_undecided(level, pokes[..made])
-        and leaves_undecided(level, pokes[..made + 1]))
-      return Attempt(level)
+      prove not (leaves_undecided(fire, pokes[..made])
+        and leaves_undecided(fire, pokes[..made + 1]))
+      return Attempt(fire)
     }
   }
 
-  if attempt.is_half_played() { attempt } else { Attempt(level) }
+  if attempt.is_half_played() { attempt } else { Attempt(fire) }
 }
 
 // Each of these pokes has room, and the fire is then neither won nor lost.
-spec fn leaves_undecided(level: Level, pokes: [Poke]) -> Bool {
-  played(level.start, pokes) is some(heap)
-    and not has_rest(heap.sections, level.kettle)
+spec fn leaves_undecided(fire: Fire, pokes: [Poke]) -> Bool {
+  played(fire.start, pokes) is some(heap)
+    and not has_rest(heap.sections, fire.kettle)
     and not is_ruined(heap.sections)
 }

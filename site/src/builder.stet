@@ -69,7 +69,7 @@ view Changes() {
       <Icon name={icons.brush_cleaning}/>"Clear the hearth"
     </button>
     <button class="copy" on.click={workshop.copy_fire()}>
-      <Icon name={icons.copy_plus}/>"Copy “{game.level.name}” to the draft"
+      <Icon name={icons.copy_plus}/>"Copy “{game.fire.name}” to the draft"
     </button>
   </div>
 }
@@ -108,7 +108,7 @@ view LightingForm() {
     <button class="primary"><Icon name={icons.flame}/>"Light it"</button>
     if workshop.can_replace {
       <button type="button" class="replace" on.click={workshop.replace_it()}>
-        <Icon name={icons.replace}/>"Replace “{game.level.name}”"
+        <Icon name={icons.replace}/>"Replace “{game.fire.name}”"
       </button>
     }
   </form>

@@ -1,8 +1,8 @@
 import random
 import test_tabs { BrowserTab, css, wait }
 import ./design { Design, built, supper }
-import ./levels { levels }
 import ./name { accented, family }
+import ./night { night_fires }
 import ./player {
   build, choose_fire, mark_at, open_camp, open_phone, pixel_of, play, point, press_keys, reload,
   score, shows,
@@ -72,7 +72,8 @@ test "Undo takes back each kind of change, one at a time, and the fire in play i
     }
 
     if change == 4 {
-      expect tab.name_of(css("canvas")) == describe_scene(levels[5].start, levels[5].kettle)
+      expect tab.name_of(css("canvas"))
+        == describe_scene(night_fires[5].start, night_fires[5].kettle)
     }
 
     expect tab.name_of(css("canvas")) != earlier[change]

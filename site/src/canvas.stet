@@ -36,7 +36,7 @@ pub view Canvas() {
   live scene = if workshop.is_open {
     describe_scene(workshop.design.heap, workshop.design.kettle)
   } else {
-    describe_scene(game.heap, game.level.kettle)
+    describe_scene(game.heap, game.fire.kettle)
   }
 
   <canvas

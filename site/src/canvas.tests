@@ -1,8 +1,8 @@
 import test_tabs { BrowserTab, TestColor, css, wait }
 import ./attempt { attempt_after }
+import ./fire { parse_route }
 import ./heap { Poke, Side }
-import ./level { parse_route }
-import ./levels { levels }
+import ./night { night_fires }
 import ./playback { Playback }
 import ./player { choose_fire, drag_from, mark_at, open_camp, pixel_of, play, point, score }
 import ./scene/camera { row_height, top_of_row }
@@ -102,7 +102,7 @@ test "a log that's still to fall can be dragged from where it's drawn" {
 test "during a turn, a drag pokes whichever section is drawn there, unless that crumbles" {
   set_time_limit(180s)
   (number, route, last) = each((2, "", "b2<"), (12, "g2< b2<", "g3>"), (17, "d5< a2>", "d3>"))
-  var attempt = attempt_after(levels[number - 1], route)
+  var attempt = attempt_after(night_fires[number - 1], route)
   turn = attempt.poke(parse_route(last)[0]) else panic("refused")
   var playback = Playback(turn, F64(turn.toward.direction.across))
   playback.advance(0.4)
@@ -120,8 +120,7 @@ test "during a turn, a drag pokes whichever section is drawn there, unless that 
       drag_from(tab, column, row, toward)
       poke = Poke { column: settled.column, row: settled.row, toward }
       next = if settled.is_ash() { none } else { turn.after.poked(poke)?.after }
-      expect tab.name_of(css("canvas"))
-        == describe_scene(next else turn.after, attempt.level.kettle)
+      expect tab.name_of(css("canvas")) == describe_scene(next else turn.after, attempt.fire.kettle)
       if next is not none { tab.press("z") }
       tab.press("z")
     }

@@ -1,11 +1,11 @@
-// A picture of every level, with the stars that it has earned and any pokes that it's keeping.
+// A picture of every fire, with the stars that it has earned and any pokes that it's keeping.
 import icons { Icon }
 import storage
 import widgets/dialog
 import ./collection
+import ./fire { Fire }
 import ./game
-import ./level { Level }
-import ./levels { levels }
+import ./night { night_fires }
 import ./scores { most_stars }
 import ./sharing
 import ./sheet { Sheet }
@@ -24,26 +24,26 @@ pub view Chooser(on.close) {
     @kept = count_pokes()
   }
 
-  action ask_to_delete(level: Level) {
+  action ask_to_delete(fire: Fire) {
     skip if running
 
-    question = "Delete “{level.name}”?"
+    question = "Delete “{fire.name}”?"
     detail = "Its score and its pokes will go with it."
     if await dialog.confirm(question, detail: detail, accept: "Delete", is_destructive: true) {
-      is_on_it = level.id() == game.level.id() and not workshop.is_open
-      game.delete_fire(level)
+      is_on_it = fire.id() == game.fire.id() and not workshop.is_open
+      game.delete_fire(fire)
       if is_on_it { await on.close() }
     }
   }
 
   <Sheet title="From dusk until dawn" on.close={on.close()}>
     <p class="muted">
-      "You have {game.total_stars} of {levels.size * most_stars} stars. Light the fires in any order."
+      "You have {game.total_stars} of {night_fires.size * most_stars} stars. Light the fires in any order."
     </p>
     <ol class="fires">
-      for index, level in levels key index {
+      for index, fire in night_fires key index {
         <li>
-          <Tile level={level} label="{index + 1}. {level.name}" kept={@kept} on.open={on.close()}/>
+          <Tile fire={fire} label="{index + 1}. {fire.name}" kept={@kept} on.open={on.close()}/>
         </li>
       }
     </ol>
@@ -52,13 +52,13 @@ pub view Chooser(on.close) {
       <p class="muted">"You have none yet. Build one with the hammer, or open a friend's link."</p>
     } else {
       <ol class="mine">
-        for level in collection.fires key level.id() {
+        for fire in collection.fires key fire.id() {
           <li>
-            <Tile level={level} label={level.name} kept={@kept} on.open={on.close()}/>
+            <Tile fire={fire} label={fire.name} kept={@kept} on.open={on.close()}/>
             <button
               class="ghost icon delete"
-              aria-label="Delete {level.name}"
-              on.click={ask_to_delete(level)}
+              aria-label="Delete {fire.name}"
+              on.click={ask_to_delete(fire)}
             >
               <Icon name={icons.trash}/>
             </button>
@@ -69,26 +69,26 @@ pub view Chooser(on.close) {
   </Sheet>
 }
 
-fn count_pokes() -> Map<Text, Int> { shelf.count_pokes(levels + collection.fires) }
+fn count_pokes() -> Map<Text, Int> { shelf.count_pokes(night_fires + collection.fires) }
 
-view Tile(level: Level, label: Str, kept: Map<Text, Int>, on.open) {
-  pokes = if game.is_in_play(level) { some(game.attempt.pokes.size) } else { kept.get(level.id()) }
+view Tile(fire: Fire, label: Str, kept: Map<Text, Int>, on.open) {
+  pokes = if game.is_in_play(fire) { some(game.attempt.pokes.size) } else { kept.get(fire.id()) }
 
   <button
     class="plain tile"
-    aria-current={if level.id() == game.level.id() { "true" } else { "false" }}
+    aria-current={if fire.id() == game.fire.id() { "true" } else { "false" }}
     on.click={
       sharing.forget_link()
       workshop.close()
-      game.open_level(level)
+      game.open_fire(fire)
       on.open()
     }
   >
-    <Thumbnail heap={level.start} kettle={level.kettle}/>
+    <Thumbnail heap={fire.start} kettle={fire.kettle}/>
     <span class="name">{label}</span>
     if pokes is some(count) and count > 0 {
       <span class="pokes">{count.with_noun("poke", "pokes")}</span>
     }
-    <Stars count={game.scores.stars(level)}/>
+    <Stars count={game.scores.stars(fire)}/>
   </button>
 }

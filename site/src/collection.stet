@@ -2,7 +2,7 @@
 // another fire's bad data can touch it.
 import storage
 import worker
-import ./level { Level }
+import ./fire { Fire }
 import ./lighting { Lighting, light }
 import ./plan { Plan }
 import ./replacement { Obstacle, Replacement }
@@ -18,24 +18,24 @@ var unsaved = List<SavedFire>()
 pub live has_failed = not @unsaved.is_empty()
 
 live all = (@stored + @unsaved).sorted_by(saved => saved.place())
-pub live fires = @all.map(saved => saved.level)
+pub live fires = @all.map(saved => saved.fire)
 
-fn key_of(level: Level) -> Text { prefix + level.id() }
+fn key_of(fire: Fire) -> Text { prefix + fire.id() }
 
 fn read_stored() -> List<SavedFire> {
   Storage.keys(:local).filter(key => key.starts_with(prefix)).filter_map(key => {
     saved = try SavedFire.read(try Storage.get(:local, key))
-    if key_of(saved.level) == key { some(saved) } else { none }
+    if key_of(saved.fire) == key { some(saved) } else { none }
   })
 }
 
 fn read_again() {
   found = read_stored()
-  @unsaved.retain(saved => not found.any(other => other.level.code == saved.level.code))
+  @unsaved.retain(saved => not found.any(other => other.fire.code == saved.fire.code))
   @stored = found
 }
 
-pub fn find(code: Text?) -> Level? { @fires.first_where(fire => fire.code == code) }
+pub fn find(code: Text?) -> Fire? { @fires.first_where(fire => fire.code == code) }
 
 // A worker searches, so that the page can keep drawing. If none can be loaded, the page has to.
 pub fn check(plan: Plan) -> Lighting {
@@ -45,15 +45,15 @@ pub fn check(plan: Plan) -> Lighting {
 }
 
 // Returns the fire as it's kept, which has its old name if it was here already.
-pub fn add(level: Level) -> Level {
+pub fn add(fire: Fire) -> Fire {
   read_again()
-  known = find(level.code)
+  known = find(fire.code)
   if known is none {
-    @unsaved.push(SavedFire { number: (@all.last()?.number else 0) + 1, level })
+    @unsaved.push(SavedFire { number: (@all.last()?.number else 0) + 1, fire })
   }
 
   store_unsaved()
-  known else level
+  known else fire
 }
 
 // Fails if the list as it now stands, in any tab, rules the replacement out.
@@ -63,7 +63,7 @@ pub fn successor(replacement: Replacement) -> SavedFire {
 }
 
 // The new version is stored before the old one goes, and never just kept for this visit.
-pub fn replace(replacement: Replacement) -> Level {
+pub fn replace(replacement: Replacement) -> Fire {
   // Nothing is removed until a fire has been stored.
   claim before Storage.set(_, _, text) {
     text is not none or any Storage.set(_, _, kept) returned true { kept is not none }
@@ -77,25 +77,25 @@ pub fn replace(replacement: Replacement) -> Level {
   }
 
   saved = successor(replacement)
-  if not Storage.set(:local, key_of(saved.level), saved.text()) { fail Obstacle.not_stored }
+  if not Storage.set(:local, key_of(saved.fire), saved.text()) { fail Obstacle.not_stored }
   if not replacement.is_renaming() and not Storage.set(:local, key_of(replacement.former), none) {
-    _ = Storage.set(:local, key_of(saved.level), none)
+    _ = Storage.set(:local, key_of(saved.fire), none)
     fail Obstacle.not_stored
   }
 
-  @unsaved.retain(other => other.level.code != replacement.former.code)
+  @unsaved.retain(other => other.fire.code != replacement.former.code)
   store_unsaved()
-  saved.level
+  saved.fire
 }
 
 pub fn store_unsaved() {
-  for saved in @unsaved { _ = Storage.set(:local, key_of(saved.level), saved.text()) }
+  for saved in @unsaved { _ = Storage.set(:local, key_of(saved.fire), saved.text()) }
   read_again()
 }
 
 // That may make room for a fire that's unsaved.
-pub fn remove(level: Level) {
-  _ = Storage.set(:local, key_of(level), none)
-  @unsaved.retain(saved => saved.level.code != level.code)
+pub fn remove(fire: Fire) {
+  _ = Storage.set(:local, key_of(fire), none)
+  @unsaved.retain(saved => saved.fire.code != fire.code)
   store_unsaved()
 }

@@ -1,8 +1,8 @@
 import test_tabs { css, wait }
 import ./design { built, second_supper, span_of, supper }
 import ./lighting { design_of, lit, tangle }
-import ./levels { levels }
 import ./name { accented }
+import ./night { night_fires }
 import ./plan { code_of }
 import ./player {
   ask, build, build_and_light, choose_fire, copy_to_draft, delete_mine, give, light_as, listed,
@@ -132,7 +132,7 @@ test "hints on your own fire lead on, or say that it's too tangled" {
     (1, 17, "b1<", "That leaves 4 more pokes to find."),
     (2, 14, "c2<", "This one's too tangled for a hint."),
   ] {
-    give(tab, number, lit("Copy {original}", design_of(levels[original - 1])))
+    give(tab, number, lit("Copy {original}", design_of(night_fires[original - 1])))
     pick_mine(tab, number)
     play(tab, poke)
     expect ask(tab).ends_with(words)
@@ -196,12 +196,12 @@ test "deleting the fire that you're on goes to the first unwon, or to fire 1, an
   set_time_limit(120s)
   (won, heading) = each((2, "Fire 3 of 18"), (18, "Fire 1 of 18"))
   (first, second) = (lit("Supper", built(supper)), lit("Tea", built(second_supper)))
-  scores = levels[..won].map(level => "\"{level.name}\":9").join(",") + ",\"{second.id()}\":4"
+  scores = night_fires[..won].map(fire => "\"{fire.name}\":9").join(",") + ",\"{second.id()}\":4"
   tab = open_phone()
   tab.store(:local, "scores", `{"best":{` + scores + ",\"{first.id()}\":2}}")
-  for number, level in [first, second] {
-    give(tab, number, level)
-    tab.store(:local, "pokes/{level.id()}", "c2<")
+  for number, fire in [first, second] {
+    give(tab, number, fire)
+    tab.store(:local, "pokes/{fire.id()}", "c2<")
   }
 
   pick_mine(tab, 1)

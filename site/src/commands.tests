@@ -1,6 +1,6 @@
 import test_tabs { css, wait }
 import ./heap { Side }
-import ./levels { levels }
+import ./night { night_fires }
 import ./piece { pieces }
 import ./player { Gesture, aim, choose_fire, finish, message, open_camp, play, point, score }
 
@@ -73,7 +73,7 @@ test "a poke that's refused doesn't cost the hint" {
 
 test "whatever is refused, the advice or the hint is back when the next log is chosen" {
   set_time_limit(120s)
-  (has_hint, heap) = (each(false, true), levels[9].start)
+  (has_hint, heap) = (each(false, true), night_fires[9].start)
   tab = open_camp()
   choose_fire(tab, 10)
   if has_hint { tab.press("h") }

@@ -1,4 +1,4 @@
-import ./levels { levels }
+import ./night { night_fires }
 import ./piece { pieces }
 import ./sketch { drawn }
 
@@ -57,7 +57,7 @@ test "one foot takes the other along only if it has to, and clearing leaves them
 }
 
 test "each of the night's fires could have been built" {
-  expect levels.all(level => Design.of(level.start, level.kettle) is not none)
+  expect night_fires.all(fire => Design.of(fire.start, fire.kettle) is not none)
 }
 
 test "a fire with ash, or with feet five apart, couldn't" {

@@ -2,7 +2,7 @@
 import ./forecast { Forecast, forecast_of }
 import ./game
 import ./heap { Side }
-import ./levels { levels }
+import ./night { night_fires }
 import ./piece { Piece }
 import ./scene/marks { Choice, plumb_lines }
 import ./scene/motes { Motes }
@@ -15,7 +15,7 @@ import ./workshop
 const midnight = 0.5
 
 pub fn first_picture() -> Picture {
-  Picture { night: night(), hanging: Hanging { kettle: game.level.kettle, feet: waiting_height() } }
+  Picture { night: night(), hanging: Hanging { kettle: game.fire.kettle, feet: waiting_height() } }
 }
 
 pub fn advance(edit picture: Picture, seconds: F64) {
@@ -75,10 +75,10 @@ fn forecast_for(aim: (Piece, Side)?) -> Forecast? {
 }
 
 fn move_kettle(edit picture: Picture, seconds: F64) {
-  lines = plumb_lines(game.heap, game.level.kettle)
+  lines = plumb_lines(game.heap, game.fire.kettle)
   is_won = game.outcome == :won
   height = if is_won { lines[0].landing } else { waiting_height() }
-  picture.hanging.kettle = game.level.kettle
+  picture.hanging.kettle = game.fire.kettle
   picture.hanging.approach(height, is_won, seconds)
   picture.plumb_lines = if game.is_undecided and game.is_still { lines } else { [] }
 }
@@ -93,12 +93,12 @@ fn stir(edit picture: Picture, seconds: F64) {
 
 // The player's own fires burn at midnight.
 fn night() -> F64 {
-  game.level_index.map(index => F64(index) / F64(levels.size - 1)) else midnight
+  game.fire_index.map(index => F64(index) / F64(night_fires.size - 1)) else midnight
 }
 
 // The kettle waits higher over a taller heap.
 fn waiting_height() -> F64 {
-  height_over(game.level.start.sections.map(section => section.row).max() else 0)
+  height_over(game.fire.start.sections.map(section => section.row).max() else 0)
 }
 
 fn height_over(top_row: Int) -> F64 { -2.9 - 0.5 * F64(top_row) }

@@ -1,6 +1,6 @@
 import test_tabs { BrowserTab, css, wait }
 import ./heap { Poke, heap_of }
-import ./levels { levels }
+import ./night { night_fires }
 import ./player { Gesture, aim, choose_fire, finish, open_camp, pixel_of, point, score }
 import ./wording { describe_scene }
 
@@ -74,13 +74,13 @@ test "Shift and an arrow key show the forecast, and spend no poke" with test_tab
 
 test "each gesture shows any poke's forecast, and then makes that poke" with test_tabs {
   set_time_limit(120s)
-  (gesture, level) = (each(Gesture.all), levels[1])
+  (gesture, fire) = (each(Gesture.all), night_fires[1])
   tab = open_camp()
   choose_fire(tab, 2)
-  for poke in level.start.pokes() {
-    turn = level.start.poked(poke) else panic("a listed poke was refused")
+  for poke in fire.start.pokes() {
+    turn = fire.start.poked(poke) else panic("a listed poke was refused")
     forecast = forecast_of(turn)
-    aim(tab, gesture, level.start, poke)
+    aim(tab, gesture, fire.start, poke)
     wait(400ms)
 
     // A log that's dragged takes its badges with it.
@@ -96,7 +96,7 @@ test "each gesture shows any poke's forecast, and then makes that poke" with tes
 
     expect score(tab) == "0 of 1"
     finish(tab, gesture, poke)
-    expect tab.name_of(css("canvas")) == describe_scene(turn.after, level.kettle)
+    expect tab.name_of(css("canvas")) == describe_scene(turn.after, fire.kettle)
     tab.press("z")
   }
 }

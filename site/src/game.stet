@@ -3,11 +3,11 @@ import storage
 import worker
 import ./attempt { Attempt, Outcome }
 import ./collection
+import ./fire { Fire }
 import ./hand { Hand, Spot }
 import ./heap { Side }
 import ./hint { Hint, hint_for, hint_on_route }
-import ./level { Level }
-import ./levels { levels }
+import ./night { night_fires }
 import ./playback { Playback }
 import ./replacement { Replacement }
 import ./scores { Scores }
@@ -15,33 +15,33 @@ import ./shelf
 
 pub type Notice = blocked | nothing_chosen | thinking | hint(Hint)
 
-fn read_scores(text: Str) -> Scores? { Scores.read(text, levels) }
+fn read_scores(text: Str) -> Scores? { Scores.read(text, night_fires) }
 
 live saved_scores = storage.slot("scores", Scores(), from_text: read_scores)
 pub live scores = @saved_scores.value
-pub live total_stars = levels.sum(each_level => @scores.stars(each_level))
+pub live total_stars = night_fires.sum(it => @scores.stars(it))
 
-live first_unwon = levels[@scores.first_unwon(levels) else 0]
-pub var level = shelf.fire_to_resume(levels + collection.fires) else @first_unwon
+live first_unwon = night_fires[@scores.first_unwon(night_fires) else 0]
+pub var fire = shelf.fire_to_resume(night_fires + collection.fires) else @first_unwon
 
 // How many times a fire has been opened, even if it was the one in play.
 pub var openings = 0
 
 // Its place in the night, which the player's own fires don't have.
-pub live level_index = levels.find_where(fire => fire.id() == @level.id())
+pub live fire_index = night_fires.find_where(it => it.id() == @fire.id())
 
-// After the last level comes any that was skipped.
-pub live next_level = match @level_index {
-  some(index) if index + 1 < levels.size => some(index + 1)
-  some(_) => @scores.first_unwon(levels)
+// After the last fire comes any that was skipped.
+pub live next_index = match @fire_index {
+  some(index) if index + 1 < night_fires.size => some(index + 1)
+  some(_) => @scores.first_unwon(night_fires)
   none => none
 }
 
 // Another tab has deleted or replaced this fire. It can be played on, but nothing is saved for it.
-pub live is_gone = @level.is_mine() and @listed_name is none
-live listed_name = collection.find(@level.code)?.name
+pub live is_gone = @fire.is_mine() and @listed_name is none
+live listed_name = collection.find(@fire.code)?.name
 
-pub var attempt = shelf.load(@level)
+pub var attempt = shelf.load(@fire)
 pub live heap = @attempt.heap
 pub live is_undecided = @attempt.outcome() == :undecided
 
@@ -81,7 +81,7 @@ task follow_renaming {
   restart on @listed_name
 
   name = @listed_name else return
-  @level.name = name
+  @fire.name = name
   @attempt = @attempt.renamed(name)
   @cleared = @cleared.map(before => before.renamed(name))
 }
@@ -90,8 +90,8 @@ pub live has_pokes = not @attempt.pokes.is_empty()
 pub live can_undo = @has_pokes or @cleared is not none
 
 // These are checked after every event of every page test.
-tested claim @attempt.level == @level
-tested claim if @cleared is some(before) { before.level == @level and not @has_pokes }
+tested claim @attempt.fire == @fire
+tested claim if @cleared is some(before) { before.fire == @fire and not @has_pokes }
 
 // A refusal is true for as long as it shows.
 tested claim if @notice == :nothing_chosen { @chosen_piece is none }
@@ -138,7 +138,7 @@ pub fn look_ahead(side: Side) {
 // A saved score that earns nothing is one that beats par, and it mustn't outlast a real win.
 fn save_score(won: Attempt) {
   @saved_scores.change(it => {
-    if it.stars(won.level) == 0 { it.forget(won.level) }
+    if it.stars(won.fire) == 0 { it.forget(won.fire) }
     it.record(won)
   })
 }
@@ -148,20 +148,20 @@ fn save_pokes() {
 }
 
 // The fire goes last, so that there's as much room as can be for one that's unsaved.
-pub fn delete_fire(fire: Level) {
+pub fn delete_fire(fire: Fire) {
   require fire.is_mine()
 
   forget_progress(fire)
   collection.remove(fire)
-  if fire.id() == @level.id() { open_level(copy @first_unwon) }
+  if fire.id() == @fire.id() { open_fire(copy @first_unwon) }
 }
 
 // A fire that's only renamed isn't opened again, since that would start a won or lost one afresh.
 pub fn replace_fire(replacement: Replacement) {
-  fire = collection.replace(replacement)
+  successor = collection.replace(replacement)
   if replacement.is_renaming() { return }
   forget_both_versions(replacement)
-  open_level(fire)
+  open_fire(successor)
 }
 
 // A damaged copy of the new version may have left a score or pokes.
@@ -170,31 +170,31 @@ fn forget_both_versions(replacement: Replacement) {
   forget_progress(replacement.draft)
 }
 
-fn forget_progress(fire: Level) {
+fn forget_progress(fire: Fire) {
   if @scores.best.has(fire.id()) { @saved_scores.change(it => it.forget(fire)) }
   shelf.forget(fire)
 }
 
 // Adds a fire to the player's own, unless it's there already, and opens it.
-pub fn open_lit(lit: Level) {
+pub fn open_lit(lit: Fire) {
   was_gone = @is_gone
-  fire = collection.add(lit)
-  open_level(fire)
-  if was_gone { switch_to(fire) }
+  kept = collection.add(lit)
+  open_fire(kept)
+  if was_gone { switch_to(kept) }
 }
 
-pub fn is_in_play(fire: Level) -> Bool { fire.id() == @level.id() and @is_undecided }
+pub fn is_in_play(fire: Fire) -> Bool { fire.id() == @fire.id() and @is_undecided }
 
 // The fire that's in play keeps its pokes, whatever another tab has saved for it.
-pub fn open_level(fire: Level) {
+pub fn open_fire(fire: Fire) {
   @openings += 1
   shelf.mark_as_last(fire)
   if not is_in_play(fire) { switch_to(fire) }
 }
 
-fn switch_to(fire: Level) {
-  @level = fire
-  @attempt = shelf.load(@level)
+fn switch_to(fire: Fire) {
+  @fire = fire
+  @attempt = shelf.load(@fire)
   drop_everything()
 }
 
@@ -205,7 +205,7 @@ pub fn take_back() {
 pub fn start_over() {
   if not @has_pokes { return }
   before = copy @attempt
-  go_back_to(Attempt(@level))
+  go_back_to(Attempt(@fire))
   @cleared = before
 }
 

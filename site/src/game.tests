@@ -12,7 +12,7 @@ type Step = good_poke | any_poke | undo | start_over | open_fire | hint | reload
 // left half played, and each fire's best win.
 data Expected {
   index: Int = 0,
-  heaps: List<Heap> = [levels[0].start],
+  heaps: List<Heap> = [night_fires[0].start],
   before_start_over: List<Heap>? = none,
   left: Map<Int, List<Heap>> = Map(),
   last_touched: Int = 0,
@@ -22,7 +22,7 @@ data Expected {
 fn Expected.heap(self) -> Heap { @heaps[@pokes()] }
 fn Expected.pokes(self) -> Int { @heaps.size - 1 }
 fn Expected.can_undo(self) -> Bool { @pokes() > 0 or @before_start_over is not none }
-fn Expected.is_won(self) -> Bool { levels[@index].kettle.fit(@heap()).is_rest() }
+fn Expected.is_won(self) -> Bool { night_fires[@index].kettle.fit(@heap()).is_rest() }
 fn Expected.is_over(self) -> Bool { @is_won() or ruin_of(@heap()) is not none }
 
 fn Expected.leave(edit self) {
@@ -31,7 +31,7 @@ fn Expected.leave(edit self) {
 
 fn Expected.open(edit self, index: Int) {
   @index = index
-  @heaps = @left.swap_remove(index) else [levels[index].start]
+  @heaps = @left.swap_remove(index) else [night_fires[index].start]
 }
 
 fn Expected.poke(edit self, poke: Poke) {
@@ -39,7 +39,7 @@ fn Expected.poke(edit self, poke: Poke) {
   @heaps.push(@heap().poked(poke)?.after else return)
   @before_start_over = none
   @last_touched = @index
-  name = levels[@index].name
+  name = night_fires[@index].name
   if @is_won() and @pokes() < (@best.get(name) else 999) { @best[name] = @pokes() }
 }
 
@@ -47,7 +47,7 @@ fn Expected.take_step(edit self, tab: BrowserTab, step: Step, edit rng: random.R
   match step {
     :good_poke | :any_poke => {
       pokes = @heap().pokes()
-      poke = if step == :good_poke { levels[@index].route.get(@pokes()) } else { none }
+      poke = if step == :good_poke { night_fires[@index].route.get(@pokes()) } else { none }
       chosen = poke else pokes[rng.below(pokes.size)]
       drag(tab, chosen)
       @poke(chosen)
@@ -78,15 +78,15 @@ fn Expected.take_step(edit self, tab: BrowserTab, step: Step, edit rng: random.R
       tab.reload()
       @before_start_over = none
       @leave()
-      unwon = levels.find_where(level => not @best.has(level.name)) else 0
+      unwon = night_fires.find_where(fire => not @best.has(fire.name)) else 0
       @open(if @left.has(@last_touched) { @last_touched } else { unwon })
     }
   }
 }
 
 fn Expected.check(self, tab: BrowserTab) {
-  expect tab.name_of(css("canvas")) == describe_scene(@heap(), levels[@index].kettle)
-  expect score(tab) == "{@pokes()} of {levels[@index].par()}"
+  expect tab.name_of(css("canvas")) == describe_scene(@heap(), night_fires[@index].kettle)
+  expect score(tab) == "{@pokes()} of {night_fires[@index].par()}"
   expect tab.is_enabled("Undo") == @can_undo() and tab.is_enabled("Start over") == (@pokes() > 0)
   saved = tab.stored(:local, "scores") else `{"best":{}}`
   expect saved == `{"best":` + json.encode(@best) + "}"

@@ -1,7 +1,7 @@
 // Advice on what to do next.
 import ./attempt { Attempt }
+import ./fire { Fire }
 import ./heap { Heap, Poke }
-import ./level { Level }
 import ./scores { near_par }
 import ./search { Finding, Search, is_true, takes_more_than, wins }
 
@@ -14,25 +14,25 @@ pub type Hint = next(poke: Poke, to_go: Int) | go_back(pokes: Int, is_hopeless: 
 pub fn hint_for(attempt: Attempt) -> Hint {
   // Nobody is told to undo while playing on can earn two stars.
   claim every route: List<Poke> {
-    if result is :go_back(_, _) and wins(attempt.heap, attempt.level.kettle, route) {
-      attempt.pokes.size + route.size > attempt.level.route.size + 2
+    if result is :go_back(_, _) and wins(attempt.heap, attempt.fire.kettle, route) {
+      attempt.pokes.size + route.size > attempt.fire.route.size + 2
     }
   }
 
-  // Off the level's route, a poke that's offered is the first of a shortest win.
+  // Off the fire's route, a poke that's offered is the first of a shortest win.
   claim match result {
     :next(poke, to_go) => result == hint_on_route(attempt) or any route: List<Poke> {
-      is_true(:route(route), attempt.heap, attempt.level.kettle)
+      is_true(:route(route), attempt.heap, attempt.fire.kettle)
         and route.first() == poke
         and route.size == to_go
     }
     :go_back(undos, is_hopeless) => 0 <= undos <= attempt.pokes.size
-      and (not is_hopeless or is_true(:no_route, attempt.heap, attempt.level.kettle))
+      and (not is_hopeless or is_true(:no_route, attempt.heap, attempt.fire.kettle))
 
     // Only a search on the player's own fire gives up, and only short of the last two-star win.
-    :too_tangled => attempt.level.code is not none
+    :too_tangled => attempt.fire.code is not none
       and search_from(attempt) is :tangled(ruled_out)
-      and attempt.pokes.size + ruled_out < attempt.level.route.size + 2
+      and attempt.pokes.size + ruled_out < attempt.fire.route.size + 2
   }
 
   claim if hint_on_route(attempt) is some(on_route) { result == on_route }
@@ -47,7 +47,7 @@ pub fn hint_for(attempt: Attempt) -> Hint {
 
 // After the undos that a hint asks for, the next hint offers a poke, and after fewer it doesn't.
 pub proof fn undos_are_just_enough(attempt: Attempt, undos: Int) {
-  require attempt.level.route.size > 0
+  require attempt.fire.route.size > 0
   claim if hint_for(attempt) returns :go_back(asked, _) and 0 <= undos <= asked {
     asked <= attempt.pokes.size
       and if hint_for(attempt.undone(undos)) returns next {
@@ -57,27 +57,27 @@ pub proof fn undos_are_just_enough(attempt: Attempt, undos: Int) {
 }
 
 fn search_from(attempt: Attempt) -> Finding {
-  look_for_win(attempt.heap, attempt.level, spare_pokes(attempt))
+  look_for_win(attempt.heap, attempt.fire, spare_pokes(attempt))
 }
 
 // How many more pokes would still earn two stars.
 fn spare_pokes(attempt: Attempt) -> Int {
-  max(attempt.level.par() + near_par - attempt.pokes.size, 0)
+  max(attempt.fire.par() + near_par - attempt.pokes.size, 0)
 }
 
-fn look_for_win(heap: Heap, level: Level, spare: Int) -> Finding {
-  claim is_true(result, heap, level.kettle)
-  claim if result == :unfinished { takes_more_than(spare, heap, level.kettle) }
-  claim if result is :tangled(ruled_out) { level.code is not none and 0 <= ruled_out < spare }
+fn look_for_win(heap: Heap, fire: Fire, spare: Int) -> Finding {
+  claim is_true(result, heap, fire.kettle)
+  claim if result == :unfinished { takes_more_than(spare, heap, fire.kettle) }
+  claim if result is :tangled(ruled_out) { fire.code is not none and 0 <= ruled_out < spare }
 
-  var search = Search(heap, level.kettle, most_heaps: level.most_heaps())
+  var search = Search(heap, fire.kettle, most_heaps: fire.most_heaps())
   finding = search.advance(heaps_to_try)
   if finding is :route(_) | :no_route { finding } else { search.try_all_within(spare) }
 }
 
-// Someone who has kept to the level's own route needs no search.
+// Someone who has kept to the fire's own route needs no search.
 pub fn hint_on_route(attempt: Attempt) -> Hint? {
-  spec route = attempt.level.route
+  spec route = attempt.fire.route
   claim if attempt.pokes.is_prefix_of(route) and attempt.pokes.size < route.size {
     result is some(:next(poke, to_go))
       and poke == route[attempt.pokes.size]
@@ -88,10 +88,10 @@ pub fn hint_on_route(attempt: Attempt) -> Hint? {
 
   made = attempt.pokes.size
   if pokes_on_route(attempt) < made { return none }
-  :next(try attempt.level.route.get(made), attempt.level.par() - made)
+  :next(try attempt.fire.route.get(made), attempt.fire.par() - made)
 }
 
-// With every poke undone, a fire is back on the level's route.
+// With every poke undone, a fire is back on its route.
 fn fewest_undos(attempt: Attempt) -> Int {
   claim result == attempt.pokes.size
     or (0 < result < attempt.pokes.size and has_poke_to_offer(attempt.undone(result)))
@@ -101,7 +101,7 @@ fn fewest_undos(attempt: Attempt) -> Int {
   var dead_ends = Set<(Heap, Int)>()
   for undos in 1..attempt.pokes.size {
     invariant every fewer in 1..undos { not has_poke_to_offer(attempt.undone(fewer)) }
-    invariant every end in dead_ends { look_for_win(end.0, attempt.level, end.1) is not :route(_) }
+    invariant every end in dead_ends { look_for_win(end.0, attempt.fire, end.1) is not :route(_) }
 
     earlier = attempt.undone(undos)
     is_new = dead_ends.add((copy earlier.heap, spare_pokes(earlier)))
@@ -114,12 +114,12 @@ fn fewest_undos(attempt: Attempt) -> Int {
 
 spec fn has_poke_to_offer(attempt: Attempt) -> Bool {
   hint_on_route(attempt) is not none
-    or look_for_win(attempt.heap, attempt.level, spare_pokes(attempt)) is :route(_)
+    or look_for_win(attempt.heap, attempt.fire, spare_pokes(attempt)) is :route(_)
 }
 
 fn pokes_on_route(attempt: Attempt) -> Int {
   for index, poke in attempt.pokes {
-    if attempt.level.route.get(index) != poke { return index }
+    if attempt.fire.route.get(index) != poke { return index }
   }
 
   attempt.pokes.size

@@ -1,17 +1,17 @@
 import random
 import test_tabs { css, wait }
 import ./attempt { attempt_after }
-import ./levels { levels }
 import ./lighting { design_of, lit }
 import ./model { can_win_within }
+import ./night { night_fires }
 import ./player { Gesture, aim, ask, choose_fire, finish, message, open_camp, play, score }
 import ./wording { describe_scene }
 
 test "a player who follows the hints from the start is always on the route" {
-  level = levels[each(0..levels.size)]
-  var attempt = Attempt(level)
+  fire = night_fires[each(0..night_fires.size)]
+  var attempt = Attempt(fire)
   while hint_on_route(attempt) is some(:next(poke, to_go)) {
-    expect attempt.pokes.size + to_go == level.par()
+    expect attempt.pokes.size + to_go == fire.par()
     piece = attempt.heap.piece_at(poke.column, poke.row) else panic("the hint points at air")
     _ = attempt.poke(attempt.heap.poke_for(piece, poke.toward))
   }
@@ -81,8 +81,8 @@ test "hints lead to a distant win, while that still earns two stars" with test_t
 
 test "past two stars, a hint offers a near win, and looks for no distant one" {
   set_time_limit(300s)
-  expect hint_for(attempt_after(levels[2], "f3< f1< b1>")) is :next(_, 2)
-  expect hint_for(attempt_after(levels[13], "c2<")) == :go_back(1, false)
+  expect hint_for(attempt_after(night_fires[2], "f3< f1< b1>")) is :next(_, 2)
+  expect hint_for(attempt_after(night_fires[13], "c2<")) == :go_back(1, false)
 }
 
 test "a hint that's still being worked out is dropped when the heap changes" with test_tabs {
@@ -111,7 +111,7 @@ test "a hint that comes late doesn't swap the log that's been chosen since" with
 
 test "any gesture makes the poke that it aimed, though a hint comes meanwhile" with test_tabs {
   set_time_limit(120s)
-  (gesture, heap) = (each(Gesture.all), attempt_after(levels[2], "f3<").heap)
+  (gesture, heap) = (each(Gesture.all), attempt_after(night_fires[2], "f3<").heap)
   tab = open_camp()
   choose_fire(tab, 3)
   play(tab, "f3<")
@@ -124,14 +124,14 @@ test "any gesture makes the poke that it aimed, though a hint comes meanwhile" w
     expect message(tab).starts_with("Poke the marked log")
     finish(tab, gesture, poke)
     after = heap.poked(poke)?.after else panic("a listed poke was refused")
-    expect tab.name_of(css("canvas")) == describe_scene(after, levels[2].kettle)
+    expect tab.name_of(css("canvas")) == describe_scene(after, night_fires[2].kettle)
     tab.press("z")
   }
 }
 
 test "after any first poke, a hint that gives up has missed no win of four pokes or fewer" {
   set_time_limit(300s)
-  fire = levels[each(0..levels.size)]
+  fire = night_fires[each(0..night_fires.size)]
   for poke in fire.start.pokes() {
     after = fire.start.poked(poke)?.after else panic("a listed poke was refused")
     var search = Search(after, fire.kettle)
@@ -142,10 +142,10 @@ test "after any first poke, a hint that gives up has missed no win of four pokes
 
 test "in aimless play, a hint goes back just to where one last offered a poke" {
   set_time_limit(300s)
-  index = each(0..levels.size)
+  index = each(0..night_fires.size)
   var rng = random.new(index)
   for _ in 0..3 {
-    var attempt = Attempt(levels[index]), last_offered = 0
+    var attempt = Attempt(night_fires[index]), last_offered = 0
     while attempt.outcome() == :undecided and attempt.pokes.size < 7 {
       match hint_for(attempt) {
         :next(_, _) => last_offered = attempt.pokes.size
@@ -162,18 +162,18 @@ test "in aimless play, a hint goes back just to where one last offered a poke" {
 test "a hint counts back through a long shuffle to and fro" {
   set_time_limit(120s)
   route = "b2< g3> b3> c3< g2> b1< a2> b2< b3< " + "i1< h1> ".repeat(100)
-  expect hint_for(attempt_after(levels[11], route)) == :go_back(208, false)
+  expect hint_for(attempt_after(night_fires[11], route)) == :go_back(208, false)
 }
 
 test "on a copy of a fire, a hint finds a distant win, unless it has to meet too many heaps" {
   set_time_limit(300s)
-  expect hint_for(attempt_after(lit("", design_of(levels[16])), "b1<")) is :next(_, 5)
-  expect hint_for(attempt_after(lit("", design_of(levels[13])), "c2<")) == :too_tangled
+  expect hint_for(attempt_after(lit("", design_of(night_fires[16])), "b1<")) is :next(_, 5)
+  expect hint_for(attempt_after(lit("", design_of(night_fires[13])), "c2<")) == :too_tangled
 }
 
 // The night's fire 14 has no two-star win after c2<, which is more than its copy can find out.
 test "counting back passes over a heap that's too tangled" {
   set_time_limit(300s)
-  mine = lit("", design_of(levels[13]))
+  mine = lit("", design_of(night_fires[13]))
   expect hint_for(attempt_after(mine, "c2< b2> c2<")) == :go_back(3, false)
 }

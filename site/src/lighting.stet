@@ -1,24 +1,24 @@
 // Turns a plan into a fire that can be played, by finding its par.
+import ./fire { Fire, most_heaps_for_mine }
 import ./heap { Poke }
 import ./kettle { Ruin, has_burnt_flat, has_gone_out, has_rest, ruin_of }
-import ./level { Level, most_heaps_for_mine }
 import ./plan { Plan }
 import ./search { Search, is_true, takes_more_than }
 
 pub type Refusal = ruined(Ruin) | already_rests | cannot_be_won | tangled(ruled_out: Int)
-pub type Lighting = lit(Level) | refused(Refusal)
+pub type Lighting = lit(Fire) | refused(Refusal)
 
 pub fn light(plan: Plan) -> Lighting {
   spec heap = plan.design.heap
   spec kettle = plan.design.kettle
 
   // A fire that's lit is the plan's, and can be won at its par and in no fewer.
-  claim if result is :lit(level) {
-    level.name == plan.name
-      and level.code == plan.code
-      and level.start == heap
-      and level.kettle == kettle
-      and is_true(:route(level.route), heap, kettle)
+  claim if result is :lit(fire) {
+    fire.name == plan.name
+      and fire.code == plan.code
+      and fire.start == heap
+      and fire.kettle == kettle
+      and is_true(:route(fire.route), heap, kettle)
   }
 
   // Each reason is true, and the plainest is the one that's given.
@@ -35,7 +35,7 @@ pub fn light(plan: Plan) -> Lighting {
   var search = Search(design.heap, design.kettle, most_heaps: most_heaps_for_mine)
   loop {
     match search.advance(most_heaps_for_mine) {
-      :route(route) => return :lit(level_of(plan, route))
+      :route(route) => return :lit(fire_of(plan, route))
       :no_route => return :refused(:cannot_be_won)
       :tangled(ruled_out) => return :refused(:tangled(ruled_out))
       :unfinished => {}
@@ -43,8 +43,8 @@ pub fn light(plan: Plan) -> Lighting {
   }
 }
 
-pub fn level_of(plan: Plan, route: [Poke]) -> Level {
-  Level {
+pub fn fire_of(plan: Plan, route: [Poke]) -> Fire {
+  Fire {
     name: plan.name,
     advice: "This is one of your own fires. Its stars are kept apart from the night's.",
     kettle: plan.design.kettle,

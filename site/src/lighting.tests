@@ -1,15 +1,15 @@
 import ./design { Design, built, second_supper, supper }
-import ./level { write_route }
-import ./levels { levels }
+import ./fire { write_route }
 import ./model { can_win_within }
+import ./night { night_fires }
 
-pub fn lit(name: Str, design: Design) -> Level {
-  :lit(level) = light(Plan(name, design)) else panic("the fire was refused")
-  level
+pub fn lit(name: Str, design: Design) -> Fire {
+  :lit(fire) = light(Plan(name, design)) else panic("the fire was refused")
+  fire
 }
 
-pub fn design_of(level: Level) -> Design {
-  Design.of(level.start, level.kettle) else panic("nobody could have built it")
+pub fn design_of(fire: Fire) -> Design {
+  Design.of(fire.start, fire.kettle) else panic("nobody could have built it")
 }
 
 pub const unwinnable = "d1-f1 e1* d2-f2"
@@ -41,16 +41,16 @@ test "a search gives up on a tangle, and says how far it got" {
 
 test "a copy of each of the night's fires lights with its par" {
   set_time_limit(300s)
-  level = levels[each(0..levels.size)]
-  expect lit("", design_of(level)).par() == level.par()
+  fire = night_fires[each(0..night_fires.size)]
+  expect lit("", design_of(fire)).par() == fire.par()
 }
 
 test "a plain grid agrees about par, when any one section of an early fire is set alight" {
   set_time_limit(300s)
-  level = levels[each(0..4)]
+  fire = night_fires[each(0..4)]
   var fires_lit = 0
-  for section in level.start.sections {
-    var design = design_of(level)
+  for section in fire.start.sections {
+    var design = design_of(fire)
     design.set_stage(section.column, section.row, :blazing)
     match light(Plan("", design)) {
       :lit(mine) => {

@@ -4,8 +4,8 @@ import ./collection
 import ./game { Notice }
 import ./hint { Hint }
 import ./kettle { Ruin }
-import ./levels { levels }
 import ./lighting { refusal_text }
+import ./night { night_fires }
 import ./scores { most_stars, stars_for }
 import ./sharing
 import ./shelf
@@ -24,19 +24,19 @@ pub view Message() {
         :undecided => <Advice/>
       }
     </div>
-    if game.outcome == :won and game.next_level is some(next) {
+    if game.outcome == :won and game.next_index is some(next) {
       <button
         class="primary"
         autofocus
         on.click={
           sharing.forget_link()
-          game.open_level(levels[next])
+          game.open_fire(night_fires[next])
         }
       >
         "Next fire"<Icon name={icons.arrow_right}/>
       </button>
     }
-    if game.level.is_mine() { <Share/> }
+    if game.fire.is_mine() { <Share/> }
     if shelf.has_failed {
       <p role="alert">"Some pokes couldn't be saved on this device, so a reload will lose them."</p>
     }
@@ -85,15 +85,15 @@ view Share() {
 view Advice() {
   if game.notice is some(notice) {
     <p class="notice">{notice_text(notice)}</p>
-  } else if game.is_undecided and game.attempt.pokes.size >= game.level.par() {
+  } else if game.is_undecided and game.attempt.pokes.size >= game.fire.par() {
     <p>"Par has slipped by. Play on, undo, or ask for a hint to see if there's still a way."</p>
   } else {
-    <p>{game.level.advice}</p>
+    <p>{game.fire.advice}</p>
   }
 }
 
 view Praise() {
-  (pokes, par) = (game.attempt.pokes.size, game.level.par())
+  (pokes, par) = (game.attempt.pokes.size, game.fire.par())
   taken = pokes.with_noun("poke", "pokes")
 
   <h3>"The kettle's on!"<Stars count={stars_for(pokes, par)}/></h3>
@@ -104,9 +104,9 @@ view Praise() {
       "You took {taken}. It can be done in {par}."
     }
   </p>
-  if not game.level.is_mine() and game.scores.first_unwon(levels) is none {
+  if not game.fire.is_mine() and game.scores.first_unwon(night_fires) is none {
     <p>
-      "Every fire has had its kettle, and you have {game.total_stars} of {levels.size * most_stars} stars."
+      "Every fire has had its kettle, and you have {game.total_stars} of {night_fires.size * most_stars} stars."
     </p>
   }
 }

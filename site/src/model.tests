@@ -4,7 +4,7 @@ import random
 import ./design { Design, Span }
 import ./heap { Heap, Poke, Side, Turn, heap_of }
 import ./kettle { Kettle }
-import ./levels { levels }
+import ./night { night_fires }
 import ./piece { pieces }
 import ./plan { code_of, read_code }
 import ./section { Section, Stage }
@@ -196,10 +196,10 @@ test "the pokes that are listed reach all that any push on the grid does, once e
   }
 }
 
-test "on a plain grid, trying every push first wins each level at its par" {
+test "on a plain grid, trying every push first wins each fire at its par" {
   set_time_limit(300s)
-  level = levels[each(0..levels.size)]
-  expect fewest_pokes(grid_of(level.start.sections), level.kettle, level.par()) == level.par()
+  fire = night_fires[each(0..night_fires.size)]
+  expect fewest_pokes(grid_of(fire.start.sections), fire.kettle, fire.par()) == fire.par()
 }
 
 pub fn can_win_within(heap: Heap, kettle: Kettle, most: Int) -> Bool {

@@ -3,8 +3,8 @@ import icons { Icon }
 import ./game
 import ./game { Notice }
 import ./kettle { Ruin }
-import ./levels { levels }
 import ./message { Message }
+import ./night { night_fires }
 import ./scores { most_stars, stars_for }
 import ./section { tally }
 import ./stars { Stars }
@@ -23,23 +23,23 @@ view Heading() {
   <div class="heading">
     <hgroup>
       <p class="eyebrow">
-        if game.level_index is some(index) {
-          "Fire {index + 1} of {levels.size}"
+        if game.fire_index is some(index) {
+          "Fire {index + 1} of {night_fires.size}"
         } else {
           "Your fire"
         }
       </p>
-      <h2>{game.level.name}</h2>
+      <h2>{game.fire.name}</h2>
     </hgroup>
     <dl class="score">
       <div><dt class="eyebrow">"Pokes"</dt><dd>{game.attempt.pokes.size}</dd></div>
-      <div><dt class="eyebrow">"Par"</dt><dd class="muted">{game.level.par()}</dd></div>
+      <div><dt class="eyebrow">"Par"</dt><dd class="muted">{game.fire.par()}</dd></div>
     </dl>
   </div>
 }
 
 view Needs() {
-  live fit = game.level.kettle.fit(game.heap)
+  live fit = game.fire.kettle.fit(game.heap)
 
   <section class="needs">
     <h3 class="eyebrow">"The kettle needs"</h3>

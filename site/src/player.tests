@@ -2,8 +2,8 @@
 // needs is at the top of that file.
 import test_tabs { BrowserTab, css, open_blank_tab, wait }
 import ./design { Design, built, span_of, supper }
+import ./fire { Fire, parse_route }
 import ./heap { Heap, Poke, Side }
-import ./level { Level, parse_route }
 import ./lighting { lit }
 import ./link { write_link }
 import ./plan { code_of }
@@ -194,8 +194,8 @@ pub fn give_scores(tab: BrowserTab, scores: [(Text, Int)]) {
 }
 
 // Puts a fire in storage, as another tab would.
-pub fn give(tab: BrowserTab, number: Int, level: Level) {
-  tab.store(:local, "fire/{level.id()}", SavedFire { number, level }.text())
+pub fn give(tab: BrowserTab, number: Int, fire: Fire) {
+  tab.store(:local, "fire/{fire.id()}", SavedFire { number, fire }.text())
 }
 
 // Each of your fires as the list has it, and then the night's stars.

@@ -1,6 +1,6 @@
 import test_tabs { BrowserTab, css, wait }
 import ./design { built, supper }
-import ./levels { levels }
+import ./night { night_fires }
 import ./plan { code_of }
 import ./player {
   choose_fire, drag, give_scores, listed, message, open_camp, open_phone, open_supper, pick_mine,
@@ -20,9 +20,9 @@ fn stars_of(tab: BrowserTab, numbers: [Int]) -> List<Text> {
 test "the whole night can be played at par" {
   set_time_limit(300s)
   tab = open_phone()
-  for index, level in levels {
-    expect tab.texts(css(".heading h2")) == [level.name]
-    for poke in level.route { drag(tab, poke) }
+  for index, fire in night_fires {
+    expect tab.texts(css(".heading h2")) == [fire.name]
+    for poke in fire.route { drag(tab, poke) }
     wait(2s)
     expect tab.name_of(css(".message .stars")) == "3 of 3 stars"
     if index < 17 { tab.click("Next fire") }

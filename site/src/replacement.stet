@@ -1,5 +1,5 @@
 // What takes a fire's place in the list when a draft replaces it.
-import ./level { Level }
+import ./fire { Fire }
 import ./name { Name }
 import ./saved_fire { SavedFire }
 
@@ -7,14 +7,14 @@ import ./saved_fire { SavedFire }
 pub type Obstacle = gone | twin(name: Name) | not_stored
 
 // `draft` has been lit. With no `name`, the fire keeps whatever name it has by then.
-pub data Replacement { former: Level, draft: Level, name: Name? }
+pub data Replacement { former: Fire, draft: Fire, name: Name? }
 
 pub fn Replacement.is_renaming(self) -> Bool { @draft.code == @former.code }
 
 pub fn Replacement.successor(self, all: [SavedFire]) -> SavedFire {
-  spec is_listed = any saved in all { saved.level.code == @former.code }
+  spec is_listed = any saved in all { saved.fire.code == @former.code }
   spec has_twin = any saved in all {
-    saved.level.code == @draft.code and saved.level.code != @former.code
+    saved.fire.code == @draft.code and saved.fire.code != @former.code
   }
 
   claim succeeds == (is_listed and not has_twin)
@@ -22,10 +22,10 @@ pub fn Replacement.successor(self, all: [SavedFire]) -> SavedFire {
   // It's the draft, and it stands just where the old fire stood among the others.
   claim if succeeds {
     any listed in all {
-      listed.level.code == @former.code
-        and result.level == Level { ..@draft, name: @name else listed.level.name }
+      listed.fire.code == @former.code
+        and result.fire == Fire { ..@draft, name: @name else listed.fire.name }
         and every other in all {
-          other.level.code == @former.code
+          other.fire.code == @former.code
             or ((result.place() < other.place()) == (listed.place() < other.place())
               and (other.place() < result.place()) == (other.place() < listed.place()))
         }
@@ -35,20 +35,19 @@ pub fn Replacement.successor(self, all: [SavedFire]) -> SavedFire {
   // Storing it can't write over any other fire.
   claim if succeeds {
     every other in all {
-      other.level.code == @former.code or other.level.code != result.level.code
+      other.fire.code == @former.code or other.fire.code != result.fire.code
     }
   }
 
-  listed = all.first_where(saved => saved.level.code == @former.code) else fail Obstacle.gone
-  if not @is_renaming()
-      and all.first_where(saved => saved.level.code == @draft.code) is some(twin) {
-    fail Obstacle.twin(twin.level.name)
+  listed = all.first_where(saved => saved.fire.code == @former.code) else fail Obstacle.gone
+  if not @is_renaming() and all.first_where(saved => saved.fire.code == @draft.code) is some(twin) {
+    fail Obstacle.twin(twin.fire.name)
   }
 
-  is_tied = all.any(saved => saved.number == listed.number and saved.level.code != @former.code)
+  is_tied = all.any(saved => saved.number == listed.number and saved.fire.code != @former.code)
   SavedFire {
     number: listed.number,
-    level: Level { ..@draft, name: @name else listed.level.name },
+    fire: Fire { ..@draft, name: @name else listed.fire.name },
     listed_as: if is_tied { listed.place().1 } else { none },
   }
 }

@@ -315,10 +315,10 @@ test "a yes goes by what's stored by then, even if this tab hasn't heard of it" 
   tab = open_played_supper()
   split(tab)
   press_replace(tab)
-  tea = SavedFire { number: 1, level: lit("Tea", built(supper)) }
+  tea = SavedFire { number: 1, fire: lit("Tea", built(supper)) }
   is_deleted = each(false, true)
   text = if is_deleted { none } else { some(tea.text()) }
-  tab.store(:local, "fire/{tea.level.id()}", text, is_heard: false)
+  tab.store(:local, "fire/{tea.fire.id()}", text, is_heard: false)
   tab.click("Replace")
   expect says_gone(tab) == is_deleted
   expect listed(tab) == if is_deleted { [no_stars] } else { ["Tea, 0 of 3 stars", no_stars] }

@@ -1,13 +1,13 @@
 import ./design { built, supper }
-import ./level { parse_route }
+import ./fire { parse_route }
 import ./lighting { lit }
 
-fn saved_supper(name: Str) -> SavedFire { SavedFire { number: 7, level: lit(name, built(supper)) } }
+fn saved_supper(name: Str) -> SavedFire { SavedFire { number: 7, fire: lit(name, built(supper)) } }
 
 test "a fire reads back as it was saved, whatever its name" (name: Text) {
   var saved = saved_supper("a/b" + name)
   expect SavedFire.read(saved.text()) == saved
-  saved.listed_as = saved.level.code
+  saved.listed_as = saved.fire.code
   expect SavedFire.read(saved.text()) == saved
 }
 
@@ -28,7 +28,7 @@ test "a longer win can't be put in place of par's" {
 
 test "a route that doesn't win is refused, even under a good seal" {
   var saved = saved_supper("")
-  saved.level.route = parse_route(each("", "b3>", "a1> b3> e3>", "b3> e3> c2<"))
+  saved.fire.route = parse_route(each("", "b3>", "a1> b3> e3>", "b3> e3> c2<"))
   expect SavedFire.read(saved.text()) is none
 }
 

@@ -1,8 +1,8 @@
-// The fewest pokes in which each level has been won.
+// The fewest pokes in which each fire has been won.
 import json { Json }
 import ./attempt { Attempt }
+import ./fire { Fire }
 import ./kettle { has_rest }
-import ./level { Level }
 
 pub const most_stars = 3
 
@@ -17,7 +17,7 @@ pub fn stars_for(pokes: Int, par: Int) -> Int {
   if pokes <= par { most_stars } else if pokes <= par + near_par { 2 } else { 1 }
 }
 
-// Scores are kept by a level's id, so that levels can be added or put in another order.
+// Scores are kept by a fire's id, so that fires can be added or put in another order.
 pub type Scores { pub readonly best: Map<Text, Int> = Map() }
 pub Scores is Json { is_saved = true }
 
@@ -28,9 +28,9 @@ pub fn Scores.new() -> Scores {
 }
 
 // Nobody can beat par, so a saved score that does counts as none.
-fn Scores.of(saved: Map<Text, Int>, levels: [Level]) -> Scores {
+fn Scores.of(saved: Map<Text, Int>, fires: [Fire]) -> Scores {
   claim every id: Text {
-    if saved.get(id) is some(pokes) and not beats_par(id, pokes, levels) {
+    if saved.get(id) is some(pokes) and not beats_par(id, pokes, fires) {
       result.best.get(id) == pokes
     } else {
       not result.best.has(id)
@@ -38,17 +38,17 @@ fn Scores.of(saved: Map<Text, Int>, levels: [Level]) -> Scores {
   }
 
   var best = saved
-  best.retain((id, pokes) => levels.all(level => level.id() != id or pokes >= level.par()))
+  best.retain((id, pokes) => fires.all(fire => fire.id() != id or pokes >= fire.par()))
   Scores { best }
 }
 
-spec fn beats_par(id: Str, pokes: Int, levels: [Level]) -> Bool {
-  any level in levels { level.id() == id and pokes < level.route.size }
+spec fn beats_par(id: Str, pokes: Int, fires: [Fire]) -> Bool {
+  any fire in fires { fire.id() == id and pokes < fire.route.size }
 }
 
 // Keeps every good score in the saved text. Returns none if that has no list of scores at all.
-pub fn Scores.read(text: Str, levels: [Level]) -> Scores? {
-  Scores.of(json.try_decode<Scores>(text)?.best else try salvage(text), levels)
+pub fn Scores.read(text: Str, fires: [Fire]) -> Scores? {
+  Scores.of(json.try_decode<Scores>(text)?.best else try salvage(text), fires)
 }
 
 // The whole numbers among scores that have been damaged.
@@ -76,9 +76,9 @@ fn add_whole_numbers(edit numbers: Map<Text, Int>, entries: json.Members) {
 
 // Only a win changes anything, and only the score of the fire that was won.
 pub fn Scores.record(edit self, attempt: Attempt) {
-  spec id = attempt.level.id()
+  spec id = attempt.fire.id()
   spec taken = attempt.pokes.size
-  claim if has_rest(attempt.heap.sections, attempt.level.kettle) {
+  claim if has_rest(attempt.heap.sections, attempt.fire.kettle) {
     @best.get(id) == min(taken, old @best.get(id) else taken)
   } else {
     identical(self, old self)
@@ -91,38 +91,35 @@ pub fn Scores.record(edit self, attempt: Attempt) {
 
   if attempt.outcome() != :won { return }
   pokes = attempt.pokes.size
-  @best[attempt.level.id()] = min(pokes, @best.get(attempt.level.id()) else pokes)
+  @best[attempt.fire.id()] = min(pokes, @best.get(attempt.fire.id()) else pokes)
 }
 
-pub fn Scores.forget(edit self, level: Level) {
-  claim not @best.has(level.id())
+pub fn Scores.forget(edit self, fire: Fire) {
+  claim not @best.has(fire.id())
   claim every other: Text {
-    other == level.id() or @best.get(other) == (old @best).get(other)
+    other == fire.id() or @best.get(other) == (old @best).get(other)
   }
 
-  @best.swap_remove(level.id())
+  @best.swap_remove(fire.id())
 }
 
 // The scores are read before the player's own fires are, so one of those may still beat par.
-pub fn Scores.stars(self, level: Level) -> Int {
-  claim if @best.get(level.id()) is some(best) and best >= level.route.size {
-    result
-      == if best <= level.route.size { 3 } else if best <= level.route.size + 2 { 2 } else { 1 }
+pub fn Scores.stars(self, fire: Fire) -> Int {
+  claim if @best.get(fire.id()) is some(best) and best >= fire.route.size {
+    result == if best <= fire.route.size { 3 } else if best <= fire.route.size + 2 { 2 } else { 1 }
   } else {
     result == 0
   }
 
-  pokes = @best.get(level.id()) else return 0
-  if pokes < level.par() { 0 } else { stars_for(pokes, level.par()) }
+  pokes = @best.get(fire.id()) else return 0
+  if pokes < fire.par() { 0 } else { stars_for(pokes, fire.par()) }
 }
 
 // Where someone who comes back should carry on.
-pub fn Scores.first_unwon(self, levels: [Level]) -> Int? {
-  claim if result is some(index) {
-    0 <= index < levels.size and not @best.has(levels[index].id())
-  }
+pub fn Scores.first_unwon(self, fires: [Fire]) -> Int? {
+  claim if result is some(index) { 0 <= index < fires.size and not @best.has(fires[index].id()) }
 
-  claim every i in 0..(result else levels.size) { @best.has(levels[i].id()) }
+  claim every i in 0..(result else fires.size) { @best.has(fires[i].id()) }
 
-  levels.find_where(level => not @best.has(level.id()))
+  fires.find_where(fire => not @best.has(fire.id()))
 }

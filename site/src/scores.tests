@@ -1,42 +1,46 @@
 import ./attempt { attempt_after }
 import ./design { built, supper }
-import ./levels { levels }
 import ./lighting { design_of, lit }
+import ./night { night_fires }
 
 expect [4, 5, 6, 7, 50].map(pokes => stars_for(pokes, 4)) == [3, 2, 2, 1, 1]
 
 test "the best win counts, and play goes on at the first gap" {
   var scores = Scores()
   for (route, stars) in [("f3< f1< e3>", 2), ("b2> f1<", 3), ("f3< f1< e3>", 3)] {
-    scores.record(attempt_after(levels[2], route))
-    expect scores.stars(levels[2]) == stars
+    scores.record(attempt_after(night_fires[2], route))
+    expect scores.stars(night_fires[2]) == stars
   }
 
-  scores.record(attempt_after(levels[0], "g3<"))
-  expect levels[..4].map(level => scores.stars(level)) == [3, 0, 3, 0]
-  expect scores.first_unwon(levels) == 1
+  scores.record(attempt_after(night_fires[0], "g3<"))
+  expect night_fires[..4].map(fire => scores.stars(fire)) == [3, 0, 3, 0]
+  expect scores.first_unwon(night_fires) == 1
 }
 
 test "a fire that's untouched, half played or lost gets no score" {
   var scores = Scores()
-  scores.record(attempt_after(levels[1], each("", "b1<", "b1< b2>")))
+  scores.record(attempt_after(night_fires[1], each("", "b1<", "b1< b2>")))
   expect scores.best.is_empty()
 }
 
 test "scores read back as they were saved, even one for a fire that this page hasn't got" {
   saved = `{"best":{"First Light":6,"Bonfire":2,"First Poke":40}}`
-  expect Scores.read(saved, levels).map(scores => json.encode(scores)) == saved
+  expect Scores.read(saved, night_fires).map(scores => json.encode(scores)) == saved
 }
 
 test "any text in place of one score leaves those on either side of it" (damage: Text) {
   saved = `{"best":{"First Poke":1,"Ashes to Ashes":` + damage + `,"First Light":7}}`
-  scores = Scores.read(saved, levels) else panic("the scores weren't found")
+  scores = Scores.read(saved, night_fires) else panic("the scores weren't found")
   expect scores.best.get("First Poke") == 1 and scores.best.get("First Light") == 7
 }
 
 test "a fire of your own shares no score with another of its name, or with the one that it copies" {
-  fires = [lit("First Poke", design_of(levels[0])), lit("First Poke", built(supper)), levels[0]]
+  fires = [
+    lit("First Poke", design_of(night_fires[0])),
+    lit("First Poke", built(supper)),
+    night_fires[0],
+  ]
   var scores = Scores()
   scores.record(attempt_after(fires[0], "g3<"))
-  expect fires.map(fire => scores.stars(fire)) == [3, 0, 0] and scores.first_unwon(levels) == 0
+  expect fires.map(fire => scores.stars(fire)) == [3, 0, 0] and scores.first_unwon(night_fires) == 0
 }

@@ -19,21 +19,21 @@ pub var arrivals = 0
 pub action copy_link() {
   restart if running
 
-  code = game.level.code else return
-  address = "{window.origin}/#{write_link(game.level.name, code)}"
+  code = game.fire.code else return
+  address = "{window.origin}/#{write_link(game.fire.name, code)}"
   @copying = none
   @copying = if await Clipboard.write(address) { :copied } else { :failed(address) }
 }
 
 task forget_copying {
-  restart on game.level
+  restart on game.fire
 
   copy_link.stop()
   @copying = none
 }
 
 task forget_trouble {
-  restart on game.level.id(), game.attempt.pokes
+  restart on game.fire.id(), game.attempt.pokes
 
   @trouble = none
 }
@@ -61,7 +61,7 @@ pub action receive(link: Text) {
 
   match await collection.check(plan) {
     :refused(why) => @trouble = :refused(why)
-    :lit(level) => game.open_lit(level)
+    :lit(fire) => game.open_lit(fire)
   }
 }
 

@@ -1,7 +1,7 @@
 // Where half-played fires are kept. Each has a key of its own, so that neither another tab's save
 // nor another fire's bad data can touch it.
 import ./attempt { Attempt }
-import ./level { Level, read_route, write_route }
+import ./fire { Fire, read_route, write_route }
 
 pub const pokes_prefix = "pokes/"
 const last_fire_key = "last fire"
@@ -13,15 +13,15 @@ data Unsaved { pokes: Text?, stored: Text? }
 var unsaved = Map<Text, Unsaved>()
 pub live has_failed = @unsaved.any((_, change) => change.pokes != change.stored)
 
-fn key_of(level: Level) -> Text { pokes_prefix + level.id() }
+fn key_of(fire: Fire) -> Text { pokes_prefix + fire.id() }
 
 pub fn save(attempt: Attempt) {
   pokes = if attempt.is_half_played() { some(write_route(attempt.pokes)) } else { none }
-  store(key_of(attempt.level), pokes)
-  mark_as_last(attempt.level)
+  store(key_of(attempt.fire), pokes)
+  mark_as_last(attempt.fire)
 }
 
-pub fn forget(level: Level) { store(key_of(level), none) }
+pub fn forget(fire: Fire) { store(key_of(fire), none) }
 
 fn store(key: Str, pokes: Text?) {
   if Storage.set(:local, key, pokes) {
@@ -31,10 +31,10 @@ fn store(key: Str, pokes: Text?) {
   }
 }
 
-pub fn load(level: Level) -> Attempt {
-  saved = latest(key_of(level)) else return Attempt(level)
-  pokes = read_route(saved) else return Attempt(level)
-  Attempt.resumed(level, pokes)
+pub fn load(fire: Fire) -> Attempt {
+  saved = latest(key_of(fire)) else return Attempt(fire)
+  pokes = read_route(saved) else return Attempt(fire)
+  Attempt.resumed(fire, pokes)
 }
 
 fn latest(key: Str) -> Text? {
@@ -43,15 +43,15 @@ fn latest(key: Str) -> Text? {
 }
 
 // How many pokes each of these fires is keeping, by its id.
-pub fn count_pokes(fires: [Level]) -> Map<Text, Int> {
-  Map.of(fires, level => (level.id(), load(level).pokes.size))
+pub fn count_pokes(fires: [Fire]) -> Map<Text, Int> {
+  Map.of(fires, fire => (fire.id(), load(fire).pokes.size))
 }
 
-pub fn mark_as_last(level: Level) { _ = Storage.set(:local, last_fire_key, level.id()) }
+pub fn mark_as_last(fire: Fire) { _ = Storage.set(:local, last_fire_key, fire.id()) }
 
 // The fire that was last picked or played, if that's half played.
-pub fn fire_to_resume(fires: [Level]) -> Level? {
+pub fn fire_to_resume(fires: [Fire]) -> Fire? {
   id = try Storage.get(:local, last_fire_key)
-  level = try fires.first_where(fire => fire.id() == id)
-  if load(level).is_half_played() { level } else { none }
+  fire = try fires.first_where(fire => fire.id() == id)
+  if load(fire).is_half_played() { fire } else { none }
 }

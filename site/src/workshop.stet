@@ -34,7 +34,7 @@ pub var notice: Notice? = none
 pub var refusal: Refusal? = none
 pub var obstacle: Obstacle? = none
 pub live is_checking = light_it.running or replace_it.running
-pub live can_replace = game.level.is_mine() and not game.is_gone
+pub live can_replace = game.fire.is_mine() and not game.is_gone
 
 // The square that the tool is on, and the column where it was put down, if it has been.
 pub var tool = Tool.log
@@ -54,7 +54,7 @@ tested claim @design.heap.sections.is_empty() or code_of(@design) == @saved_code
 
 // Nobody waits for, or is asked about, the replacing of a fire that they no longer have.
 tested claim if replace_it.running or ask_to_replace.running {
-  game.level.is_mine() and not game.is_gone
+  game.fire.is_mine() and not game.is_gone
 }
 
 fn saved_design() -> Design { read_code(@saved_code.value) else Design.empty() }
@@ -96,8 +96,8 @@ pub action light_it() {
   forget_verdict()
   match await collection.check(Plan(@name, @design)) {
     :refused(why) => @refusal = why
-    :lit(level) => {
-      game.open_lit(level)
+    :lit(fire) => {
+      game.open_lit(fire)
       close()
     }
   }
@@ -108,7 +108,7 @@ pub action replace_it() {
 
   light_it.stop()
   forget_verdict()
-  former = copy game.level
+  former = copy game.fire
   plan = Plan(@name, @design)
   new_name = if unicode.trim(@name).is_empty() { none } else { some(plan.name) }
   match await collection.check(plan) {
@@ -182,7 +182,7 @@ pub fn clear() {
 }
 
 pub fn copy_fire() {
-  change_to(Design.of(game.level.start, game.level.kettle) else panic("a fire can't be copied"))
+  change_to(Design.of(game.fire.start, game.fire.kettle) else panic("a fire can't be copied"))
 }
 
 pub fn move_left_foot(to: Column) {

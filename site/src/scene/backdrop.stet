@@ -1,4 +1,4 @@
-// The lake shore behind the fire. Its night passes as the levels do.
+// The lake shore behind the fire. Its night passes as the fires do.
 import browser
 import ./camera { Camera, hearth_middle }
 import ./paint { Color, Pen, fill_oval, fill_shape, glow, mix, scatter, shading }

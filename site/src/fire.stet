@@ -6,7 +6,7 @@ import ./sketch
 
 // `route` is one of the shortest ways to win, which for the night's fires the tests confirm by
 // searching. Only the player's own fires have a `code`.
-pub data Level {
+pub data Fire {
   name: Name,
   advice: Text,
   kettle: Kettle,
@@ -15,11 +15,11 @@ pub data Level {
   code: Text? = none,
 }
 
-pub fn Level.par(self) -> Int { @route.size }
-pub fn Level.is_mine(self) -> Bool { @code is not none }
+pub fn Fire.par(self) -> Int { @route.size }
+pub fn Fire.is_mine(self) -> Bool { @code is not none }
 
 // What a fire's score and pokes are saved under. The player's own fires may share a name.
-pub fn Level.id(self) -> Text {
+pub fn Fire.id(self) -> Text {
   claim if @code is some(code) { result == code } else { result == @name }
 
   @code else @name
@@ -28,16 +28,16 @@ pub fn Level.id(self) -> Text {
 // Every search on one of the player's own fires gives up once it has met this many heaps.
 pub const most_heaps_for_mine = 100_000
 
-pub fn Level.most_heaps(self) -> Int? {
+pub fn Fire.most_heaps(self) -> Int? {
   if @is_mine() { most_heaps_for_mine } else { none }
 }
 
 const middle = Kettle { left: 3, right: 5 }
 
-pub fn Level.new(name: Name, advice: Str, heap: Str, route: Str, kettle: Kettle = middle) -> Level {
-  sections = sketch.parse(heap) else panic("a level's sketch can't be read")
-  start = Heap.of(sections) else panic("a level's logs overlap")
-  Level { name, advice, kettle, start, route: parse_route(route) }
+pub fn Fire.new(name: Name, advice: Str, heap: Str, route: Str, kettle: Kettle = middle) -> Fire {
+  sections = sketch.parse(heap) else panic("a fire's sketch can't be read")
+  start = Heap.of(sections) else panic("a fire's logs overlap")
+  Fire { name, advice, kettle, start, route: parse_route(route) }
 }
 
 // For a route that's in the source.

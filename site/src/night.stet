@@ -1,9 +1,9 @@
 // The fires of one night, from dusk until dawn.
+import ./fire { Fire }
 import ./kettle { Kettle }
-import ./level { Level }
 
-pub const levels: List<Level> = [
-  Level(
+pub const night_fires: List<Fire> = [
+  Fire(
     "First Poke",
     "Drag a log one notch sideways. The kettle wants level wood under both feet, and an ember in the dip between.",
     """
@@ -13,7 +13,7 @@ pub const levels: List<Level> = [
       """,
     "g3<",
   ),
-  Level(
+  Fire(
     "Ashes to Ashes",
     "Each poke lets the fire take a step. Embers that touch burn each other to ash, and whatever they held up drops. Those two dark ones are about to go.",
     """
@@ -23,7 +23,7 @@ pub const levels: List<Level> = [
       """,
     "b2>",
   ),
-  Level(
+  Fire(
     "Carry the Flame",
     "Wood catches where it touches both an ember and the air. A burning log can bring the fire to it.",
     """
@@ -33,7 +33,7 @@ pub const levels: List<Level> = [
       """,
     "b2> f1<",
   ),
-  Level(
+  Fire(
     "Feed the Prop",
     "One side is too high. Push what holds it up into the fire.",
     """
@@ -44,7 +44,7 @@ pub const levels: List<Level> = [
     "e2> f2>",
     kettle: Kettle { left: 2, right: 4 },
   ),
-  Level(
+  Fire(
     "Overhang",
     "One section is enough to hold up a whole log. It falls only when nothing is under any of it.",
     """
@@ -54,7 +54,7 @@ pub const levels: List<Level> = [
       """,
     "c3< b3<",
   ),
-  Level(
+  Fire(
     "The Big Kettle",
     "A log that burns through splits in two. A lone ember never burns down, so it can wait for its moment.",
     """
@@ -65,7 +65,7 @@ pub const levels: List<Level> = [
     "c1> b3> f3>",
     kettle: Kettle { left: 3, right: 6 },
   ),
-  Level(
+  Fire(
     "Stepping Down",
     "A log may be burning at one end, so long as it's sound under the kettle's foot.",
     """
@@ -75,7 +75,7 @@ pub const levels: List<Level> = [
       """,
     "e2> c3< b3<",
   ),
-  Level(
+  Fire(
     "A Breath of Air",
     "Wood that's shut in on every side can't catch. Uncover it, and it will.",
     """
@@ -85,7 +85,7 @@ pub const levels: List<Level> = [
       """,
     "c2< d3> e3>",
   ),
-  Level(
+  Fire(
     "All Fall Down",
     "Line up the top of the heap while the bottom burns away.",
     """
@@ -96,7 +96,7 @@ pub const levels: List<Level> = [
       """,
     "b1< c4< g4<",
   ),
-  Level(
+  Fire(
     "Slow Fuse",
     "An ember with no air keeps its heat. Under cover, it can travel a long way.",
     """
@@ -107,7 +107,7 @@ pub const levels: List<Level> = [
     "c3> a1> b1> c1>",
     kettle: Kettle { left: 4, right: 6 },
   ),
-  Level(
+  Fire(
     "The Chimney",
     "Burn a shaft through the middle of the long log, and spare the wood on either side.",
     """
@@ -118,7 +118,7 @@ pub const levels: List<Level> = [
       """,
     "c3< c1> g3< c4<",
   ),
-  Level(
+  Fire(
     "Tea for Six",
     "Covering wood is as useful as baring it.",
     """
@@ -129,7 +129,7 @@ pub const levels: List<Level> = [
     "g2< b2< g3> a2>",
     kettle: Kettle { left: 2, right: 5 },
   ),
-  Level(
+  Fire(
     "Log Cabin",
     "Think about which wood will still be sound when the rest has gone.",
     """
@@ -140,7 +140,7 @@ pub const levels: List<Level> = [
       """,
     "c2< g1< b3> e4>",
   ),
-  Level(
+  Fire(
     "The Long Way Round",
     "The log on top has the furthest to go.",
     """
@@ -151,7 +151,7 @@ pub const levels: List<Level> = [
       """,
     "c4> d4> e1< e4> c3<",
   ),
-  Level(
+  Fire(
     "Ridgepole",
     "A single section of sound wood can be a support.",
     """
@@ -162,7 +162,7 @@ pub const levels: List<Level> = [
       """,
     "d1< c2< b3< e4> b2>",
   ),
-  Level(
+  Fire(
     "Landslide",
     "Choose where the long logs break.",
     """
@@ -174,7 +174,7 @@ pub const levels: List<Level> = [
     "a2> c3< b3> b2> c4<",
     kettle: Kettle { left: 4, right: 6 },
   ),
-  Level(
+  Fire(
     "The Leaning Tower",
     "The fire has five floors to climb, and not all of them should burn.",
     """
@@ -186,7 +186,7 @@ pub const levels: List<Level> = [
       """,
     "d5< a2> d3> d2> b4>",
   ),
-  Level(
+  Fire(
     "First Light",
     "One last pot before the sun is up. You know all that there is to know.",
     """
