@@ -15,9 +15,7 @@ import ./shelf
 
 pub type Notice = blocked | nothing_chosen | thinking | hint(Hint)
 
-fn read_scores(text: Str) -> Scores? { Scores.read(text, night_fires) }
-
-live saved_scores = storage.slot("scores", Scores(), from_text: read_scores)
+live saved_scores = storage.slot("scores", Scores(), from_text: Scores.read)
 pub live scores = @saved_scores.value
 pub live total_stars = night_fires.sum(it => @scores.stars(it))
 
@@ -135,13 +133,7 @@ pub fn look_ahead(side: Side) {
   @refusal = if @heap.can_slide(piece, side) { none } else { :blocked }
 }
 
-// A saved score that earns nothing is one that beats par, and it mustn't outlast a real win.
-fn save_score(won: Attempt) {
-  @saved_scores.change(it => {
-    if it.stars(won.fire) == 0 { it.forget(won.fire) }
-    it.record(won)
-  })
-}
+fn save_score(won: Attempt) { @saved_scores.change(it => it.record(won)) }
 
 fn save_pokes() {
   if not @is_gone { shelf.save(@attempt) }

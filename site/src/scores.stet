@@ -28,27 +28,20 @@ pub fn Scores.new() -> Scores {
 }
 
 // Nobody can beat par, so a saved score that does counts as none.
-fn Scores.of(saved: Map<Text, Int>, fires: [Fire]) -> Scores {
-  claim every id: Text {
-    if saved.get(id) is some(pokes) and not beats_par(id, pokes, fires) {
-      result.best.get(id) == pokes
-    } else {
-      not result.best.has(id)
-    }
-  }
+fn Scores.best_for(self, fire: Fire) -> Int? {
+  claim result == if has_score(self, fire) { @best.get(fire.id()) } else { none }
 
-  var best = saved
-  best.retain((id, pokes) => fires.all(fire => fire.id() != id or pokes >= fire.par()))
-  Scores { best }
+  pokes = try @best.get(fire.id())
+  if pokes < fire.par() { none } else { pokes }
 }
 
-spec fn beats_par(id: Str, pokes: Int, fires: [Fire]) -> Bool {
-  any fire in fires { fire.id() == id and pokes < fire.route.size }
+spec fn has_score(scores: Scores, fire: Fire) -> Bool {
+  scores.best.get(fire.id()) is some(pokes) and pokes >= fire.route.size
 }
 
-// Keeps every good score in the saved text. Returns none if that has no list of scores at all.
-pub fn Scores.read(text: Str, fires: [Fire]) -> Scores? {
-  Scores.of(json.try_decode<Scores>(text)?.best else try salvage(text), fires)
+// Keeps every whole number in the saved text. Returns none if that has no list of scores at all.
+pub fn Scores.read(text: Str) -> Scores? {
+  json.try_decode<Scores>(text) else Scores { best: try salvage(text) }
 }
 
 // The whole numbers among scores that have been damaged.
@@ -78,8 +71,9 @@ fn add_whole_numbers(edit numbers: Map<Text, Int>, entries: json.Members) {
 pub fn Scores.record(edit self, attempt: Attempt) {
   spec id = attempt.fire.id()
   spec taken = attempt.pokes.size
+  spec had_score = has_score(old self, attempt.fire)
   claim if has_rest(attempt.heap.sections, attempt.fire.kettle) {
-    @best.get(id) == min(taken, old @best.get(id) else taken)
+    @best.get(id) == if had_score { min(taken, old @best.get(id) else taken) } else { taken }
   } else {
     identical(self, old self)
   }
@@ -87,11 +81,13 @@ pub fn Scores.record(edit self, attempt: Attempt) {
   claim every other: Text { other == id or @best.get(other) == (old @best).get(other) }
 
   // Playing again never loses a score, or makes one worse.
-  claim every other, before in old @best { @best.get(other) is some(after) and after <= before }
+  claim every other, before in old @best {
+    @best.get(other) is some(after) and (after <= before or (other == id and not had_score))
+  }
 
   if attempt.outcome() != :won { return }
-  pokes = attempt.pokes.size
-  @best[attempt.fire.id()] = min(pokes, @best.get(attempt.fire.id()) else pokes)
+  (fire, pokes) = (attempt.fire, attempt.pokes.size)
+  @best[fire.id()] = min(pokes, @best_for(fire) else pokes)
 }
 
 pub fn Scores.forget(edit self, fire: Fire) {
@@ -103,7 +99,6 @@ pub fn Scores.forget(edit self, fire: Fire) {
   @best.swap_remove(fire.id())
 }
 
-// The scores are read before the player's own fires are, so one of those may still beat par.
 pub fn Scores.stars(self, fire: Fire) -> Int {
   claim if @best.get(fire.id()) is some(best) and best >= fire.route.size {
     result == if best <= fire.route.size { 3 } else if best <= fire.route.size + 2 { 2 } else { 1 }
@@ -111,15 +106,16 @@ pub fn Scores.stars(self, fire: Fire) -> Int {
     result == 0
   }
 
-  pokes = @best.get(fire.id()) else return 0
-  if pokes < fire.par() { 0 } else { stars_for(pokes, fire.par()) }
+  stars_for(@best_for(fire) else return 0, fire.par())
 }
 
 // Where someone who comes back should carry on.
 pub fn Scores.first_unwon(self, fires: [Fire]) -> Int? {
-  claim if result is some(index) { 0 <= index < fires.size and not @best.has(fires[index].id()) }
+  claim if result is some(index) {
+    0 <= index < fires.size and not has_score(self, fires[index])
+  }
 
-  claim every i in 0..(result else fires.size) { @best.has(fires[i].id()) }
+  claim every i in 0..(result else fires.size) { has_score(self, fires[i]) }
 
-  fires.find_where(fire => not @best.has(fire.id()))
+  fires.find_where(fire => @best_for(fire) is none)
 }

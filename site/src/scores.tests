@@ -23,14 +23,23 @@ test "a fire that's untouched, half played or lost gets no score" {
   expect scores.best.is_empty()
 }
 
+test "a saved score that beats par earns nothing, leaves its fire unwon, and gives way to a win" {
+  fire = each(night_fires[2], lit("Tea", design_of(night_fires[2])))
+  saved = `{"best":{"First Poke":1,"` + fire.id() + `":` + each("1", "0", "-4") + "}}"
+  var scores = Scores.read(saved) else panic("the scores weren't found")
+  expect scores.stars(fire) == 0 and scores.first_unwon([night_fires[0], fire]) == 1
+  scores.record(attempt_after(fire, "f3< f1< e3>"))
+  expect scores.stars(fire) == 2 and scores.stars(night_fires[0]) == 3
+}
+
 test "scores read back as they were saved, even one for a fire that this page hasn't got" {
   saved = `{"best":{"First Light":6,"Bonfire":2,"First Poke":40}}`
-  expect Scores.read(saved, night_fires).map(scores => json.encode(scores)) == saved
+  expect Scores.read(saved).map(scores => json.encode(scores)) == saved
 }
 
 test "any text in place of one score leaves those on either side of it" (damage: Text) {
   saved = `{"best":{"First Poke":1,"Ashes to Ashes":` + damage + `,"First Light":7}}`
-  scores = Scores.read(saved, night_fires) else panic("the scores weren't found")
+  scores = Scores.read(saved) else panic("the scores weren't found")
   expect scores.best.get("First Poke") == 1 and scores.best.get("First Light") == 7
 }
 
