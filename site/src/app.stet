@@ -9,6 +9,7 @@ import ./commands { handle_key }
 import ./game
 import ./help { Help }
 import ./panel { Panel }
+import ./scoreboard
 import ./soundtrack
 import ./sharing
 import ./shelf
@@ -19,7 +20,7 @@ claim never uses Storage.set except [
   collection.store_unsaved,
   game.delete_fire,
   game.replace_fire,
-  game.save_score,
+  scoreboard.record,
   shelf.save,
   shelf.mark_as_last,
   soundtrack.toggle_mute,

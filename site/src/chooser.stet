@@ -6,7 +6,7 @@ import ./collection
 import ./fire { Fire }
 import ./game
 import ./night { night_fires }
-import ./scores { most_stars }
+import ./scoreboard
 import ./sharing
 import ./sheet { Sheet }
 import ./shelf
@@ -38,7 +38,7 @@ pub view Chooser(on.close) {
 
   <Sheet title="From dusk until dawn" on.close={on.close()}>
     <p class="muted">
-      "You have {game.total_stars} of {night_fires.size * most_stars} stars. Light the fires in any order."
+      "You have {scoreboard.stars_earned} of {scoreboard.stars_in_night} stars. Light the fires in any order."
     </p>
     <ol class="fires">
       for index, fire in night_fires key index {
@@ -89,6 +89,6 @@ view Tile(fire: Fire, label: Str, kept: Map<Text, Int>, on.open) {
     if pokes is some(count) and count > 0 {
       <span class="pokes">{count.with_noun("poke", "pokes")}</span>
     }
-    <Stars count={game.scores.stars(fire)}/>
+    <Stars count={scoreboard.scores.stars(fire)}/>
   </button>
 }

@@ -1,5 +1,4 @@
 // The state of play, and all that a player can do to it.
-import storage
 import worker
 import ./attempt { Attempt, Outcome }
 import ./collection
@@ -10,17 +9,12 @@ import ./hint { Hint, hint_for, hint_on_route }
 import ./night { night_fires }
 import ./playback { Playback }
 import ./replacement { Replacement }
-import ./scores { Scores }
+import ./scoreboard
 import ./shelf
 
 pub type Notice = blocked | nothing_chosen | thinking | hint(Hint)
 
-live saved_scores = storage.slot("scores", Scores(), from_text: Scores.read)
-pub live scores = @saved_scores.value
-pub live total_stars = night_fires.sum(it => @scores.stars(it))
-
-live first_unwon = night_fires[@scores.first_unwon(night_fires) else 0]
-pub var fire = shelf.fire_to_resume(night_fires + collection.fires) else @first_unwon
+pub var fire = shelf.fire_to_resume(night_fires + collection.fires) else scoreboard.fire_to_start_on
 
 // How many times a fire has been opened, even if it was the one in play.
 pub var openings = 0
@@ -31,7 +25,7 @@ pub live fire_index = night_fires.find_where(it => it.id() == @fire.id())
 // After the last fire comes any that was skipped.
 pub live next_index = match @fire_index {
   some(index) if index + 1 < night_fires.size => some(index + 1)
-  some(_) => @scores.first_unwon(night_fires)
+  some(_) => scoreboard.first_unwon
   none => none
 }
 
@@ -117,7 +111,7 @@ pub fn poke_chosen(side: Side, pull: F64 = 0.0) {
   @cleared = none
   @hand.follow(turn.after, piece)
   clear_notice()
-  if @attempt.outcome() == :won and not @is_gone { save_score(@attempt) }
+  if @attempt.outcome() == :won and not @is_gone { scoreboard.record(@attempt) }
   save_pokes()
 }
 
@@ -133,8 +127,6 @@ pub fn look_ahead(side: Side) {
   @refusal = if @heap.can_slide(piece, side) { none } else { :blocked }
 }
 
-fn save_score(won: Attempt) { @saved_scores.change(it => it.record(won)) }
-
 fn save_pokes() {
   if not @is_gone { shelf.save(@attempt) }
 }
@@ -145,7 +137,7 @@ pub fn delete_fire(fire: Fire) {
 
   forget_progress(fire)
   collection.remove(fire)
-  if fire.id() == @fire.id() { open_fire(copy @first_unwon) }
+  if fire.id() == @fire.id() { open_fire(copy scoreboard.fire_to_start_on) }
 }
 
 // A fire that's only renamed isn't opened again, since that would start a won or lost one afresh.
@@ -163,7 +155,7 @@ fn forget_both_versions(replacement: Replacement) {
 }
 
 fn forget_progress(fire: Fire) {
-  if @scores.best.has(fire.id()) { @saved_scores.change(it => it.forget(fire)) }
+  scoreboard.forget(fire)
   shelf.forget(fire)
 }
 

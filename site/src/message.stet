@@ -6,7 +6,8 @@ import ./hint { Hint }
 import ./kettle { Ruin }
 import ./lighting { refusal_text }
 import ./night { night_fires }
-import ./scores { most_stars, stars_for }
+import ./scoreboard
+import ./scores { stars_for }
 import ./sharing
 import ./shelf
 import ./stars { Stars }
@@ -104,9 +105,9 @@ view Praise() {
       "You took {taken}. It can be done in {par}."
     }
   </p>
-  if not game.fire.is_mine() and game.scores.first_unwon(night_fires) is none {
+  if not game.fire.is_mine() and scoreboard.first_unwon is none {
     <p>
-      "Every fire has had its kettle, and you have {game.total_stars} of {night_fires.size * most_stars} stars."
+      "Every fire has had its kettle, and you have {scoreboard.stars_earned} of {scoreboard.stars_in_night} stars."
     </p>
   }
 }
