@@ -6,40 +6,40 @@ import ./canvas { Canvas }
 import ./chooser { Chooser }
 import ./collection
 import ./commands { handle_key }
-import ./game
 import ./help { Help }
 import ./panel { Panel }
 import ./scoreboard
-import ./soundtrack
 import ./sharing
 import ./shelf
+import ./soundtrack
+import ./upkeep
 import ./workshop
 
 // No handler, even one that's added later, has another way to save a score or a fire.
 claim never uses Storage.set except [
   collection.store_unsaved,
-  game.delete_fire,
-  game.replace_fire,
   scoreboard.record,
   shelf.save,
   shelf.mark_as_last,
   soundtrack.toggle_mute,
+  upkeep.delete_fire,
+  upkeep.replace_fire,
   workshop.rename,
   workshop.save_draft,
 ]
 
 // A fire is deleted only once the player has said yes.
-claim before game.delete_fire(_) { dialog.confirm returned true }
+claim before upkeep.delete_fire(_) { dialog.confirm returned true }
 
 // So is one that's replaced, unless that only renames it.
-claim before game.replace_fire(replacement) {
+claim before upkeep.replace_fire(replacement) {
   replacement.draft.code == replacement.former.code or dialog.confirm returned true
 }
 
 // A renaming costs no score or pokes, and nor does a replacement that can't be done.
-claim never uses game.forget_progress except [game.delete_fire, game.forget_both_versions]
+claim never uses upkeep.forget_progress except [upkeep.delete_fire, upkeep.forget_both_versions]
 
-claim before game.forget_both_versions(replacement) {
+claim before upkeep.forget_both_versions(replacement) {
   replacement.draft.code != replacement.former.code and collection.replace returned _
 }
 

@@ -12,6 +12,7 @@ import ./sheet { Sheet }
 import ./shelf
 import ./stars { Stars }
 import ./thumbnail { Thumbnail }
+import ./upkeep
 import ./workshop
 
 pub view Chooser(on.close) {
@@ -31,7 +32,7 @@ pub view Chooser(on.close) {
     detail = "Its score and its pokes will go with it."
     if await dialog.confirm(question, detail: detail, accept: "Delete", is_destructive: true) {
       is_on_it = fire.id() == game.fire.id() and not workshop.is_open
-      game.delete_fire(fire)
+      upkeep.delete_fire(fire)
       if is_on_it { await on.close() }
     }
   }
@@ -80,7 +81,7 @@ view Tile(fire: Fire, label: Str, kept: Map<Text, Int>, on.open) {
     on.click={
       sharing.forget_link()
       workshop.close()
-      game.open_fire(fire)
+      game.open(fire)
       on.open()
     }
   >

@@ -8,7 +8,6 @@ import ./heap { Side }
 import ./hint { Hint, hint_for, hint_on_route }
 import ./night { night_fires }
 import ./playback { Playback }
-import ./replacement { Replacement }
 import ./scoreboard
 import ./shelf
 
@@ -93,6 +92,19 @@ tested claim if @notice == :blocked {
     and not (@heap.can_slide(piece, :left) and @heap.can_slide(piece, :right))
 }
 
+pub fn is_in_play(other: Fire) -> Bool { other.id() == @fire.id() and @is_undecided }
+
+// The fire that's in play keeps its pokes, whatever another tab has saved for it, unless those
+// `are_pokes_stale`. Any other is loaded from the shelf.
+pub fn open(opened: Fire, are_pokes_stale: Bool = false) {
+  @openings += 1
+  shelf.mark_as_last(opened)
+  if is_in_play(opened) and not are_pokes_stale { return }
+  @fire = opened
+  @attempt = shelf.load(opened)
+  drop_everything()
+}
+
 // `pull` is how far the piece has already been dragged.
 pub fn poke_chosen(side: Side, pull: F64 = 0.0) {
   if not @is_undecided { return }
@@ -129,57 +141,6 @@ pub fn look_ahead(side: Side) {
 
 fn save_pokes() {
   if not @is_gone { shelf.save(@attempt) }
-}
-
-// The fire goes last, so that there's as much room as can be for one that's unsaved.
-pub fn delete_fire(fire: Fire) {
-  require fire.is_mine()
-
-  forget_progress(fire)
-  collection.remove(fire)
-  if fire.id() == @fire.id() { open_fire(copy scoreboard.fire_to_start_on) }
-}
-
-// A fire that's only renamed isn't opened again, since that would start a won or lost one afresh.
-pub fn replace_fire(replacement: Replacement) {
-  successor = collection.replace(replacement)
-  if replacement.is_renaming() { return }
-  forget_both_versions(replacement)
-  open_fire(successor)
-}
-
-// A damaged copy of the new version may have left a score or pokes.
-fn forget_both_versions(replacement: Replacement) {
-  forget_progress(replacement.former)
-  forget_progress(replacement.draft)
-}
-
-fn forget_progress(fire: Fire) {
-  scoreboard.forget(fire)
-  shelf.forget(fire)
-}
-
-// Adds a fire to the player's own, unless it's there already, and opens it.
-pub fn open_lit(lit: Fire) {
-  was_gone = @is_gone
-  kept = collection.add(lit)
-  open_fire(kept)
-  if was_gone { switch_to(kept) }
-}
-
-pub fn is_in_play(fire: Fire) -> Bool { fire.id() == @fire.id() and @is_undecided }
-
-// The fire that's in play keeps its pokes, whatever another tab has saved for it.
-pub fn open_fire(fire: Fire) {
-  @openings += 1
-  shelf.mark_as_last(fire)
-  if not is_in_play(fire) { switch_to(fire) }
-}
-
-fn switch_to(fire: Fire) {
-  @fire = fire
-  @attempt = shelf.load(@fire)
-  drop_everything()
 }
 
 pub fn take_back() {

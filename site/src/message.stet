@@ -31,7 +31,7 @@ pub view Message() {
         autofocus
         on.click={
           sharing.forget_link()
-          game.open_fire(night_fires[next])
+          game.open(night_fires[next])
         }
       >
         "Next fire"<Icon name={icons.arrow_right}/>

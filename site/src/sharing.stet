@@ -5,6 +5,7 @@ import ./collection
 import ./game
 import ./lighting { Refusal }
 import ./link { read_link, write_link }
+import ./upkeep
 import ./workshop
 
 pub type Copying = copied | failed(address: Text)
@@ -61,7 +62,7 @@ pub action receive(link: Text) {
 
   match await collection.check(plan) {
     :refused(why) => @trouble = :refused(why)
-    :lit(fire) => game.open_lit(fire)
+    :lit(fire) => upkeep.add_and_open(fire)
   }
 }
 

@@ -13,6 +13,7 @@ import ./plan { Plan, code_of, read_code }
 import ./playback { Playback }
 import ./replacement { Obstacle, Replacement }
 import ./section { Column, Row, Section, Stage, columns, is_filled, rows }
+import ./upkeep
 
 pub type Tool = log | remove | wood | blazing | fading
 pub type Notice = taken(column: Int, row: Int) | no_log(column: Int, row: Int)
@@ -97,7 +98,7 @@ pub action light_it() {
   match await collection.check(Plan(@name, @design)) {
     :refused(why) => @refusal = why
     :lit(fire) => {
-      game.open_lit(fire)
+      upkeep.add_and_open(fire)
       close()
     }
   }
@@ -130,7 +131,7 @@ action ask_to_replace(replacement: Replacement) {
       if not is_sure { return }
     }
 
-    game.replace_fire(replacement)
+    upkeep.replace_fire(replacement)
     close()
   } catch why {
     @obstacle = why
