@@ -6,7 +6,9 @@ import ./canvas { Canvas }
 import ./chooser { Chooser }
 import ./collection
 import ./commands { handle_key }
+import ./game
 import ./help { Help }
+import ./navigation
 import ./panel { Panel }
 import ./scoreboard
 import ./sharing
@@ -43,6 +45,16 @@ claim before upkeep.forget_both_versions(replacement) {
   replacement.draft.code != replacement.former.code and collection.replace returned _
 }
 
+// A view has to go by way of navigation, so that it can't forget to end the wait for a link.
+claim never uses workshop.open except [navigation.go_to_draft]
+
+claim never uses game.open except [
+  navigation.go_to_fire,
+  upkeep.add_and_open,
+  upkeep.delete_fire,
+  upkeep.replace_fire,
+]
+
 type Overlay = chooser | help
 
 var overlay: Overlay? = none
@@ -59,14 +71,7 @@ view Page() {
     <header>
       <h1>"Let the Fire Settle"</h1>
       <HeaderButton label="Choose a fire" icon={icons.layout_grid} on.press={@overlay = :chooser}/>
-      <HeaderButton
-        label="Build a fire"
-        icon={icons.hammer}
-        on.press={
-          sharing.forget_link()
-          workshop.open()
-        }
-      />
+      <HeaderButton label="Build a fire" icon={icons.hammer} on.press={navigation.go_to_draft()}/>
       <HeaderButton
         label={if soundtrack.is_muted { "Turn sound on" } else { "Turn sound off" }}
         icon={if soundtrack.is_muted { icons.volume_x } else { icons.volume_2 }}

@@ -5,9 +5,9 @@ import widgets/dialog
 import ./collection
 import ./fire { Fire }
 import ./game
+import ./navigation
 import ./night { night_fires }
 import ./scoreboard
-import ./sharing
 import ./sheet { Sheet }
 import ./shelf
 import ./stars { Stars }
@@ -79,9 +79,7 @@ view Tile(fire: Fire, label: Str, kept: Map<Text, Int>, on.open) {
     class="plain tile"
     aria-current={if fire.id() == game.fire.id() { "true" } else { "false" }}
     on.click={
-      sharing.forget_link()
-      workshop.close()
-      game.open(fire)
+      navigation.go_to_fire(fire)
       on.open()
     }
   >

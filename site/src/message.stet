@@ -5,6 +5,7 @@ import ./game { Notice }
 import ./hint { Hint }
 import ./kettle { Ruin }
 import ./lighting { refusal_text }
+import ./navigation
 import ./night { night_fires }
 import ./scoreboard
 import ./scores { stars_for }
@@ -26,14 +27,7 @@ pub view Message() {
       }
     </div>
     if game.outcome == :won and game.next_index is some(next) {
-      <button
-        class="primary"
-        autofocus
-        on.click={
-          sharing.forget_link()
-          game.open(night_fires[next])
-        }
-      >
+      <button class="primary" autofocus on.click={navigation.go_to_fire(night_fires[next])}>
         "Next fire"<Icon name={icons.arrow_right}/>
       </button>
     }

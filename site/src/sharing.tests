@@ -93,6 +93,19 @@ test "picking a fire or building one ends the wait for a link" {
   expect listed(tab) == [no_stars]
 }
 
+test "going on to the next fire ends the wait for a link" {
+  set_time_limit(120s)
+  tab = open_phone()
+  play(tab, "g3<")
+  wait(2s)
+  paste_address(tab, link_to("Supper", supper))
+  expect alerts(tab) == ["Working out par for the fire in this link…"]
+  tab.click("Next fire")
+  wait(1s)
+  expect showing(tab) == "Fire 2 of 18 Ashes to Ashes, 0 of 1"
+  expect listed(tab) == ["You have 3 of 54 stars"]
+}
+
 test "deleting the fire in play doesn't end the wait for a link" {
   set_time_limit(120s)
   tab = open_supper()
