@@ -26,7 +26,7 @@ claim never uses Storage.set except [
   soundtrack.toggle_mute,
   upkeep.delete_fire,
   upkeep.replace_fire,
-  workshop.rename,
+  workshop.set_name,
   workshop.save_draft,
 ]
 

@@ -96,12 +96,15 @@ view Feet() {
 view LightingForm() {
   <form on.submit={workshop.light_it()}>
     <p class="verdict" role="status">
-      if workshop.is_checking {
-        "Working out par…"
-      } else if workshop.refusal is some(why) {
-        <span class="refused">"This fire won't light. {refusal_text(why)}"</span>
-      } else if workshop.obstacle is some(why) {
-        <span class="refused">"Nothing was replaced. {obstacle_text(why)}"</span>
+      match workshop.verdict {
+        none => {}
+        some(:checking) => "Working out par…"
+        some(:not_lit(why)) => {
+          <span class="refused">"This fire won't light. {refusal_text(why)}"</span>
+        }
+        some(:not_replaced(why)) => {
+          <span class="refused">"Nothing was replaced. {obstacle_text(why)}"</span>
+        }
       }
     </p>
     <NameField/>
@@ -130,7 +133,7 @@ view NameField() {
     is_stray = @cut is some(cut) and whole.continues(cut)
     kept = if is_stray { Edit { ..whole, entered: "" } } else { whole.cut_short() }
     @cut = if kept == whole { none } else { some(kept) }
-    workshop.rename(kept.text())
+    workshop.set_name(kept.text())
     if kept != whole { Window.place_caret("name", kept.before + kept.entered) }
   }
 

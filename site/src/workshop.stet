@@ -17,11 +17,12 @@ import ./upkeep
 
 pub type Tool = log | remove | wood | blazing | fading
 pub type Notice = taken(column: Int, row: Int) | no_log(column: Int, row: Int)
+pub type Verdict = checking | not_lit(Refusal) | not_replaced(Obstacle)
 
 pub var is_open = false
 
 live saved_code = storage.slot("draft", "", on.outside_change: take_draft_from_other_tab())
-live saved_name = storage.slot("draft name", "", on.outside_change: end_lighting())
+live saved_name = storage.slot("draft name", "", on.outside_change: call_off())
 
 // A name that was saved with too many code points counts as blank.
 pub live name: Name = Name.of(@saved_name.value) else ""
@@ -32,9 +33,10 @@ var history = undo.History<Design>.new(max_steps: 1 << 56)
 pub live can_undo = @history.can_undo()
 pub var playback = Playback.idle()
 pub var notice: Notice? = none
-pub var refusal: Refusal? = none
-pub var obstacle: Obstacle? = none
-pub live is_checking = light_it.running or replace_it.running
+
+// What came of the last check, if the draft didn't pass it or replaced nothing.
+var setback: Verdict? = none
+pub live verdict: Verdict? = if light_it.running or replace_it.running { :checking } else { @setback }
 pub live can_replace = game.fire.is_mine() and not game.is_gone
 
 // The square that the tool is on, and the column where it was put down, if it has been.
@@ -75,28 +77,24 @@ fn drop_everything() {
   @playback = Playback.idle()
   @notice = none
   @start = none
-  end_lighting()
+  call_off()
 }
 
-fn end_lighting() {
+// Ends any wait or question, and takes the verdict away.
+fn call_off() {
   light_it.stop()
   replace_it.stop()
   ask_to_replace.stop()
-  forget_verdict()
-}
-
-fn forget_verdict() {
-  @refusal = none
-  @obstacle = none
+  @setback = none
 }
 
 pub action light_it() {
   skip if running
 
   replace_it.stop()
-  forget_verdict()
+  @setback = none
   match await collection.check(Plan(@name, @design)) {
-    :refused(why) => @refusal = why
+    :refused(why) => @setback = :not_lit(why)
     :lit(fire) => {
       upkeep.add_and_open(fire)
       close()
@@ -108,12 +106,12 @@ pub action replace_it() {
   skip if running
 
   light_it.stop()
-  forget_verdict()
+  @setback = none
   former = copy game.fire
   plan = Plan(@name, @design)
   new_name = if unicode.trim(@name).is_empty() { none } else { some(plan.name) }
   match await collection.check(plan) {
-    :refused(why) => @refusal = why
+    :refused(why) => @setback = :not_lit(why)
     :lit(draft) => ask_to_replace(Replacement { former, draft, name: new_name })
   }
 }
@@ -134,7 +132,7 @@ action ask_to_replace(replacement: Replacement) {
     upkeep.replace_fire(replacement)
     close()
   } catch why {
-    @obstacle = why
+    @setback = :not_replaced(why)
   }
 }
 
@@ -142,8 +140,8 @@ action ask_to_replace(replacement: Replacement) {
 task stop_replacing_gone_fire {
   run while (replace_it.running or ask_to_replace.running) and not @can_replace
 
-  end_lighting()
-  @obstacle = :gone
+  call_off()
+  @setback = :not_replaced(:gone)
 }
 
 // Undo mustn't erase the other tab's work.
@@ -171,9 +169,9 @@ pub fn take_back() {
   if @history.undo(edit @design) { save_draft() }
 }
 
-pub fn rename(new_name: Name) {
+pub fn set_name(new_name: Name) {
   @saved_name.set(new_name)
-  end_lighting()
+  call_off()
 }
 
 pub fn clear() {
