@@ -6,6 +6,7 @@ import ./canvas { Canvas }
 import ./chooser { Chooser }
 import ./collection
 import ./commands { handle_key }
+import ./draft
 import ./game
 import ./help { Help }
 import ./navigation
@@ -20,14 +21,14 @@ import ./workshop
 // No handler, even one that's added later, has another way to save a score or a fire.
 claim never uses Storage.set except [
   collection.store_unsaved,
+  draft.save,
+  draft.set_name,
   scoreboard.record,
   shelf.save,
   shelf.mark_as_last,
   soundtrack.toggle_mute,
   upkeep.delete_fire,
   upkeep.replace_fire,
-  workshop.set_name,
-  workshop.save_draft,
 ]
 
 // A fire is deleted only once the player has said yes.

@@ -1,13 +1,15 @@
 // The tools beside the hearth while a fire is being built.
 import icons { Icon }
 import ./design { narrowest }
+import ./draft
 import ./game
 import ./lighting { refusal_text }
 import ./name { Edit, default_name, most_code_points }
 import ./replacement { Obstacle }
 import ./section { columns }
+import ./toolbox { Notice, Tool }
 import ./wording { column_name, square_name }
-import ./workshop { Notice, Tool }
+import ./workshop
 
 table label_of(tool: Tool) -> Str {
   :log     => "Lay"
@@ -37,18 +39,18 @@ pub view Builder() {
       for tool in Tool.all {
         <button
           class="tool-{tool.name}"
-          aria-pressed={if tool == workshop.tool { "true" } else { "false" }}
-          on.click={workshop.pick(tool)}
+          aria-pressed={if tool == toolbox.tool { "true" } else { "false" }}
+          on.click={toolbox.pick(tool)}
         >
           {label_of(tool)}
         </button>
       }
     </div>
-    <p class="advice" role="status" class.notice={workshop.notice is not none}>
-      if workshop.notice is some(notice) {
+    <p class="advice" role="status" class.notice={toolbox.notice is not none}>
+      if toolbox.notice is some(notice) {
         {notice_text(notice)}
       } else {
-        {advice_for(workshop.tool)}
+        {advice_for(toolbox.tool)}
       }
     </p>
     <Changes/>
@@ -62,13 +64,13 @@ pub view Builder() {
 
 view Changes() {
   <div class="changes">
-    <button disabled={not workshop.can_undo} on.click={workshop.take_back()}>
+    <button disabled={not draft.can_undo} on.click={draft.take_back()}>
       <Icon name={icons.undo_2}/>"Undo"
     </button>
-    <button on.click={workshop.clear()}>
+    <button on.click={draft.clear()}>
       <Icon name={icons.brush_cleaning}/>"Clear the hearth"
     </button>
-    <button class="copy" on.click={workshop.copy_fire()}>
+    <button class="copy" on.click={draft.copy_fire(game.fire)}>
       <Icon name={icons.copy_plus}/>"Copy “{game.fire.name}” to the draft"
     </button>
   </div>
@@ -78,7 +80,7 @@ view Feet() {
   <div class="feet">
     <label>
       "Left foot"
-      <select value={workshop.design.kettle.left} on.change={workshop.move_left_foot(value)}>
+      <select value={draft.design.kettle.left} on.change={draft.move_left_foot(value)}>
         for column in 0..columns - narrowest {
           <option value={column}>{column_name(column)}</option>
         }
@@ -86,7 +88,7 @@ view Feet() {
     </label>
     <label>
       "Right foot"
-      <select value={workshop.design.kettle.right} on.change={workshop.move_right_foot(value)}>
+      <select value={draft.design.kettle.right} on.change={draft.move_right_foot(value)}>
         for column in narrowest..columns { <option value={column}>{column_name(column)}</option> }
       </select>
     </label>
@@ -123,17 +125,17 @@ const most_units = 2 * (most_code_points + 1)
 
 view NameField() {
   // A field of Names wouldn't tell of text that's too long, and would leave it showing.
-  live text: Text = workshop.name
+  live text: Text = draft.name
 
   // The last edit, if it was cut short.
   var cut: Edit? = none
 
   fn enter(typed: Str, caret: Int) {
-    whole = Edit(workshop.name, typed, caret)
+    whole = Edit(draft.name, typed, caret)
     is_stray = @cut is some(cut) and whole.continues(cut)
     kept = if is_stray { Edit { ..whole, entered: "" } } else { whole.cut_short() }
     @cut = if kept == whole { none } else { some(kept) }
-    workshop.set_name(kept.text())
+    draft.set_name(kept.text())
     if kept != whole { Window.place_caret("name", kept.before + kept.entered) }
   }
 

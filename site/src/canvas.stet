@@ -2,10 +2,12 @@
 import browser
 import router
 import ./director
+import ./draft
 import ./game
 import ./hand { Cursor, Spot }
 import ./scene/camera { Camera }
 import ./scene/paint { Pen }
+import ./toolbox
 import ./wording { describe_piece, describe_scene, describe_square }
 import ./workshop
 
@@ -34,7 +36,7 @@ pub view Canvas() {
   live cursor = if game.is_undecided { game.hand.cursor(game.heap) } else { Cursor.plain }
 
   live scene = if workshop.is_open {
-    describe_scene(workshop.design.heap, workshop.design.kettle)
+    describe_scene(draft.design.heap, draft.design.kettle)
   } else {
     describe_scene(game.heap, game.fire.kettle)
   }
@@ -53,8 +55,8 @@ pub view Canvas() {
   ></canvas>
   <p class="chosen sr-only" aria-live="polite">
     if workshop.is_open {
-      {describe_square(workshop.design.heap, workshop.column, workshop.row)}
-      if workshop.is_tool_down and workshop.tool == :log { " A log has been begun." }
+      {describe_square(draft.design.heap, toolbox.column, toolbox.row)}
+      if toolbox.is_tool_down and toolbox.tool == :log { " A log has been begun." }
     } else if game.hand.piece(game.heap) is some(piece) {
       {describe_piece(game.heap, piece)}
     }
@@ -70,24 +72,24 @@ fn spot_of(event: PointerEvent) -> Spot {
 fn press(event: PointerEvent) {
   if event.button != 0 or not is_followed(event) { return }
   @pressing = event.id
-  if workshop.is_open { workshop.press(spot_of(event)) } else { game.press(spot_of(event)) }
+  if workshop.is_open { toolbox.press(spot_of(event)) } else { game.press(spot_of(event)) }
 }
 
 fn move(event: PointerEvent) {
   if not is_followed(event) { return }
-  if workshop.is_open { workshop.move_to(spot_of(event)) } else { game.move_to(spot_of(event)) }
+  if workshop.is_open { toolbox.move_to(spot_of(event)) } else { game.move_to(spot_of(event)) }
 }
 
 fn release(event: PointerEvent) {
   if @pressing != event.id { return }
   @pressing = none
-  if workshop.is_open { workshop.release() } else { game.release() }
+  if workshop.is_open { toolbox.release() } else { game.release() }
 }
 
 fn cancel(event: PointerEvent) {
   if not is_followed(event) { return }
   @pressing = none
-  if workshop.is_open { workshop.let_go() } else { game.let_go() }
+  if workshop.is_open { toolbox.let_go() } else { game.let_go() }
 }
 
 fn animate(canvas: HTMLCanvasElement) {

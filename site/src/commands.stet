@@ -1,7 +1,9 @@
 // The keyboard's commands.
 import widgets/shortcuts { Command }
+import ./draft
 import ./game
-import ./workshop { Tool }
+import ./toolbox { Tool }
+import ./workshop
 
 pub type Action =
   | choose_previous
@@ -50,12 +52,12 @@ pub fn handle_key(event: KeyEvent) {
 
 fn handle_building_key(event: KeyEvent) {
   match @listener.press(event, building_commands) else return {
-    :step(across, up) => workshop.step(across, up)
+    :step(across, up) => toolbox.step(across, up)
 
     // A key that's held down mustn't remove each log that drops into its square.
-    :use(tool) => if not event.repeat { workshop.use_by_key(tool) }
-    :take_back => workshop.take_back()
-    :back_out => if workshop.is_tool_down { workshop.let_go() } else { workshop.close() }
+    :use(tool) => if not event.repeat { toolbox.use_by_key(tool) }
+    :take_back => draft.take_back()
+    :back_out => if toolbox.is_tool_down { toolbox.let_go() } else { workshop.close() }
   }
 }
 

@@ -1,4 +1,5 @@
 // Works out what each frame shows, from the state of play and the time.
+import ./draft
 import ./forecast { Forecast, forecast_of }
 import ./game
 import ./heap { Side }
@@ -10,6 +11,7 @@ import ./scene/picture { Picture }
 import ./scene/pose { Pose, poses_of }
 import ./scene/rig { Hanging }
 import ./section { rows }
+import ./toolbox
 import ./workshop
 
 const midnight = 0.5
@@ -44,12 +46,12 @@ fn show_play(edit picture: Picture, seconds: F64) {
 }
 
 fn show_draft(edit picture: Picture, seconds: F64) {
-  workshop.play_on(seconds)
-  (heap, kettle) = (workshop.design.heap, workshop.design.kettle)
+  draft.play_on(seconds)
+  (heap, kettle) = (draft.design.heap, draft.design.kettle)
   picture.choice = none
-  picture.poses = workshop.playback.poses() else poses_of(heap.sections)
+  picture.poses = draft.playback.poses() else poses_of(heap.sections)
   picture.hint = none
-  picture.tool_span = workshop.span
+  picture.tool_span = toolbox.span
   picture.forecast = Forecast {}
   picture.poker.withdraw(seconds)
   picture.hanging.kettle = kettle
