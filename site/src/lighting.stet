@@ -33,13 +33,11 @@ pub fn light(plan: Plan) -> Lighting {
   if ruin_of(design.heap) is some(ruin) { return :refused(:ruined(ruin)) }
   if design.kettle.fit(design.heap).is_rest() { return :refused(:already_rests) }
   var search = Search(design.heap, design.kettle, most_heaps: most_heaps_for_mine)
-  loop {
-    match search.advance(most_heaps_for_mine) {
-      :route(route) => return :lit(fire_of(plan, route))
-      :no_route => return :refused(:cannot_be_won)
-      :tangled(ruled_out) => return :refused(:tangled(ruled_out))
-      :unfinished => {}
-    }
+  match search.finish() {
+    :route(route) => :lit(fire_of(plan, route))
+    :no_route => :refused(:cannot_be_won)
+    :tangled(ruled_out) => :refused(:tangled(ruled_out))
+    :unfinished => never
   }
 }
 

@@ -1,5 +1,4 @@
-// A breadth-first search for the fewest pokes that make a rest. It runs a little at a time, so
-// that the page can keep drawing.
+// A breadth-first search for the fewest pokes that make a rest.
 import ./alike {
   alike_carries_over, alike_heaps_are_ruined_alike, alike_heaps_play_alike, alike_heaps_rest_alike,
   are_alike, leads_to,
@@ -75,6 +74,17 @@ pub fn Search.new(heap: Heap, kettle: Kettle, most_heaps: Int? = none) -> Search
 pub fn Search.is_full(self) -> Bool { @most_heaps is some(most) and @seen.size >= most }
 
 pub spec fn Search.heaps_tried(self) -> Int { @met.size - @leads.size }
+
+// Goes on until it has a route, has run out of heaps, or is tangled.
+pub fn Search.finish(edit self) -> Finding {
+  claim is_true(result, @start, @kettle) and result != :unfinished
+  claim if result is :tangled(_) { @is_full() }
+
+  loop {
+    finding = @try_next_lead()
+    if finding != :unfinished { return finding }
+  }
+}
 
 // Tries every poke on up to `heaps` more heaps.
 pub fn Search.advance(edit self, heaps: Size) -> Finding {
