@@ -86,8 +86,8 @@ pub fn hint_on_route(attempt: Attempt) -> Hint? {
     result is none
   }
 
+  if not attempt.fire.route.starts_with(attempt.pokes) { return none }
   made = attempt.pokes.size
-  if pokes_on_route(attempt) < made { return none }
   :next(try attempt.fire.route.get(made), attempt.fire.par() - made)
 }
 
@@ -115,12 +115,4 @@ fn fewest_undos(attempt: Attempt) -> Int {
 spec fn has_poke_to_offer(attempt: Attempt) -> Bool {
   hint_on_route(attempt) is not none
     or look_for_win(attempt.heap, attempt.fire, spare_pokes(attempt)) is :route(_)
-}
-
-fn pokes_on_route(attempt: Attempt) -> Int {
-  for index, poke in attempt.pokes {
-    if attempt.fire.route.get(index) != poke { return index }
-  }
-
-  attempt.pokes.size
 }
