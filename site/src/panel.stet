@@ -1,13 +1,9 @@
 // The words, figures and buttons beside the fire.
 import icons { Icon }
 import ./game
-import ./game { Notice }
-import ./kettle { Ruin }
 import ./message { Message }
 import ./night { night_fires }
-import ./scores { most_stars, stars_for }
 import ./section { tally }
-import ./stars { Stars }
 
 pub view Panel() {
   <div class="panel">

@@ -4,7 +4,7 @@ import ./design { Design, narrowest }
 import ./heap { Heap }
 import ./kettle { Kettle }
 import ./name { Name, tidy_name }
-import ./section { Column, Row, Section, Stage, columns, rows }
+import ./section { Column, Section, Stage, columns, rows }
 import ./shape { same_shape_is_alike, shape_of }
 
 const code_size = columns * rows + 2

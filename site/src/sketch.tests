@@ -1,4 +1,4 @@
-import ./section { Tally, columns, tally }
+import ./section { Tally, tally }
 
 pub fn sketched(sketch: Str) -> List<Section> { parse(sketch) else panic("not a sketch") }
 

@@ -2,7 +2,7 @@
 import browser
 import ./camera { row_height }
 import ./paint {
-  Color, Pen, fill_oval, fill_shape, flicker, mix, oval, scatter, set_stroke, shading, stroke_line,
+  Color, Pen, fill_oval, fill_shape, flicker, mix, oval, scatter, set_stroke, shading,
 }
 import ./pose { End, Pose }
 
