@@ -6,9 +6,8 @@ import ./game
 import ./lighting { refusal_text }
 import ./name { Edit, default_name, most_code_points }
 import ./replacement { Obstacle }
-import ./section { columns }
+import ./section { column_name, columns, square_name }
 import ./toolbox { Notice, Tool }
-import ./wording { column_name, square_name }
 import ./workshop
 
 table label_of(tool: Tool) -> Str {

@@ -2,6 +2,7 @@
 import ./heap { Heap, Poke }
 import ./kettle { Kettle }
 import ./name { Name }
+import ./section { square_name }
 import ./sketch
 
 // `route` is one of the shortest ways to win, which for the night's fires the tests confirm by
@@ -45,12 +46,12 @@ pub fn parse_route(route: Str) -> List<Poke> {
   read_route(route) else panic("a route can't be read")
 }
 
-// A poke is written as its square, named as on a chessboard, and then its direction.
+// A poke is written as its square and then its direction.
 pub fn write_route(pokes: [Poke]) -> Text {
   pokes
     .map(poke => {
       arrow = if poke.toward == :left { "<" } else { ">" }
-      "{Char(u8('a' + poke.column))}{poke.row + 1}{arrow}"
+      "{square_name(poke.column, poke.row)}{arrow}"
     })
     .join(" ")
 }

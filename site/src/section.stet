@@ -8,6 +8,10 @@ pub type Column = Int where 0 <= it < columns
 // Rows count up from the ground.
 pub type Row = Int where 0 <= it < rows
 
+// Squares are named as on a chessboard.
+pub fn column_name(column: Int) -> Text { "{Char(u8('a' + column))}" }
+pub fn square_name(column: Int, row: Int) -> Text { "{column_name(column)}{row + 1}" }
+
 // An ember is blazing when it has just caught, and fading when its next step will make it ash.
 pub type Stage = wood | blazing | fading | ash
 

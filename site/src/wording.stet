@@ -2,6 +2,7 @@
 import ./heap { Heap }
 import ./kettle { Kettle }
 import ./piece { Piece, pieces }
+import ./section { square_name }
 
 pub fn describe_scene(heap: Heap, kettle: Kettle) -> Text {
   logs = pieces(heap.sections).map(piece => describe_piece(heap, piece)).join(" ")
@@ -18,7 +19,3 @@ pub fn describe_square(heap: Heap, column: Int, row: Int) -> Text {
   found = heap.sections.first_where(section => section.fills(column, row))
   "{square_name(column, row)}: {found?.stage.name else "empty"}."
 }
-
-// Squares are named as on a chessboard.
-pub fn column_name(column: Int) -> Text { "{Char(u8('a' + column))}" }
-pub fn square_name(column: Int, row: Int) -> Text { "{column_name(column)}{row + 1}" }

@@ -1,8 +1,7 @@
 // The hearth's squares, which show only while a fire is being built.
 import browser
 import ../design { Span }
-import ../section { columns, rows }
-import ../wording { column_name }
+import ../section { column_name, columns, rows }
 import ./camera { hearth_width, row_height, top_of_row }
 import ./paint { Pen, set_stroke, stroke_line }
 
