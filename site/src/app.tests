@@ -1,5 +1,7 @@
 import test_tabs { TestColor, css, wait }
-import ./player { choose_fire, mark_at, message, open_camp, pixel_of, play, point, score }
+import ./player {
+  choose_fire, mark_at, message, open_camp, open_phone, pixel_of, play, point, score,
+}
 
 with test_tabs
 
@@ -128,8 +130,7 @@ test "the kettle comes down onto a rest, and goes back up after Undo" {
 fn is_enamel(color: TestColor) -> Bool { color.g > color.r + 30 }
 
 test "the page and its dialogs fit a phone" {
-  tab = open_camp()
-  tab.resize(340, 640)
+  tab = open_phone(size: (340, 640))
   expect not tab.overflows_horizontally(css("html"))
   for (button, words) in [
     ("How to play", "never burns again"),

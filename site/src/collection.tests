@@ -5,9 +5,9 @@ import ./name { accented }
 import ./night { night_fires }
 import ./plan { code_of }
 import ./player {
-  ask, build, build_and_light, choose_fire, copy_to_draft, delete_mine, give, light_as, listed,
-  message, no_stars, open_phone, open_supper, paste_address, pick_mine, pixel_of, play, press_keys,
-  reload, score, showing, shows, tab_to, tool_for, verdict,
+  ask, build, build_and_light, choose_fire, copy_to_draft, delete_mine, give, give_scores, light_as,
+  listed, message, no_stars, open_phone, open_supper, paste_address, pick_mine, pixel_of, play,
+  press_keys, reload, score, showing, shows, tab_to, tool_for, verdict,
 }
 import ./seal { sealed }
 
@@ -263,7 +263,7 @@ test "a tab that's on a fire that another deletes keeps its heap, and saves noth
 test "a saved score that beats your fire's par counts as none, and gives way to the next win" {
   set_time_limit(120s)
   tab = open_phone()
-  tab.store(:local, "scores", `{"best":{"` + code_of(built(supper)) + `":1}}`)
+  give_scores(tab, [(code_of(built(supper)), 1)])
   build_and_light(tab, "Supper", supper)
   expect listed(tab) == ["Supper, 0 of 3 stars", no_stars]
   play(tab, "c2< b3> e3>")
@@ -321,7 +321,7 @@ test "a fire that was saved with over 500 code points in its name is My fire, an
   code = code_of(built(supper))
   tab = open_phone()
   tab.store(:local, "fire/{code}", sealed("1/{code}/b3> e3>/{accented(501)}"))
-  tab.store(:local, "scores", `{"best":{"` + code + `":2}}`)
+  give_scores(tab, [(code, 2)])
   tab.store(:local, "pokes/{code}", "c2<")
   give(tab, 2, lit("Tea", built(second_supper)))
   expect listed(tab) == ["My fire 1 poke, 3 of 3 stars", "Tea, 0 of 3 stars", no_stars]

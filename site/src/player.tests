@@ -1,5 +1,5 @@
 // What the page tests use to see and touch the page as a player does. A helper that only one file
-// needs is at the top of that file.
+// needs stays in that file.
 import test_tabs { BrowserTab, css, open_blank_tab, wait }
 import ./design { Design, built, span_of, supper }
 import ./fire { Fire, parse_route }
