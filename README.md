@@ -191,7 +191,7 @@ The program is in site/src, and most files have their tests beside them. A "fire
 | Playing | game for the fire in play, hand for the pointer, commands for the keys |
 | Building | draft for the design and its Undo, toolbox for the tool, workshop for lighting and replacing |
 | What's saved | scoreboard for scores, shelf for pokes, collection for your fires, and upkeep, which keeps those in step when a fire is added, deleted or replaced |
-| Going places | navigation, which every view goes by, and sharing for links |
+| Going places | navigation for going to a fire or the draft, and sharing for links |
 | The picture | canvas runs it, director and playback say what each frame shows, scene/ draws it, and wording describes it |
 | The rest of the page | app, panel, builder, message, chooser, thumbnail, help, sheet, stars, soundtrack, synth |
 | Other tests | player.tests has the page tests' helpers, and model.tests the plain grid. progress.tests, replacing.tests and sight.tests each cross several files. The scripts in test/, at the project's top, use real tabs, workers and audio. |
